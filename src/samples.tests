@@ -1,5 +1,8 @@
-// A small depot that the other tests share.
-import ./depot { Depot, read_depot }
+// A small depot, and short ways to write its events, that the other tests share.
+import time { Date }
+import ./depot { Depot, Name, Units, read_depot }
+import ./events { Event, Forgive, Lend }
+import ./ledger { Ledger }
 
 pub const depot_json = """
   \{
@@ -19,4 +22,31 @@ pub const depot_json = """
 
 pub fn sample_depot() -> Depot {
   read_depot(depot_json) catch e { panic("{e}") }
+}
+
+// Day 0 is 2027-01-01.
+pub fn day(n: Int) -> Date {
+  Date { year: 2027, month: 1, day: 1 }.plus_days(n) else panic("a date")
+}
+
+// A ledger whose events all came on day 0.
+pub fn ledger_after(events: [Event]) -> Ledger {
+  var ledger = Ledger.new(sample_depot())
+  for event in events { _ = ledger.apply(day(0), event) }
+  ledger
+}
+
+pub fn lend(
+  id: Name,
+  lender: Name,
+  borrower: Name,
+  units: Units,
+  item: Name = "tent",
+  due: Date? = none,
+) -> Event {
+  :loan(Lend { id, lender, borrower, item, units, due })
+}
+
+pub fn forgive(loan: Name, by: Name, units: Units) -> Event {
+  :forgive(Forgive { loan, by, units })
 }
