@@ -2,8 +2,14 @@
 import json { Json }
 import time { Date }
 import ./depot { Count, Name, Units }
+import ./shipment { Verdict }
 
-pub type Event = loan(Lend) | forgive(Forgive)
+pub type Event =
+  | loan(Lend)
+  | shipment(Ship)
+  | inspection(Inspect)
+  | accept(Accept)
+  | forgive(Forgive)
 
 pub Event is Json { tag = :member("type") }
 
@@ -17,10 +23,22 @@ pub data Lend {
   due: Date? = none,
 }
 
+// Goods that the borrower of a loan sends to replace it.
+pub data Ship { id: Name, loan: Name, item: Name, units: Units, expires: Date? = none }
+
+// `passed` is how many of the shipment's units are sound.
+pub data Inspect { shipment: Name, passed: Count }
+
+// The lender takes a shipment that was judged to have too little shelf life.
+pub data Accept { shipment: Name, by: Name }
+
 pub data Forgive { loan: Name, by: Name, units: Units }
 
 // What an event did.
-pub type Outcome = lent(loan: Name, due: Date) | forgiven(loan: Name, outstanding: Count)
+pub type Outcome =
+  | lent(loan: Name, due: Date)
+  | judged(shipment: Name, verdict: Verdict, settled: Count, spare: Count)
+  | forgiven(loan: Name, outstanding: Count)
 
 // Why an event was turned down.
 pub type Refusal =
@@ -29,8 +47,12 @@ pub type Refusal =
   | unknown_agency(Name)
   | unknown_item(Name)
   | unknown_loan(Name)
+  | unknown_shipment(Name)
   | lends_to_itself
   | due_out_of_range(loan_days: Int)
+  | already_inspected
+  | more_than_shipped(Units)
+  | nothing_to_accept(Verdict)
   | only_by(Name)
   | more_than_outstanding(loan: Name, outstanding: Count)
 
@@ -38,6 +60,10 @@ pub Outcome is Shown {
   fn text(self) -> Text {
     match self {
       :lent(loan, due) => "loan {loan} is granted, due {due}"
+      :judged(shipment, verdict, settled, spare) => {
+        effect = if verdict.settles { ": it settles {settled}, with {spare} to spare" } else { "" }
+        "shipment {shipment} {verdict.wording}{effect}"
+      }
       :forgiven(loan, outstanding) => "loan {loan} has {outstanding} outstanding after forgiveness"
     }
   }
@@ -51,8 +77,12 @@ pub Refusal is Shown {
       :unknown_agency(name) => "there's no agency {name}"
       :unknown_item(name) => "there's no item {name}"
       :unknown_loan(id) => "there's no loan {id}"
+      :unknown_shipment(id) => "there's no shipment {id}"
       :lends_to_itself => "an agency can't lend to itself"
       :due_out_of_range(days) => "a loan must fall due within {days.with_noun("day")} of its date"
+      :already_inspected => "the shipment has already been inspected"
+      :more_than_shipped(units) => "the shipment has only {units.with_noun("unit")}"
+      :nothing_to_accept(verdict) => "there's nothing to accept, as the shipment {verdict.wording}"
       :only_by(agency) => "only {agency} can do that"
       :more_than_outstanding(loan, outstanding) => "loan {loan} has only {outstanding} outstanding"
     }

@@ -1,13 +1,26 @@
 // The record of all loans. `Ledger.apply` is the only way to change it.
 import time { Date, days_between }
 import ./depot { Depot, Name }
-import ./events { Event, Forgive, Lend, Outcome, Refusal }
+import ./events { Accept, Event, Forgive, Inspect, Lend, Outcome, Refusal, Ship }
 import ./loan { Deal, Loan }
+import ./shipment { Goods, Inspection, Shipment }
 
 pub type Ledger {
   pub readonly depot: Depot,
   pub readonly loans: Map<Name, Loan> = Map(),
   pub readonly latest: Date? = none,  // the date of the last event
+  loan_of_shipment: Map<Name, Name> = Map(),
+}
+  claim every _, loan in @loans {
+    every _, shipment in loan.shipments { follows_tables(@depot, loan.deal.item, shipment.goods) }
+  }
+
+// A shipment is held to the depot's own equivalences and minimum shelf lives.
+spec fn follows_tables(depot: Depot, owed: Name, goods: Goods) -> Bool {
+  depot.items.get(owed) is some(owed_item)
+    and depot.items.get(goods.item) is some(sent_item)
+    and goods.shelf_life_needed == max(owed_item.min_shelf_life_days, sent_item.min_shelf_life_days)
+    and goods.rate == depot.rate(owed, goods.item)
 }
 
 pub fn Ledger.new(take depot: Depot) -> Ledger { Ledger { depot } }
@@ -19,6 +32,9 @@ pub fn Ledger.apply(edit self, date: Date, event: Event) -> Outcome fails Refusa
   @check_date(date)
   outcome = match event {
     :loan(lend) => @lend(date, lend)
+    :shipment(ship) => @ship(ship)
+    :inspection(inspect) => @inspect(date, inspect)
+    :accept(accept) => @accept(accept)
     :forgive(forgive) => @forgive(forgive)
   }
 
@@ -45,6 +61,50 @@ fn Ledger.lend(edit self, date: Date, lend: Lend) -> Outcome {
 
   @loans[lend.id] = Loan.new(deal, due)
   :lent(lend.id, due)
+}
+
+fn Ledger.ship(edit self, ship: Ship) -> Outcome {
+  if @loan_of_shipment.has(ship.id) { fail Refusal.id_taken(ship.id) }
+  edit loan = @loans.get(ship.loan) else fail Refusal.unknown_loan(ship.loan)
+  if not @depot.items.has(ship.item) { fail Refusal.unknown_item(ship.item) }
+  if loan.shipments.has(ship.id) { panic("every shipment is in loan_of_shipment") }
+
+  loan.receive(ship.id, Goods {
+    item: ship.item,
+    units: ship.units,
+    expires: ship.expires,
+    rate: @depot.rate(loan.deal.item, ship.item),
+    shelf_life_needed: @depot.shelf_life_needed(loan.deal.item, ship.item),
+  })
+
+  @loan_of_shipment[ship.id] = ship.loan
+  judgement(ship.id, loan.shipments[ship.id])
+}
+
+fn Ledger.inspect(edit self, date: Date, inspect: Inspect) -> Outcome {
+  id = inspect.shipment
+  edit loan = @loans[@loan_of_shipment.get(id) else fail Refusal.unknown_shipment(id)]
+  shipment = loan.shipments[id]
+  if shipment.inspection is not none { fail Refusal.already_inspected }
+  if inspect.passed > shipment.goods.units { fail Refusal.more_than_shipped(shipment.goods.units) }
+
+  loan.inspect(id, Inspection { date, passed: inspect.passed })
+  judgement(id, loan.shipments[id])
+}
+
+fn Ledger.accept(edit self, accept: Accept) -> Outcome {
+  id = accept.shipment
+  edit loan = @loans[@loan_of_shipment.get(id) else fail Refusal.unknown_shipment(id)]
+  if accept.by != loan.deal.lender { fail Refusal.only_by(loan.deal.lender) }
+  verdict = loan.shipments[id].verdict()
+  if verdict != :short_shelf_life { fail Refusal.nothing_to_accept(verdict) }
+
+  loan.accept(id, accept.by)
+  judgement(id, loan.shipments[id])
+}
+
+fn judgement(id: Name, shipment: Shipment) -> Outcome {
+  :judged(id, shipment.verdict(), shipment.settled, shipment.spare())
 }
 
 fn Ledger.forgive(edit self, forgive: Forgive) -> Outcome {

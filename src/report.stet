@@ -22,13 +22,13 @@ fn loans_section(ledger: Ledger) -> Text {
   for id, loan in ledger.loans {
     if loan.outstanding == 0 { continue }
     deal = loan.deal
-    counts = [deal.units, loan.forgiven, loan.outstanding]
+    counts = [deal.units, loan.replaced, loan.forgiven, loan.outstanding]
     names = cells([id, deal.borrower, deal.lender, deal.item, "{loan.due}"])
     rows.push(names + counts.map(count => "{count}"))
   }
 
-  headings = ["loan", "borrower", "lender", "item", "due", "lent", "forgiven", "outstanding"]
-  section("Open loans", headings, [5, 6, 7], rows)
+  headings = ["loan", "borrower", "lender", "item", "due", "lent", "replaced", "forgiven", "owed"]
+  section("Open loans", headings, [5, 6, 7, 8], rows)
 }
 
 fn cells(texts: [Str]) -> List<Text> { texts.map(text => "{text}") }

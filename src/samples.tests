@@ -1,7 +1,7 @@
 // A small depot, and short ways to write its events, that the other tests share.
 import time { Date }
-import ./depot { Depot, Name, Units, read_depot }
-import ./events { Event, Forgive, Lend }
+import ./depot { Count, Depot, Name, Units, read_depot }
+import ./events { Accept, Event, Forgive, Inspect, Lend, Ship }
 import ./ledger { Ledger }
 
 pub const depot_json = """
@@ -46,6 +46,20 @@ pub fn lend(
 ) -> Event {
   :loan(Lend { id, lender, borrower, item, units, due })
 }
+
+pub fn ship(
+  id: Name,
+  loan: Name,
+  units: Units,
+  item: Name = "tent",
+  expires: Date? = day(2000),
+) -> Event {
+  :shipment(Ship { id, loan, item, units, expires })
+}
+
+pub fn inspect(shipment: Name, passed: Count) -> Event { :inspection(Inspect { shipment, passed }) }
+
+pub fn accept(shipment: Name, by: Name) -> Event { :accept(Accept { shipment, by }) }
 
 pub fn forgive(loan: Name, by: Name, units: Units) -> Event {
   :forgive(Forgive { loan, by, units })
