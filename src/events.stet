@@ -6,6 +6,7 @@ import ./shipment { Verdict }
 
 pub type Event =
   | loan(Lend)
+  | onward(LendOnward)
   | shipment(Ship)
   | inspection(Inspect)
   | accept(Accept)
@@ -22,6 +23,9 @@ pub data Lend {
   units: Units,
   due: Date? = none,
 }
+
+// The borrower of the loan `source` lends some of those goods to another agency.
+pub data LendOnward { id: Name, source: Name, borrower: Name, units: Units, due: Date? = none }
 
 // Goods that the borrower of a loan sends to replace it.
 pub data Ship { id: Name, loan: Name, item: Name, units: Units, expires: Date? = none }
@@ -50,6 +54,7 @@ pub type Refusal =
   | unknown_shipment(Name)
   | lends_to_itself
   | due_out_of_range(loan_days: Int)
+  | more_than_held(loan: Name, held: Count)
   | already_inspected
   | more_than_shipped(Units)
   | nothing_to_accept(Verdict)
@@ -80,6 +85,7 @@ pub Refusal is Shown {
       :unknown_shipment(id) => "there's no shipment {id}"
       :lends_to_itself => "an agency can't lend to itself"
       :due_out_of_range(days) => "a loan must fall due within {days.with_noun("day")} of its date"
+      :more_than_held(loan, held) => "loan {loan} has only {held} left to lend onward"
       :already_inspected => "the shipment has already been inspected"
       :more_than_shipped(units) => "the shipment has only {units.with_noun("unit")}"
       :nothing_to_accept(verdict) => "there's nothing to accept, as the shipment {verdict.wording}"

@@ -1,7 +1,7 @@
 // The record of all loans. `Ledger.apply` is the only way to change it.
 import time { Date, days_between }
 import ./depot { Depot, Name }
-import ./events { Accept, Event, Forgive, Inspect, Lend, Outcome, Refusal, Ship }
+import ./events { Accept, Event, Forgive, Inspect, Lend, LendOnward, Outcome, Refusal, Ship }
 import ./loan { Deal, Loan }
 import ./shipment { Goods, Inspection, Shipment }
 
@@ -23,15 +23,33 @@ spec fn follows_tables(depot: Depot, owed: Name, goods: Goods) -> Bool {
     and goods.rate == depot.rate(owed, goods.item)
 }
 
+// Lending onward isn't here, and nor is anything that happens to another loan.
+spec fn may_release(event: Event, id: Name, loan: Loan) -> Bool {
+  match event {
+    :inspection(inspect) => loan.shipments.has(inspect.shipment)
+    :accept(accept) => loan.shipments.has(accept.shipment) and accept.by == loan.deal.lender
+    :forgive(forgive) => forgive.loan == id and forgive.by == loan.deal.lender
+    else => false
+  }
+}
+
 pub fn Ledger.new(take depot: Depot) -> Ledger { Ledger { depot } }
 
 // Records an event, or fails with the reason that it's refused. Events come in order of date.
 pub fn Ledger.apply(edit self, date: Date, event: Event) -> Outcome fails Refusal {
   claim if fails { identical(self, old self) }
 
+  // No loan is lost or rewritten, and its debt only falls by an event that may release it.
+  claim every id, before in old @loans {
+    @loans.get(id) is some(after)
+      and after.deal == before.deal
+      and (after.outstanding >= before.outstanding or may_release(event, id, before))
+  }
+
   @check_date(date)
   outcome = match event {
     :loan(lend) => @lend(date, lend)
+    :onward(onward) => @lend_onward(date, onward)
     :shipment(ship) => @ship(ship)
     :inspection(inspect) => @inspect(date, inspect)
     :accept(accept) => @accept(accept)
@@ -49,18 +67,42 @@ pub fn Ledger.check_date(self, date: Date) {
 
 fn Ledger.lend(edit self, date: Date, lend: Lend) -> Outcome {
   deal = Deal { lender: lend.lender, borrower: lend.borrower, item: lend.item, units: lend.units }
-  if @loans.has(lend.id) { fail Refusal.id_taken(lend.id) }
+  loan = @approve(date, lend.id, deal, lend.due)
+  @loans[lend.id] = loan
+  :lent(lend.id, loan.due)
+}
+
+// An onward loan is a debt of its own, to the agency that passed the goods on.
+fn Ledger.lend_onward(edit self, date: Date, onward: LendOnward) -> Outcome {
+  source = @loans.get(onward.source) else fail Refusal.unknown_loan(onward.source)
+  if onward.units > source.held() { fail Refusal.more_than_held(onward.source, source.held()) }
+  deal = Deal {
+    ..source.deal,
+    lender: source.deal.borrower,
+    borrower: onward.borrower,
+    units: onward.units,
+    source: onward.source,
+  }
+
+  loan = @approve(date, onward.id, deal, onward.due)
+  @loans[onward.source].lend_onward(onward.units)
+  @loans[onward.id] = loan
+  :lent(onward.id, loan.due)
+}
+
+// Returns the new loan, if the depot's rules allow it.
+fn Ledger.approve(self, date: Date, id: Name, deal: Deal, asked_due: Date?) -> Loan {
+  if @loans.has(id) { fail Refusal.id_taken(id) }
   if not @depot.agencies.has(deal.lender) { fail Refusal.unknown_agency(deal.lender) }
   if not @depot.agencies.has(deal.borrower) { fail Refusal.unknown_agency(deal.borrower) }
   if not @depot.items.has(deal.item) { fail Refusal.unknown_item(deal.item) }
   if deal.lender == deal.borrower { fail Refusal.lends_to_itself }
 
   longest = @depot.terms.loan_days
-  due = lend.due else date.plus_days(longest) else fail Refusal.due_out_of_range(longest)
+  due = asked_due else date.plus_days(longest) else fail Refusal.due_out_of_range(longest)
   if not 0 <= days_between(date, due) <= longest { fail Refusal.due_out_of_range(longest) }
 
-  @loans[lend.id] = Loan.new(deal, due)
-  :lent(lend.id, due)
+  Loan.new(deal, due)
 }
 
 fn Ledger.ship(edit self, ship: Ship) -> Outcome {

@@ -1,4 +1,4 @@
-import ./samples { day, forgive, ledger_after, lend }
+import ./samples { day, forgive, inspect, ledger_after, lend, onward, ship }
 
 test "a loan runs for the depot's term, or less" {
   var ledger = ledger_after([])
@@ -42,4 +42,29 @@ test "only the lender forgives, and no more than is outstanding" {
   expect ledger.apply(day(1), forgive("L1", "ana", 4)) == :forgiven("L1", 6)
   expect ledger.apply(day(1), forgive("L1", "ana", 7)) fails :more_than_outstanding("L1", 6)
   expect ledger.loans["L1"].forgiven == 4
+}
+
+test "the first borrower owes everything, whatever becomes of an onward loan" {
+  var ledger = ledger_after([lend("L1", "ana", "bay", 10)])
+  expect ledger.apply(day(5), onward("L2", "L1", "cruz", 10)) == :lent("L2", day(95))
+  expect ledger.loans["L2"].deal
+    == Deal { lender: "bay", borrower: "cruz", item: "tent", units: 10, source: "L1" }
+
+  for event in [ship("S1", "L2", 6), inspect("S1", 6), forgive("L2", "bay", 4)] {
+    _ = ledger.apply(day(6), event)
+  }
+
+  expect ledger.loans["L2"].outstanding == 0
+  expect ledger.loans["L1"].outstanding == 10 and ledger.loans["L1"].due == day(90)
+}
+
+test "the same goods can't be lent onward twice, but can go down a chain" {
+  var ledger = ledger_after([lend("L1", "ana", "bay", 10), onward("L2", "L1", "cruz", 6)])
+  expect ledger.apply(day(0), onward("L3", "L1", "cruz", 5)) fails :more_than_held("L1", 4)
+  expect ledger.apply(day(0), onward("L3", "L1", "bay", 4)) fails :lends_to_itself
+  expect ledger.apply(day(0), onward("L1", "L1", "cruz", 4)) fails :id_taken("L1")
+  expect ledger.apply(day(0), onward("L3", "L9", "cruz", 4)) fails :unknown_loan("L9")
+  expect ledger.apply(day(0), onward("L3", "L2", "ana", 6)) == :lent("L3", day(90))
+  expect ledger.loans.values().map(loan => (loan.outstanding, loan.held()))
+    == [(10, 4), (6, 0), (6, 6)]
 }

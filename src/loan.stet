@@ -4,7 +4,13 @@ import ./depot { Count, Name, Units }
 import ./shipment { Goods, Inspection, Shipment }
 
 // What was handed over. It never changes.
-pub data Deal { lender: Name, borrower: Name, item: Name, units: Units }
+pub data Deal {
+  lender: Name,
+  borrower: Name,
+  item: Name,
+  units: Units,
+  source: Name? = none,  // for an onward loan, the loan that the goods came from
+}
 
 pub type Loan {
   pub readonly deal: Deal,
@@ -13,9 +19,11 @@ pub type Loan {
   pub readonly replaced: Count = 0,
   pub readonly forgiven: Count = 0,
   pub readonly shipments: Map<Name, Shipment> = Map(),
+  pub readonly lent_onward: Count = 0,
 }
   // Every borrowed unit is accounted for, once.
   claim @outstanding + @replaced + @forgiven == @deal.units
+  claim @lent_onward <= @deal.units
 
   // Each replaced unit is backed by a shipment that's fit to replace it.
   claim @replaced == @shipments.values().sum(shipment => shipment.settled)
@@ -41,6 +49,15 @@ spec fn is_fit(shipment: Shipment) -> Bool {
 }
 
 pub fn Loan.new(take deal: Deal, due: Date) -> Loan { Loan { outstanding: deal.units, deal, due } }
+
+// The borrowed units that haven't been lent onward.
+pub fn Loan.held(self) -> Count { @deal.units - @lent_onward }
+
+pub fn Loan.lend_onward(edit self, units: Units) {
+  proved require units <= @held()
+
+  @lent_onward += units
+}
 
 pub fn Loan.receive(edit self, id: Name, take goods: Goods) {
   proved require not @shipments.has(id)

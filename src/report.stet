@@ -3,6 +3,7 @@ import time { Date }
 import unicode
 import ./debts { outstanding_goods }
 import ./ledger { Ledger }
+import ./loan { Loan }
 
 pub fn report(ledger: Ledger, today: Date) -> Text {
   ledger.check_date(today)
@@ -24,11 +25,20 @@ fn loans_section(ledger: Ledger) -> Text {
     deal = loan.deal
     counts = [deal.units, loan.replaced, loan.forgiven, loan.outstanding]
     names = cells([id, deal.borrower, deal.lender, deal.item, "{loan.due}"])
-    rows.push(names + counts.map(count => "{count}"))
+    rows.push(names + counts.map(count => "{count}") + [remarks(loan)])
   }
 
-  headings = ["loan", "borrower", "lender", "item", "due", "lent", "replaced", "forgiven", "owed"]
+  headings = [
+    "loan", "borrower", "lender", "item", "due", "lent", "replaced", "forgiven", "owed", "",
+  ]
   section("Open loans", headings, [5, 6, 7, 8], rows)
+}
+
+fn remarks(loan: Loan) -> Text {
+  var said = List<Text>()
+  if loan.deal.source is some(source) { said.push("from {source}") }
+  if loan.lent_onward > 0 { said.push("{loan.lent_onward} lent onward") }
+  said.join(", ")
 }
 
 fn cells(texts: [Str]) -> List<Text> { texts.map(text => "{text}") }

@@ -1,7 +1,7 @@
 // A small depot, and short ways to write its events, that the other tests share.
 import time { Date }
 import ./depot { Count, Depot, Name, Units, read_depot }
-import ./events { Accept, Event, Forgive, Inspect, Lend, Ship }
+import ./events { Accept, Event, Forgive, Inspect, Lend, LendOnward, Ship }
 import ./ledger { Ledger }
 
 pub const depot_json = """
@@ -45,6 +45,10 @@ pub fn lend(
   due: Date? = none,
 ) -> Event {
   :loan(Lend { id, lender, borrower, item, units, due })
+}
+
+pub fn onward(id: Name, source: Name, borrower: Name, units: Units) -> Event {
+  :onward(LendOnward { id, source, borrower, units })
 }
 
 pub fn ship(
