@@ -54,6 +54,8 @@ pub type Refusal =
   | unknown_shipment(Name)
   | lends_to_itself
   | due_out_of_range(loan_days: Int)
+  | suspended(Name)
+  | over_limit(value: i128, available: i128)
   | more_than_held(loan: Name, held: Count)
   | already_inspected
   | more_than_shipped(Units)
@@ -85,6 +87,8 @@ pub Refusal is Shown {
       :unknown_shipment(id) => "there's no shipment {id}"
       :lends_to_itself => "an agency can't lend to itself"
       :due_out_of_range(days) => "a loan must fall due within {days.with_noun("day")} of its date"
+      :suspended(agency) => "{agency} is suspended"
+      :over_limit(value, available) => "it's worth {value}, and only {available} may be borrowed"
       :more_than_held(loan, held) => "loan {loan} has only {held} left to lend onward"
       :already_inspected => "the shipment has already been inspected"
       :more_than_shipped(units) => "the shipment has only {units.with_noun("unit")}"

@@ -4,6 +4,7 @@ import ./depot { Depot, Name }
 import ./events { Accept, Event, Forgive, Inspect, Lend, LendOnward, Outcome, Refusal, Ship }
 import ./loan { Deal, Loan }
 import ./shipment { Goods, Inspection, Shipment }
+import ./standing { Standing, allowed_limit, assess, is_late, value_owed }
 
 pub type Ledger {
   pub readonly depot: Depot,
@@ -33,6 +34,14 @@ spec fn may_release(event: Event, id: Name, loan: Loan) -> Bool {
   }
 }
 
+spec fn may_borrow(ledger: Ledger, deal: Deal, today: Date) -> Bool {
+  depot = ledger.depot
+  not is_late(ledger.loans, deal.borrower, today, depot.terms.suspend_after_days)
+    and depot.items.get(deal.item) is some(item)
+    and value_owed(depot, ledger.loans, deal.borrower) + deal.units * item.value
+      <= allowed_limit(depot, ledger.loans, deal.borrower, today)
+}
+
 pub fn Ledger.new(take depot: Depot) -> Ledger { Ledger { depot } }
 
 // Records an event, or fails with the reason that it's refused. Events come in order of date.
@@ -44,6 +53,11 @@ pub fn Ledger.apply(edit self, date: Date, event: Event) -> Outcome fails Refusa
     @loans.get(id) is some(after)
       and after.deal == before.deal
       and (after.outstanding >= before.outstanding or may_release(event, id, before))
+  }
+
+  // Every new loan, however it comes about, is one that its borrower may take.
+  claim every id, loan in @loans {
+    (old @loans).has(id) or may_borrow(old self, loan.deal, date)
   }
 
   @check_date(date)
@@ -63,6 +77,13 @@ pub fn Ledger.apply(edit self, date: Date, event: Event) -> Outcome fails Refusa
 // A ledger keeps no earlier states, so it can't act or answer for a day before its last event.
 pub fn Ledger.check_date(self, date: Date) {
   if @latest is some(latest) and date < latest { fail Refusal.out_of_order(latest) }
+}
+
+// Nothing has to happen for a debt to escalate: its stage follows from the day that's asked about.
+pub fn Ledger.standing(self, agency: Name, today: Date) -> Standing {
+  @check_date(today)
+  if not @depot.agencies.has(agency) { fail Refusal.unknown_agency(agency) }
+  assess(@depot, @loans, agency, today)
 }
 
 fn Ledger.lend(edit self, date: Date, lend: Lend) -> Outcome {
@@ -92,6 +113,8 @@ fn Ledger.lend_onward(edit self, date: Date, onward: LendOnward) -> Outcome {
 
 // Returns the new loan, if the depot's rules allow it.
 fn Ledger.approve(self, date: Date, id: Name, deal: Deal, asked_due: Date?) -> Loan {
+  claim if succeeds { may_borrow(self, deal, date) }
+
   if @loans.has(id) { fail Refusal.id_taken(id) }
   if not @depot.agencies.has(deal.lender) { fail Refusal.unknown_agency(deal.lender) }
   if not @depot.agencies.has(deal.borrower) { fail Refusal.unknown_agency(deal.borrower) }
@@ -101,6 +124,11 @@ fn Ledger.approve(self, date: Date, id: Name, deal: Deal, asked_due: Date?) -> L
   longest = @depot.terms.loan_days
   due = asked_due else date.plus_days(longest) else fail Refusal.due_out_of_range(longest)
   if not 0 <= days_between(date, due) <= longest { fail Refusal.due_out_of_range(longest) }
+
+  standing = assess(@depot, @loans, deal.borrower, date)
+  value = i128(deal.units) * @depot.item(deal.item).value
+  if standing.stage == :suspended { fail Refusal.suspended(deal.borrower) }
+  if value > standing.available() { fail Refusal.over_limit(value, standing.available()) }
 
   Loan.new(deal, due)
 }

@@ -1,5 +1,5 @@
 // One loan, and the account of its units.
-import time { Date }
+import time { Date, days_between }
 import ./depot { Count, Name, Units }
 import ./shipment { Goods, Inspection, Shipment }
 
@@ -49,6 +49,17 @@ spec fn is_fit(shipment: Shipment) -> Bool {
 }
 
 pub fn Loan.new(take deal: Deal, due: Date) -> Loan { Loan { outstanding: deal.units, deal, due } }
+
+pub spec fn Loan.late(self, today: Date, days: Int) -> Int {
+  if today.day_number() - @due.day_number() >= days { @outstanding } else { 0 }
+}
+
+// The outstanding units that fell due at least so many days ago.
+pub fn Loan.units_late(self, today: Date, days: Int) -> Count {
+  claim result == @late(today, days)
+
+  if days_between(@due, today) >= days { @outstanding } else { 0 }
+}
 
 // The borrowed units that haven't been lent onward.
 pub fn Loan.held(self) -> Count { @deal.units - @lent_onward }

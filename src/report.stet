@@ -4,10 +4,11 @@ import unicode
 import ./debts { outstanding_goods }
 import ./ledger { Ledger }
 import ./loan { Loan }
+import ./standing { Stage, stage_of }
 
 pub fn report(ledger: Ledger, today: Date) -> Text {
   ledger.check_date(today)
-  sections = [goods_section(ledger), loans_section(ledger)]
+  sections = [goods_section(ledger), loans_section(ledger, today), agencies_section(ledger, today)]
   "Borrowed relief stock on {today}\n{sections.join("")}"
 }
 
@@ -18,21 +19,36 @@ fn goods_section(ledger: Ledger) -> Text {
   section("Outstanding goods", ["borrower", "lender", "item", "units"], [3], rows)
 }
 
-fn loans_section(ledger: Ledger) -> Text {
+fn loans_section(ledger: Ledger, today: Date) -> Text {
   var rows = List<List<Text>>()
   for id, loan in ledger.loans {
     if loan.outstanding == 0 { continue }
     deal = loan.deal
     counts = [deal.units, loan.replaced, loan.forgiven, loan.outstanding]
-    names = cells([id, deal.borrower, deal.lender, deal.item, "{loan.due}"])
+    stage = stage_of(loan, ledger.depot.terms, today)
+    names = cells([id, deal.borrower, deal.lender, deal.item, "{loan.due}", wording(stage)])
     rows.push(names + counts.map(count => "{count}") + [remarks(loan)])
   }
 
   headings = [
-    "loan", "borrower", "lender", "item", "due", "lent", "replaced", "forgiven", "owed", "",
+    "loan", "borrower", "lender", "item", "due", "stage", "lent", "replaced", "forgiven", "owed",
+    "",
   ]
-  section("Open loans", headings, [5, 6, 7, 8], rows)
+  section("Open loans", headings, [6, 7, 8, 9], rows)
 }
+
+fn agencies_section(ledger: Ledger, today: Date) -> Text {
+  var rows = List<List<Text>>()
+  for agency, _ in ledger.depot.agencies {
+    standing = ledger.standing(agency, today)
+    values: [i128] = [standing.limit, standing.owed, standing.available()]
+    rows.push(cells([agency, wording(standing.stage)]) + values.map(value => "{value}"))
+  }
+
+  section("Borrowing limits", ["agency", "stage", "limit", "owes", "may borrow"], [2, 3, 4], rows)
+}
+
+fn wording(stage: Stage) -> Text { stage.name.replace("_", " ") }
 
 fn remarks(loan: Loan) -> Text {
   var said = List<Text>()
