@@ -45,6 +45,14 @@ pub Depot is Json
 // So many units sent settle so many units owed.
 pub data Rate { sent: Units, owed: Units }
 
+// A maker's batch of one item.
+pub type Lot { pub readonly item: Name, code: Text }
+
+pub Lot is Equal
+
+// A recall mustn't miss a shipment because its lot was typed in another case.
+pub fn Lot.new(item: Name, code: Str) -> Lot { Lot { item, code: unicode.name_key(code) } }
+
 fn is_name(text: Str) -> Bool {
   not text.is_empty()
     and unicode.trim(text) == text

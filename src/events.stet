@@ -10,6 +10,7 @@ pub type Event =
   | shipment(Ship)
   | inspection(Inspect)
   | accept(Accept)
+  | recall(Recall)
   | forgive(Forgive)
 
 pub Event is Json { tag = :member("type") }
@@ -21,6 +22,7 @@ pub data Lend {
   borrower: Name,
   item: Name,
   units: Units,
+  lot: Name? = none,
   due: Date? = none,
 }
 
@@ -28,7 +30,7 @@ pub data Lend {
 pub data LendOnward { id: Name, source: Name, borrower: Name, units: Units, due: Date? = none }
 
 // Goods that the borrower of a loan sends to replace it.
-pub data Ship { id: Name, loan: Name, item: Name, units: Units, expires: Date? = none }
+pub data Ship { id: Name, loan: Name, item: Name, units: Units, lot: Name, expires: Date? = none }
 
 // `passed` is how many of the shipment's units are sound.
 pub data Inspect { shipment: Name, passed: Count }
@@ -36,12 +38,16 @@ pub data Inspect { shipment: Name, passed: Count }
 // The lender takes a shipment that was judged to have too little shelf life.
 pub data Accept { shipment: Name, by: Name }
 
+// A lot is found to be faulty, wherever it is now.
+pub data Recall { item: Name, lot: Name }
+
 pub data Forgive { loan: Name, by: Name, units: Units }
 
 // What an event did.
 pub type Outcome =
   | lent(loan: Name, due: Date)
   | judged(shipment: Name, verdict: Verdict, settled: Count, spare: Count)
+  | recalled(reopened: List<(Name, Units)>)
   | forgiven(loan: Name, outstanding: Count)
 
 // Why an event was turned down.
@@ -54,6 +60,8 @@ pub type Refusal =
   | unknown_shipment(Name)
   | lends_to_itself
   | due_out_of_range(loan_days: Int)
+  | past_end_of_calendar
+  | lot_recalled
   | suspended(Name)
   | over_limit(value: i128, available: i128)
   | more_than_held(loan: Name, held: Count)
@@ -71,6 +79,10 @@ pub Outcome is Shown {
         effect = if verdict.settles { ": it settles {settled}, with {spare} to spare" } else { "" }
         "shipment {shipment} {verdict.wording}{effect}"
       }
+      :recalled(reopened) => {
+        debts = reopened.map(((loan, units)) => "{units} of loan {loan}").join(", ")
+        "the recall reopens {if reopened.is_empty() { "nothing" } else { debts }}"
+      }
       :forgiven(loan, outstanding) => "loan {loan} has {outstanding} outstanding after forgiveness"
     }
   }
@@ -87,6 +99,8 @@ pub Refusal is Shown {
       :unknown_shipment(id) => "there's no shipment {id}"
       :lends_to_itself => "an agency can't lend to itself"
       :due_out_of_range(days) => "a loan must fall due within {days.with_noun("day")} of its date"
+      :past_end_of_calendar => "it would fall due after the year 9999"
+      :lot_recalled => "that lot has been recalled"
       :suspended(agency) => "{agency} is suspended"
       :over_limit(value, available) => "it's worth {value}, and only {available} may be borrowed"
       :more_than_held(loan, held) => "loan {loan} has only {held} left to lend onward"

@@ -1,8 +1,10 @@
 // The record of all loans. `Ledger.apply` is the only way to change it.
 import time { Date, days_between }
-import ./depot { Depot, Name }
-import ./events { Accept, Event, Forgive, Inspect, Lend, LendOnward, Outcome, Refusal, Ship }
-import ./loan { Deal, Loan }
+import ./depot { Depot, Lot, Name, Units }
+import ./events {
+  Accept, Event, Forgive, Inspect, Lend, LendOnward, Outcome, Recall, Refusal, Ship,
+}
+import ./loan { Deal, Loan, marks_lot }
 import ./shipment { Goods, Inspection, Shipment }
 import ./standing { Standing, allowed_limit, assess, is_late, value_owed }
 
@@ -10,18 +12,35 @@ pub type Ledger {
   pub readonly depot: Depot,
   pub readonly loans: Map<Name, Loan> = Map(),
   pub readonly latest: Date? = none,  // the date of the last event
+  pub readonly recalled: Set<Lot> = Set(),
   loan_of_shipment: Map<Name, Name> = Map(),
 }
   claim every _, loan in @loans {
     every _, shipment in loan.shipments { follows_tables(@depot, loan.deal.item, shipment.goods) }
   }
 
+  // A recall reaches every shipment of its lot, whether that came before it or after.
+  claim every _, loan in @loans {
+    every _, shipment in loan.shipments {
+      shipment.is_recalled == @recalled.has(shipment.goods.lot)
+    }
+  }
+
 // A shipment is held to the depot's own equivalences and minimum shelf lives.
 spec fn follows_tables(depot: Depot, owed: Name, goods: Goods) -> Bool {
   depot.items.get(owed) is some(owed_item)
-    and depot.items.get(goods.item) is some(sent_item)
+    and depot.items.get(goods.lot.item) is some(sent_item)
     and goods.shelf_life_needed == max(owed_item.min_shelf_life_days, sent_item.min_shelf_life_days)
-    and goods.rate == depot.rate(owed, goods.item)
+    and goods.rate == depot.rate(owed, goods.lot.item)
+}
+
+// No loan is lost or rewritten, and its debt only falls by an event that may release it.
+spec fn keeps_debts(before: Map<Name, Loan>, after: Map<Name, Loan>, event: Event) -> Bool {
+  every id, earlier in before {
+    after.get(id) is some(loan)
+      and loan.deal == earlier.deal
+      and (loan.outstanding >= earlier.outstanding or may_release(event, id, earlier))
+  }
 }
 
 // Lending onward isn't here, and nor is anything that happens to another loan.
@@ -32,6 +51,15 @@ spec fn may_release(event: Event, id: Name, loan: Loan) -> Bool {
     :forgive(forgive) => forgive.loan == id and forgive.by == loan.deal.lender
     else => false
   }
+}
+
+// Every new loan, however it comes about, is one that its borrower may take.
+spec fn lends_within_limits(before: Ledger, after: Map<Name, Loan>, today: Date) -> Bool {
+  every id, loan in after { before.loans.has(id) or may_borrow(before, loan.deal, today) }
+}
+
+spec fn adds_no_loan(before: Map<Name, Loan>, after: Map<Name, Loan>) -> Bool {
+  every id, _ in after { before.has(id) }
 }
 
 spec fn may_borrow(ledger: Ledger, deal: Deal, today: Date) -> Bool {
@@ -48,17 +76,8 @@ pub fn Ledger.new(take depot: Depot) -> Ledger { Ledger { depot } }
 pub fn Ledger.apply(edit self, date: Date, event: Event) -> Outcome fails Refusal {
   claim if fails { identical(self, old self) }
 
-  // No loan is lost or rewritten, and its debt only falls by an event that may release it.
-  claim every id, before in old @loans {
-    @loans.get(id) is some(after)
-      and after.deal == before.deal
-      and (after.outstanding >= before.outstanding or may_release(event, id, before))
-  }
-
-  // Every new loan, however it comes about, is one that its borrower may take.
-  claim every id, loan in @loans {
-    (old @loans).has(id) or may_borrow(old self, loan.deal, date)
-  }
+  claim keeps_debts(old @loans, @loans, event)
+  claim lends_within_limits(old self, @loans, date)
 
   @check_date(date)
   outcome = match event {
@@ -67,6 +86,7 @@ pub fn Ledger.apply(edit self, date: Date, event: Event) -> Outcome fails Refusa
     :shipment(ship) => @ship(ship)
     :inspection(inspect) => @inspect(date, inspect)
     :accept(accept) => @accept(accept)
+    :recall(recall) => @recall(date, recall)
     :forgive(forgive) => @forgive(forgive)
   }
 
@@ -86,8 +106,21 @@ pub fn Ledger.standing(self, agency: Name, today: Date) -> Standing {
   assess(@depot, @loans, agency, today)
 }
 
+// Whether the goods that were lent are from a lot that has been recalled.
+pub fn Ledger.is_recalled(self, deal: Deal) -> Bool { deal.lot is some(lot) and @recalled.has(lot) }
+
 fn Ledger.lend(edit self, date: Date, lend: Lend) -> Outcome {
-  deal = Deal { lender: lend.lender, borrower: lend.borrower, item: lend.item, units: lend.units }
+  claim if fails { identical(self, old self) }
+  claim keeps_debts(old @loans, @loans, :loan(lend)), lends_within_limits(old self, @loans, date)
+
+  deal = Deal {
+    lender: lend.lender,
+    borrower: lend.borrower,
+    item: lend.item,
+    units: lend.units,
+    lot: lend.lot.map(code => Lot(lend.item, code)),
+  }
+
   loan = @approve(date, lend.id, deal, lend.due)
   @loans[lend.id] = loan
   :lent(lend.id, loan.due)
@@ -95,6 +128,10 @@ fn Ledger.lend(edit self, date: Date, lend: Lend) -> Outcome {
 
 // An onward loan is a debt of its own, to the agency that passed the goods on.
 fn Ledger.lend_onward(edit self, date: Date, onward: LendOnward) -> Outcome {
+  claim if fails { identical(self, old self) }
+  claim keeps_debts(old @loans, @loans, :onward(onward)),
+    lends_within_limits(old self, @loans, date)
+
   source = @loans.get(onward.source) else fail Refusal.unknown_loan(onward.source)
   if onward.units > source.held() { fail Refusal.more_than_held(onward.source, source.held()) }
   deal = Deal {
@@ -120,6 +157,7 @@ fn Ledger.approve(self, date: Date, id: Name, deal: Deal, asked_due: Date?) -> L
   if not @depot.agencies.has(deal.borrower) { fail Refusal.unknown_agency(deal.borrower) }
   if not @depot.items.has(deal.item) { fail Refusal.unknown_item(deal.item) }
   if deal.lender == deal.borrower { fail Refusal.lends_to_itself }
+  if @is_recalled(deal) { fail Refusal.lot_recalled }
 
   longest = @depot.terms.loan_days
   due = asked_due else date.plus_days(longest) else fail Refusal.due_out_of_range(longest)
@@ -134,24 +172,31 @@ fn Ledger.approve(self, date: Date, id: Name, deal: Deal, asked_due: Date?) -> L
 }
 
 fn Ledger.ship(edit self, ship: Ship) -> Outcome {
+  claim if fails { identical(self, old self) }
+  claim keeps_debts(old @loans, @loans, :shipment(ship)), adds_no_loan(old @loans, @loans)
+
   if @loan_of_shipment.has(ship.id) { fail Refusal.id_taken(ship.id) }
   edit loan = @loans.get(ship.loan) else fail Refusal.unknown_loan(ship.loan)
   if not @depot.items.has(ship.item) { fail Refusal.unknown_item(ship.item) }
   if loan.shipments.has(ship.id) { panic("every shipment is in loan_of_shipment") }
 
-  loan.receive(ship.id, Goods {
-    item: ship.item,
+  goods = Goods {
+    lot: Lot(ship.item, ship.lot),
     units: ship.units,
     expires: ship.expires,
     rate: @depot.rate(loan.deal.item, ship.item),
     shelf_life_needed: @depot.shelf_life_needed(loan.deal.item, ship.item),
-  })
+  }
 
+  loan.receive(ship.id, goods, @recalled.has(goods.lot))
   @loan_of_shipment[ship.id] = ship.loan
   judgement(ship.id, loan.shipments[ship.id])
 }
 
 fn Ledger.inspect(edit self, date: Date, inspect: Inspect) -> Outcome {
+  claim if fails { identical(self, old self) }
+  claim keeps_debts(old @loans, @loans, :inspection(inspect)), adds_no_loan(old @loans, @loans)
+
   id = inspect.shipment
   edit loan = @loans[@loan_of_shipment.get(id) else fail Refusal.unknown_shipment(id)]
   shipment = loan.shipments[id]
@@ -163,6 +208,9 @@ fn Ledger.inspect(edit self, date: Date, inspect: Inspect) -> Outcome {
 }
 
 fn Ledger.accept(edit self, accept: Accept) -> Outcome {
+  claim if fails { identical(self, old self) }
+  claim keeps_debts(old @loans, @loans, :accept(accept)), adds_no_loan(old @loans, @loans)
+
   id = accept.shipment
   edit loan = @loans[@loan_of_shipment.get(id) else fail Refusal.unknown_shipment(id)]
   if accept.by != loan.deal.lender { fail Refusal.only_by(loan.deal.lender) }
@@ -177,7 +225,48 @@ fn judgement(id: Name, shipment: Shipment) -> Outcome {
   :judged(id, shipment.verdict(), shipment.settled, shipment.spare())
 }
 
+fn Ledger.recall(edit self, date: Date, recall: Recall) -> Outcome {
+  claim if fails { identical(self, old self) }
+  claim keeps_debts(old @loans, @loans, :recall(recall)), adds_no_loan(old @loans, @loans)
+
+  if not @depot.items.has(recall.item) { fail Refusal.unknown_item(recall.item) }
+  grace_ends = date.plus_days(@depot.terms.recall_grace_days) else fail Refusal.past_end_of_calendar
+
+  lot = Lot(recall.item, recall.lot)
+  reopened = recall_from_each(edit @loans, lot, grace_ends)
+  @recalled.add(lot)
+  :recalled(reopened)
+}
+
+// Returns the loans that the recall reopens, each with its number of units.
+fn recall_from_each(
+  edit loans: Map<Name, Loan>,
+  lot: Lot,
+  grace_ends: Date,
+) -> List<(Name, Units)> {
+  claim every id, before in old loans {
+    loans.get(id) is some(after)
+      and after.deal == before.deal
+      and after.outstanding >= before.outstanding
+  }
+
+  claim every id, after in loans {
+    (old loans).get(id) is some(before) and marks_lot(before, after, lot)
+  }
+
+  var reopened = List<(Name, Units)>()
+  for id, edit loan in loans {
+    units = loan.recall(lot, grace_ends)
+    if units > 0 { reopened.push((id, units)) }
+  }
+
+  reopened
+}
+
 fn Ledger.forgive(edit self, forgive: Forgive) -> Outcome {
+  claim if fails { identical(self, old self) }
+  claim keeps_debts(old @loans, @loans, :forgive(forgive)), adds_no_loan(old @loans, @loans)
+
   edit loan = @loans.get(forgive.loan) else fail Refusal.unknown_loan(forgive.loan)
   if forgive.by != loan.deal.lender { fail Refusal.only_by(loan.deal.lender) }
   if forgive.units > loan.outstanding {

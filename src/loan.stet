@@ -1,6 +1,6 @@
 // One loan, and the account of its units.
 import time { Date, days_between }
-import ./depot { Count, Name, Units }
+import ./depot { Count, Lot, Name, Units }
 import ./shipment { Goods, Inspection, Shipment }
 
 // What was handed over. It never changes.
@@ -9,8 +9,12 @@ pub data Deal {
   borrower: Name,
   item: Name,
   units: Units,
+  lot: Lot? = none,
   source: Name? = none,  // for an onward loan, the loan that the goods came from
 }
+
+// Units that fall due on one day.
+pub data Installment { units: Units, due: Date }
 
 pub type Loan {
   pub readonly deal: Deal,
@@ -20,6 +24,9 @@ pub type Loan {
   pub readonly forgiven: Count = 0,
   pub readonly shipments: Map<Name, Shipment> = Map(),
   pub readonly lent_onward: Count = 0,
+  // What each recall put back on the debt, oldest first. Whatever settles a loan goes to the units
+  // that are due soonest, so these are the last to go, and the list never needs trimming.
+  reopened: List<Installment> = [],
 }
   // Every borrowed unit is accounted for, once.
   claim @outstanding + @replaced + @forgiven == @deal.units
@@ -44,21 +51,46 @@ spec fn is_fit(shipment: Shipment) -> Bool {
     goods.shelf_life_needed == 0
   }
 
-  (lasts or shipment.accepted_by is not none)
+  not shipment.is_recalled
+    and (lasts or shipment.accepted_by is not none)
     and shipment.settled * rate.sent <= inspection.passed * rate.owed
 }
 
 pub fn Loan.new(take deal: Deal, due: Date) -> Loan { Loan { outstanding: deal.units, deal, due } }
 
 pub spec fn Loan.late(self, today: Date, days: Int) -> Int {
-  if today.day_number() - @due.day_number() >= days { @outstanding } else { 0 }
+  if today.day_number() - @due.day_number() < days { return 0 }
+  in_grace = @reopened.sum(part => if today.day_number() - part.due.day_number() < days {
+    part.units
+  } else {
+    0
+  })
+
+  max(@outstanding - in_grace, 0)
 }
 
 // The outstanding units that fell due at least so many days ago.
 pub fn Loan.units_late(self, today: Date, days: Int) -> Count {
   claim result == @late(today, days)
 
-  if days_between(@due, today) >= days { @outstanding } else { 0 }
+  if days_between(@due, today) < days { return 0 }
+  in_grace =
+    @reopened.sum(part => if days_between(part.due, today) < days { i128(part.units) } else { 0 })
+  Int(max(@outstanding - in_grace, 0))
+}
+
+// When the outstanding units fall due, soonest first.
+pub fn Loan.schedule(self) -> List<Installment> {
+  var latest_first = List<Installment>(), left = @outstanding
+  for part in reverse @reopened {
+    if left == 0 or part.due <= @due { break }
+    units = min(part.units, left)
+    latest_first.push(Installment { units, due: part.due })
+    left -= units
+  }
+
+  if left > 0 { latest_first.push(Installment { units: left, due: @due }) }
+  latest_first.reversed()
 }
 
 // The borrowed units that haven't been lent onward.
@@ -70,10 +102,10 @@ pub fn Loan.lend_onward(edit self, units: Units) {
   @lent_onward += units
 }
 
-pub fn Loan.receive(edit self, id: Name, take goods: Goods) {
+pub fn Loan.receive(edit self, id: Name, take goods: Goods, is_recalled: Bool) {
   proved require not @shipments.has(id)
 
-  @shipments[id] = Shipment { goods }
+  @shipments[id] = Shipment { goods, is_recalled }
 }
 
 pub fn Loan.inspect(edit self, id: Name, inspection: Inspection) {
@@ -101,6 +133,42 @@ fn Loan.settle(edit self, id: Name) {
   @shipments[id].settled = settled
   @outstanding -= settled
   @replaced += settled
+}
+
+// The loan's shipments of this lot have been marked as recalled, and no others have.
+pub spec fn marks_lot(before: Loan, after: Loan, lot: Lot) -> Bool {
+  every id, shipment in after.shipments {
+    before.shipments.get(id) is some(earlier)
+      and shipment.goods == earlier.goods
+      and shipment.is_recalled == (earlier.is_recalled or earlier.goods.lot == lot)
+  }
+}
+
+// Puts back on the debt whatever the lot had settled, and returns how many units that is. They fall
+// due at the end of the grace period, or with the rest of the loan if that's later.
+pub fn Loan.recall(edit self, lot: Lot, grace_ends: Date) -> Count {
+  claim @outstanding == old @outstanding + result and @deal == old @deal
+  claim marks_lot(old self, self, lot)
+
+  // Until the grace period is over, a recall makes the borrower no more overdue, and no less.
+  claim every today: Date {
+    every days: Int {
+      if today <= grace_ends and days >= 1 { @late(today, days) == (old self).late(today, days) }
+    }
+  }
+
+  var units = 0
+  for _, edit shipment in @shipments {
+    if shipment.goods.lot != lot { continue }
+    units += shipment.settled
+    shipment.settled = 0
+    shipment.is_recalled = true
+  }
+
+  @replaced -= units
+  @outstanding += units
+  if units > 0 { @reopened.push(Installment { units, due: grace_ends }) }
+  units
 }
 
 pub fn Loan.forgive(edit self, units: Units) {

@@ -26,8 +26,9 @@ fn loans_section(ledger: Ledger, today: Date) -> Text {
     deal = loan.deal
     counts = [deal.units, loan.replaced, loan.forgiven, loan.outstanding]
     stage = stage_of(loan, ledger.depot.terms, today)
-    names = cells([id, deal.borrower, deal.lender, deal.item, "{loan.due}", wording(stage)])
-    rows.push(names + counts.map(count => "{count}") + [remarks(loan)])
+    due = loan.schedule()[0].due
+    names = cells([id, deal.borrower, deal.lender, deal.item, "{due}", wording(stage)])
+    rows.push(names + counts.map(count => "{count}") + [remarks(ledger, loan)])
   }
 
   headings = [
@@ -50,10 +51,15 @@ fn agencies_section(ledger: Ledger, today: Date) -> Text {
 
 fn wording(stage: Stage) -> Text { stage.name.replace("_", " ") }
 
-fn remarks(loan: Loan) -> Text {
+fn remarks(ledger: Ledger, loan: Loan) -> Text {
   var said = List<Text>()
   if loan.deal.source is some(source) { said.push("from {source}") }
   if loan.lent_onward > 0 { said.push("{loan.lent_onward} lent onward") }
+  if ledger.is_recalled(loan.deal) { said.push("the lot that was lent is recalled") }
+  for part in loan.schedule() {
+    if part.due != loan.due { said.push("{part.units} recalled and due {part.due}") }
+  }
+
   said.join(", ")
 }
 

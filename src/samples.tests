@@ -1,7 +1,7 @@
 // A small depot, and short ways to write its events, that the other tests share.
 import time { Date }
 import ./depot { Count, Depot, Name, Units, read_depot }
-import ./events { Accept, Event, Forgive, Inspect, Lend, LendOnward, Ship }
+import ./events { Accept, Event, Forgive, Inspect, Lend, LendOnward, Recall, Ship }
 import ./ledger { Ledger }
 
 pub const depot_json = """
@@ -43,8 +43,9 @@ pub fn lend(
   units: Units,
   item: Name = "tent",
   due: Date? = none,
+  lot: Name? = none,
 ) -> Event {
-  :loan(Lend { id, lender, borrower, item, units, due })
+  :loan(Lend { id, lender, borrower, item, units, lot, due })
 }
 
 pub fn onward(id: Name, source: Name, borrower: Name, units: Units) -> Event {
@@ -57,13 +58,16 @@ pub fn ship(
   units: Units,
   item: Name = "tent",
   expires: Date? = day(2000),
+  lot: Name = "A",
 ) -> Event {
-  :shipment(Ship { id, loan, item, units, expires })
+  :shipment(Ship { id, loan, item, units, lot, expires })
 }
 
 pub fn inspect(shipment: Name, passed: Count) -> Event { :inspection(Inspect { shipment, passed }) }
 
 pub fn accept(shipment: Name, by: Name) -> Event { :accept(Accept { shipment, by }) }
+
+pub fn recall(lot: Name, item: Name = "tent") -> Event { :recall(Recall { item, lot }) }
 
 pub fn forgive(loan: Name, by: Name, units: Units) -> Event {
   :forgive(Forgive { loan, by, units })

@@ -1,10 +1,10 @@
 // A replacement shipment, and the judgement of whether it's good enough.
 import time { Date, days_between }
-import ./depot { Count, Days, Name, Rate, Units }
+import ./depot { Count, Days, Lot, Name, Rate, Units }
 
 // What was sent, and what the depot asks of it. It never changes.
 pub data Goods {
-  item: Name,
+  lot: Lot,
   units: Units,
   expires: Date?,
   rate: Rate?,  // none if the item can't replace what's owed
@@ -17,10 +17,12 @@ pub data Shipment {
   goods: Goods,
   inspection: Inspection? = none,
   accepted_by: Name? = none,  // who took it despite its short shelf life
-  settled: Count = 0,         // the units of the loan that it replaces
+  is_recalled: Bool = false,
+  settled: Count = 0,  // the units of the loan that it replaces
 }
 
 pub table Verdict     | wording: Str                         | settles: Bool {
+  recalled            | "is from a recalled lot"             | false
   not_equivalent      | "isn't an equivalent item"           | false
   awaiting_inspection | "awaits inspection"                  | false
   failed_inspection   | "failed inspection"                  | false
@@ -36,6 +38,7 @@ fn Goods.last_long_enough(self, on: Date) -> Bool {
 }
 
 pub fn Shipment.verdict(self) -> Verdict {
+  if @is_recalled { return :recalled }
   if @goods.rate is none { return :not_equivalent }
   inspection = @inspection else return :awaiting_inspection
   if inspection.passed == 0 { return :failed_inspection }

@@ -1,0 +1,60 @@
+import ./samples { accept, day, forgive, inspect, ledger_after, lend, onward, recall, ship }
+
+test "a recall reopens what its lot settled, however the lot is typed, and only once" {
+  var ledger = ledger_after([
+    lend("L1", "ana", "bay", 10),
+    ship("S1", "L1", 4, lot: "Lote-Ñ"),
+    ship("S2", "L1", 3, lot: "B"),
+    ship("S3", "L1", 3, "dome", lot: "Lote-Ñ"),
+    inspect("S1", 4),
+    inspect("S2", 3),
+    inspect("S3", 3),
+  ])
+
+  expect ledger.apply(day(1), recall("lote-ñ")) == :recalled([("L1", 4)])
+  expect ledger.apply(day(2), recall("Lote-Ñ")) == :recalled([])
+  expect ledger.apply(day(2), recall("B", "yurt")) fails :unknown_item("yurt")
+  expect ledger.loans["L1"].replaced == 5
+  expect ledger.loans["L1"].schedule() == [Installment { units: 5, due: day(90) }]
+}
+
+test "a recalled lot settles nothing later, even with the lender's consent" {
+  var ledger = ledger_after([
+    lend("L1", "ana", "bay", 10),
+    ship("S1", "L1", 4),
+    ship("S2", "L1", 4, expires: day(1)),
+    inspect("S2", 4),
+    recall("A"),
+  ])
+
+  expect ledger.apply(day(1), inspect("S1", 4)) == :judged("S1", :recalled, 0, 0)
+  expect ledger.apply(day(1), accept("S2", "ana")) fails :nothing_to_accept(:recalled)
+  expect ledger.apply(day(1), ship("S3", "L1", 4)) == :judged("S3", :recalled, 0, 0)
+  expect ledger.loans["L1"].outstanding == 10
+}
+
+test "only the reopened units get a grace period, and the older ones are settled first" {
+  var ledger = ledger_after([lend("L1", "ana", "bay", 10), ship("S1", "L1", 7), inspect("S1", 7)])
+  _ = ledger.apply(day(200), recall("A"))
+  expect ledger.standing("bay", day(200)).stage == :suspended
+  expect ledger.loans["L1"].schedule()
+    == [Installment { units: 3, due: day(90) }, Installment { units: 7, due: day(245) }]
+
+  _ = ledger.apply(day(201), forgive("L1", "ana", 4))
+  expect ledger.loans["L1"].schedule() == [Installment { units: 6, due: day(245) }]
+  expect [245, 246, 275].map(on => ledger.standing("bay", day(on)).stage)
+    == [:on_time, :reminded, :suspended]
+}
+
+test "recalled goods can't be lent, but those already lent are still owed" {
+  var ledger = ledger_after([
+    lend("L1", "ana", "bay", 10, lot: "A"),
+    onward("L2", "L1", "cruz", 4),
+    recall("A"),
+  ])
+
+  request = each(lend("L3", "ana", "bay", 1, lot: "a"), onward("L3", "L2", "ana", 1))
+  expect ledger.apply(day(1), request) fails :lot_recalled
+  expect ledger.loans.all((_, loan) => ledger.is_recalled(loan.deal))
+  expect ledger.loans.values().map(loan => loan.outstanding) == [10, 4]
+}
