@@ -11,6 +11,7 @@ pub type Event =
   | inspection(Inspect)
   | accept(Accept)
   | recall(Recall)
+  | call_in(CallIn)
   | forgive(Forgive)
 
 pub Event is Json { tag = :member("type") }
@@ -41,6 +42,9 @@ pub data Accept { shipment: Name, by: Name }
 // A lot is found to be faulty, wherever it is now.
 pub data Recall { item: Name, lot: Name }
 
+// The lender asks for its goods before they're due.
+pub data CallIn { loan: Name, by: Name }
+
 pub data Forgive { loan: Name, by: Name, units: Units }
 
 // What an event did.
@@ -48,6 +52,7 @@ pub type Outcome =
   | lent(loan: Name, due: Date)
   | judged(shipment: Name, verdict: Verdict, settled: Count, spare: Count)
   | recalled(reopened: List<(Name, Units)>)
+  | called_in(loan: Name, due: Date)
   | forgiven(loan: Name, outstanding: Count)
 
 // Why an event was turned down.
@@ -83,6 +88,7 @@ pub Outcome is Shown {
         debts = reopened.map(((loan, units)) => "{units} of loan {loan}").join(", ")
         "the recall reopens {if reopened.is_empty() { "nothing" } else { debts }}"
       }
+      :called_in(loan, due) => "loan {loan} is called in, due {due}"
       :forgiven(loan, outstanding) => "loan {loan} has {outstanding} outstanding after forgiveness"
     }
   }

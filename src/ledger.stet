@@ -2,7 +2,7 @@
 import time { Date, days_between }
 import ./depot { Depot, Lot, Name, Units }
 import ./events {
-  Accept, Event, Forgive, Inspect, Lend, LendOnward, Outcome, Recall, Refusal, Ship,
+  Accept, CallIn, Event, Forgive, Inspect, Lend, LendOnward, Outcome, Recall, Refusal, Ship,
 }
 import ./loan { Deal, Loan, marks_lot }
 import ./shipment { Goods, Inspection, Shipment }
@@ -34,11 +34,12 @@ spec fn follows_tables(depot: Depot, owed: Name, goods: Goods) -> Bool {
     and goods.rate == depot.rate(owed, goods.lot.item)
 }
 
-// No loan is lost or rewritten, and its debt only falls by an event that may release it.
+// No loan is lost, rewritten or put off, and its debt only falls by an event that may release it.
 spec fn keeps_debts(before: Map<Name, Loan>, after: Map<Name, Loan>, event: Event) -> Bool {
   every id, earlier in before {
     after.get(id) is some(loan)
       and loan.deal == earlier.deal
+      and loan.due <= earlier.due
       and (loan.outstanding >= earlier.outstanding or may_release(event, id, earlier))
   }
 }
@@ -87,6 +88,7 @@ pub fn Ledger.apply(edit self, date: Date, event: Event) -> Outcome fails Refusa
     :inspection(inspect) => @inspect(date, inspect)
     :accept(accept) => @accept(accept)
     :recall(recall) => @recall(date, recall)
+    :call_in(call) => @call_in(date, call)
     :forgive(forgive) => @forgive(forgive)
   }
 
@@ -234,6 +236,12 @@ fn Ledger.recall(edit self, date: Date, recall: Recall) -> Outcome {
 
   lot = Lot(recall.item, recall.lot)
   reopened = recall_from_each(edit @loans, lot, grace_ends)
+  prove every _, loan in @loans {
+    every _, shipment in loan.shipments {
+      shipment.is_recalled == (shipment.goods.lot == lot or @recalled.has(shipment.goods.lot))
+    }
+  }
+
   @recalled.add(lot)
   :recalled(reopened)
 }
@@ -247,6 +255,7 @@ fn recall_from_each(
   claim every id, before in old loans {
     loans.get(id) is some(after)
       and after.deal == before.deal
+      and after.due == before.due
       and after.outstanding >= before.outstanding
   }
 
@@ -261,6 +270,17 @@ fn recall_from_each(
   }
 
   reopened
+}
+
+fn Ledger.call_in(edit self, date: Date, call: CallIn) -> Outcome {
+  claim if fails { identical(self, old self) }
+  claim keeps_debts(old @loans, @loans, :call_in(call)), adds_no_loan(old @loans, @loans)
+
+  edit loan = @loans.get(call.loan) else fail Refusal.unknown_loan(call.loan)
+  if call.by != loan.deal.lender { fail Refusal.only_by(loan.deal.lender) }
+
+  loan.call_in(date, @depot.terms.call_in_days)
+  :called_in(call.loan, loan.due)
 }
 
 fn Ledger.forgive(edit self, forgive: Forgive) -> Outcome {

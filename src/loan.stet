@@ -1,6 +1,6 @@
 // One loan, and the account of its units.
 import time { Date, days_between }
-import ./depot { Count, Lot, Name, Units }
+import ./depot { Count, Days, Lot, Name, Units }
 import ./shipment { Goods, Inspection, Shipment }
 
 // What was handed over. It never changes.
@@ -169,6 +169,15 @@ pub fn Loan.recall(edit self, lot: Lot, grace_ends: Date) -> Count {
   @outstanding += units
   if units > 0 { @reopened.push(Installment { units, due: grace_ends }) }
   units
+}
+
+// Brings the due date forward to the end of the notice. It doesn't shorten a recall's grace period.
+pub fn Loan.call_in(edit self, today: Date, notice: Days) {
+  claim @due.day_number() == min((old @due).day_number(), today.day_number() + notice)
+
+  if days_between(today, @due) > notice {
+    @due = today.plus_days(notice) else panic("a day before the due date is in the calendar")
+  }
 }
 
 pub fn Loan.forgive(edit self, units: Units) {

@@ -1,4 +1,6 @@
-import ./samples { accept, day, forgive, inspect, ledger_after, lend, onward, recall, ship }
+import ./samples {
+  accept, call_in, day, forgive, inspect, ledger_after, lend, onward, recall, ship,
+}
 
 test "a recall reopens what its lot settled, however the lot is typed, and only once" {
   var ledger = ledger_after([
@@ -57,4 +59,27 @@ test "recalled goods can't be lent, but those already lent are still owed" {
   expect ledger.apply(day(1), request) fails :lot_recalled
   expect ledger.loans.all((_, loan) => ledger.is_recalled(loan.deal))
   expect ledger.loans.values().map(loan => loan.outstanding) == [10, 4]
+}
+
+test "a lender can call a loan in with notice, which never puts it off" {
+  var ledger = ledger_after([lend("L1", "ana", "bay", 10), onward("L2", "L1", "cruz", 4)])
+  expect ledger.apply(day(5), call_in("L1", "bay")) fails :only_by("ana")
+  expect ledger.apply(day(5), call_in("L2", "ana")) fails :only_by("bay")
+  expect ledger.apply(day(5), call_in("L9", "ana")) fails :unknown_loan("L9")
+  expect ledger.apply(day(5), call_in("L1", "ana")) == :called_in("L1", day(19))
+  expect ledger.apply(day(30), call_in("L1", "ana")) == :called_in("L1", day(19))
+  expect ledger.loans["L2"].due == day(90)
+}
+
+test "calling a loan in leaves a recall's grace period whole" {
+  ledger = ledger_after([
+    lend("L1", "ana", "bay", 10),
+    ship("S1", "L1", 7),
+    inspect("S1", 7),
+    recall("A"),
+    call_in("L1", "ana"),
+  ])
+
+  expect ledger.loans["L1"].schedule()
+    == [Installment { units: 3, due: day(14) }, Installment { units: 7, due: day(45) }]
 }

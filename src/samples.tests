@@ -1,7 +1,7 @@
 // A small depot, and short ways to write its events, that the other tests share.
 import time { Date }
 import ./depot { Count, Depot, Name, Units, read_depot }
-import ./events { Accept, Event, Forgive, Inspect, Lend, LendOnward, Recall, Ship }
+import ./events { Accept, CallIn, Event, Forgive, Inspect, Lend, LendOnward, Recall, Ship }
 import ./ledger { Ledger }
 
 pub const depot_json = """
@@ -68,6 +68,8 @@ pub fn inspect(shipment: Name, passed: Count) -> Event { :inspection(Inspect { s
 pub fn accept(shipment: Name, by: Name) -> Event { :accept(Accept { shipment, by }) }
 
 pub fn recall(lot: Name, item: Name = "tent") -> Event { :recall(Recall { item, lot }) }
+
+pub fn call_in(loan: Name, by: Name) -> Event { :call_in(CallIn { loan, by }) }
 
 pub fn forgive(loan: Name, by: Name, units: Units) -> Event {
   :forgive(Forgive { loan, by, units })
