@@ -12,6 +12,9 @@ pub type Event =
   | accept(Accept)
   | recall(Recall)
   | call_in(CallIn)
+  | offset(Propose)
+  | consent(Answer)
+  | withdraw(Answer)
   | forgive(Forgive)
 
 pub Event is Json { tag = :member("type") }
@@ -45,6 +48,22 @@ pub data Recall { item: Name, lot: Name }
 // The lender asks for its goods before they're due.
 pub data CallIn { loan: Name, by: Name }
 
+// One of two agencies offers to cancel `units` of one loan against `against_units` of another that
+// runs the other way.
+pub data Propose {
+  id: Name,
+  by: Name,
+  loan: Name,
+  units: Units,
+  against: Name,
+  against_units: Units,
+}
+
+// The other agency consents to an offer, or either one withdraws from it.
+pub data Answer { offset: Name, by: Name }
+
+pub type OfferState = open | agreed | withdrawn
+
 pub data Forgive { loan: Name, by: Name, units: Units }
 
 // What an event did.
@@ -53,6 +72,8 @@ pub type Outcome =
   | judged(shipment: Name, verdict: Verdict, settled: Count, spare: Count)
   | recalled(reopened: List<(Name, Units)>)
   | called_in(loan: Name, due: Date)
+  | proposed(offset: Name, awaits: Name)
+  | offer_closed(offset: Name, state: OfferState)
   | forgiven(loan: Name, outstanding: Count)
 
 // Why an event was turned down.
@@ -63,6 +84,7 @@ pub type Refusal =
   | unknown_item(Name)
   | unknown_loan(Name)
   | unknown_shipment(Name)
+  | unknown_offset(Name)
   | lends_to_itself
   | due_out_of_range(loan_days: Int)
   | past_end_of_calendar
@@ -73,6 +95,10 @@ pub type Refusal =
   | already_inspected
   | more_than_shipped(Units)
   | nothing_to_accept(Verdict)
+  | not_mutual
+  | uneven_offset
+  | not_open(OfferState)
+  | not_a_party(Name)
   | only_by(Name)
   | more_than_outstanding(loan: Name, outstanding: Count)
 
@@ -89,6 +115,8 @@ pub Outcome is Shown {
         "the recall reopens {if reopened.is_empty() { "nothing" } else { debts }}"
       }
       :called_in(loan, due) => "loan {loan} is called in, due {due}"
+      :proposed(offset, awaits) => "offset {offset} awaits the consent of {awaits}"
+      :offer_closed(offset, state) => "offset {offset} is {state.name}"
       :forgiven(loan, outstanding) => "loan {loan} has {outstanding} outstanding after forgiveness"
     }
   }
@@ -103,6 +131,7 @@ pub Refusal is Shown {
       :unknown_item(name) => "there's no item {name}"
       :unknown_loan(id) => "there's no loan {id}"
       :unknown_shipment(id) => "there's no shipment {id}"
+      :unknown_offset(id) => "there's no offset {id}"
       :lends_to_itself => "an agency can't lend to itself"
       :due_out_of_range(days) => "a loan must fall due within {days.with_noun("day")} of its date"
       :past_end_of_calendar => "it would fall due after the year 9999"
@@ -113,6 +142,10 @@ pub Refusal is Shown {
       :already_inspected => "the shipment has already been inspected"
       :more_than_shipped(units) => "the shipment has only {units.with_noun("unit")}"
       :nothing_to_accept(verdict) => "there's nothing to accept, as the shipment {verdict.wording}"
+      :not_mutual => "those loans aren't two agencies' debts to each other"
+      :uneven_offset => "those goods aren't exactly equivalent"
+      :not_open(state) => "the offset is already {state.name}"
+      :not_a_party(agency) => "{agency} isn't a party to those loans"
       :only_by(agency) => "only {agency} can do that"
       :more_than_outstanding(loan, outstanding) => "loan {loan} has only {outstanding} outstanding"
     }

@@ -2,9 +2,11 @@
 import time { Date, days_between }
 import ./depot { Depot, Lot, Name, Units }
 import ./events {
-  Accept, CallIn, Event, Forgive, Inspect, Lend, LendOnward, Outcome, Recall, Refusal, Ship,
+  Accept, Answer, CallIn, Event, Forgive, Inspect, Lend, LendOnward, Outcome, Propose, Recall,
+  Refusal, Ship,
 }
 import ./loan { Deal, Loan, marks_lot }
+import ./offset { Offer, check_proposal, other_party }
 import ./shipment { Goods, Inspection, Shipment }
 import ./standing { Standing, allowed_limit, assess, is_late, value_owed }
 
@@ -13,6 +15,7 @@ pub type Ledger {
   pub readonly loans: Map<Name, Loan> = Map(),
   pub readonly latest: Date? = none,  // the date of the last event
   pub readonly recalled: Set<Lot> = Set(),
+  pub readonly offers: Map<Name, Offer> = Map(),
   loan_of_shipment: Map<Name, Name> = Map(),
 }
   claim every _, loan in @loans {
@@ -34,23 +37,52 @@ spec fn follows_tables(depot: Depot, owed: Name, goods: Goods) -> Bool {
     and goods.rate == depot.rate(owed, goods.lot.item)
 }
 
+spec fn keeps_record(before: Ledger, after: Ledger, event: Event) -> Bool {
+  identical(after.depot, before.depot)
+    and keeps_debts(before, after, event)
+    and keeps_offers(before, after, event)
+    and every lot in before.recalled { after.recalled.has(lot) }
+}
+
 // No loan is lost, rewritten or put off, and its debt only falls by an event that may release it.
-spec fn keeps_debts(before: Map<Name, Loan>, after: Map<Name, Loan>, event: Event) -> Bool {
-  every id, earlier in before {
-    after.get(id) is some(loan)
+spec fn keeps_debts(before: Ledger, after: Ledger, event: Event) -> Bool {
+  every id, earlier in before.loans {
+    after.loans.get(id) is some(loan)
       and loan.deal == earlier.deal
       and loan.due <= earlier.due
-      and (loan.outstanding >= earlier.outstanding or may_release(event, id, earlier))
+      and (loan.outstanding >= earlier.outstanding or may_release(before, event, id, earlier, loan))
   }
 }
 
 // Lending onward isn't here, and nor is anything that happens to another loan.
-spec fn may_release(event: Event, id: Name, loan: Loan) -> Bool {
+spec fn may_release(ledger: Ledger, event: Event, id: Name, before: Loan, after: Loan) -> Bool {
+  deal = before.deal
+  released = before.outstanding - after.outstanding
   match event {
-    :inspection(inspect) => loan.shipments.has(inspect.shipment)
-    :accept(accept) => loan.shipments.has(accept.shipment) and accept.by == loan.deal.lender
-    :forgive(forgive) => forgive.loan == id and forgive.by == loan.deal.lender
+    :inspection(inspect) =>
+      before.shipments.has(inspect.shipment) and after.replaced == before.replaced + released
+    :accept(accept) => before.shipments.has(accept.shipment)
+      and accept.by == deal.lender
+      and after.replaced == before.replaced + released
+    :forgive(forgive) =>
+      forgive.loan == id and forgive.by == deal.lender and forgive.units == released
+    :consent(answer) => {
+      offer = ledger.offers.get(answer.offset) else return false
+      proposal = offer.proposal
+      offer.state == :open
+        and ((proposal.by == deal.lender and answer.by == deal.borrower)
+          or (proposal.by == deal.borrower and answer.by == deal.lender))
+        and ((proposal.loan == id and proposal.units == released)
+          or (proposal.against == id and proposal.against_units == released))
+    }
     else => false
+  }
+}
+
+// An offer is only open as its proposer made it, and never opens again once it's closed.
+spec fn keeps_offers(before: Ledger, after: Ledger, event: Event) -> Bool {
+  every id, offer in after.offers {
+    offer.state != :open or before.offers.get(id) == offer or event == :offset(offer.proposal)
   }
 }
 
@@ -77,7 +109,7 @@ pub fn Ledger.new(take depot: Depot) -> Ledger { Ledger { depot } }
 pub fn Ledger.apply(edit self, date: Date, event: Event) -> Outcome fails Refusal {
   claim if fails { identical(self, old self) }
 
-  claim keeps_debts(old @loans, @loans, event)
+  claim keeps_record(old self, self, event)
   claim lends_within_limits(old self, @loans, date)
 
   @check_date(date)
@@ -89,6 +121,9 @@ pub fn Ledger.apply(edit self, date: Date, event: Event) -> Outcome fails Refusa
     :accept(accept) => @accept(accept)
     :recall(recall) => @recall(date, recall)
     :call_in(call) => @call_in(date, call)
+    :offset(proposal) => @propose(proposal)
+    :consent(answer) => @consent(answer)
+    :withdraw(answer) => @withdraw(answer)
     :forgive(forgive) => @forgive(forgive)
   }
 
@@ -113,7 +148,7 @@ pub fn Ledger.is_recalled(self, deal: Deal) -> Bool { deal.lot is some(lot) and 
 
 fn Ledger.lend(edit self, date: Date, lend: Lend) -> Outcome {
   claim if fails { identical(self, old self) }
-  claim keeps_debts(old @loans, @loans, :loan(lend)), lends_within_limits(old self, @loans, date)
+  claim keeps_record(old self, self, :loan(lend)), lends_within_limits(old self, @loans, date)
 
   deal = Deal {
     lender: lend.lender,
@@ -131,8 +166,7 @@ fn Ledger.lend(edit self, date: Date, lend: Lend) -> Outcome {
 // An onward loan is a debt of its own, to the agency that passed the goods on.
 fn Ledger.lend_onward(edit self, date: Date, onward: LendOnward) -> Outcome {
   claim if fails { identical(self, old self) }
-  claim keeps_debts(old @loans, @loans, :onward(onward)),
-    lends_within_limits(old self, @loans, date)
+  claim keeps_record(old self, self, :onward(onward)), lends_within_limits(old self, @loans, date)
 
   source = @loans.get(onward.source) else fail Refusal.unknown_loan(onward.source)
   if onward.units > source.held() { fail Refusal.more_than_held(onward.source, source.held()) }
@@ -175,7 +209,7 @@ fn Ledger.approve(self, date: Date, id: Name, deal: Deal, asked_due: Date?) -> L
 
 fn Ledger.ship(edit self, ship: Ship) -> Outcome {
   claim if fails { identical(self, old self) }
-  claim keeps_debts(old @loans, @loans, :shipment(ship)), adds_no_loan(old @loans, @loans)
+  claim keeps_record(old self, self, :shipment(ship)), adds_no_loan(old @loans, @loans)
 
   if @loan_of_shipment.has(ship.id) { fail Refusal.id_taken(ship.id) }
   edit loan = @loans.get(ship.loan) else fail Refusal.unknown_loan(ship.loan)
@@ -197,7 +231,7 @@ fn Ledger.ship(edit self, ship: Ship) -> Outcome {
 
 fn Ledger.inspect(edit self, date: Date, inspect: Inspect) -> Outcome {
   claim if fails { identical(self, old self) }
-  claim keeps_debts(old @loans, @loans, :inspection(inspect)), adds_no_loan(old @loans, @loans)
+  claim keeps_record(old self, self, :inspection(inspect)), adds_no_loan(old @loans, @loans)
 
   id = inspect.shipment
   edit loan = @loans[@loan_of_shipment.get(id) else fail Refusal.unknown_shipment(id)]
@@ -211,7 +245,7 @@ fn Ledger.inspect(edit self, date: Date, inspect: Inspect) -> Outcome {
 
 fn Ledger.accept(edit self, accept: Accept) -> Outcome {
   claim if fails { identical(self, old self) }
-  claim keeps_debts(old @loans, @loans, :accept(accept)), adds_no_loan(old @loans, @loans)
+  claim keeps_record(old self, self, :accept(accept)), adds_no_loan(old @loans, @loans)
 
   id = accept.shipment
   edit loan = @loans[@loan_of_shipment.get(id) else fail Refusal.unknown_shipment(id)]
@@ -229,7 +263,7 @@ fn judgement(id: Name, shipment: Shipment) -> Outcome {
 
 fn Ledger.recall(edit self, date: Date, recall: Recall) -> Outcome {
   claim if fails { identical(self, old self) }
-  claim keeps_debts(old @loans, @loans, :recall(recall)), adds_no_loan(old @loans, @loans)
+  claim keeps_record(old self, self, :recall(recall)), adds_no_loan(old @loans, @loans)
 
   if not @depot.items.has(recall.item) { fail Refusal.unknown_item(recall.item) }
   grace_ends = date.plus_days(@depot.terms.recall_grace_days) else fail Refusal.past_end_of_calendar
@@ -274,7 +308,7 @@ fn recall_from_each(
 
 fn Ledger.call_in(edit self, date: Date, call: CallIn) -> Outcome {
   claim if fails { identical(self, old self) }
-  claim keeps_debts(old @loans, @loans, :call_in(call)), adds_no_loan(old @loans, @loans)
+  claim keeps_record(old self, self, :call_in(call)), adds_no_loan(old @loans, @loans)
 
   edit loan = @loans.get(call.loan) else fail Refusal.unknown_loan(call.loan)
   if call.by != loan.deal.lender { fail Refusal.only_by(loan.deal.lender) }
@@ -283,9 +317,60 @@ fn Ledger.call_in(edit self, date: Date, call: CallIn) -> Outcome {
   :called_in(call.loan, loan.due)
 }
 
+// An offer holds nothing back, so its debts can still be settled in other ways.
+fn Ledger.propose(edit self, proposal: Propose) -> Outcome {
+  claim if fails { identical(self, old self) }
+  claim keeps_record(old self, self, :offset(proposal)), adds_no_loan(old @loans, @loans)
+
+  if @offers.has(proposal.id) { fail Refusal.id_taken(proposal.id) }
+  awaits = check_proposal(@depot, @loans, proposal)
+  @offers[proposal.id] = Offer { proposal }
+  :proposed(proposal.id, awaits)
+}
+
+fn Ledger.consent(edit self, answer: Answer) -> Outcome {
+  claim if fails { identical(self, old self) }
+  claim keeps_record(old self, self, :consent(answer)), adds_no_loan(old @loans, @loans)
+
+  // Both debts are canceled or neither is, and the offer can't be used again.
+  claim if succeeds {
+    offer = @offers[answer.offset]
+    proposal = offer.proposal
+    offer.state == :agreed
+      and @loans[proposal.loan].offset == (old @loans)[proposal.loan].offset + proposal.units
+      and @loans[proposal.against].offset
+        == (old @loans)[proposal.against].offset + proposal.against_units
+  }
+
+  proposal = @open_proposal(answer.offset)
+  awaits = check_proposal(@depot, @loans, proposal)
+  if answer.by != awaits { fail Refusal.only_by(awaits) }
+
+  @loans[proposal.loan].set_off(proposal.units)
+  @loans[proposal.against].set_off(proposal.against_units)
+  @offers[answer.offset].state = :agreed
+  :offer_closed(answer.offset, :agreed)
+}
+
+fn Ledger.withdraw(edit self, answer: Answer) -> Outcome {
+  claim if fails { identical(self, old self) }
+  claim keeps_record(old self, self, :withdraw(answer)), adds_no_loan(old @loans, @loans)
+  claim if succeeds { @offers[answer.offset].state == :withdrawn }
+
+  _ = other_party(@loans[@open_proposal(answer.offset).loan], answer.by)
+  @offers[answer.offset].state = :withdrawn
+  :offer_closed(answer.offset, :withdrawn)
+}
+
+fn Ledger.open_proposal(self, id: Name) -> Propose {
+  offer = @offers.get(id) else fail Refusal.unknown_offset(id)
+  if offer.state != :open { fail Refusal.not_open(offer.state) }
+  offer.proposal
+}
+
 fn Ledger.forgive(edit self, forgive: Forgive) -> Outcome {
   claim if fails { identical(self, old self) }
-  claim keeps_debts(old @loans, @loans, :forgive(forgive)), adds_no_loan(old @loans, @loans)
+  claim keeps_record(old self, self, :forgive(forgive)), adds_no_loan(old @loans, @loans)
 
   edit loan = @loans.get(forgive.loan) else fail Refusal.unknown_loan(forgive.loan)
   if forgive.by != loan.deal.lender { fail Refusal.only_by(loan.deal.lender) }

@@ -21,6 +21,7 @@ pub type Loan {
   pub readonly due: Date,
   pub readonly outstanding: Count,
   pub readonly replaced: Count = 0,
+  pub readonly offset: Count = 0,
   pub readonly forgiven: Count = 0,
   pub readonly shipments: Map<Name, Shipment> = Map(),
   pub readonly lent_onward: Count = 0,
@@ -29,8 +30,9 @@ pub type Loan {
   reopened: List<Installment> = [],
 }
   // Every borrowed unit is accounted for, once.
-  claim @outstanding + @replaced + @forgiven == @deal.units
+  claim @outstanding + @replaced + @offset + @forgiven == @deal.units
   claim @lent_onward <= @deal.units
+  claim @deal.lender != @deal.borrower
 
   // Each replaced unit is backed by a shipment that's fit to replace it.
   claim @replaced == @shipments.values().sum(shipment => shipment.settled)
@@ -56,7 +58,11 @@ spec fn is_fit(shipment: Shipment) -> Bool {
     and shipment.settled * rate.sent <= inspection.passed * rate.owed
 }
 
-pub fn Loan.new(take deal: Deal, due: Date) -> Loan { Loan { outstanding: deal.units, deal, due } }
+pub fn Loan.new(take deal: Deal, due: Date) -> Loan {
+  proved require deal.lender != deal.borrower
+
+  Loan { outstanding: deal.units, deal, due }
+}
 
 pub spec fn Loan.late(self, today: Date, days: Int) -> Int {
   if today.day_number() - @due.day_number() < days { return 0 }
@@ -178,6 +184,13 @@ pub fn Loan.call_in(edit self, today: Date, notice: Days) {
   if days_between(today, @due) > notice {
     @due = today.plus_days(notice) else panic("a day before the due date is in the calendar")
   }
+}
+
+pub fn Loan.set_off(edit self, units: Units) {
+  proved require units <= @outstanding
+
+  @outstanding -= units
+  @offset += units
 }
 
 pub fn Loan.forgive(edit self, units: Units) {

@@ -24,7 +24,7 @@ fn loans_section(ledger: Ledger, today: Date) -> Text {
   for id, loan in ledger.loans {
     if loan.outstanding == 0 { continue }
     deal = loan.deal
-    counts = [deal.units, loan.replaced, loan.forgiven, loan.outstanding]
+    counts = [deal.units, loan.replaced, loan.offset, loan.forgiven, loan.outstanding]
     stage = stage_of(loan, ledger.depot.terms, today)
     due = loan.schedule()[0].due
     names = cells([id, deal.borrower, deal.lender, deal.item, "{due}", wording(stage)])
@@ -32,10 +32,10 @@ fn loans_section(ledger: Ledger, today: Date) -> Text {
   }
 
   headings = [
-    "loan", "borrower", "lender", "item", "due", "stage", "lent", "replaced", "forgiven", "owed",
-    "",
+    "loan", "borrower", "lender", "item", "due", "stage", "lent", "replaced", "offset", "forgiven",
+    "owed", "",
   ]
-  section("Open loans", headings, [6, 7, 8, 9], rows)
+  section("Open loans", headings, [6, 7, 8, 9, 10], rows)
 }
 
 fn agencies_section(ledger: Ledger, today: Date) -> Text {

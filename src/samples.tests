@@ -1,7 +1,9 @@
 // A small depot, and short ways to write its events, that the other tests share.
 import time { Date }
 import ./depot { Count, Depot, Name, Units, read_depot }
-import ./events { Accept, CallIn, Event, Forgive, Inspect, Lend, LendOnward, Recall, Ship }
+import ./events {
+  Accept, Answer, CallIn, Event, Forgive, Inspect, Lend, LendOnward, Propose, Recall, Ship,
+}
 import ./ledger { Ledger }
 
 pub const depot_json = """
@@ -70,6 +72,21 @@ pub fn accept(shipment: Name, by: Name) -> Event { :accept(Accept { shipment, by
 pub fn recall(lot: Name, item: Name = "tent") -> Event { :recall(Recall { item, lot }) }
 
 pub fn call_in(loan: Name, by: Name) -> Event { :call_in(CallIn { loan, by }) }
+
+pub fn propose(
+  id: Name,
+  by: Name,
+  loan: Name,
+  units: Units,
+  against: Name,
+  against_units: Units,
+) -> Event {
+  :offset(Propose { id, by, loan, units, against, against_units })
+}
+
+pub fn consent(offset: Name, by: Name) -> Event { :consent(Answer { offset, by }) }
+
+pub fn withdraw(offset: Name, by: Name) -> Event { :withdraw(Answer { offset, by }) }
 
 pub fn forgive(loan: Name, by: Name, units: Units) -> Event {
   :forgive(Forgive { loan, by, units })

@@ -1,0 +1,48 @@
+// Offers to cancel two agencies' debts to each other.
+import ./depot { Depot, Name, Units }
+import ./events { OfferState, Propose, Refusal }
+import ./loan { Loan }
+
+pub data Offer { proposal: Propose, state: OfferState = :open }
+
+// Returns the agency that has to consent, or fails if the debts can't be offset as they now stand.
+pub fn check_proposal(depot: Depot, loans: Map<Name, Loan>, proposal: Propose) -> Name {
+  loan = loans.get(proposal.loan) else fail Refusal.unknown_loan(proposal.loan)
+  against = loans.get(proposal.against) else fail Refusal.unknown_loan(proposal.against)
+  if not are_mutual(loan, against) { fail Refusal.not_mutual }
+  other = other_party(loan, proposal.by)
+
+  if not is_even(depot, loan.deal.item, proposal.units, against.deal.item, proposal.against_units)
+      and not is_even(
+        depot, against.deal.item, proposal.against_units, loan.deal.item, proposal.units,
+      ) {
+    fail Refusal.uneven_offset
+  }
+
+  if proposal.units > loan.outstanding {
+    fail Refusal.more_than_outstanding(proposal.loan, loan.outstanding)
+  }
+
+  if proposal.against_units > against.outstanding {
+    fail Refusal.more_than_outstanding(proposal.against, against.outstanding)
+  }
+
+  other
+}
+
+// Fails if the agency is neither the loan's lender nor its borrower.
+pub fn other_party(loan: Loan, agency: Name) -> Name {
+  if agency == loan.deal.lender { return loan.deal.borrower }
+  if agency == loan.deal.borrower { return loan.deal.lender }
+  fail Refusal.not_a_party(agency)
+}
+
+pub fn are_mutual(a: Loan, b: Loan) -> Bool {
+  a.deal.lender == b.deal.borrower and a.deal.borrower == b.deal.lender
+}
+
+// Whether the goods `sent` would replace exactly the goods `owed`, with nothing rounded away.
+fn is_even(depot: Depot, owed: Name, owed_units: Units, sent: Name, sent_units: Units) -> Bool {
+  depot.rate(owed, sent) is some(rate)
+    and i128(sent_units) * rate.owed == i128(owed_units) * rate.sent
+}
