@@ -99,6 +99,13 @@ pub fn Loan.schedule(self) -> List<Installment> {
   latest_first.reversed()
 }
 
+// The shipments that may yet settle some of the debt, once they're inspected or accepted.
+pub fn Loan.waiting_shipments(self) -> List<Name> {
+  if @outstanding == 0 { return [] }
+  @shipments.keys()
+    .filter(id => @shipments[id].verdict() is :awaiting_inspection | :short_shelf_life)
+}
+
 // The borrowed units that haven't been lent onward.
 pub fn Loan.held(self) -> Count { @deal.units - @lent_onward }
 

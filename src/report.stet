@@ -2,14 +2,24 @@
 import time { Date }
 import unicode
 import ./debts { outstanding_goods }
+import ./depot { Name }
 import ./ledger { Ledger }
 import ./loan { Loan }
+import ./offset { other_party }
+import ./remedy { remedies }
 import ./standing { Stage, stage_of }
 
 pub fn report(ledger: Ledger, today: Date) -> Text {
   ledger.check_date(today)
-  sections = [goods_section(ledger), loans_section(ledger, today), agencies_section(ledger, today)]
-  "Borrowed relief stock on {today}\n{sections.join("")}"
+  sections = [
+    goods_section(ledger),
+    loans_section(ledger, today),
+    waiting_section(ledger),
+    agencies_section(ledger, today),
+  ]
+  suspensions =
+    ledger.depot.agencies.keys().map(agency => suspension_section(ledger, agency, today))
+  "Borrowed relief stock on {today}\n{sections.join("")}{suspensions.join("")}"
 }
 
 fn goods_section(ledger: Ledger) -> Text {
@@ -38,6 +48,29 @@ fn loans_section(ledger: Ledger, today: Date) -> Text {
   section("Open loans", headings, [6, 7, 8, 9, 10], rows)
 }
 
+fn waiting_section(ledger: Ledger) -> Text {
+  var lines = ""
+  for loan_id, loan in ledger.loans {
+    for id in loan.waiting_shipments() {
+      lines.add("  shipment {id} for loan {loan_id} {waits_for(loan, id)}\n")
+    }
+  }
+
+  for id, offer in ledger.offers {
+    if offer.state != :open { continue }
+    awaits = other_party(ledger.loans[offer.proposal.loan], offer.proposal.by)
+    lines.add("  offset {id} awaits the consent of {awaits}\n")
+  }
+
+  if lines.is_empty() { "" } else { "\nWaiting for a decision\n{lines}" }
+}
+
+fn waits_for(loan: Loan, shipment: Name) -> Text {
+  verdict = loan.shipments[shipment].verdict()
+  unless = if verdict == :short_shelf_life { ", unless {loan.deal.lender} accepts it" } else { "" }
+  "{verdict.wording}{unless}"
+}
+
 fn agencies_section(ledger: Ledger, today: Date) -> Text {
   var rows = List<List<Text>>()
   for agency, _ in ledger.depot.agencies {
@@ -47,6 +80,36 @@ fn agencies_section(ledger: Ledger, today: Date) -> Text {
   }
 
   section("Borrowing limits", ["agency", "stage", "limit", "owes", "may borrow"], [2, 3, 4], rows)
+}
+
+fn suspension_section(ledger: Ledger, agency: Name, today: Date) -> Text {
+  var lines = ""
+  for remedy in remedies(ledger, agency, today) {
+    loan = ledger.loans[remedy.loan]
+    lines.add("  Clear {remedy.units} {loan.deal.item} of loan {remedy.loan}, by any mix of:\n")
+    for goods in remedy.replacements {
+      days = goods.shelf_life_days.with_noun("day")
+      shelf_life = if goods.shelf_life_days > 0 {
+        ", with {days} of shelf life at inspection"
+      } else {
+        ""
+      }
+
+      lines.add("    shipping {goods.units} {goods.item}{shelf_life}\n")
+    }
+
+    for id in remedy.waiting {
+      lines.add("    shipment {id}, which {waits_for(loan, id)}\n")
+    }
+
+    if remedy.offset is some(swap) {
+      lines.add("    offsetting {swap.units} against {swap.against_units} of loan {swap.against}\n")
+    }
+
+    lines.add("    forgiveness from {loan.deal.lender}\n")
+  }
+
+  if lines.is_empty() { "" } else { "\nTo lift the suspension of {agency}\n{lines}" }
 }
 
 fn wording(stage: Stage) -> Text { stage.name.replace("_", " ") }

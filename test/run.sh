@@ -20,9 +20,12 @@ expect_text() {
 
 example=$(dirname "$0")/../example
 
-echo '{"date":"2027-01-01","type":"loan","id":"L1","lender":"Refugio","borrower":"Istmo Aid","item":"dome tent","units":7}' > journal
-expect_exit 0 "$PROGRAM" "$example/depot.json" journal --on 2027-01-01
-expect_text out 'Istmo Aid  Refugio  dome tent      7'
+expect_exit 0 "$PROGRAM" "$example/depot.json" "$example/journal.jsonl" --on 2026-10-01
+diff "$(dirname "$0")/example.out" out
+
+expect_exit 0 "$PROGRAM" "$example/depot.json" "$example/journal.jsonl" --on 2026-10-01 --history
+expect_text out 'line 5: shipment S1 is good: it settles 60, with 1 to spare'
+expect_text out 'line 14: the recall reopens 2000 of loan L2'
 
 # With no --on, the report is for today in Panama.
 : > empty

@@ -1,0 +1,99 @@
+// What would lift a suspension.
+import time { Date }
+import ./depot { Days, Depot, Name, Rate, Units }
+import ./ledger { Ledger }
+import ./loan { Loan }
+import ./offset { are_mutual }
+
+// The part of one loan that keeps its borrower suspended, and the ways to clear it. The lender can
+// always forgive it too, and the ways can be mixed.
+pub data Remedy {
+  loan: Name,
+  units: Units,
+  replacements: List<Replacement>,  // any one of these would clear it all
+  waiting: List<Name>,  // shipments that await an inspection, or the lender's acceptance
+  offset: Swap?,  // the offset that would clear the most of it
+}
+
+pub data Replacement { item: Name, units: i128, shelf_life_days: Days }
+pub data Swap { units: Units, against: Name, against_units: Units }
+
+// All that the agency has to clear to be free of suspension on that day. It's empty if the agency
+// isn't suspended.
+pub fn remedies(ledger: Ledger, agency: Name, today: Date) -> List<Remedy> {
+  if ledger.standing(agency, today).stage != :suspended { return [] }
+
+  credits = ledger.loans.filter_map((id, loan) => {
+    if loan.deal.lender == agency and loan.outstanding > 0 { some((id, loan)) } else { none }
+  })
+
+  suspending_units(ledger, agency, today).map((id, units) => {
+    loan = ledger.loans[id]
+    Remedy {
+      loan: id,
+      units,
+      replacements: replacements(ledger.depot, loan.deal.item, units),
+      waiting: loan.waiting_shipments(),
+      offset: best_swap(ledger.depot, loan, units, credits),
+    }
+  })
+}
+
+// For each of the agency's loans, the units that are late enough to suspend it.
+fn suspending_units(ledger: Ledger, agency: Name, today: Date) -> Map<Name, Units> {
+  claim every id, _ in result { ledger.loans.has(id) }
+  claim every id, loan in ledger.loans {
+    late = loan.late(today, ledger.depot.terms.suspend_after_days)
+    (result.get(id) else 0) == if loan.deal.borrower == agency { late } else { 0 }
+  }
+
+  days = ledger.depot.terms.suspend_after_days
+  var found = Map<Name, Units>()
+  for id, loan in ledger.loans {
+    if loan.deal.borrower != agency { continue }
+    units = loan.units_late(today, days)
+    if units > 0 { found[id] = units }
+  }
+
+  found
+}
+
+fn replacements(depot: Depot, owed: Name, units: Units) -> List<Replacement> {
+  substitutes = depot.equivalences.filter(row => row.owed == owed).map(row => row.sent)
+  ([owed] + substitutes).map(item => {
+    rate = depot.rate(owed, item) else panic("it's the item itself, or in the table")
+    Replacement {
+      item,
+      units: rate.needed_for(units),
+      shelf_life_days: depot.shelf_life_needed(owed, item),
+    }
+  })
+}
+
+fn best_swap(depot: Depot, loan: Loan, needed: Units, credits: [(Name, Loan)]) -> Swap? {
+  var best: Swap? = none
+  for (id, credit) in credits {
+    if not are_mutual(loan, credit) { continue }
+    forward = depot.rate(loan.deal.item, credit.deal.item)
+    backward = depot.rate(credit.deal.item, loan.deal.item)
+      .map(rate => Rate { sent: rate.owed, owed: rate.sent })
+    for row in [forward, backward] {
+      swap = swap_at(row else continue, loan, needed, id, credit) else continue
+      if swap.units >= needed { return swap }
+      if swap.units > (best?.units else 0) { best = swap }
+    }
+  }
+
+  best
+}
+
+// An offset has to be exact, so it goes in whole steps of the rate in its lowest terms.
+fn swap_at(rate: Rate, loan: Loan, needed: Units, against: Name, credit: Loan) -> Swap? {
+  common = rate.owed.gcd(rate.sent)
+  step = rate.owed / common
+  against_step = rate.sent / common
+  steps =
+    min(needed.ceil_div(step), min(loan.outstanding / step, credit.outstanding / against_step))
+  if steps == 0 { return none }
+  Swap { units: steps * step, against, against_units: steps * against_step }
+}
