@@ -1,0 +1,140 @@
+// Long random histories, in which the ledger has to agree with the model after every event.
+import random { Rng }
+import ./depot { Name }
+import ./events { Event }
+import ./ledger { Ledger }
+import ./model { Model, day_of }
+import ./remedy { remedies }
+import ./report { report }
+import ./samples {
+  accept, call_in, consent, day, forgive, inspect, ledger_after, lend, onward, propose, recall,
+  ship, withdraw,
+}
+
+const agencies: List<Name> = ["ana", "bay", "cruz"]
+const items: List<Name> = ["tent", "tent", "tent", "dome", "blanket"]
+const lots: List<Name> = ["A", "a", "B", "C", "D", "E", "F", "G"]
+
+fn pick(edit rng: Rng, names: [Name]) -> Name { names[rng.below(names.size)] }
+
+// One of the last few ids that were used, or else the next one, which doesn't exist yet.
+fn recent(edit rng: Rng, prefix: Str, used: Int) -> Name { "{prefix}{max(used - rng.below(6), 0)}" }
+
+fn random_event(edit rng: Rng, model: Model, today: Int) -> Event {
+  (by, other) = (pick(edit rng, agencies), pick(edit rng, agencies))
+  (item, lot, units) = (pick(edit rng, items), pick(edit rng, lots), 1 + rng.below(12))
+  loan = "L{rng.below(model.debts.size + 1)}"
+  shipment = recent(edit rng, "S", model.parcels.size)
+  offset = recent(edit rng, "O", model.offers.size)
+  match rng.below(40) {
+    0..=3 =>
+      lend("L{model.debts.size}", by, other, units, item, day(today - 1 + rng.below(93)), lot)
+    4 => lend(loan, by, other, units * 3, item)
+    5..=6 => onward("L{model.debts.size}", loan, other, units)
+    7..=13 => {
+      life = [-1, 0, 181, 365, 366, 370, 900, 900, 900][rng.below(9)]
+      expires = if rng.below(9) == 0 { none } else { some(day(today + life)) }
+      ship("S{model.parcels.size}", loan, units, item, expires, lot)
+    }
+    14..=20 => inspect(shipment, rng.below(8))
+    21..=24 => accept(shipment, by)
+    25 => recall(lot, item)
+    26 => call_in(loan, by)
+    27..=33 => {
+      against = "L{rng.below(model.debts.size + 1)}"
+      (given, taken) = [(1, 1), (2, 2), (2, 3), (3, 2)][rng.below(4)]
+      propose("O{model.offers.size}", by, loan, given, against, taken)
+    }
+    34..=36 => consent(offset, by)
+    37 => withdraw(offset, by)
+    else => forgive(loan, by, units)
+  }
+}
+
+fn expect_agreement(ledger: Ledger, model: Model, today: Int) {
+  expect ledger.loans.keys() == model.debts.keys()
+  for id, loan in ledger.loans {
+    debt = model.debts[id]
+    expect loan.schedule().flat_map(part => List.filled(part.units, day_of(part.due)))
+      == debt.due_days()
+    expect loan.outstanding == debt.due_days().size
+    expect loan.replaced == debt.units.count(unit => unit is :replaced(_))
+    expect loan.offset == debt.units.count(unit => unit is :offset)
+    expect loan.forgiven == debt.units.count(unit => unit is :forgiven)
+  }
+
+  for agency in agencies {
+    standing = ledger.standing(agency, day(today))
+    (stage, limit, owed) = model.standing(agency, today)
+    expect standing.stage.name == stage and standing.limit == limit and standing.owed == owed
+  }
+}
+
+// Does what the remedies say, by a random mix of their ways. Only the last step lifts the
+// suspension.
+fn expect_remedies_to_work(edit rng: Rng, take ledger: Ledger, agency: Name, today: Int) {
+  var has_offset = false
+  for n, remedy in remedies(ledger, agency, day(today)) {
+    expect ledger.standing(agency, day(today)).stage == :suspended
+    lender = ledger.loans[remedy.loan].deal.lender
+    goods = remedy.replacements[rng.below(remedy.replacements.size)]
+    expires = day(today + goods.shelf_life_days)
+    var steps: List<Event> = [
+      ship("R{n}", remedy.loan, Int(goods.units), goods.item, expires, "fresh"),
+      inspect("R{n}", Int(goods.units)),
+    ]
+
+    // Two remedies may suggest an offset against the same loan, so only one is taken up.
+    if not has_offset and remedy.offset is some(swap) {
+      has_offset = true
+      steps = [
+        propose("R", agency, remedy.loan, swap.units, swap.against, swap.against_units),
+        consent("R", lender),
+      ]
+
+      if swap.units < remedy.units {
+        steps.push(forgive(remedy.loan, lender, remedy.units - swap.units))
+      }
+    }
+
+    for step in steps { _ = ledger.apply(day(today), step) }
+  }
+
+  expect ledger.standing(agency, day(today)).stage != :suspended
+}
+
+// Returns the text of every decision and of the last report.
+fn play_history(seed: u64) -> Text {
+  var rng = random.new(seed), ledger = ledger_after([]), model = Model {}, today = 0, said = ""
+  for step in 1..=150 {
+    if rng.below(4) == 0 { today += rng.below(10) }
+    event = random_event(edit rng, model, today)
+    decision = "{ledger.apply(day(today), event)}" catch refusal { "refused: {refusal}" }
+    expect model.apply(today, event) == not decision.starts_with("refused")
+    expect_agreement(ledger, model, today)
+    if step % 25 == 0 {
+      expect_remedies_to_work(edit rng, ledger, pick(edit rng, agencies), today)
+    }
+
+    said.add("{decision}\n")
+  }
+
+  said + report(ledger, day(today))
+}
+
+test "the ledger agrees with the model, and its remedies work" (seed: u64) {
+  set_time_limit(120s)
+  _ = play_history(seed)
+}
+
+test "the histories reach the cases that matter" {
+  set_time_limit(120s)
+  var said = ""
+  for seed in 0..60 { said.add(play_history(u64(seed))) }
+  for words in [
+    "is good", "is accepted", "recalled and due", "is agreed", "is withdrawn", "is called in",
+    "is suspended", "may be borrowed", "lent onward", "offsetting", "awaits the consent",
+  ] {
+    expect said.contains(words)
+  }
+}

@@ -1,0 +1,225 @@
+// A slow model of the sample depot, which follows each borrowed unit by itself. It shares the event
+// types with the ledger, and calls none of its code.
+import time { Date, days_between }
+import ./events { Answer, Event, Propose, Ship }
+
+// Days count from 2027-01-01. A unit that a recall reopened isn't due before its grace ends.
+pub type Unit = owed(grace_ends: Int) | replaced(shipment: Text) | offset | forgiven
+
+pub data Debt {
+  lender: Text,
+  borrower: Text,
+  item: Text,
+  lot: Text?,
+  due: Int,
+  held: Int,
+  units: List<Unit>,
+}
+
+pub data Parcel { sent: Ship, passed: Int? = none, is_waiting_for_lender: Bool = false }
+
+pub data Model {
+  debts: Map<Text, Debt> = Map(),
+  parcels: Map<Text, Parcel> = Map(),
+  offers: Map<Text, Propose?> = Map(),  // none once it's closed
+  recalled: List<(Text, Text)> = [],
+}
+
+pub fn day_of(date: Date) -> Int { days_between(Date { year: 2027, month: 1, day: 1 }, date) }
+
+table value_of(item: Str) -> Int {
+  "tent" => 100
+  "dome" => 70
+  else   => 5
+}
+
+table shelf_life_of(item: Str) -> Int {
+  "tent" => 365
+  "dome" => 180
+  else   => 0
+}
+
+// The day that each outstanding unit is due, soonest first.
+pub fn Debt.due_days(self) -> List<Int> {
+  @units
+    .filter_map(unit => if unit is :owed(grace_ends) { some(max(grace_ends, @due)) } else { none })
+    .sorted()
+}
+
+fn Debt.clear(edit self, count: Int, how: Unit) {
+  for _ in 0..count {
+    at = @units.find_min_by(unit => if unit is :owed(grace_ends) {
+      (0, grace_ends)
+    } else {
+      (1, 0)
+    })
+
+    @units[at else panic("a debt has units")] = how
+  }
+}
+
+// Returns the name of the agency's stage, its limit, and the value that it owes.
+pub fn Model.standing(self, agency: Str, today: Int) -> (Text, Int, Int) {
+  var worst = 0, owed = 0
+  for _, debt in @debts {
+    if debt.borrower != agency { continue }
+    for due in debt.due_days() {
+      worst = max(worst, today - due)
+      owed += value_of(debt.item)
+    }
+  }
+
+  limit = if agency == "cruz" { 3000 } else { 10_000 }
+  match worst {
+    0 => ("on_time", limit, owed)
+    1..=9 => ("reminded", limit, owed)
+    10..=29 => ("restricted", limit / 2, owed)
+    else => ("suspended", 0, owed)
+  }
+}
+
+// Returns whether the event is allowed.
+pub fn Model.apply(edit self, today: Int, event: Event) -> Bool {
+  match event {
+    :loan(lend) => @open(today, lend.id, Debt {
+      lender: lend.lender,
+      borrower: lend.borrower,
+      item: lend.item,
+      lot: lend.lot.map(lot => lot.lower_ascii()),
+      due: lend.due.map(due => day_of(due)) else today + 90,
+      held: lend.units,
+      units: List.filled(lend.units, Unit.owed(0)),
+    })
+    :onward(onward) => {
+      source = @debts.get(onward.source) else return false
+      debt = Debt {
+        ..source,
+        lender: source.borrower,
+        borrower: onward.borrower,
+        due: onward.due.map(due => day_of(due)) else today + 90,
+        held: onward.units,
+        units: List.filled(onward.units, Unit.owed(0)),
+      }
+
+      if onward.units > source.held or not @open(today, onward.id, debt) { return false }
+      @debts[onward.source].held -= onward.units
+      true
+    }
+    :shipment(sent) => {
+      if @parcels.has(sent.id) or not @debts.has(sent.loan) { return false }
+      @parcels[sent.id] = Parcel { sent }
+      true
+    }
+    :inspection(inspect) => @inspect(today, inspect.shipment, inspect.passed)
+    :accept(accept) => {
+      parcel = @parcels.get(accept.shipment) else return false
+      if accept.by != @debts[parcel.sent.loan].lender { return false }
+      if not parcel.is_waiting_for_lender or @is_recalled(parcel.sent) { return false }
+      @parcels[accept.shipment].is_waiting_for_lender = false
+      @replace(accept.shipment)
+      true
+    }
+    :recall(recall) => {
+      @recalled.push((recall.item, recall.lot.lower_ascii()))
+      bad = @parcels.keys().filter(id => @is_recalled(@parcels[id].sent))
+      for _, edit debt in @debts {
+        for edit unit in debt.units {
+          if unit is :replaced(shipment) and bad.has(shipment) { unit = :owed(today + 45) }
+        }
+      }
+
+      true
+    }
+    :call_in(call) => {
+      edit debt = @debts.get(call.loan) else return false
+      if call.by == debt.lender { debt.due = min(debt.due, today + 14) }
+      call.by == debt.lender
+    }
+    :offset(proposal) => {
+      if @offers.has(proposal.id) or not @can_offset(proposal) { return false }
+      @offers[proposal.id] = some(proposal)
+      true
+    }
+    :consent(answer) => @answer(answer, true)
+    :withdraw(answer) => @answer(answer, false)
+    :forgive(forgive) => {
+      edit debt = @debts.get(forgive.loan) else return false
+      if forgive.by != debt.lender or forgive.units > debt.due_days().size { return false }
+      debt.clear(forgive.units, :forgiven)
+      true
+    }
+  }
+}
+
+fn Model.open(edit self, today: Int, id: Str, debt: Debt) -> Bool {
+  (_, limit, owed) = @standing(debt.borrower, today)
+  if @debts.has(id) or debt.lender == debt.borrower or not today <= debt.due <= today + 90 {
+    return false
+  }
+
+  if debt.lot is some(lot) and @recalled.has((debt.item, lot)) { return false }
+  if owed + debt.units.size * value_of(debt.item) > limit { return false }
+  @debts[id] = debt
+  true
+}
+
+fn Model.is_recalled(self, sent: Ship) -> Bool {
+  @recalled.has((sent.item, sent.lot.lower_ascii()))
+}
+
+fn Model.inspect(edit self, today: Int, id: Str, passed: Int) -> Bool {
+  parcel = @parcels.get(id) else return false
+  sent = parcel.sent
+  if parcel.passed is not none or passed > sent.units { return false }
+  @parcels[id].passed = passed
+
+  owed = @debts[sent.loan].item
+  is_equivalent = sent.item == owed or (sent.item == "dome" and owed == "tent")
+  if passed == 0 or not is_equivalent or @is_recalled(sent) { return true }
+  lasts = if sent.expires is some(expires) { day_of(expires) - today } else { 0 }
+  if lasts >= shelf_life_of(owed) {
+    @replace(id)
+  } else {
+    @parcels[id].is_waiting_for_lender = true
+  }
+
+  true
+}
+
+fn Model.replace(edit self, id: Str) {
+  parcel = @parcels[id]
+  passed = parcel.passed else panic("it was inspected")
+  edit debt = @debts[parcel.sent.loan]
+  worth = if parcel.sent.item == debt.item { passed } else { passed * 2 / 3 }
+  debt.clear(min(worth, debt.due_days().size), :replaced(id))
+}
+
+fn Model.can_offset(self, proposal: Propose) -> Bool {
+  a = @debts.get(proposal.loan) else return false
+  b = @debts.get(proposal.against) else return false
+  is_even = match (a.item[..], b.item[..]) {
+    ("tent", "dome") => proposal.units * 3 == proposal.against_units * 2
+    ("dome", "tent") => proposal.units * 2 == proposal.against_units * 3
+    else => a.item == b.item and proposal.units == proposal.against_units
+  }
+
+  is_even
+    and (a.lender, a.borrower) == (b.borrower, b.lender)
+    and (proposal.by == a.lender or proposal.by == a.borrower)
+    and proposal.units <= a.due_days().size
+    and proposal.against_units <= b.due_days().size
+}
+
+fn Model.answer(edit self, answer: Answer, agrees: Bool) -> Bool {
+  some(some(proposal)) = @offers.get(answer.offset) else return false
+  debt = @debts[proposal.loan]
+  if answer.by != debt.lender and answer.by != debt.borrower { return false }
+  if agrees {
+    if answer.by == proposal.by or not @can_offset(proposal) { return false }
+    @debts[proposal.loan].clear(proposal.units, :offset)
+    @debts[proposal.against].clear(proposal.against_units, :offset)
+  }
+
+  @offers[answer.offset] = none
+  true
+}
