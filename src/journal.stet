@@ -15,7 +15,11 @@ pub fn read_journal(text: Str) -> List<Entry> {
   for index, source in text.lines() {
     if source.is_blank() { continue }
     line_number = index + 1
-    line = json.decode_strict<Line>(source) catch e { fail BadLine { line_number, reason: "{e}" } }
+    line = json.decode_strict<Line>(source) catch e {
+      // The JSON reader is given one line at a time, so its own line number would mislead.
+      fail BadLine { line_number, reason: "{e}".trim_prefix("line 1: ") }
+    }
+
     if entries.last() is some(previous) and line.date < previous.date {
       fail BadLine { line_number, reason: "{line.date} comes after {previous.date}, out of order" }
     }

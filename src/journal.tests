@@ -24,3 +24,20 @@ test "a line that can't be read, or is out of order, is named" {
 
   expect read_journal("{line}\n{line.replace(before, after)}") fails BadLine { line_number: 2, .. }
 }
+
+test "a misspelled field is reported with just one line number" {
+  expect read_journal("\n{line.replace(":4", `:4,"remark":5`)}") fails BadLine {
+    line_number: 2,
+    reason: "the name at column 72 isn't allowed here",
+  }
+}
+
+test "a damaged line is read or refused, and never panics" (position: u16, new_byte: u8?) {
+  var bytes = copy line.bytes
+  index = Int(position) % bytes.size
+  if new_byte is some(byte) { bytes[index] = byte } else { bytes.truncate(index) }
+  _ = read_journal(bytes.utf8_lossy()) catch bad {
+    expect bad.line_number == if index == 0 and new_byte == 10 { 2 } else { 1 }
+    []
+  }
+}
