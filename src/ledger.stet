@@ -5,10 +5,11 @@ import ./events {
   Accept, Answer, CallIn, Event, Forgive, Inspect, Lend, LendOnward, Outcome, Propose, Recall,
   Refusal, Ship,
 }
+import ./guarantees { adds_no_loan, follows_tables, keeps_record, lends_within_limits, may_borrow }
 import ./loan { Deal, Loan, marks_lot }
 import ./offset { Offer, check_proposal, other_party }
 import ./shipment { Goods, Inspection, Shipment }
-import ./standing { Standing, allowed_limit, assess, is_late, value_owed }
+import ./standing { Standing, assess }
 
 pub type Ledger {
   pub readonly depot: Depot,
@@ -29,88 +30,12 @@ pub type Ledger {
     }
   }
 
-// A shipment is held to the depot's own equivalences and minimum shelf lives.
-spec fn follows_tables(depot: Depot, owed: Name, goods: Goods) -> Bool {
-  depot.items.get(owed) is some(owed_item)
-    and depot.items.get(goods.lot.item) is some(sent_item)
-    and goods.shelf_life_needed == max(owed_item.min_shelf_life_days, sent_item.min_shelf_life_days)
-    and goods.rate == depot.rate(owed, goods.lot.item)
-}
-
-spec fn keeps_record(before: Ledger, after: Ledger, event: Event) -> Bool {
-  identical(after.depot, before.depot)
-    and keeps_debts(before, after, event)
-    and keeps_offers(before, after, event)
-    and every lot in before.recalled { after.recalled.has(lot) }
-}
-
-// No loan is lost, rewritten or put off, and its debt only falls by an event that may release it.
-spec fn keeps_debts(before: Ledger, after: Ledger, event: Event) -> Bool {
-  every id, earlier in before.loans {
-    after.loans.get(id) is some(loan)
-      and loan.deal == earlier.deal
-      and loan.due <= earlier.due
-      and (loan.outstanding >= earlier.outstanding or may_release(before, event, id, earlier, loan))
-  }
-}
-
-// Lending onward isn't here, and nor is anything that happens to another loan.
-spec fn may_release(ledger: Ledger, event: Event, id: Name, before: Loan, after: Loan) -> Bool {
-  deal = before.deal
-  released = before.outstanding - after.outstanding
-  match event {
-    :inspection(inspect) =>
-      before.shipments.has(inspect.shipment) and after.replaced == before.replaced + released
-    :accept(accept) => before.shipments.has(accept.shipment)
-      and accept.by == deal.lender
-      and after.replaced == before.replaced + released
-    :forgive(forgive) =>
-      forgive.loan == id and forgive.by == deal.lender and forgive.units == released
-    :consent(answer) => {
-      offer = ledger.offers.get(answer.offset) else return false
-      proposal = offer.proposal
-      offer.state == :open
-        and ((proposal.by == deal.lender and answer.by == deal.borrower)
-          or (proposal.by == deal.borrower and answer.by == deal.lender))
-        and ((proposal.loan == id and proposal.units == released)
-          or (proposal.against == id and proposal.against_units == released))
-    }
-    else => false
-  }
-}
-
-// An offer is only open as its proposer made it, and never opens again once it's closed.
-spec fn keeps_offers(before: Ledger, after: Ledger, event: Event) -> Bool {
-  every id, offer in after.offers {
-    offer.state != :open or before.offers.get(id) == offer or event == :offset(offer.proposal)
-  }
-}
-
-// Every new loan, however it comes about, is one that its borrower may take.
-spec fn lends_within_limits(before: Ledger, after: Map<Name, Loan>, today: Date) -> Bool {
-  every id, loan in after { before.loans.has(id) or may_borrow(before, loan.deal, today) }
-}
-
-spec fn adds_no_loan(before: Map<Name, Loan>, after: Map<Name, Loan>) -> Bool {
-  every id, _ in after { before.has(id) }
-}
-
-spec fn may_borrow(ledger: Ledger, deal: Deal, today: Date) -> Bool {
-  depot = ledger.depot
-  not is_late(ledger.loans, deal.borrower, today, depot.terms.suspend_after_days)
-    and depot.items.get(deal.item) is some(item)
-    and value_owed(depot, ledger.loans, deal.borrower) + deal.units * item.value
-      <= allowed_limit(depot, ledger.loans, deal.borrower, today)
-}
-
 pub fn Ledger.new(take depot: Depot) -> Ledger { Ledger { depot } }
 
 // Records an event, or fails with the reason that it's refused. Events come in order of date.
 pub fn Ledger.apply(edit self, date: Date, event: Event) -> Outcome fails Refusal {
   claim if fails { identical(self, old self) }
-
-  claim keeps_record(old self, self, event)
-  claim lends_within_limits(old self, @loans, date)
+  claim keeps_record(old self, self, event), lends_within_limits(old self, @loans, date)
 
   @check_date(date)
   outcome = match event {
