@@ -68,6 +68,21 @@ pub fn read_depot(source: [u8]) -> Depot { json.decode_strict<Depot>(source) }
 
 // Returns none if the item `sent` can't replace the item `owed`.
 pub fn Depot.rate(self, owed: Str, sent: Str) -> Rate? {
+  claim (result is not none)
+    == (owed == sent or @equivalences.any(row => row.owed == owed and row.sent == sent))
+  claim if result is some(rate) {
+    if owed == sent {
+      rate.sent == 1 and rate.owed == 1
+    } else {
+      any row in @equivalences {
+        row.owed == owed
+          and row.sent == sent
+          and rate.sent == row.sent_units
+          and rate.owed == row.owed_units
+      }
+    }
+  }
+
   if owed == sent { return Rate { sent: 1, owed: 1 } }
   row = try @equivalences.first_where(row => row.owed == owed and row.sent == sent)
   Rate { sent: row.sent_units, owed: row.owed_units }

@@ -18,6 +18,7 @@ pub spec fn follows_tables(depot: Depot, owed: Name, goods: Goods) -> Bool {
 pub spec fn keeps_record(before: Ledger, after: Ledger, event: Event) -> Bool {
   identical(after.depot, before.depot)
     and keeps_debts(before, after, event)
+    and keeps_shipments(before, after, event)
     and keeps_offers(before, after, event)
     and every lot in before.recalled { after.recalled.has(lot) }
 }
@@ -54,6 +55,19 @@ spec fn may_release(ledger: Ledger, event: Event, id: Name, before: Loan, after:
           or (proposal.against == id and proposal.against_units == released))
     }
     else => false
+  }
+}
+
+// A shipment only comes to be accepted by an event that says so.
+spec fn keeps_shipments(before: Ledger, after: Ledger, event: Event) -> Bool {
+  every loan_id, loan in after.loans {
+    every id, shipment in loan.shipments {
+      shipment.accepted_by is none
+        or (before.loans.get(loan_id) is some(earlier)
+          and earlier.shipments.get(id) is some(was)
+          and was.accepted_by is not none)
+        or (event is :accept(accept) and accept.shipment == id and accept.by == loan.deal.lender)
+    }
   }
 }
 

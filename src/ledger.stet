@@ -189,6 +189,7 @@ fn judgement(id: Name, shipment: Shipment) -> Outcome {
 fn Ledger.recall(edit self, date: Date, recall: Recall) -> Outcome {
   claim if fails { identical(self, old self) }
   claim keeps_record(old self, self, :recall(recall)), adds_no_loan(old @loans, @loans)
+  claim if succeeds { @recalled.has(Lot(recall.item, recall.lot)) }
 
   if not @depot.items.has(recall.item) { fail Refusal.unknown_item(recall.item) }
   grace_ends = date.plus_days(@depot.terms.recall_grace_days) else fail Refusal.past_end_of_calendar

@@ -153,6 +153,7 @@ pub spec fn marks_lot(before: Loan, after: Loan, lot: Lot) -> Bool {
   every id, shipment in after.shipments {
     before.shipments.get(id) is some(earlier)
       and shipment.goods == earlier.goods
+      and shipment.accepted_by == earlier.accepted_by
       and shipment.is_recalled == (earlier.is_recalled or earlier.goods.lot == lot)
   }
 }
