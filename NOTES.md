@@ -17,4 +17,48 @@
 4. Goods that failed inspection or were recalled never count as a replacement.
 5. No debt is offset unless both agencies agree, and none is forgiven except by its lender.
 6. No agency gets a loan while it's suspended, or one that takes it over its limit.
-7. An agency that settles what it's told would lift its suspension is no longer suspended.
+7. An agency that settles what it's told would lift its suspension, that same day, is no longer
+   suspended.
+
+## Other rules
+
+Loans
+- A loan with no `due` date runs for `loan_days`. It's on time through its due date.
+- An onward loan has its own due date and counts against its own borrower's limit, while the first
+  loan still counts in full against the first borrower's.
+- A loan's units can be lent onward only once, even if the onward loan has been settled.
+- A call-in only brings a due date forward. It doesn't reach onward loans or shorten a grace period.
+- Loans, shipments and offsets each have their own ids. Ids and names are compared exactly.
+
+Replacements
+- A shipment is for one loan, and is inspected once. It stops no escalation until it settles.
+- An equivalence works in one direction, and rows don't chain. Each shipment is rounded down to whole
+  owed units by itself.
+- Good units that the debt has no use for are spare. They aren't kept as credit, even after a recall,
+  but can be entered as a new shipment and judged again.
+- A substitute needs the longer of the two items' minimum shelf lives. Goods with no expiry date are
+  short unless that minimum is 0, and expired goods are always short.
+- A lender can accept a shipment only after it's judged short, and then accepts all that passed, even
+  if it has expired. It can't accept the wrong item, or failed or recalled goods, but may forgive.
+
+Recalls
+- A lot belongs to one item. A recall is final, and also applies to later shipments and loans.
+- Reopened units are due when the grace period ends, or with the loan if that's later. Units that were
+  already owed keep their date, and whatever is settled next goes to those due soonest.
+
+Offsets
+- An offset is between two loans that run opposite ways between the same two agencies. It's one for
+  one, or exactly at the rate of a row for those two items, in either direction.
+- An offer doesn't expire or hold anything back. Consent is refused if either debt has become too small.
+
+Escalation
+- A debt is `reminded` from its first late day, then `restricted`, then `suspended`. An agency is at
+  the stage of its worst debt, and leaves that stage as soon as those units are cleared.
+- A cut limit is rounded down. What an agency is owed doesn't raise its limit.
+- A suspended agency can still lend, replace and offset.
+- The advice on a suspension is for the day of the report, as more units may be late enough by the
+  next. It suggests one offset for each loan, and two of them may draw on the same credit.
+
+The command
+- A journal line that's malformed or out of order stops the run, even if it's after the report's day.
+- Events after the report's day are left out, with a warning.
