@@ -1,6 +1,7 @@
 // The record of all loans. `Ledger.apply` is the only way to change it.
 import time { Date, days_between }
 import ./depot { Depot, Lot, Name, Units }
+import ./effects { takes_effect }
 import ./events {
   Accept, Answer, CallIn, Event, Forgive, Inspect, Lend, LendOnward, Outcome, Propose, Recall,
   Refusal, Ship,
@@ -36,6 +37,7 @@ pub fn Ledger.new(take depot: Depot) -> Ledger { Ledger { depot } }
 pub fn Ledger.apply(edit self, date: Date, event: Event) -> Outcome fails Refusal {
   claim if fails { identical(self, old self) }
   claim keeps_record(old self, self, event), lends_within_limits(old self, @loans, date)
+  claim if succeeds { takes_effect(old self, self, event) }
 
   @check_date(date)
   outcome = match event {
@@ -74,6 +76,7 @@ pub fn Ledger.is_recalled(self, deal: Deal) -> Bool { deal.lot is some(lot) and 
 fn Ledger.lend(edit self, date: Date, lend: Lend) -> Outcome {
   claim if fails { identical(self, old self) }
   claim keeps_record(old self, self, :loan(lend)), lends_within_limits(old self, @loans, date)
+  claim if succeeds { takes_effect(old self, self, :loan(lend)) }
 
   deal = Deal {
     lender: lend.lender,
@@ -92,6 +95,7 @@ fn Ledger.lend(edit self, date: Date, lend: Lend) -> Outcome {
 fn Ledger.lend_onward(edit self, date: Date, onward: LendOnward) -> Outcome {
   claim if fails { identical(self, old self) }
   claim keeps_record(old self, self, :onward(onward)), lends_within_limits(old self, @loans, date)
+  claim if succeeds { takes_effect(old self, self, :onward(onward)) }
 
   source = @loans.get(onward.source) else fail Refusal.unknown_loan(onward.source)
   if onward.units > source.held() { fail Refusal.more_than_held(onward.source, source.held()) }
@@ -135,6 +139,7 @@ fn Ledger.approve(self, date: Date, id: Name, deal: Deal, asked_due: Date?) -> L
 fn Ledger.ship(edit self, ship: Ship) -> Outcome {
   claim if fails { identical(self, old self) }
   claim keeps_record(old self, self, :shipment(ship)), adds_no_loan(old @loans, @loans)
+  claim if succeeds { takes_effect(old self, self, :shipment(ship)) }
 
   if @loan_of_shipment.has(ship.id) { fail Refusal.id_taken(ship.id) }
   edit loan = @loans.get(ship.loan) else fail Refusal.unknown_loan(ship.loan)
@@ -157,6 +162,7 @@ fn Ledger.ship(edit self, ship: Ship) -> Outcome {
 fn Ledger.inspect(edit self, date: Date, inspect: Inspect) -> Outcome {
   claim if fails { identical(self, old self) }
   claim keeps_record(old self, self, :inspection(inspect)), adds_no_loan(old @loans, @loans)
+  claim if succeeds { takes_effect(old self, self, :inspection(inspect)) }
 
   id = inspect.shipment
   edit loan = @loans[@loan_of_shipment.get(id) else fail Refusal.unknown_shipment(id)]
@@ -171,6 +177,7 @@ fn Ledger.inspect(edit self, date: Date, inspect: Inspect) -> Outcome {
 fn Ledger.accept(edit self, accept: Accept) -> Outcome {
   claim if fails { identical(self, old self) }
   claim keeps_record(old self, self, :accept(accept)), adds_no_loan(old @loans, @loans)
+  claim if succeeds { takes_effect(old self, self, :accept(accept)) }
 
   id = accept.shipment
   edit loan = @loans[@loan_of_shipment.get(id) else fail Refusal.unknown_shipment(id)]
@@ -189,6 +196,7 @@ fn judgement(id: Name, shipment: Shipment) -> Outcome {
 fn Ledger.recall(edit self, date: Date, recall: Recall) -> Outcome {
   claim if fails { identical(self, old self) }
   claim keeps_record(old self, self, :recall(recall)), adds_no_loan(old @loans, @loans)
+  claim if succeeds { takes_effect(old self, self, :recall(recall)) }
   claim if succeeds { @recalled.has(Lot(recall.item, recall.lot)) }
 
   if not @depot.items.has(recall.item) { fail Refusal.unknown_item(recall.item) }
@@ -216,7 +224,9 @@ fn recall_from_each(
     loans.get(id) is some(after)
       and after.deal == before.deal
       and after.due == before.due
-      and after.outstanding >= before.outstanding
+      and after.outstanding == before.outstanding + before.replaced_from(lot)
+      and after.offset == before.offset
+      and after.forgiven == before.forgiven
   }
 
   claim every id, after in loans {
@@ -235,6 +245,7 @@ fn recall_from_each(
 fn Ledger.call_in(edit self, date: Date, call: CallIn) -> Outcome {
   claim if fails { identical(self, old self) }
   claim keeps_record(old self, self, :call_in(call)), adds_no_loan(old @loans, @loans)
+  claim if succeeds { takes_effect(old self, self, :call_in(call)) }
 
   edit loan = @loans.get(call.loan) else fail Refusal.unknown_loan(call.loan)
   if call.by != loan.deal.lender { fail Refusal.only_by(loan.deal.lender) }
@@ -247,6 +258,7 @@ fn Ledger.call_in(edit self, date: Date, call: CallIn) -> Outcome {
 fn Ledger.propose(edit self, proposal: Propose) -> Outcome {
   claim if fails { identical(self, old self) }
   claim keeps_record(old self, self, :offset(proposal)), adds_no_loan(old @loans, @loans)
+  claim if succeeds { takes_effect(old self, self, :offset(proposal)) }
 
   if @offers.has(proposal.id) { fail Refusal.id_taken(proposal.id) }
   awaits = check_proposal(@depot, @loans, proposal)
@@ -257,6 +269,7 @@ fn Ledger.propose(edit self, proposal: Propose) -> Outcome {
 fn Ledger.consent(edit self, answer: Answer) -> Outcome {
   claim if fails { identical(self, old self) }
   claim keeps_record(old self, self, :consent(answer)), adds_no_loan(old @loans, @loans)
+  claim if succeeds { takes_effect(old self, self, :consent(answer)) }
 
   // Both debts are canceled or neither is, and the offer can't be used again.
   claim if succeeds {
@@ -281,6 +294,7 @@ fn Ledger.consent(edit self, answer: Answer) -> Outcome {
 fn Ledger.withdraw(edit self, answer: Answer) -> Outcome {
   claim if fails { identical(self, old self) }
   claim keeps_record(old self, self, :withdraw(answer)), adds_no_loan(old @loans, @loans)
+  claim if succeeds { takes_effect(old self, self, :withdraw(answer)) }
   claim if succeeds { @offers[answer.offset].state == :withdrawn }
 
   _ = other_party(@loans[@open_proposal(answer.offset).loan], answer.by)
@@ -297,6 +311,7 @@ fn Ledger.open_proposal(self, id: Name) -> Propose {
 fn Ledger.forgive(edit self, forgive: Forgive) -> Outcome {
   claim if fails { identical(self, old self) }
   claim keeps_record(old self, self, :forgive(forgive)), adds_no_loan(old @loans, @loans)
+  claim if succeeds { takes_effect(old self, self, :forgive(forgive)) }
 
   edit loan = @loans.get(forgive.loan) else fail Refusal.unknown_loan(forgive.loan)
   if forgive.by != loan.deal.lender { fail Refusal.only_by(loan.deal.lender) }

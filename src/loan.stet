@@ -148,6 +148,13 @@ fn Loan.settle(edit self, id: Name) {
   @replaced += settled
 }
 
+// The units of the loan that goods from this lot have replaced.
+pub spec fn Loan.replaced_from(self, lot: Lot) -> Int {
+  claim result >= 0
+
+  @shipments.values().sum(shipment => if shipment.goods.lot == lot { shipment.settled } else { 0 })
+}
+
 // The loan's shipments of this lot have been marked as recalled, and no others have.
 pub spec fn marks_lot(before: Loan, after: Loan, lot: Lot) -> Bool {
   every id, shipment in after.shipments {
@@ -162,6 +169,8 @@ pub spec fn marks_lot(before: Loan, after: Loan, lot: Lot) -> Bool {
 // due at the end of the grace period, or with the rest of the loan if that's later.
 pub fn Loan.recall(edit self, lot: Lot, grace_ends: Date) -> Count {
   claim @outstanding == old @outstanding + result and @deal == old @deal
+  claim result == (old self).replaced_from(lot)
+  claim @offset == old @offset and @forgiven == old @forgiven
   claim marks_lot(old self, self, lot)
 
   // Until the grace period is over, a recall makes the borrower no more overdue, and no less.
