@@ -58,6 +58,33 @@ spec fn may_release(ledger: Ledger, event: Event, id: Name, before: Loan, after:
   }
 }
 
+// However late a loan would have been on any day, it's only less late by the units that were
+// cleared.
+pub spec fn buys_no_time(before: Map<Name, Loan>, after: Map<Name, Loan>) -> Bool {
+  every id, earlier in before { after.get(id) is some(loan) and stays_late(earlier, loan) }
+}
+
+spec fn stays_late(before: Loan, after: Loan) -> Bool {
+  cleared = max(before.outstanding - after.outstanding, 0)
+  every day: Date {
+    every days: Int { after.late(day, days) >= before.late(day, days) - cleared }
+  }
+}
+
+// All but the new borrower owe what they did, and are as late as they would have been on every day.
+pub spec fn keeps_others_standing(before: Ledger, after: Ledger, new_borrower: Name) -> Bool {
+  every agency, _ in before.depot.agencies {
+    agency == new_borrower
+      or (value_owed(after.depot, after.loans, agency)
+          == value_owed(before.depot, before.loans, agency)
+        and every day: Date {
+          every days: Int {
+            is_late(after.loans, agency, day, days) == is_late(before.loans, agency, day, days)
+          }
+        })
+  }
+}
+
 // A shipment only comes to be accepted by an event that says so.
 spec fn keeps_shipments(before: Ledger, after: Ledger, event: Event) -> Bool {
   every loan_id, loan in after.loans {

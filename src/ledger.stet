@@ -1,13 +1,16 @@
 // The record of all loans. `Ledger.apply` is the only way to change it.
 import time { Date, days_between }
 import ./depot { Depot, Lot, Name, Units }
-import ./effects { takes_effect }
+import ./effects { takes_effect, takes_effect_any_day }
 import ./events {
   Accept, Answer, CallIn, Event, Forgive, Inspect, Lend, LendOnward, Outcome, Propose, Recall,
   Refusal, Ship,
 }
-import ./guarantees { adds_no_loan, follows_tables, keeps_record, lends_within_limits, may_borrow }
-import ./loan { Deal, Loan, marks_lot }
+import ./guarantees {
+  adds_no_loan, buys_no_time, keeps_others_standing, follows_tables, keeps_record,
+  lends_within_limits, may_borrow,
+}
+import ./loan { Deal, Loan, gives_grace, marks_lot }
 import ./offset { Offer, check_proposal, other_party }
 import ./shipment { Goods, Inspection, Shipment }
 import ./standing { Standing, assess }
@@ -37,7 +40,9 @@ pub fn Ledger.new(take depot: Depot) -> Ledger { Ledger { depot } }
 pub fn Ledger.apply(edit self, date: Date, event: Event) -> Outcome fails Refusal {
   claim if fails { identical(self, old self) }
   claim keeps_record(old self, self, event), lends_within_limits(old self, @loans, date)
-  claim if succeeds { takes_effect(old self, self, event) }
+  claim if succeeds { takes_effect(old self, self, date, event) }
+  claim buys_no_time(old @loans, @loans)
+  claim if event is :onward(onward) { keeps_others_standing(old self, self, onward.borrower) }
 
   @check_date(date)
   outcome = match event {
@@ -76,7 +81,7 @@ pub fn Ledger.is_recalled(self, deal: Deal) -> Bool { deal.lot is some(lot) and 
 fn Ledger.lend(edit self, date: Date, lend: Lend) -> Outcome {
   claim if fails { identical(self, old self) }
   claim keeps_record(old self, self, :loan(lend)), lends_within_limits(old self, @loans, date)
-  claim if succeeds { takes_effect(old self, self, :loan(lend)) }
+  claim if succeeds { takes_effect(old self, self, date, :loan(lend)) }
 
   deal = Deal {
     lender: lend.lender,
@@ -95,7 +100,8 @@ fn Ledger.lend(edit self, date: Date, lend: Lend) -> Outcome {
 fn Ledger.lend_onward(edit self, date: Date, onward: LendOnward) -> Outcome {
   claim if fails { identical(self, old self) }
   claim keeps_record(old self, self, :onward(onward)), lends_within_limits(old self, @loans, date)
-  claim if succeeds { takes_effect(old self, self, :onward(onward)) }
+  claim if succeeds { takes_effect(old self, self, date, :onward(onward)) }
+  claim keeps_others_standing(old self, self, onward.borrower)
 
   source = @loans.get(onward.source) else fail Refusal.unknown_loan(onward.source)
   if onward.units > source.held() { fail Refusal.more_than_held(onward.source, source.held()) }
@@ -139,7 +145,7 @@ fn Ledger.approve(self, date: Date, id: Name, deal: Deal, asked_due: Date?) -> L
 fn Ledger.ship(edit self, ship: Ship) -> Outcome {
   claim if fails { identical(self, old self) }
   claim keeps_record(old self, self, :shipment(ship)), adds_no_loan(old @loans, @loans)
-  claim if succeeds { takes_effect(old self, self, :shipment(ship)) }
+  claim if succeeds { takes_effect_any_day(old self, self, :shipment(ship)) }
 
   if @loan_of_shipment.has(ship.id) { fail Refusal.id_taken(ship.id) }
   edit loan = @loans.get(ship.loan) else fail Refusal.unknown_loan(ship.loan)
@@ -162,7 +168,7 @@ fn Ledger.ship(edit self, ship: Ship) -> Outcome {
 fn Ledger.inspect(edit self, date: Date, inspect: Inspect) -> Outcome {
   claim if fails { identical(self, old self) }
   claim keeps_record(old self, self, :inspection(inspect)), adds_no_loan(old @loans, @loans)
-  claim if succeeds { takes_effect(old self, self, :inspection(inspect)) }
+  claim if succeeds { takes_effect(old self, self, date, :inspection(inspect)) }
 
   id = inspect.shipment
   edit loan = @loans[@loan_of_shipment.get(id) else fail Refusal.unknown_shipment(id)]
@@ -177,7 +183,7 @@ fn Ledger.inspect(edit self, date: Date, inspect: Inspect) -> Outcome {
 fn Ledger.accept(edit self, accept: Accept) -> Outcome {
   claim if fails { identical(self, old self) }
   claim keeps_record(old self, self, :accept(accept)), adds_no_loan(old @loans, @loans)
-  claim if succeeds { takes_effect(old self, self, :accept(accept)) }
+  claim if succeeds { takes_effect_any_day(old self, self, :accept(accept)) }
 
   id = accept.shipment
   edit loan = @loans[@loan_of_shipment.get(id) else fail Refusal.unknown_shipment(id)]
@@ -196,7 +202,7 @@ fn judgement(id: Name, shipment: Shipment) -> Outcome {
 fn Ledger.recall(edit self, date: Date, recall: Recall) -> Outcome {
   claim if fails { identical(self, old self) }
   claim keeps_record(old self, self, :recall(recall)), adds_no_loan(old @loans, @loans)
-  claim if succeeds { takes_effect(old self, self, :recall(recall)) }
+  claim if succeeds { takes_effect(old self, self, date, :recall(recall)) }
   claim if succeeds { @recalled.has(Lot(recall.item, recall.lot)) }
 
   if not @depot.items.has(recall.item) { fail Refusal.unknown_item(recall.item) }
@@ -227,6 +233,8 @@ fn recall_from_each(
       and after.outstanding == before.outstanding + before.replaced_from(lot)
       and after.offset == before.offset
       and after.forgiven == before.forgiven
+      and after.lent_onward == before.lent_onward
+      and gives_grace(before, after, grace_ends.day_number())
   }
 
   claim every id, after in loans {
@@ -245,7 +253,7 @@ fn recall_from_each(
 fn Ledger.call_in(edit self, date: Date, call: CallIn) -> Outcome {
   claim if fails { identical(self, old self) }
   claim keeps_record(old self, self, :call_in(call)), adds_no_loan(old @loans, @loans)
-  claim if succeeds { takes_effect(old self, self, :call_in(call)) }
+  claim if succeeds { takes_effect(old self, self, date, :call_in(call)) }
 
   edit loan = @loans.get(call.loan) else fail Refusal.unknown_loan(call.loan)
   if call.by != loan.deal.lender { fail Refusal.only_by(loan.deal.lender) }
@@ -258,7 +266,7 @@ fn Ledger.call_in(edit self, date: Date, call: CallIn) -> Outcome {
 fn Ledger.propose(edit self, proposal: Propose) -> Outcome {
   claim if fails { identical(self, old self) }
   claim keeps_record(old self, self, :offset(proposal)), adds_no_loan(old @loans, @loans)
-  claim if succeeds { takes_effect(old self, self, :offset(proposal)) }
+  claim if succeeds { takes_effect_any_day(old self, self, :offset(proposal)) }
 
   if @offers.has(proposal.id) { fail Refusal.id_taken(proposal.id) }
   awaits = check_proposal(@depot, @loans, proposal)
@@ -269,7 +277,7 @@ fn Ledger.propose(edit self, proposal: Propose) -> Outcome {
 fn Ledger.consent(edit self, answer: Answer) -> Outcome {
   claim if fails { identical(self, old self) }
   claim keeps_record(old self, self, :consent(answer)), adds_no_loan(old @loans, @loans)
-  claim if succeeds { takes_effect(old self, self, :consent(answer)) }
+  claim if succeeds { takes_effect_any_day(old self, self, :consent(answer)) }
 
   // Both debts are canceled or neither is, and the offer can't be used again.
   claim if succeeds {
@@ -294,7 +302,7 @@ fn Ledger.consent(edit self, answer: Answer) -> Outcome {
 fn Ledger.withdraw(edit self, answer: Answer) -> Outcome {
   claim if fails { identical(self, old self) }
   claim keeps_record(old self, self, :withdraw(answer)), adds_no_loan(old @loans, @loans)
-  claim if succeeds { takes_effect(old self, self, :withdraw(answer)) }
+  claim if succeeds { takes_effect_any_day(old self, self, :withdraw(answer)) }
   claim if succeeds { @offers[answer.offset].state == :withdrawn }
 
   _ = other_party(@loans[@open_proposal(answer.offset).loan], answer.by)
@@ -311,7 +319,7 @@ fn Ledger.open_proposal(self, id: Name) -> Propose {
 fn Ledger.forgive(edit self, forgive: Forgive) -> Outcome {
   claim if fails { identical(self, old self) }
   claim keeps_record(old self, self, :forgive(forgive)), adds_no_loan(old @loans, @loans)
-  claim if succeeds { takes_effect(old self, self, :forgive(forgive)) }
+  claim if succeeds { takes_effect_any_day(old self, self, :forgive(forgive)) }
 
   edit loan = @loans.get(forgive.loan) else fail Refusal.unknown_loan(forgive.loan)
   if forgive.by != loan.deal.lender { fail Refusal.only_by(loan.deal.lender) }

@@ -27,7 +27,7 @@ pub type Loan {
   pub readonly lent_onward: Count = 0,
   // What each recall put back on the debt, oldest first. Whatever settles a loan goes to the units
   // that are due soonest, so these are the last to go, and the list never needs trimming.
-  reopened: List<Installment> = [],
+  pub readonly reopened: List<Installment> = [],
 }
   // Every borrowed unit is accounted for, once.
   claim @outstanding + @replaced + @offset + @forgiven == @deal.units
@@ -165,13 +165,23 @@ pub spec fn marks_lot(before: Loan, after: Loan, lot: Lot) -> Bool {
   }
 }
 
+// The units that came back on the debt, and no others, have until the day with this number.
+pub spec fn gives_grace(before: Loan, after: Loan, grace_ends: Int) -> Bool {
+  units = after.outstanding - before.outstanding
+  if units == 0 { return after.reopened == before.reopened }
+  after.reopened.last() is some(part)
+    and after.reopened == before.reopened + [part]
+    and part.units == units
+    and part.due.day_number() == grace_ends
+}
+
 // Puts back on the debt whatever the lot had settled, and returns how many units that is. They fall
 // due at the end of the grace period, or with the rest of the loan if that's later.
 pub fn Loan.recall(edit self, lot: Lot, grace_ends: Date) -> Count {
   claim @outstanding == old @outstanding + result and @deal == old @deal
   claim result == (old self).replaced_from(lot)
   claim @offset == old @offset and @forgiven == old @forgiven
-  claim marks_lot(old self, self, lot)
+  claim marks_lot(old self, self, lot), gives_grace(old self, self, grace_ends.day_number())
 
   // Until the grace period is over, a recall makes the borrower no more overdue, and no less.
   claim every today: Date {

@@ -33,6 +33,12 @@ test "lending onward frees none of the limit" {
   expect ledger.standing("cruz", day(0)).available() == 0
 }
 
+test "lending everything onward neither puts off a suspension nor lifts it" {
+  var ledger = ledger_after([lend("L1", "ana", "bay", 10, due: day(0))])
+  _ = ledger.apply(day(each(0, 29, 30)), onward("L2", "L1", "cruz", 10))
+  expect ledger.standing("bay", day(30)) == Standing { stage: :suspended, limit: 0, owed: 1000 }
+}
+
 test "a restricted agency is held to the lower limit" {
   var ledger = ledger_after([lend("L1", "ana", "bay", 60, due: day(0))])
   expect ledger.apply(day(10), lend("L2", "ana", "bay", 1)) fails :over_limit(100, 0)
