@@ -4,15 +4,18 @@
 // leaving that part alone until it's named here.
 import time { Date }
 import ./depot { Lot, Name, Terms }
-import ./events { Event }
+import ./events { Event, Ship }
 import ./ledger { Ledger }
-import ./loan { Loan, gives_grace }
+import ./loan { Loan, gives_grace, is_fit, marks_lot }
+import ./shipment { Inspection, Shipment }
 
 pub spec fn takes_effect(before: Ledger, after: Ledger, date: Date, event: Event) -> Bool {
   every id, earlier in before.loans {
     after.loans.get(id) is some(loan)
       and updates_account(before, event, id, earlier, loan)
       and updates_due_dates(before.depot.terms, date, event, id, earlier, loan)
+      and updates_shipments(date, event, earlier, loan)
+      and adds_shipment(event, id, earlier, loan)
   }
 }
 
@@ -71,4 +74,56 @@ spec fn updates_due_dates(
       after.due == before.due and gives_grace(before, after, today + terms.recall_grace_days)
     else => after.due == before.due and after.reopened == before.reopened
   }
+}
+
+// A shipment's goods never change. Its inspection is the one that an event reported, on that
+// event's date, and is never replaced.
+spec fn updates_shipments(date: Date, event: Event, before: Loan, after: Loan) -> Bool {
+  if event is :recall(recall) {
+    return marks_lot(before, after, Lot(recall.item, recall.lot))
+  }
+
+  every id, was in before.shipments {
+    after.shipments.get(id) is some(now) and match event {
+      :inspection(inspect) if inspect.shipment == id => {
+        inspected = Shipment { ..was, inspection: Inspection { date, passed: inspect.passed } }
+        was.inspection is none and settles(inspected, now, before, after)
+      }
+      :accept(accept) if accept.shipment == id =>
+        settles(Shipment { ..was, accepted_by: accept.by }, now, before, after)
+      else => now == was
+    }
+  }
+}
+
+// Fit goods come off the debt until it's gone, or too few are left to replace one more unit.
+spec fn settles(judged: Shipment, now: Shipment, before: Loan, after: Loan) -> Bool {
+  now == Shipment { ..judged, settled: now.settled }
+    and after.outstanding == before.outstanding - now.settled
+    and if is_fit(judged) and after.outstanding > 0 {
+      judged.goods.rate is some(rate)
+        and judged.inspection is some(inspection)
+        and (now.settled + 1) * rate.sent > inspection.passed * rate.owed
+    }
+}
+
+// A loan gains the shipment that an event sends for it, and no other.
+spec fn adds_shipment(event: Event, loan: Name, before: Loan, after: Loan) -> Bool {
+  if event is :shipment(ship) and ship.loan == loan {
+    after.shipments.get(ship.id) is some(shipment)
+      and is_as_sent(ship, shipment)
+      and every id, _ in after.shipments { before.shipments.has(id) == (id != ship.id) }
+  } else {
+    every id, _ in after.shipments { before.shipments.has(id) }
+  }
+}
+
+// The claims on Ledger give its rate, the shelf life that it needs and whether it's recalled.
+spec fn is_as_sent(ship: Ship, shipment: Shipment) -> Bool {
+  shipment.goods.lot == Lot(ship.item, ship.lot)
+    and shipment.goods.lot.item == ship.item
+    and shipment.goods.units == ship.units
+    and shipment.goods.expires == ship.expires
+    and shipment.inspection is none
+    and shipment.accepted_by is none
 }

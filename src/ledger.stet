@@ -34,6 +34,15 @@ pub type Ledger {
     }
   }
 
+  // A shipment's id names just one shipment, so an event can't reach another loan's.
+  claim every loan_id, loan in @loans {
+    every id, _ in loan.shipments { @loan_of_shipment.get(id) == loan_id }
+  }
+
+  claim every id, loan_id in @loan_of_shipment {
+    @loans.get(loan_id) is some(loan) and loan.shipments.has(id)
+  }
+
 pub fn Ledger.new(take depot: Depot) -> Ledger { Ledger { depot } }
 
 // Records an event, or fails with the reason that it's refused. Events come in order of date.
@@ -235,6 +244,7 @@ fn recall_from_each(
       and after.forgiven == before.forgiven
       and after.lent_onward == before.lent_onward
       and gives_grace(before, after, grace_ends.day_number())
+      and marks_lot(before, after, lot)
   }
 
   claim every id, after in loans {

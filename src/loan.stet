@@ -43,7 +43,7 @@ pub type Loan {
   }
 
 // The rule for settling a debt, stated apart from the code that judges a shipment.
-spec fn is_fit(shipment: Shipment) -> Bool {
+pub spec fn is_fit(shipment: Shipment) -> Bool {
   goods = shipment.goods
   rate = goods.rate else return false
   inspection = shipment.inspection else return false
@@ -155,14 +155,18 @@ pub spec fn Loan.replaced_from(self, lot: Lot) -> Int {
   @shipments.values().sum(shipment => if shipment.goods.lot == lot { shipment.settled } else { 0 })
 }
 
-// The loan's shipments of this lot have been marked as recalled, and no others have.
+// The loan's shipments of this lot have been marked as recalled and settle nothing. The rest are as
+// they were.
 pub spec fn marks_lot(before: Loan, after: Loan, lot: Lot) -> Bool {
-  every id, shipment in after.shipments {
-    before.shipments.get(id) is some(earlier)
-      and shipment.goods == earlier.goods
-      and shipment.accepted_by == earlier.accepted_by
-      and shipment.is_recalled == (earlier.is_recalled or earlier.goods.lot == lot)
-  }
+  (every id, _ in before.shipments { after.shipments.has(id) })
+    and every id, shipment in after.shipments {
+      before.shipments.get(id) is some(earlier) and shipment == after_recall(earlier, lot)
+    }
+}
+
+spec fn after_recall(shipment: Shipment, lot: Lot) -> Shipment {
+  if shipment.goods.lot != lot { return shipment }
+  Shipment { ..shipment, is_recalled: true, settled: 0 }
 }
 
 // The units that came back on the debt, and no others, have until the day with this number.
