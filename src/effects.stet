@@ -4,12 +4,25 @@
 // leaving that part alone until it's named here.
 import time { Date }
 import ./depot { Lot, Name, Terms }
-import ./events { Event, Ship }
+import ./events { Event, OfferState, Ship }
 import ./ledger { Ledger }
-import ./loan { Loan, gives_grace, is_fit, marks_lot }
+import ./loan { Deal, Loan, gives_grace, is_fit, marks_lot }
+import ./offset { Offer }
 import ./shipment { Inspection, Shipment }
 
 pub spec fn takes_effect(before: Ledger, after: Ledger, date: Date, event: Event) -> Bool {
+  updates_loans(before, after, date, event)
+    and adds_loan(before, after, date, event)
+    and updates_offers(before.offers, after.offers, event)
+    and updates_recalls(before.recalled, after.recalled, event)
+}
+
+// For the kinds of event that do the same whatever their date.
+pub spec fn takes_effect_any_day(before: Ledger, after: Ledger, event: Event) -> Bool {
+  every date: Date { takes_effect(before, after, date, event) }
+}
+
+spec fn updates_loans(before: Ledger, after: Ledger, date: Date, event: Event) -> Bool {
   every id, earlier in before.loans {
     after.loans.get(id) is some(loan)
       and updates_account(before, event, id, earlier, loan)
@@ -17,11 +30,6 @@ pub spec fn takes_effect(before: Ledger, after: Ledger, date: Date, event: Event
       and updates_shipments(date, event, earlier, loan)
       and adds_shipment(event, id, earlier, loan)
   }
-}
-
-// For the kinds of event that do the same whatever their date.
-pub spec fn takes_effect_any_day(before: Ledger, after: Ledger, event: Event) -> Bool {
-  every date: Date { takes_effect(before, after, date, event) }
 }
 
 // Whatever isn't forgiven, offset or replaced is outstanding, by the claim on Loan. So a recall
@@ -126,4 +134,87 @@ spec fn is_as_sent(ship: Ship, shipment: Shipment) -> Bool {
     and shipment.goods.expires == ship.expires
     and shipment.inspection is none
     and shipment.accepted_by is none
+}
+
+// The ledger gains the loan that an event asks for, and no other.
+spec fn adds_loan(before: Ledger, after: Ledger, date: Date, event: Event) -> Bool {
+  (id, due) = match event {
+    :loan(lend) => (lend.id, lend.due)
+    :onward(onward) => (onward.id, onward.due)
+    else => return every other, _ in after.loans { before.loans.has(other) }
+  }
+
+  after.loans.get(id) is some(loan)
+    and loan.deal == deal_asked_for(before, event)
+    and loan.due.day_number() == due_day(before.depot.terms, date, due)
+    and is_untouched(loan)
+    and every other, _ in after.loans { before.loans.has(other) == (other != id) }
+}
+
+// An onward loan is of the same goods, from the first loan's borrower.
+pub spec fn deal_asked_for(ledger: Ledger, event: Event) -> Deal? {
+  if event is :loan(lend) {
+    return Deal {
+      lender: lend.lender,
+      borrower: lend.borrower,
+      item: lend.item,
+      units: lend.units,
+      lot: lend.lot.map(code => Lot(lend.item, code)),
+    }
+  }
+
+  :onward(onward) = event else return none
+  first = ledger.loans.get(onward.source) else return none
+  Deal {
+    lender: first.deal.borrower,
+    borrower: onward.borrower,
+    item: first.deal.item,
+    units: onward.units,
+    lot: first.deal.lot,
+    source: onward.source,
+  }
+}
+
+pub spec fn due_day(terms: Terms, lent_on: Date, asked: Date?) -> Int {
+  if asked is some(due) { due.day_number() } else { lent_on.day_number() + terms.loan_days }
+}
+
+spec fn is_untouched(loan: Loan) -> Bool {
+  loan.outstanding == loan.deal.units
+    and loan.lent_onward == 0
+    and loan.shipments.is_empty()
+    and loan.reopened.is_empty()
+}
+
+// An event makes or closes just the offer that it names.
+spec fn updates_offers(before: Map<Name, Offer>, after: Map<Name, Offer>, event: Event) -> Bool {
+  match event {
+    :offset(proposal) => after.get(proposal.id) == Offer { proposal, state: :open }
+      and keeps_other_offers(before, after, proposal.id)
+    :consent(answer) => closes_offer(before, after, answer.offset, :agreed)
+    :withdraw(answer) => closes_offer(before, after, answer.offset, :withdrawn)
+    else => identical(after, before)
+  }
+}
+
+spec fn closes_offer(
+  before: Map<Name, Offer>,
+  after: Map<Name, Offer>,
+  id: Name,
+  state: OfferState,
+) -> Bool {
+  before.get(id) is some(offer)
+    and after.get(id) == Offer { ..offer, state }
+    and keeps_other_offers(before, after, id)
+}
+
+spec fn keeps_other_offers(before: Map<Name, Offer>, after: Map<Name, Offer>, id: Name) -> Bool {
+  every other: Name { other == id or after.get(other) == before.get(other) }
+}
+
+// A lot is only recalled by an event that names it.
+spec fn updates_recalls(before: Set<Lot>, after: Set<Lot>, event: Event) -> Bool {
+  :recall(recall) = event else return identical(after, before)
+  named = Lot(recall.item, recall.lot)
+  every lot: Lot { after.has(lot) == (lot == named or before.has(lot)) }
 }

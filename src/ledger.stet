@@ -43,13 +43,21 @@ pub type Ledger {
     @loans.get(loan_id) is some(loan) and loan.shipments.has(id)
   }
 
-pub fn Ledger.new(take depot: Depot) -> Ledger { Ledger { depot } }
+pub fn Ledger.new(take depot: Depot) -> Ledger {
+  claim identical(result.depot, old depot) and result.latest is none
+  claim result.loans.is_empty() and result.offers.is_empty() and result.recalled.is_empty()
+
+  Ledger { depot }
+}
 
 // Records an event, or fails with the reason that it's refused. Events come in order of date.
 pub fn Ledger.apply(edit self, date: Date, event: Event) -> Outcome fails Refusal {
   claim if fails { identical(self, old self) }
   claim keeps_record(old self, self, event), lends_within_limits(old self, @loans, date)
-  claim if succeeds { takes_effect(old self, self, date, event) }
+  claim if succeeds {
+    takes_effect(old self, self, date, event) and @latest == date
+  }
+
   claim buys_no_time(old @loans, @loans)
   claim if event is :onward(onward) { keeps_others_standing(old self, self, onward.borrower) }
 
