@@ -4,6 +4,7 @@ import ./depot { Depot, Name }
 import ./events { Event }
 import ./ledger { Ledger }
 import ./loan { Deal, Loan }
+import ./offset { are_equivalent }
 import ./shipment { Goods }
 import ./standing { allowed_limit, is_late, value_owed }
 
@@ -103,6 +104,22 @@ spec fn keeps_offers(before: Ledger, after: Ledger, event: Event) -> Bool {
   every id, offer in after.offers {
     offer.state != :open or before.offers.get(id) == offer or event == :offset(offer.proposal)
   }
+}
+
+// Whoever gives up part of a claim in an offset is let off a debt of the same worth, to the same
+// agency.
+pub spec fn offsets_fairly(before: Ledger, after: Ledger, event: Event) -> Bool {
+  :consent(answer) = event else return true
+  offer = before.offers.get(answer.offset) else return false
+  (one, other) = (offer.proposal.loan, offer.proposal.against)
+  a = before.loans.get(one) else return false
+  b = before.loans.get(other) else return false
+  a_now = after.loans.get(one) else return false
+  b_now = after.loans.get(other) else return false
+  (a_units, b_units) = (a.outstanding - a_now.outstanding, b.outstanding - b_now.outstanding)
+  a.deal.lender == b.deal.borrower
+    and a.deal.borrower == b.deal.lender
+    and are_equivalent(before.depot, a.deal.item, a_units, b.deal.item, b_units)
 }
 
 // Every new loan, however it comes about, is one that its borrower may take.

@@ -8,7 +8,7 @@ import ./events {
 }
 import ./guarantees {
   adds_no_loan, buys_no_time, keeps_others_standing, follows_tables, keeps_record,
-  lends_within_limits, may_borrow,
+  lends_within_limits, may_borrow, offsets_fairly,
 }
 import ./loan { Deal, Loan, gives_grace, marks_lot }
 import ./offset { Offer, check_proposal, other_party }
@@ -58,6 +58,7 @@ pub fn Ledger.apply(edit self, date: Date, event: Event) -> Outcome fails Refusa
     takes_effect(old self, self, date, event) and @latest == date
   }
 
+  claim if succeeds { offsets_fairly(old self, self, event) }
   claim buys_no_time(old @loans, @loans)
   claim if event is :onward(onward) { keeps_others_standing(old self, self, onward.borrower) }
 
@@ -296,6 +297,7 @@ fn Ledger.consent(edit self, answer: Answer) -> Outcome {
   claim if fails { identical(self, old self) }
   claim keeps_record(old self, self, :consent(answer)), adds_no_loan(old @loans, @loans)
   claim if succeeds { takes_effect_any_day(old self, self, :consent(answer)) }
+  claim if succeeds { offsets_fairly(old self, self, :consent(answer)) }
 
   // Both debts are canceled or neither is, and the offer can't be used again.
   claim if succeeds {

@@ -5,8 +5,22 @@ import ./loan { Loan }
 
 pub data Offer { proposal: Propose, state: OfferState = :open }
 
+// This reads the depot's rows itself, so it shares nothing with the code that finds a rate.
+pub spec fn are_equivalent(depot: Depot, a: Name, a_units: Int, b: Name, b_units: Int) -> Bool {
+  if a == b { return a_units == b_units }
+  any row in depot.equivalences {
+    (row.owed == a and row.sent == b and a_units * row.sent_units == b_units * row.owed_units)
+      or (row.owed == b and row.sent == a and b_units * row.sent_units == a_units * row.owed_units)
+  }
+}
+
 // Returns the agency that has to consent, or fails if the debts can't be offset as they now stand.
 pub fn check_proposal(depot: Depot, loans: Map<Name, Loan>, proposal: Propose) -> Name {
+  claim if succeeds {
+    (a, b) = (loans[proposal.loan].deal.item, loans[proposal.against].deal.item)
+    are_equivalent(depot, a, proposal.units, b, proposal.against_units)
+  }
+
   loan = loans.get(proposal.loan) else fail Refusal.unknown_loan(proposal.loan)
   against = loans.get(proposal.against) else fail Refusal.unknown_loan(proposal.against)
   if not are_mutual(loan, against) { fail Refusal.not_mutual }
@@ -43,6 +57,8 @@ pub fn are_mutual(a: Loan, b: Loan) -> Bool {
 
 // Whether the goods `sent` would replace exactly the goods `owed`, with nothing rounded away.
 fn is_even(depot: Depot, owed: Name, owed_units: Units, sent: Name, sent_units: Units) -> Bool {
+  claim if result { are_equivalent(depot, owed, owed_units, sent, sent_units) }
+
   depot.rate(owed, sent) is some(rate)
     and i128(sent_units) * rate.owed == i128(owed_units) * rate.sent
 }
