@@ -6,7 +6,7 @@ import time { Date }
 import ./depot { Lot, Name, Terms }
 import ./events { Event, OfferState, Ship }
 import ./ledger { Ledger }
-import ./loan { Deal, Loan, gives_grace, is_fit, marks_lot }
+import ./loan { Deal, Loan, gives_grace, marks_lot, settles }
 import ./offset { Offer }
 import ./shipment { Inspection, Shipment }
 
@@ -102,17 +102,6 @@ spec fn updates_shipments(date: Date, event: Event, before: Loan, after: Loan) -
       else => now == was
     }
   }
-}
-
-// Fit goods come off the debt until it's gone, or too few are left to replace one more unit.
-spec fn settles(judged: Shipment, now: Shipment, before: Loan, after: Loan) -> Bool {
-  now == Shipment { ..judged, settled: now.settled }
-    and after.outstanding == before.outstanding - now.settled
-    and if is_fit(judged) and after.outstanding > 0 {
-      judged.goods.rate is some(rate)
-        and judged.inspection is some(inspection)
-        and (now.settled + 1) * rate.sent > inspection.passed * rate.owed
-    }
 }
 
 // A loan gains the shipment that an event sends for it, and no other.

@@ -1,5 +1,6 @@
 // The record of all loans. `Ledger.apply` is the only way to change it.
 import time { Date, days_between }
+import ./allowed { decides_any_day, is_allowed, is_in_order, may_open }
 import ./depot { Depot, Lot, Name, Units }
 import ./effects { takes_effect, takes_effect_any_day }
 import ./events {
@@ -54,9 +55,9 @@ pub fn Ledger.new(take depot: Depot) -> Ledger {
 pub fn Ledger.apply(edit self, date: Date, event: Event) -> Outcome fails Refusal {
   claim if fails { identical(self, old self) }
   claim keeps_record(old self, self, event), lends_within_limits(old self, @loans, date)
-  claim if succeeds {
-    takes_effect(old self, self, date, event) and @latest == date
-  }
+  claim succeeds == (is_in_order(old self, date) and is_allowed(old self, date, event))
+  claim if succeeds { takes_effect(old self, self, date, event) }
+  claim if succeeds { @latest == date }
 
   claim if succeeds { offsets_fairly(old self, self, event) }
   claim buys_no_time(old @loans, @loans)
@@ -99,6 +100,7 @@ pub fn Ledger.is_recalled(self, deal: Deal) -> Bool { deal.lot is some(lot) and 
 fn Ledger.lend(edit self, date: Date, lend: Lend) -> Outcome {
   claim if fails { identical(self, old self) }
   claim keeps_record(old self, self, :loan(lend)), lends_within_limits(old self, @loans, date)
+  claim succeeds == is_allowed(old self, date, :loan(lend))
   claim if succeeds { takes_effect(old self, self, date, :loan(lend)) }
 
   deal = Deal {
@@ -118,6 +120,7 @@ fn Ledger.lend(edit self, date: Date, lend: Lend) -> Outcome {
 fn Ledger.lend_onward(edit self, date: Date, onward: LendOnward) -> Outcome {
   claim if fails { identical(self, old self) }
   claim keeps_record(old self, self, :onward(onward)), lends_within_limits(old self, @loans, date)
+  claim succeeds == is_allowed(old self, date, :onward(onward))
   claim if succeeds { takes_effect(old self, self, date, :onward(onward)) }
   claim keeps_others_standing(old self, self, onward.borrower)
 
@@ -140,6 +143,7 @@ fn Ledger.lend_onward(edit self, date: Date, onward: LendOnward) -> Outcome {
 // Returns the new loan, if the depot's rules allow it.
 fn Ledger.approve(self, date: Date, id: Name, deal: Deal, asked_due: Date?) -> Loan {
   claim if succeeds { may_borrow(self, deal, date) }
+  claim succeeds == may_open(self, date, id, deal, asked_due)
 
   if @loans.has(id) { fail Refusal.id_taken(id) }
   if not @depot.agencies.has(deal.lender) { fail Refusal.unknown_agency(deal.lender) }
@@ -163,6 +167,7 @@ fn Ledger.approve(self, date: Date, id: Name, deal: Deal, asked_due: Date?) -> L
 fn Ledger.ship(edit self, ship: Ship) -> Outcome {
   claim if fails { identical(self, old self) }
   claim keeps_record(old self, self, :shipment(ship)), adds_no_loan(old @loans, @loans)
+  claim decides_any_day(old self, :shipment(ship), succeeds)
   claim if succeeds { takes_effect_any_day(old self, self, :shipment(ship)) }
 
   if @loan_of_shipment.has(ship.id) { fail Refusal.id_taken(ship.id) }
@@ -186,6 +191,7 @@ fn Ledger.ship(edit self, ship: Ship) -> Outcome {
 fn Ledger.inspect(edit self, date: Date, inspect: Inspect) -> Outcome {
   claim if fails { identical(self, old self) }
   claim keeps_record(old self, self, :inspection(inspect)), adds_no_loan(old @loans, @loans)
+  claim succeeds == is_allowed(old self, date, :inspection(inspect))
   claim if succeeds { takes_effect(old self, self, date, :inspection(inspect)) }
 
   id = inspect.shipment
@@ -201,6 +207,7 @@ fn Ledger.inspect(edit self, date: Date, inspect: Inspect) -> Outcome {
 fn Ledger.accept(edit self, accept: Accept) -> Outcome {
   claim if fails { identical(self, old self) }
   claim keeps_record(old self, self, :accept(accept)), adds_no_loan(old @loans, @loans)
+  claim decides_any_day(old self, :accept(accept), succeeds)
   claim if succeeds { takes_effect_any_day(old self, self, :accept(accept)) }
 
   id = accept.shipment
@@ -220,6 +227,7 @@ fn judgement(id: Name, shipment: Shipment) -> Outcome {
 fn Ledger.recall(edit self, date: Date, recall: Recall) -> Outcome {
   claim if fails { identical(self, old self) }
   claim keeps_record(old self, self, :recall(recall)), adds_no_loan(old @loans, @loans)
+  claim succeeds == is_allowed(old self, date, :recall(recall))
   claim if succeeds { takes_effect(old self, self, date, :recall(recall)) }
   claim if succeeds { @recalled.has(Lot(recall.item, recall.lot)) }
 
@@ -272,6 +280,7 @@ fn recall_from_each(
 fn Ledger.call_in(edit self, date: Date, call: CallIn) -> Outcome {
   claim if fails { identical(self, old self) }
   claim keeps_record(old self, self, :call_in(call)), adds_no_loan(old @loans, @loans)
+  claim succeeds == is_allowed(old self, date, :call_in(call))
   claim if succeeds { takes_effect(old self, self, date, :call_in(call)) }
 
   edit loan = @loans.get(call.loan) else fail Refusal.unknown_loan(call.loan)
@@ -285,6 +294,7 @@ fn Ledger.call_in(edit self, date: Date, call: CallIn) -> Outcome {
 fn Ledger.propose(edit self, proposal: Propose) -> Outcome {
   claim if fails { identical(self, old self) }
   claim keeps_record(old self, self, :offset(proposal)), adds_no_loan(old @loans, @loans)
+  claim decides_any_day(old self, :offset(proposal), succeeds)
   claim if succeeds { takes_effect_any_day(old self, self, :offset(proposal)) }
 
   if @offers.has(proposal.id) { fail Refusal.id_taken(proposal.id) }
@@ -296,6 +306,7 @@ fn Ledger.propose(edit self, proposal: Propose) -> Outcome {
 fn Ledger.consent(edit self, answer: Answer) -> Outcome {
   claim if fails { identical(self, old self) }
   claim keeps_record(old self, self, :consent(answer)), adds_no_loan(old @loans, @loans)
+  claim decides_any_day(old self, :consent(answer), succeeds)
   claim if succeeds { takes_effect_any_day(old self, self, :consent(answer)) }
   claim if succeeds { offsets_fairly(old self, self, :consent(answer)) }
 
@@ -322,6 +333,7 @@ fn Ledger.consent(edit self, answer: Answer) -> Outcome {
 fn Ledger.withdraw(edit self, answer: Answer) -> Outcome {
   claim if fails { identical(self, old self) }
   claim keeps_record(old self, self, :withdraw(answer)), adds_no_loan(old @loans, @loans)
+  claim decides_any_day(old self, :withdraw(answer), succeeds)
   claim if succeeds { takes_effect_any_day(old self, self, :withdraw(answer)) }
   claim if succeeds { @offers[answer.offset].state == :withdrawn }
 
@@ -339,6 +351,7 @@ fn Ledger.open_proposal(self, id: Name) -> Propose {
 fn Ledger.forgive(edit self, forgive: Forgive) -> Outcome {
   claim if fails { identical(self, old self) }
   claim keeps_record(old self, self, :forgive(forgive)), adds_no_loan(old @loans, @loans)
+  claim decides_any_day(old self, :forgive(forgive), succeeds)
   claim if succeeds { takes_effect_any_day(old self, self, :forgive(forgive)) }
 
   edit loan = @loans.get(forgive.loan) else fail Refusal.unknown_loan(forgive.loan)

@@ -43,19 +43,20 @@ pub type Loan {
   }
 
 // The rule for settling a debt, stated apart from the code that judges a shipment.
-pub spec fn is_fit(shipment: Shipment) -> Bool {
-  goods = shipment.goods
-  rate = goods.rate else return false
+spec fn is_fit(shipment: Shipment) -> Bool {
+  rate = shipment.goods.rate else return false
   inspection = shipment.inspection else return false
-  lasts = if goods.expires is some(expires) {
-    expires.day_number() - inspection.date.day_number() >= goods.shelf_life_needed
+  not shipment.is_recalled
+    and (has_shelf_life(shipment.goods, inspection.date) or shipment.accepted_by is not none)
+    and shipment.settled * rate.sent <= inspection.passed * rate.owed
+}
+
+pub spec fn has_shelf_life(goods: Goods, on: Date) -> Bool {
+  if goods.expires is some(expires) {
+    expires.day_number() - on.day_number() >= goods.shelf_life_needed
   } else {
     goods.shelf_life_needed == 0
   }
-
-  not shipment.is_recalled
-    and (lasts or shipment.accepted_by is not none)
-    and shipment.settled * rate.sent <= inspection.passed * rate.owed
 }
 
 pub fn Loan.new(take deal: Deal, due: Date) -> Loan {
@@ -121,9 +122,28 @@ pub fn Loan.receive(edit self, id: Name, take goods: Goods, is_recalled: Bool) {
   @shipments[id] = Shipment { goods, is_recalled }
 }
 
+// Fit goods come off the debt until it's gone, or too few are left to replace one more unit.
+pub spec fn settles(judged: Shipment, now: Shipment, before: Loan, after: Loan) -> Bool {
+  now == Shipment { ..judged, settled: now.settled }
+    and after.outstanding == before.outstanding - now.settled
+    and if is_fit(judged) and after.outstanding > 0 {
+      judged.goods.rate is some(rate)
+        and judged.inspection is some(inspection)
+        and (now.settled + 1) * rate.sent > inspection.passed * rate.owed
+    }
+}
+
+spec fn keeps_other_shipments(before: Loan, after: Loan, id: Name) -> Bool {
+  every other: Name {
+    other == id or after.shipments.get(other) == before.shipments.get(other)
+  }
+}
+
 pub fn Loan.inspect(edit self, id: Name, inspection: Inspection) {
   proved require @shipments.has(id) and @shipments[id].inspection is none
   proved require inspection.passed <= @shipments[id].goods.units
+  claim settles(Shipment { ..(old @shipments)[id], inspection }, @shipments[id], old self, self)
+  claim keeps_other_shipments(old self, self, id)
 
   @shipments[id].inspection = inspection
   @settle(id)
@@ -133,6 +153,13 @@ pub fn Loan.inspect(edit self, id: Name, inspection: Inspection) {
 pub fn Loan.accept(edit self, id: Name, by: Name) {
   proved require by == @deal.lender
   proved require @shipments.has(id) and @shipments[id].verdict() == :short_shelf_life
+  claim settles(
+    Shipment { ..(old @shipments)[id], accepted_by: by },
+    @shipments[id],
+    old self,
+    self,
+  )
+  claim keeps_other_shipments(old self, self, id)
 
   @shipments[id].accepted_by = by
   @settle(id)

@@ -1,4 +1,5 @@
 // Offers to cancel two agencies' debts to each other.
+import ./allowed { may_offset }
 import ./depot { Depot, Name, Units }
 import ./events { OfferState, Propose, Refusal }
 import ./loan { Loan }
@@ -16,6 +17,7 @@ pub spec fn are_equivalent(depot: Depot, a: Name, a_units: Int, b: Name, b_units
 
 // Returns the agency that has to consent, or fails if the debts can't be offset as they now stand.
 pub fn check_proposal(depot: Depot, loans: Map<Name, Loan>, proposal: Propose) -> Name {
+  claim succeeds == may_offset(depot, loans, proposal)
   claim if succeeds {
     (a, b) = (loans[proposal.loan].deal.item, loans[proposal.against].deal.item)
     are_equivalent(depot, a, proposal.units, b, proposal.against_units)

@@ -1,0 +1,104 @@
+// Exactly which events a ledger takes. It refuses the rest. None of this runs.
+import time { Date }
+import ./depot { Depot, Name }
+import ./effects { deal_asked_for, due_day }
+import ./events { Accept, Answer, Event, Inspect, Propose }
+import ./guarantees { may_borrow }
+import ./ledger { Ledger }
+import ./loan { Deal, Loan, has_shelf_life }
+
+pub spec fn is_in_order(ledger: Ledger, date: Date) -> Bool {
+  if ledger.latest is some(latest) { latest <= date }
+}
+
+pub spec fn is_allowed(ledger: Ledger, date: Date, event: Event) -> Bool {
+  depot = ledger.depot
+  match event {
+    :loan(lend) => deal_asked_for(ledger, event) is some(deal)
+      and may_open(ledger, date, lend.id, deal, lend.due)
+    :onward(onward) => ledger.loans.get(onward.source) is some(first)
+      and first.lent_onward + onward.units <= first.deal.units
+      and deal_asked_for(ledger, event) is some(deal)
+      and may_open(ledger, date, onward.id, deal, onward.due)
+    :shipment(ship) => ledger.loans.has(ship.loan)
+      and depot.items.has(ship.item)
+      and is_new_shipment(ledger, ship.id)
+    :inspection(inspect) => any _, loan in ledger.loans { may_inspect(loan, inspect) }
+    :accept(accept) => any _, loan in ledger.loans { may_accept(loan, accept) }
+    :recall(recall) =>
+      depot.items.has(recall.item) and date.plus_days(depot.terms.recall_grace_days) is not none
+    :call_in(call) => ledger.loans.get(call.loan) is some(loan) and call.by == loan.deal.lender
+    :offset(proposal) =>
+      not ledger.offers.has(proposal.id) and may_offset(depot, ledger.loans, proposal)
+    :consent(answer) => may_answer(ledger, answer)
+      and ledger.offers.get(answer.offset) is some(offer)
+      and answer.by != offer.proposal.by
+      and may_offset(depot, ledger.loans, offer.proposal)
+    :withdraw(answer) => may_answer(ledger, answer)
+    :forgive(forgive) => ledger.loans.get(forgive.loan) is some(loan)
+      and forgive.by == loan.deal.lender
+      and forgive.units <= loan.outstanding
+  }
+}
+
+// For the kinds of event that are allowed or not whatever their date.
+pub spec fn decides_any_day(ledger: Ledger, event: Event, is_taken: Bool) -> Bool {
+  every date: Date { is_taken == is_allowed(ledger, date, event) }
+}
+
+pub spec fn may_open(ledger: Ledger, date: Date, id: Name, deal: Deal, due: Date?) -> Bool {
+  depot = ledger.depot
+  not ledger.loans.has(id)
+    and depot.agencies.has(deal.lender)
+    and depot.agencies.has(deal.borrower)
+    and deal.lender != deal.borrower
+    and not (deal.lot is some(lot) and ledger.recalled.has(lot))
+    and 0 <= due_day(depot.terms, date, due) - date.day_number() <= depot.terms.loan_days
+    and (due is not none or date.plus_days(depot.terms.loan_days) is not none)
+    and may_borrow(ledger, deal, date)
+}
+
+pub spec fn is_new_shipment(ledger: Ledger, id: Name) -> Bool {
+  every _, loan in ledger.loans { not loan.shipments.has(id) }
+}
+
+spec fn may_inspect(loan: Loan, inspect: Inspect) -> Bool {
+  loan.shipments.get(inspect.shipment) is some(shipment)
+    and shipment.inspection is none
+    and inspect.passed <= shipment.goods.units
+}
+
+// A short shelf life is the only fault that a lender can overlook.
+spec fn may_accept(loan: Loan, accept: Accept) -> Bool {
+  accept.by == loan.deal.lender
+    and loan.shipments.get(accept.shipment) is some(shipment)
+    and shipment.accepted_by is none
+    and not shipment.is_recalled
+    and shipment.goods.rate is not none
+    and shipment.inspection is some(inspection)
+    and inspection.passed > 0
+    and not has_shelf_life(shipment.goods, inspection.date)
+}
+
+pub spec fn may_offset(depot: Depot, loans: Map<Name, Loan>, proposal: Propose) -> Bool {
+  a = loans.get(proposal.loan) else return false
+  b = loans.get(proposal.against) else return false
+  a.deal.lender == b.deal.borrower
+    and a.deal.borrower == b.deal.lender
+    and (proposal.by == a.deal.lender or proposal.by == a.deal.borrower)
+    and proposal.units <= a.outstanding
+    and proposal.against_units <= b.outstanding
+    and is_at_rate(depot, a.deal.item, proposal.units, b.deal.item, proposal.against_units)
+}
+
+pub spec fn is_at_rate(depot: Depot, a: Name, a_units: Int, b: Name, b_units: Int) -> Bool {
+  (depot.rate(a, b) is some(rate) and a_units * rate.sent == b_units * rate.owed)
+    or (depot.rate(b, a) is some(back) and b_units * back.sent == a_units * back.owed)
+}
+
+spec fn may_answer(ledger: Ledger, answer: Answer) -> Bool {
+  ledger.offers.get(answer.offset) is some(offer)
+    and offer.state == :open
+    and ledger.loans.get(offer.proposal.loan) is some(loan)
+    and (answer.by == loan.deal.lender or answer.by == loan.deal.borrower)
+}
