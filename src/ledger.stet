@@ -14,7 +14,7 @@ import ./guarantees {
 import ./loan { Deal, Loan, gives_grace, marks_lot }
 import ./offset { Offer, check_proposal, other_party }
 import ./shipment { Goods, Inspection, Shipment }
-import ./standing { Standing, assess }
+import ./standing { Standing, assess, is_standing }
 
 pub type Ledger {
   pub readonly depot: Depot,
@@ -89,6 +89,9 @@ pub fn Ledger.check_date(self, date: Date) {
 
 // Nothing has to happen for a debt to escalate: its stage follows from the day that's asked about.
 pub fn Ledger.standing(self, agency: Name, today: Date) -> Standing {
+  claim succeeds == (is_in_order(self, today) and @depot.agencies.has(agency))
+  claim if succeeds { is_standing(@depot, @loans, agency, today, result) }
+
   @check_date(today)
   if not @depot.agencies.has(agency) { fail Refusal.unknown_agency(agency) }
   assess(@depot, @loans, agency, today)

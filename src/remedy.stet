@@ -1,5 +1,6 @@
 // What would lift a suspension.
 import time { Date }
+import ./allowed { is_at_rate, is_in_order }
 import ./depot { Days, Depot, Name, Rate, Units }
 import ./ledger { Ledger }
 import ./loan { Loan }
@@ -18,9 +19,54 @@ pub data Remedy {
 pub data Replacement { item: Name, units: i128, shelf_life_days: Days }
 pub data Swap { units: Units, against: Name, against_units: Units }
 
+// The remedy asks for just the units that are late enough, and each of its ways would do.
+pub spec fn is_sound(ledger: Ledger, agency: Name, today: Date, remedy: Remedy) -> Bool {
+  depot = ledger.depot
+  loan = ledger.loans.get(remedy.loan) else return false
+  loan.deal.borrower == agency
+    and remedy.units == loan.late(today, depot.terms.suspend_after_days)
+    and (any goods in remedy.replacements { goods.item == loan.deal.item })
+    and (every goods in remedy.replacements {
+      is_just_enough(depot, loan.deal.item, remedy.units, goods)
+    })
+    and if remedy.offset is some(swap) {
+      ledger.loans.get(swap.against) is some(credit) and can_swap(depot, loan, credit, swap)
+    }
+}
+
+spec fn is_just_enough(depot: Depot, owed: Name, units: Units, goods: Replacement) -> Bool {
+  owed_item = depot.items.get(owed) else return false
+  sent_item = depot.items.get(goods.item) else return false
+  rate = depot.rate(owed, goods.item) else return false
+  goods.shelf_life_days == max(owed_item.min_shelf_life_days, sent_item.min_shelf_life_days)
+    and (goods.units - 1) * rate.owed < units * rate.sent <= goods.units * rate.owed
+}
+
+spec fn can_swap(depot: Depot, loan: Loan, credit: Loan, swap: Swap) -> Bool {
+  loan.deal.lender == credit.deal.borrower
+    and loan.deal.borrower == credit.deal.lender
+    and swap.units <= loan.outstanding
+    and swap.against_units <= credit.outstanding
+    and is_at_rate(depot, loan.deal.item, swap.units, credit.deal.item, swap.against_units)
+}
+
 // All that the agency has to clear to be free of suspension on that day. It's empty if the agency
 // isn't suspended.
 pub fn remedies(ledger: Ledger, agency: Name, today: Date) -> List<Remedy> {
+  claim succeeds == (is_in_order(ledger, today) and ledger.depot.agencies.has(agency))
+  claim if succeeds {
+    every remedy in result { is_sound(ledger, agency, today, remedy) }
+  }
+
+  claim if succeeds {
+    every id, loan in ledger.loans {
+      if loan.deal.borrower == agency
+          and loan.late(today, ledger.depot.terms.suspend_after_days) > 0 {
+        any remedy in result { remedy.loan == id }
+      }
+    }
+  }
+
   if ledger.standing(agency, today).stage != :suspended { return [] }
 
   credits = ledger.loans.filter_map((id, loan) => {
@@ -59,6 +105,9 @@ fn suspending_units(ledger: Ledger, agency: Name, today: Date) -> Map<Name, Unit
 }
 
 fn replacements(depot: Depot, owed: Name, units: Units) -> List<Replacement> {
+  claim any goods in result { goods.item == owed }
+  claim every goods in result { is_just_enough(depot, owed, units, goods) }
+
   substitutes = depot.equivalences.filter(row => row.owed == owed).map(row => row.sent)
   ([owed] + substitutes).map(item => {
     rate = depot.rate(owed, item) else panic("it's the item itself, or in the table")
@@ -71,6 +120,12 @@ fn replacements(depot: Depot, owed: Name, units: Units) -> List<Replacement> {
 }
 
 fn best_swap(depot: Depot, loan: Loan, needed: Units, credits: [(Name, Loan)]) -> Swap? {
+  claim if result is some(swap) {
+    any credit in credits {
+      credit.0 == swap.against and can_swap(depot, loan, credit.1, swap)
+    }
+  }
+
   var best: Swap? = none
   for (id, credit) in credits {
     if not are_mutual(loan, credit) { continue }
@@ -89,6 +144,13 @@ fn best_swap(depot: Depot, loan: Loan, needed: Units, credits: [(Name, Loan)]) -
 
 // An offset has to be exact, so it goes in whole steps of the rate in its lowest terms.
 fn swap_at(rate: Rate, loan: Loan, needed: Units, against: Name, credit: Loan) -> Swap? {
+  claim if result is some(swap) {
+    swap.against == against
+      and swap.units <= loan.outstanding
+      and swap.against_units <= credit.outstanding
+      and swap.units * rate.sent == swap.against_units * rate.owed
+  }
+
   common = rate.owed.gcd(rate.sent)
   step = rate.owed / common
   against_step = rate.sent / common

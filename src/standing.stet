@@ -16,6 +16,10 @@ pub data Standing {
 pub fn Standing.available(self) -> i128 { max(@limit - @owed, 0) }
 
 pub fn stage_of(loan: Loan, terms: Terms, today: Date) -> Stage {
+  claim (result == :suspended) == (loan.late(today, terms.suspend_after_days) > 0)
+  claim (result is :restricted | :suspended) == (loan.late(today, terms.restrict_after_days) > 0)
+  claim (result != :on_time) == (loan.late(today, 1) > 0)
+
   if loan.units_late(today, terms.suspend_after_days) > 0 { return :suspended }
   if loan.units_late(today, terms.restrict_after_days) > 0 { return :restricted }
   if loan.units_late(today, 1) > 0 { :reminded } else { :on_time }
@@ -44,12 +48,26 @@ pub spec fn value_owed(depot: Depot, loans: Map<Name, Loan>, agency: Name) -> In
   })
 }
 
+// The stage follows from the agency's most overdue debt, and the limit from the stage.
+pub spec fn is_standing(
+  depot: Depot,
+  loans: Map<Name, Loan>,
+  agency: Name,
+  today: Date,
+  standing: Standing,
+) -> Bool {
+  stage = standing.stage
+  standing.owed == value_owed(depot, loans, agency)
+    and standing.limit == allowed_limit(depot, loans, agency, today)
+    and (stage == :suspended) == is_late(loans, agency, today, depot.terms.suspend_after_days)
+    and (stage is :restricted | :suspended)
+      == is_late(loans, agency, today, depot.terms.restrict_after_days)
+    and (stage != :on_time) == is_late(loans, agency, today, 1)
+}
+
 pub fn assess(depot: Depot, loans: Map<Name, Loan>, agency: Name, today: Date) -> Standing {
   require depot.agencies.has(agency)
-  claim result.owed == value_owed(depot, loans, agency)
-  claim (result.stage == :suspended)
-    == is_late(loans, agency, today, depot.terms.suspend_after_days)
-  claim result.limit == allowed_limit(depot, loans, agency, today)
+  claim is_standing(depot, loans, agency, today, result)
 
   var stage = Stage.on_time, owed: i128 = 0
   for _, loan in loans {
