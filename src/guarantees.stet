@@ -1,6 +1,6 @@
 // What a ledger is proved to hold to, whatever the event. None of this runs.
 import time { Date }
-import ./depot { Depot, Name }
+import ./depot { Depot, Name, Units }
 import ./events { Event }
 import ./ledger { Ledger }
 import ./loan { Deal, Loan }
@@ -70,6 +70,25 @@ spec fn stays_late(before: Loan, after: Loan) -> Bool {
   every day: Date {
     every days: Int { after.late(day, days) >= before.late(day, days) - cleared }
   }
+}
+
+// On the day of an event, no unit becomes overdue, and those that it clears are the most overdue.
+pub spec fn clears_late_first(
+  before: Map<Name, Loan>,
+  after: Map<Name, Loan>,
+  today: Date,
+) -> Bool {
+  every id, loan in after {
+    every days: Units {
+      loan.late(today, days) == left_late(before.get(id), loan, today, days)
+    }
+  }
+}
+
+spec fn left_late(before: Loan?, after: Loan, today: Date, days: Int) -> Int {
+  earlier = before else return 0
+  cleared = max(earlier.outstanding - after.outstanding, 0)
+  max(earlier.late(today, days) - cleared, 0)
 }
 
 // All but the new borrower owe what they did, and are as late as they would have been on every day.

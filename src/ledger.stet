@@ -8,8 +8,8 @@ import ./events {
   Refusal, Ship,
 }
 import ./guarantees {
-  adds_no_loan, buys_no_time, keeps_others_standing, follows_tables, keeps_record,
-  lends_within_limits, may_borrow, offsets_fairly,
+  adds_no_loan, buys_no_time, clears_late_first, keeps_others_standing, follows_tables,
+  keeps_record, lends_within_limits, may_borrow, offsets_fairly,
 }
 import ./loan { Deal, Loan, gives_grace, marks_lot }
 import ./offset { Offer, check_proposal, other_party }
@@ -60,7 +60,7 @@ pub fn Ledger.apply(edit self, date: Date, event: Event) -> Outcome fails Refusa
   claim if succeeds { @latest == date }
 
   claim if succeeds { offsets_fairly(old self, self, event) }
-  claim buys_no_time(old @loans, @loans)
+  claim buys_no_time(old @loans, @loans), clears_late_first(old @loans, @loans, date)
   claim if event is :onward(onward) { keeps_others_standing(old self, self, onward.borrower) }
 
   @check_date(date)
@@ -312,6 +312,7 @@ fn Ledger.consent(edit self, answer: Answer) -> Outcome {
   claim decides_any_day(old self, :consent(answer), succeeds)
   claim if succeeds { takes_effect_any_day(old self, self, :consent(answer)) }
   claim if succeeds { offsets_fairly(old self, self, :consent(answer)) }
+  claim every date: Date { clears_late_first(old @loans, @loans, date) }
 
   // Both debts are canceled or neither is, and the offer can't be used again.
   claim if succeeds {
