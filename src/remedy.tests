@@ -1,4 +1,8 @@
-import ./samples { consent, day, forgive, inspect, ledger_after, lend, propose, recall, ship }
+import ./depot { Equivalence }
+import ./events { Event }
+import ./samples {
+  consent, day, forgive, inspect, ledger_after, lend, propose, recall, sample_depot, ship,
+}
 
 test "only the units that are late enough have to be cleared" {
   var ledger = ledger_after([
@@ -46,4 +50,88 @@ test "the offset that's suggested is the largest, and can be carried out" {
   _ = ledger.apply(day(30), consent("O1", "ana"))
   expect remedies(ledger, "bay", day(30))[0].offset
     == Swap { units: 3, against: "L2", against_units: 3 }
+}
+
+test "two remedies may draw on one credit, so the advice is worth asking for again" {
+  var ledger = ledger_after([
+    lend("L1", "ana", "bay", 5, due: day(0)),
+    lend("L2", "ana", "bay", 5, due: day(0)),
+    lend("L3", "bay", "ana", 7),
+  ])
+
+  expect remedies(ledger, "bay", day(30)).map(remedy => remedy.offset?.units else 0) == [5, 5]
+  _ = ledger.apply(day(30), propose("O1", "bay", "L1", 5, "L3", 5))
+  _ = ledger.apply(day(30), consent("O1", "ana"))
+  expect remedies(ledger, "bay", day(30)).map(remedy => (remedy.loan, remedy.units, remedy.offset))
+    == [("L2", 5, some(Swap { units: 2, against: "L3", against_units: 2 }))]
+}
+
+fn ledger_with(rows: [Equivalence], events: [Event]) -> Ledger {
+  var ledger = Ledger.new(Depot { ..sample_depot(), equivalences: rows })
+  for event in events { _ = ledger.apply(day(0), event) }
+  ledger
+}
+
+fn row(owed_units: Units, owed: Name, sent_units: Units, sent: Name) -> Equivalence {
+  Equivalence { owed, owed_units, sent, sent_units }
+}
+
+test "every substitute for the owed item is offered, and nothing else" {
+  rows = [row(1, "tent", 30, "blanket"), row(1, "dome", 1, "tent"), row(2, "tent", 3, "dome")]
+  ledger = ledger_with(rows, [lend("L1", "ana", "bay", 3, due: day(0))])
+  expect remedies(ledger, "bay", day(30))[0].replacements.map(goods => (goods.item, goods.units))
+    == [("tent", 3), ("blanket", 90), ("dome", 5)]
+}
+
+// Every offset of L1 that the ledger would take, found by offering it each one.
+fn possible_swaps(ledger: Ledger) -> List<Swap> {
+  var swaps = List<Swap>()
+  for against, credit in ledger.loans {
+    for units in 1..=ledger.loans["L1"].outstanding {
+      for against_units in 1..=credit.outstanding {
+        var trial = copy ledger
+        offer = propose("O1", "bay", "L1", units, against, against_units)
+        _ = trial.apply(day(30), offer) catch _ { continue }
+        swaps.push(Swap { units, against, against_units })
+      }
+    }
+  }
+
+  swaps
+}
+
+test "no offset clears more than the one suggested, and no smaller one at its rate would do" {
+  set_time_limit(120s)
+  rows = each<List<Equivalence>>(
+    [],
+    [row(4, "tent", 6, "dome")],
+    [row(3, "dome", 2, "tent")],
+    [row(3, "tent", 1, "dome"), row(1, "dome", 2, "tent")],
+  )
+
+  // Of the six tents that are owed, those that a recall reopened aren't late yet.
+  late = each(1..=5)
+  ledger = ledger_with(rows, [
+    lend("L1", "ana", "bay", 6, due: day(0)),
+    ship("S1", "L1", 6 - late),
+    inspect("S1", 6 - late),
+    recall("A"),
+    lend("L2", "bay", "ana", each(1, 2, 9), "dome"),
+    lend("L3", "bay", "ana", 3, each("tent", "blanket")),
+  ])
+
+  possible = possible_swaps(ledger)
+  swap = remedies(ledger, "bay", day(30))[0].offset else {
+    expect possible == []
+    return
+  }
+
+  expect possible.has(swap)
+  for other in possible {
+    expect min(other.units, late) <= swap.units
+    is_same_rate = other.units * swap.against_units == swap.units * other.against_units
+    if other.against == swap.against and is_same_rate and other.units >= late {
+      expect swap.units <= other.units
+    }
+  }
 }

@@ -72,6 +72,13 @@ test "what's more than the debt is spare, and settles no other loan" {
   expect ledger.loans["L2"].outstanding == 10
 }
 
+test "a shipment stops waiting for a decision when there's no debt left for it" {
+  var ledger = ledger_after([lend("L1", "ana", "bay", 2), ship("S1", "L1", 2)])
+  expect ledger.loans["L1"].waiting_shipments() == ["S1"]
+  _ = ledger.apply(day(0), forgive("L1", "ana", 2))
+  expect ledger.loans["L1"].waiting_shipments() == []
+}
+
 test "a shipment needs a new id, a loan and a listed item" {
   var ledger =
     ledger_after([lend("L1", "ana", "bay", 1), lend("L2", "ana", "bay", 1), ship("S1", "L1", 1)])
