@@ -1,7 +1,8 @@
 // Long random histories, in which the ledger has to agree with the model after every event.
 import random { Rng }
+import ./debts { outstanding_goods }
 import ./depot { Name }
-import ./events { Event }
+import ./events { Event, Outcome }
 import ./ledger { Ledger }
 import ./model { Model, day_of }
 import ./remedy { remedies }
@@ -63,11 +64,63 @@ fn expect_agreement(ledger: Ledger, model: Model, today: Int) {
     expect loan.forgiven == debt.units.count(unit => unit is :forgiven)
   }
 
+  var owed_goods = Map<(Text, Text, Text), Int>()
+  for _, debt in model.debts {
+    for _ in debt.due_days() {
+      owed_goods.increment((debt.borrower, debt.lender, debt.item))
+    }
+  }
+
+  expect outstanding_goods(ledger).map(debt => {
+    (("{debt.borrower}", "{debt.lender}", "{debt.item}"), Int(debt.units))
+  }) == owed_goods.map((key, units) => (key, units)).sorted()
+
   for agency in agencies {
     standing = ledger.standing(agency, day(today))
     (stage, limit, owed) = model.standing(agency, today)
     expect standing.stage.name == stage and standing.limit == limit and standing.owed == owed
   }
+}
+
+// What the ledger says that an event did is what happened in the model.
+fn expect_true_outcome(outcome: Outcome, before: Model, after: Model) {
+  match outcome {
+    :lent(loan, due) | :called_in(loan, due) => expect day_of(due) == after.debts[loan].due
+    :judged(shipment, verdict, settled, _) => {
+      parcel = after.parcels[shipment]
+      expect settled
+        == after.debts[parcel.sent.loan].units.count(unit => unit == :replaced(shipment))
+      expect (verdict == :short_shelf_life) == parcel.is_waiting_for_lender
+    }
+    :recalled(reopened) => {
+      rises =
+        after.debts.map((id, debt) => (id, debt.due_days().size - before.debts[id].due_days().size))
+      expect reopened.map(((id, units)) => ("{id}", Int(units))) == rises.filter(rise => rise.1 > 0)
+    }
+    :proposed(offset, awaits) => {
+      var agreed = copy after
+      expect agreed.apply(0, consent(offset, awaits))
+    }
+    :offer_closed(offset, state) => {
+      expect before.offers[offset] is not none and after.offers[offset] is none
+      expect (state == :agreed) == (after.debts != before.debts)
+    }
+    :forgiven(loan, outstanding) => expect outstanding == after.debts[loan].due_days().size
+  }
+}
+
+// Takes the event in both, and returns the text of the decision.
+fn apply_to_both(edit ledger: Ledger, edit model: Model, today: Int, event: Event) -> Text {
+  before = copy model
+  is_allowed = model.apply(today, event)
+  outcome = ledger.apply(day(today), event) catch refusal {
+    expect not is_allowed
+    return "refused: {refusal}"
+  }
+
+  expect is_allowed
+  expect_true_outcome(outcome, before, model)
+  "{outcome}"
 }
 
 // Does what the remedies say, by a random mix of their ways. Only the last step lifts the
@@ -109,8 +162,7 @@ fn play_history(seed: u64) -> Text {
   for step in 1..=150 {
     if rng.below(4) == 0 { today += rng.below(10) }
     event = random_event(edit rng, model, today)
-    decision = "{ledger.apply(day(today), event)}" catch refusal { "refused: {refusal}" }
-    expect model.apply(today, event) == not decision.starts_with("refused")
+    decision = apply_to_both(edit ledger, edit model, today, event)
     expect_agreement(ledger, model, today)
     if step % 25 == 0 {
       expect_remedies_to_work(edit rng, ledger, pick(edit rng, agencies), today)

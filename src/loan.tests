@@ -20,6 +20,29 @@ test "a recall reopens what its lot settled, however the lot is typed, and only 
   expect ledger.loans["L1"].schedule() == [Installment { units: 5, due: day(90) }]
 }
 
+test "a recall reaches every loan that its lot settled, and forgives nothing" {
+  var ledger = ledger_after([
+    lend("L1", "ana", "bay", 10),
+    lend("L2", "ana", "cruz", 3),
+    ship("S1", "L1", 4, lot: "Ñ"),
+    ship("S2", "L2", 5, lot: "N\u{303}"),  // the same letter, typed as two characters
+    inspect("S1", 4),
+    inspect("S2", 5),
+  ])
+
+  expect ledger.apply(day(1), recall("ñ")) == :recalled([("L1", 4), ("L2", 3)])
+  expect ledger.loans.values().map(loan => (loan.outstanding, loan.forgiven)) == [(10, 0), (3, 0)]
+}
+
+test "a recall's grace period can't run past the end of the calendar" {
+  var ledger = ledger_after([])
+  expect ledger.apply(Date { year: 9999, month: 11, day: 16 }, recall("A")) == :recalled([])
+  expect ledger.apply(
+    Date { year: 9999, month: 11, day: 17 },
+    recall("B"),
+  ) fails :past_end_of_calendar
+}
+
 test "a recalled lot settles nothing later, even with the lender's consent" {
   var ledger = ledger_after([
     lend("L1", "ana", "bay", 10),
