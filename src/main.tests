@@ -1,5 +1,5 @@
 // These tests run the real main on a simulated machine.
-import server/scenarios { CommandResult, run_command, start_command, write_file }
+import server/scenarios { CommandResult, move_clock, run_command, start_command, write_file }
 import ./samples { depot_json }
 
 const two_events = """
@@ -34,6 +34,16 @@ test "a report on an earlier day leaves out later events, and says so" with scen
   })
 }
 
+test "with no day given, the day turns at midnight in Panama" with scenarios {
+  with_tool(() => {
+    midnight = Date { year: 2027, month: 6, day: 1 }.start_of_day() + 5h
+    move_clock(midnight - Clock.now() - 1m)
+    expect run_command("depot journal").stdout.starts_with("Borrowed relief stock on 2027-05-31\n")
+    move_clock(2m)
+    expect run_command("depot journal").stdout.starts_with("Borrowed relief stock on 2027-06-01\n")
+  })
+}
+
 test "a refused event is named, and the rest are still followed" with scenarios {
   with_tool(() => {
     write_file("journal", "{two_events.lines()[0]}\n{two_events}")
@@ -49,6 +59,7 @@ test "input that can't be read gives no report" with scenarios {
       == CommandResult { exit_code: 2, stderr: "relief: \"x\": no such file or folder\n" }
 
     for (arguments, message) in [
+      ("x journal", "no such file"),
       ("journal journal", "the depot's rules"),
       ("depot depot", "line 1 of the journal"),
       ("depot journal --on 2027-02-30", "--on"),

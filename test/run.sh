@@ -36,5 +36,10 @@ grep -qE "on ($before|$(TZ=EST5 date +%F))" out
 expect_exit 2 "$PROGRAM" "$example/depot.json" missing
 expect_text err 'no such file or folder'
 
+if [ -w /dev/full ]; then
+  expect_exit 3 sh -c '"$@" > /dev/full' sh "$PROGRAM" "$example/depot.json" empty
+  expect_text err 'the output is incomplete'
+fi
+
 expect_exit 0 "$PROGRAM" --help
 expect_text out usage
