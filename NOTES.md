@@ -8,6 +8,9 @@
   and its lender may forgive it.
 - **On which day is shelf life measured?** On the day of the inspection, which is when the goods
   would settle the debt. A slow inspection can therefore leave a shipment short.
+- **Should the advice share out a credit?** It doesn't. Each loan's suggested offset is worked out by
+  itself, so that the agency can choose where to use the credit. An agency that takes up two offsets
+  against the same credit may have the second refused, and has to clear those units another way.
 
 ## Rules that must always hold
 
@@ -43,6 +46,7 @@ Replacements
 
 Recalls
 - A lot belongs to one item. A recall is final, and also applies to later shipments and loans.
+- A recall is refused if its grace period would end after the year 9999.
 - Reopened units are due when the grace period ends, or with the loan if that's later. Units that were
   already owed keep their date, and whatever is settled next goes to those due soonest.
 
@@ -57,7 +61,7 @@ Escalation
 - A cut limit is rounded down. What an agency is owed doesn't raise its limit.
 - A suspended agency can still lend, replace and offset.
 - The advice on a suspension is for the day of the report, as more units may be late enough by the
-  next. It suggests one offset for each loan, and two of them may draw on the same credit.
+  next. It suggests at most one offset for each loan.
 
 The command
 - A journal line that's malformed or out of order stops the run, even if it's after the report's day.

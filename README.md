@@ -72,27 +72,66 @@ fn advice(depot_json: Str, lent_on: Date, today: Date) -> List<Text> {
 
 ## What's proved
 
-These hold for a ledger after any sequence of events.
+These hold for any depot and any sequence of events given to `Ledger.apply`. The claims are on Loan
+and Ledger, and are spelled out in src/guarantees.stet, src/effects.stet, src/allowed.stet and
+src/proved.stet.
 
+The account
 - A loan's outstanding, replaced, offset and forgiven units add up to what was borrowed.
+- A new loan has the parties, goods and due date that were asked for, and is owed in full.
+- A debt only falls by the inspection or acceptance of that loan's own shipment, by its lender's
+  forgiveness, or by an offset. Units are only ever forgiven by the lender's event for that loan, and
+  by the number that it gives.
+- An event is refused exactly when it's out of order or src/allowed.stet doesn't allow it. A refused
+  event changes nothing.
+
+Replacements and recalls
 - Every replaced unit is backed by goods that passed inspection, aren't from a recalled lot, and are
   the same item or worth that much by the depot's table.
 - Those goods had the depot's minimum shelf life at their inspection, or the lender accepted them.
-- A debt only falls by the inspection or acceptance of that loan's own shipment, by its lender's
-  forgiveness, or by an open offer that one of its two agencies made and the other consented to. So
-  neither lending goods onward nor settling the onward loan releases the first borrower.
-- An agreed offset comes off both debts, once. A refused event changes nothing.
+- A shipment's expiry date, inspection date and passed units are those that its events gave, and no
+  later event changes them. Goods that are fit settle all that they're worth, up to the debt.
+- A recall puts back on each debt exactly what the lot had settled. Only those units get the grace
+  period, and until it ends the loan's number of overdue units is as it would have been.
+
+Onward loans and due dates
+- Lending onward leaves every agency but the new borrower owing what it did, and as overdue as it
+  would have been on every day. Nor does settling the onward loan change the first one.
+- Only its lender's call-in moves a loan's due date, and never to a later day. No event makes a loan
+  less overdue, on any day, except by the units that it clears.
+
+Offsets
+- An offset needs an open offer that one of the two agencies made and the other consented to.
+- It's between two debts that run opposite ways between them, one for one in the same item, or else
+  exactly at the rate of a row in the depot's table. It comes off both, once, and off no other.
+
+Limits and suspension
+- An agency's stage, limit and the value that it owes follow from its debts and the depot's terms.
 - No loan, onward or not, goes to an agency that's suspended or would then be over its limit.
-- Until its grace period ends, a recall leaves a loan's number of overdue units as it was.
+- The advice names each loan that suspends the agency, and just the units that are late enough. If
+  each of those loans comes down by that many on that day, the suspension is lifted, whatever else
+  happens that day.
+- Each way that's advised works, taken by itself on the ledger that the advice was for. The goods
+  clear the units if they have the advised shelf life, all pass inspection that day and aren't
+  recalled. The offset clears the units that it says if the lender consents, and so does forgiveness.
+
+## Where the proofs stop
+
+- They start from a Depot and its events, and end at the ledger's record, its standings and its
+  remedies. They take each event's word for who did what.
+- Two remedies may suggest offsets against the same credit, and then the second can be refused. A
+  shipment that's listed as waiting may also clear less than is needed, or nothing.
+- They don't rule out a panic. Indexes, overflow and the `panic` calls are checked at run time,
+  wherever the compiler couldn't prove them safe.
+- A depot's own rules, such as one row for each pair of items, are checked at run time as it's read.
 
 ## What's only tested
 
-- That each event's figures and dates are recorded as given, that allowed events aren't refused, and
-  that a good shipment settles all that it should.
-- That an offset is between mutual debts, and at the table's rate.
-- Due dates, and the stage that's shown short of suspension.
-- That following the advice on a suspension lifts it. The step that picks its loans and units is
-  proved to pick exactly those that are late enough.
-- Reading the files, matching lots whatever their case, the totals and the printed report.
+- Reading the files, the order in which the command applies events, today's date and the exit codes.
+- That two spellings name the same lot, and that different lots are told apart.
+- What `apply` says that an event did, including the spare units, and which reason a refusal gives.
+- That the advice lists every substitute and waiting shipment, and suggests the best offset.
+- The totals of outstanding goods, a loan's `schedule` and the printed report.
 
-Besides examples, the tests compare random histories with a model that follows each unit by itself.
+Besides examples, the tests compare random histories with a model that follows each unit by itself,
+and the suggested offset with every possible one, for a few small debts and tables.

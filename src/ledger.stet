@@ -8,7 +8,7 @@ import ./events {
   Refusal, Ship,
 }
 import ./guarantees {
-  adds_no_loan, buys_no_time, clears_late_first, keeps_others_standing, follows_tables,
+  adds_no_loan, buys_no_time, clears_late_first, follows_tables, keeps_others_standing,
   keeps_record, lends_within_limits, may_borrow, offsets_fairly,
 }
 import ./loan { Deal, Loan, gives_grace, marks_lot }
@@ -53,12 +53,14 @@ pub fn Ledger.new(take depot: Depot) -> Ledger {
 
 // Records an event, or fails with the reason that it's refused. Events come in order of date.
 pub fn Ledger.apply(edit self, date: Date, event: Event) -> Outcome fails Refusal {
-  claim if fails { identical(self, old self) }
-  claim keeps_record(old self, self, event), lends_within_limits(old self, @loans, date)
+  // Which events are taken, and exactly what they do.
   claim succeeds == (is_in_order(old self, date) and is_allowed(old self, date, event))
   claim if succeeds { takes_effect(old self, self, date, event) }
   claim if succeeds { @latest == date }
+  claim if fails { identical(self, old self) }
 
+  // What must never happen to an agency. These stay as they are when the rules above are changed.
+  claim keeps_record(old self, self, event), lends_within_limits(old self, @loans, date)
   claim if succeeds { offsets_fairly(old self, self, event) }
   claim buys_no_time(old @loans, @loans), clears_late_first(old @loans, @loans, date)
   claim if event is :onward(onward) { keeps_others_standing(old self, self, onward.borrower) }

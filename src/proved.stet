@@ -60,6 +60,8 @@ pub fn advised_shipment_clears(
   var after = copy ledger
   _ = after.apply(today, :shipment(ship))
   _ = after.apply(today, :inspection(Inspect { shipment: ship.id, passed: ship.units }))
+
+  // The goods are recorded as fit, and worth the remedy's units. So they settle at least that many.
   spec loan = after.loans[remedy.loan]
   spec shipment = loan.shipments[ship.id]
   prove shipment.is_recalled == is_recalled
@@ -73,6 +75,7 @@ pub fn advised_shipment_clears(
     or loan.outstanding == 0
     or (shipment.goods.rate is some(rate)
       and (shipment.settled + 1) * rate.sent > ship.units * rate.owed)
+
   is_recalled or cleared(ledger, after, remedy.loan) >= remedy.units
 }
 
