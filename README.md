@@ -72,9 +72,9 @@ fn advice(depot_json: Str, lent_on: Date, today: Date) -> List<Text> {
 
 ## What's proved
 
-These hold for any depot and any sequence of events given to `Ledger.apply`. The claims are on Loan
-and Ledger, and are spelled out in src/guarantees.stet, src/effects.stet, src/allowed.stet and
-src/proved.stet.
+These hold for any depot and any sequence of events given to `Ledger.apply`. The claims are beside
+the code, with the longer rules in src/guarantees.stet, src/effects.stet and src/allowed.stet, and
+those about following the advice in src/proved.stet.
 
 The account
 - A loan's outstanding, replaced, offset and forgiven units add up to what was borrowed.
