@@ -34,6 +34,17 @@ test "a recall reaches every loan that its lot settled, and forgives nothing" {
   expect ledger.loans.values().map(loan => (loan.outstanding, loan.forgiven)) == [(10, 0), (3, 0)]
 }
 
+test "a recall reaches a lot whose code was pasted from a document" {
+  pasted = each("TB\u{2011}7 X", "TB-7\u{a0}X", "TB-7 X\u{200b}")
+  var ledger = ledger_after([
+    lend("L1", "ana", "bay", 10),
+    ship("S1", "L1", 10, lot: "TB-7 X"),
+    inspect("S1", 10),
+  ])
+
+  expect ledger.apply(day(1), recall(pasted)) == :recalled([("L1", 10)])
+}
+
 test "a recall's grace period can't run past the end of the calendar" {
   var ledger = ledger_after([])
   expect ledger.apply(Date { year: 9999, month: 11, day: 16 }, recall("A")) == :recalled([])
