@@ -1,3 +1,4 @@
+import random { Rng }
 import ./samples { depot_json, sample_depot }
 
 // What's said about the sample depot after one piece of its text is replaced.
@@ -44,4 +45,47 @@ test "rules that make no sense are refused" {
   expect complaint(`"bay"`, `"ana"`).contains("appears twice")
   expect complaint(`"bay"`, each(`""`, `"bay "`, `"b\nay"`, `"b\u001bay"`)).contains("padded")
   expect complaint(`"bay"`, `"Cruz Roja Panameña"`) == "accepted"
+}
+
+// The ways to type each character of a lot's code, which a reader would take for the same.
+const spellings: List<List<Text>> = [
+  ["a", "A", "\u{ff21}"],
+  ["b", "B"],
+  ["n", "N"],
+  ["ñ", "Ñ", "n\u{303}", "N\u{200d}\u{303}"],
+  ["1", "\u{ff11}"],
+  ["2"],
+  ["/", "\u{ff0f}"],
+  ["-", "\u{2010}", "\u{2011}", "\u{2013}", "\u{2014}", "\u{2212}"],
+  [" 0", "  0", "\u{a0}0", "\u{202f}0", " \u{200b} 0"],
+  ["0"],
+]
+
+const invisibles: List<Text> = ["", "", "", "\u{ad}", "\u{200b}", "\u{2060}", "\u{feff}"]
+
+fn typed_code(edit rng: Rng, characters: [Int]) -> Text {
+  var code = "L"
+  for character in characters {
+    ways = spellings[character]
+    code.add(ways[rng.below(ways.size)] + invisibles[rng.below(invisibles.size)])
+  }
+
+  code
+}
+
+test "two codes name the same lot exactly when they read the same" (seed: u64) {
+  var rng = random.new(seed)
+  first = List<Int>.filled_by(1 + rng.below(6), _ => rng.below(spellings.size))
+  var second = copy first
+  at = rng.below(first.size)
+  match rng.below(4) {
+    0 => second[at] = rng.below(spellings.size)
+    1 => _ = second.remove(at)
+    else => {}
+  }
+
+  lot = Lot("tent", typed_code(edit rng, first))
+  code = typed_code(edit rng, second)
+  expect (Lot("tent", code) == lot) == (first == second)
+  expect Lot("dome", code) != lot
 }
