@@ -46,6 +46,8 @@ Replacements
 
 Recalls
 - A lot belongs to one item. A recall is final, and also applies to later shipments and loans.
+- Lot codes are compared without regard to case, invisible characters, full-width forms, the kind of
+  dash or the kind and number of spaces. Accents count, and so does having a dash or a space at all.
 - A recall is refused if its grace period would end after the year 9999.
 - Reopened units are due when the grace period ends, or with the loan if that's later. Units that were
   already owed keep their date, and whatever is settled next goes to those due soonest.

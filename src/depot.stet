@@ -50,8 +50,20 @@ pub type Lot { pub readonly item: Name, code: Text }
 
 pub Lot is Equal
 
-// A recall mustn't miss a shipment because its lot was typed in another case.
-pub fn Lot.new(item: Name, code: Str) -> Lot { Lot { item, code: unicode.name_key(code) } }
+pub fn Lot.new(item: Name, code: Str) -> Lot { Lot { item, code: lot_key(code) } }
+
+// A recall mustn't miss a shipment over a difference that a reader wouldn't notice, such as case or
+// what a word processor did to the code. Dashes and spaces stay, since 1-23 isn't the lot 12-3.
+fn lot_key(code: Str) -> Text {
+  var visible = ""
+  for c in unicode.nfkc(code).chars {
+    if unicode.is_default_ignorable(c) { continue }
+    is_dash = unicode.category(c) == :dash_punctuation or c == '\u{2212}'  // the minus sign
+    visible.push_char(if is_dash { '-' } else { c })
+  }
+
+  unicode.name_key(unicode.words(visible).join(" "))
+}
 
 fn is_name(text: Str) -> Bool {
   not text.is_empty()
