@@ -1,4 +1,5 @@
-import ./samples { day, forgive, inspect, ledger_after, lend, onward, ship }
+import ./depot { Terms }
+import ./samples { day, forgive, inspect, ledger_after, lend, onward, recall, sample_depot, ship }
 
 test "a loan runs for the depot's term, or less" {
   var ledger = ledger_after([])
@@ -11,12 +12,21 @@ test "a loan runs for the depot's term, or less" {
   expect ledger.loans["L1"].outstanding == 10
 }
 
-test "a loan can't run past the end of the calendar" {
+test "a loan whose term outlasts the calendar is due on its last day" {
   var ledger = ledger_after([])
-  expect ledger.apply(
-    Date { year: 9999, month: 12, day: 1 },
-    lend("L1", "ana", "bay", 1),
-  ) fails :due_out_of_range(90)
+  expect ledger.apply(Date { year: 9999, month: 12, day: 1 }, lend("L1", "ana", "bay", 1))
+    == :lent("L1", Date { year: 9999, month: 12, day: 31 })
+}
+
+test "a depot that sets no real time limits can still lend and recall" {
+  days = each(9_999_999, Int.max_value())
+  terms = Terms { ..sample_depot().terms, loan_days: days, recall_grace_days: days }
+  var ledger = Ledger.new(Depot { ..sample_depot(), terms })
+  for event in [lend("L1", "ana", "bay", 10), ship("S1", "L1", 10), inspect("S1", 10)] {
+    _ = ledger.apply(day(0), event)
+  }
+
+  expect ledger.apply(day(1), recall("A")) == :recalled([("L1", 10)])
 }
 
 test "a loan needs a new id, a listed item and two listed agencies" {

@@ -45,13 +45,13 @@ test "a recall reaches a lot whose code was pasted from a document" {
   expect ledger.apply(day(1), recall(pasted)) == :recalled([("L1", 10)])
 }
 
-test "a recall's grace period can't run past the end of the calendar" {
-  var ledger = ledger_after([])
-  expect ledger.apply(Date { year: 9999, month: 11, day: 16 }, recall("A")) == :recalled([])
-  expect ledger.apply(
-    Date { year: 9999, month: 11, day: 17 },
-    recall("B"),
-  ) fails :past_end_of_calendar
+test "a recall is taken even if its grace period outlasts the calendar" {
+  (on, last_day) =
+    (Date { year: 9999, month: 11, day: each(16, 17) }, Date { year: 9999, month: 12, day: 31 })
+  var ledger = ledger_after([lend("L1", "ana", "bay", 10), ship("S1", "L1", 10), inspect("S1", 10)])
+  expect ledger.apply(on, recall("A")) == :recalled([("L1", 10)])
+  expect ledger.loans["L1"].schedule() == [Installment { units: 10, due: last_day }]
+  expect ledger.standing("bay", last_day).stage == :on_time
 }
 
 test "a recalled lot settles nothing later, even with the lender's consent" {
