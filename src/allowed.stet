@@ -25,8 +25,7 @@ pub spec fn is_allowed(ledger: Ledger, date: Date, event: Event) -> Bool {
       and is_new_shipment(ledger, ship.id)
     :inspection(inspect) => any _, loan in ledger.loans { may_inspect(loan, inspect) }
     :accept(accept) => any _, loan in ledger.loans { may_accept(loan, accept) }
-    :recall(recall) =>
-      depot.items.has(recall.item) and date.plus_days(depot.terms.recall_grace_days) is not none
+    :recall(recall) => depot.items.has(recall.item)
     :call_in(call) => ledger.loans.get(call.loan) is some(loan) and call.by == loan.deal.lender
     :offset(proposal) =>
       not ledger.offers.has(proposal.id) and may_offset(depot, ledger.loans, proposal)
@@ -54,7 +53,6 @@ pub spec fn may_open(ledger: Ledger, date: Date, id: Name, deal: Deal, due: Date
     and deal.lender != deal.borrower
     and not (deal.lot is some(lot) and ledger.recalled.has(lot))
     and 0 <= due_day(depot.terms, date, due) - date.day_number() <= depot.terms.loan_days
-    and (due is not none or date.plus_days(depot.terms.loan_days) is not none)
     and may_borrow(ledger, deal, date)
 }
 

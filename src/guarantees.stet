@@ -1,6 +1,6 @@
 // What a ledger is proved to hold to, whatever the event. None of this runs.
 import time { Date }
-import ./depot { Depot, Name, Units }
+import ./depot { Depot, Lot, Name, Units }
 import ./events { Event }
 import ./ledger { Ledger }
 import ./loan { Deal, Loan }
@@ -103,6 +103,12 @@ pub spec fn keeps_others_standing(before: Ledger, after: Ledger, new_borrower: N
           }
         })
   }
+}
+
+// Nothing in the depot's terms or the ledger's state can keep a recalled lot in use.
+pub spec fn heeds_recall(after: Ledger, event: Event) -> Bool {
+  :recall(recall) = event else return true
+  if after.depot.items.has(recall.item) { after.recalled.has(Lot(recall.item, recall.lot)) }
 }
 
 // A shipment only comes to be accepted by an event that says so.

@@ -8,8 +8,8 @@ import ./events {
   Refusal, Ship,
 }
 import ./guarantees {
-  adds_no_loan, buys_no_time, clears_late_first, follows_tables, keeps_others_standing,
-  keeps_record, lends_within_limits, may_borrow, offsets_fairly,
+  adds_no_loan, buys_no_time, clears_late_first, follows_tables, heeds_recall,
+  keeps_others_standing, keeps_record, lends_within_limits, may_borrow, offsets_fairly,
 }
 import ./loan { Deal, Loan, gives_grace, marks_lot }
 import ./offset { Offer, check_proposal, other_party }
@@ -64,6 +64,7 @@ pub fn Ledger.apply(edit self, date: Date, event: Event) -> Outcome fails Refusa
   claim if succeeds { offsets_fairly(old self, self, event) }
   claim buys_no_time(old @loans, @loans), clears_late_first(old @loans, @loans, date)
   claim if event is :onward(onward) { keeps_others_standing(old self, self, onward.borrower) }
+  claim if is_in_order(old self, date) { heeds_recall(self, event) }
 
   @check_date(date)
   outcome = match event {
