@@ -27,6 +27,7 @@
 
 Loans
 - A loan with no `due` date runs for `loan_days`. It's on time through its due date.
+- A loan's term or a grace period that would outlast the calendar ends on 9999-12-31.
 - An onward loan has its own due date and counts against its own borrower's limit, while the first
   loan still counts in full against the first borrower's.
 - A loan's units can be lent onward only once, even if the onward loan has been settled.
@@ -48,7 +49,6 @@ Recalls
 - A lot belongs to one item. A recall is final, and also applies to later shipments and loans.
 - Lot codes are compared without regard to case, invisible characters, full-width forms, the kind of
   dash or the kind and number of spaces. Accents count, and so does having a dash or a space at all.
-- A recall is refused if its grace period would end after the year 9999.
 - Reopened units are due when the grace period ends, or with the loan if that's later. Units that were
   already owed keep their date, and whatever is settled next goes to those due soonest.
 

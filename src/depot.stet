@@ -1,5 +1,6 @@
 // What the depot lays down: its items, its equivalence table, its members and its borrowing terms.
 import json { Json }
+import time { Date }
 import unicode
 
 // Names are printed in reports, so one can't hide a line break or a space at either end.
@@ -77,6 +78,11 @@ fn has_one_row_per_pair(rows: [Equivalence]) -> Bool {
 
 // Reads the depot's JSON. An unknown field is an error, since it's probably a misspelled rule.
 pub fn read_depot(source: [u8]) -> Depot { json.decode_strict<Depot>(source) }
+
+// A term that outlasts the calendar ends on its last day, so whatever is due then is never late.
+pub fn end_of_term(start: Date, days: Days) -> Date {
+  start.plus_days(days) else Date { year: 9999, month: 12, day: 31 }
+}
 
 // Returns none if the item `sent` can't replace the item `owed`.
 pub fn Depot.rate(self, owed: Str, sent: Str) -> Rate? {

@@ -78,8 +78,8 @@ spec fn updates_due_dates(
     :call_in(call) if call.loan == id => call.by == before.deal.lender
       and after.due.day_number() == min(before.due.day_number(), today + terms.call_in_days)
       and after.reopened == before.reopened
-    :recall(_) =>
-      after.due == before.due and gives_grace(before, after, today + terms.recall_grace_days)
+    :recall(_) => after.due == before.due
+      and gives_grace(before, after, in_calendar(today + terms.recall_grace_days))
     else => after.due == before.due and after.reopened == before.reopened
   }
 }
@@ -165,8 +165,12 @@ pub spec fn deal_asked_for(ledger: Ledger, event: Event) -> Deal? {
 }
 
 pub spec fn due_day(terms: Terms, lent_on: Date, asked: Date?) -> Int {
-  if asked is some(due) { due.day_number() } else { lent_on.day_number() + terms.loan_days }
+  if asked is some(due) { return due.day_number() }
+  in_calendar(lent_on.day_number() + terms.loan_days)
 }
+
+// The limit is the day number of 9999-12-31.
+spec fn in_calendar(day: Int) -> Int { min(day, 2_932_896) }
 
 spec fn is_untouched(loan: Loan) -> Bool {
   loan.outstanding == loan.deal.units

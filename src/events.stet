@@ -87,7 +87,6 @@ pub type Refusal =
   | unknown_offset(Name)
   | lends_to_itself
   | due_out_of_range(loan_days: Int)
-  | past_end_of_calendar
   | lot_recalled
   | suspended(Name)
   | over_limit(value: i128, available: i128)
@@ -134,7 +133,6 @@ pub Refusal is Shown {
       :unknown_offset(id) => "there's no offset {id}"
       :lends_to_itself => "an agency can't lend to itself"
       :due_out_of_range(days) => "a loan must fall due within {days.with_noun("day")} of its date"
-      :past_end_of_calendar => "it would fall due after the year 9999"
       :lot_recalled => "that lot has been recalled"
       :suspended(agency) => "{agency} is suspended"
       :over_limit(value, available) => "it's worth {value}, and only {available} may be borrowed"

@@ -1,7 +1,7 @@
 // The record of all loans. `Ledger.apply` is the only way to change it.
 import time { Date, days_between }
 import ./allowed { decides_any_day, is_allowed, is_in_order, may_open }
-import ./depot { Depot, Lot, Name, Units }
+import ./depot { Depot, Lot, Name, Units, end_of_term }
 import ./effects { takes_effect, takes_effect_any_day }
 import ./events {
   Accept, Answer, CallIn, Event, Forgive, Inspect, Lend, LendOnward, Outcome, Propose, Recall,
@@ -159,7 +159,7 @@ fn Ledger.approve(self, date: Date, id: Name, deal: Deal, asked_due: Date?) -> L
   if @is_recalled(deal) { fail Refusal.lot_recalled }
 
   longest = @depot.terms.loan_days
-  due = asked_due else date.plus_days(longest) else fail Refusal.due_out_of_range(longest)
+  due = asked_due else end_of_term(date, longest)
   if not 0 <= days_between(date, due) <= longest { fail Refusal.due_out_of_range(longest) }
 
   standing = assess(@depot, @loans, deal.borrower, date)
@@ -238,7 +238,7 @@ fn Ledger.recall(edit self, date: Date, recall: Recall) -> Outcome {
   claim if succeeds { @recalled.has(Lot(recall.item, recall.lot)) }
 
   if not @depot.items.has(recall.item) { fail Refusal.unknown_item(recall.item) }
-  grace_ends = date.plus_days(@depot.terms.recall_grace_days) else fail Refusal.past_end_of_calendar
+  grace_ends = end_of_term(date, @depot.terms.recall_grace_days)
 
   lot = Lot(recall.item, recall.lot)
   reopened = recall_from_each(edit @loans, lot, grace_ends)

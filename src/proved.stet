@@ -5,7 +5,9 @@ import ./allowed { is_in_order, is_new_shipment }
 import ./depot { Lot, Name }
 import ./events { Answer, Event, Forgive, Inspect, Propose, Ship }
 import ./ledger { Ledger }
+import ./loan { has_shelf_life, settles }
 import ./remedy { Remedy, Replacement, is_sound, remedies }
+import ./shipment { Inspection, Shipment }
 
 // An agency that brings each loan down by the units that it's told to is no longer suspended that
 // day. It may do so in any way and any order, and anything else may happen that day too.
@@ -59,24 +61,43 @@ pub fn advised_shipment_clears(
   is_recalled = ledger.recalled.has(Lot(ship.item, ship.lot))
   var after = copy ledger
   _ = after.apply(today, :shipment(ship))
-  _ = after.apply(today, :inspection(Inspect { shipment: ship.id, passed: ship.units }))
 
-  // The goods are recorded as fit, and worth the remedy's units. So they settle at least that many.
-  spec loan = after.loans[remedy.loan]
-  spec shipment = loan.shipments[ship.id]
+  // The goods are recorded as advised, and worth the remedy's units.
+  spec shipment = after.loans[remedy.loan].shipments[ship.id]
   prove shipment.is_recalled == is_recalled
   prove shipment.goods.shelf_life_needed == goods.shelf_life_days
   prove shipment.goods.rate is some(rate) and remedy.units * rate.sent <= ship.units * rate.owed
-  prove shipment.inspection is some(inspection)
-    and inspection.passed == ship.units
-    and inspection.date == today
-  prove loan.outstanding == ledger.loans[remedy.loan].outstanding - shipment.settled
-  prove is_recalled
-    or loan.outstanding == 0
-    or (shipment.goods.rate is some(rate)
-      and (shipment.settled + 1) * rate.sent > ship.units * rate.owed)
+  prove has_shelf_life(shipment.goods, today)
+  prove after.loans[remedy.loan].outstanding == ledger.loans[remedy.loan].outstanding
 
+  pass_inspection(edit after, today, remedy.loan, ship.id, remedy.units)
   is_recalled or cleared(ledger, after, remedy.loan) >= remedy.units
+}
+
+// Inspects a shipment and finds all of it sound. If it's fit and worth `units`, it clears them.
+fn pass_inspection(edit ledger: Ledger, today: Date, loan: Name, id: Name, units: Int) {
+  proved require is_in_order(ledger, today) and ledger.loans.has(loan)
+  proved require ledger.loans[loan].shipments.get(id) is some(sent) and sent.inspection is none
+
+  spec before = (old ledger).loans[loan]
+  spec was = before.shipments[id]
+  claim succeeds and ledger.loans.has(loan)
+  claim if not was.is_recalled
+      and has_shelf_life(was.goods, today)
+      and was.goods.rate is some(rate)
+      and units * rate.sent <= was.goods.units * rate.owed {
+    before.outstanding - ledger.loans[loan].outstanding >= min(units, before.outstanding)
+  }
+
+  passed = ledger.loans[loan].shipments[id].goods.units
+  _ = ledger.apply(today, :inspection(Inspect { shipment: id, passed }))
+  spec after = ledger.loans[loan]
+  prove settles(
+    Shipment { ..was, inspection: Inspection { date: today, passed } },
+    after.shipments[id],
+    before,
+    after,
+  )
 }
 
 // The offset that a remedy suggests is taken if the lender agrees, and clears the units that it
