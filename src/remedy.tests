@@ -52,18 +52,32 @@ test "the offset that's suggested is the largest, and can be carried out" {
     == Swap { units: 3, against: "L2", against_units: 3 }
 }
 
-test "two remedies may draw on one credit, so the advice is worth asking for again" {
+test "two remedies share a credit, and don't both count on all of it" {
   var ledger = ledger_after([
     lend("L1", "ana", "bay", 5, due: day(0)),
     lend("L2", "ana", "bay", 5, due: day(0)),
     lend("L3", "bay", "ana", 7),
   ])
 
-  expect remedies(ledger, "bay", day(30)).map(remedy => remedy.offset?.units else 0) == [5, 5]
+  expect remedies(ledger, "bay", day(30)).map(remedy => remedy.offset?.units else 0) == [5, 2]
   _ = ledger.apply(day(30), propose("O1", "bay", "L1", 5, "L3", 5))
   _ = ledger.apply(day(30), consent("O1", "ana"))
   expect remedies(ledger, "bay", day(30)).map(remedy => (remedy.loan, remedy.units, remedy.offset))
     == [("L2", 5, some(Swap { units: 2, against: "L3", against_units: 2 }))]
+}
+
+test "a remedy moves on to the next credit when one is used up" {
+  ledger = ledger_after([
+    lend("L1", "ana", "bay", 5, due: day(0)),
+    lend("L2", "ana", "bay", 5, due: day(0)),
+    lend("L3", "bay", "ana", 5),
+    lend("L4", "bay", "ana", 5),
+  ])
+
+  expect remedies(ledger, "bay", day(30)).map(remedy => remedy.offset) == [
+    some(Swap { units: 5, against: "L3", against_units: 5 }),
+    some(Swap { units: 5, against: "L4", against_units: 5 }),
+  ]
 }
 
 fn ledger_with(rows: [Equivalence], events: [Event]) -> Ledger {
