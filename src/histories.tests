@@ -126,7 +126,6 @@ fn apply_to_both(edit ledger: Ledger, edit model: Model, today: Int, event: Even
 // Does what the remedies say, by a random mix of their ways. Only the last step lifts the
 // suspension.
 fn expect_remedies_to_work(edit rng: Rng, take ledger: Ledger, agency: Name, today: Int) {
-  var has_offset = false
   for n, remedy in remedies(ledger, agency, day(today)) {
     expect ledger.standing(agency, day(today)).stage == :suspended
     lender = ledger.loans[remedy.loan].deal.lender
@@ -137,12 +136,10 @@ fn expect_remedies_to_work(edit rng: Rng, take ledger: Ledger, agency: Name, tod
       inspect("R{n}", Int(goods.units)),
     ]
 
-    // Two remedies may suggest an offset against the same loan, so only one is taken up.
-    if not has_offset and remedy.offset is some(swap) {
-      has_offset = true
+    if remedy.offset is some(swap) {
       steps = [
-        propose("R", agency, remedy.loan, swap.units, swap.against, swap.against_units),
-        consent("R", lender),
+        propose("R{n}", agency, remedy.loan, swap.units, swap.against, swap.against_units),
+        consent("R{n}", lender),
       ]
 
       if swap.units < remedy.units {

@@ -50,6 +50,14 @@ spec fn can_swap(depot: Depot, loan: Loan, credit: Loan, swap: Swap) -> Bool {
     and is_at_rate(depot, loan.deal.item, swap.units, credit.deal.item, swap.against_units)
 }
 
+spec fn drawn_from(credit: Name, advice: [Remedy]) -> Int {
+  advice.sum(remedy => if remedy.offset is some(swap) and swap.against == credit {
+    swap.against_units
+  } else {
+    0
+  })
+}
+
 // All that the agency has to clear to be free of suspension on that day. It's empty if the agency
 // isn't suspended.
 pub fn remedies(ledger: Ledger, agency: Name, today: Date) -> List<Remedy> {
@@ -65,6 +73,17 @@ pub fn remedies(ledger: Ledger, agency: Name, today: Date) -> List<Remedy> {
         any remedy in result { remedy.loan == id }
       }
     }
+  }
+
+  // The offsets can all be taken together: each is for another loan, and no credit is overdrawn.
+  claim if succeeds {
+    every i in 0..result.size {
+      every j in 0..i { result[i].loan != result[j].loan }
+    }
+  }
+
+  claim if succeeds {
+    every id, credit in ledger.loans { drawn_from(id, result) <= credit.outstanding }
   }
 
   if ledger.standing(agency, today).stage != :suspended { return [] }
