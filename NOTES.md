@@ -8,9 +8,6 @@
   and its lender may forgive it.
 - **On which day is shelf life measured?** On the day of the inspection, which is when the goods
   would settle the debt. A slow inspection can therefore leave a shipment short.
-- **Should the advice share out a credit?** It doesn't. Each loan's suggested offset is worked out by
-  itself, so that the agency can choose where to use the credit. An agency that takes up two offsets
-  against the same credit may have the second refused, and has to clear those units another way.
 
 ## Rules that must always hold
 
@@ -63,7 +60,8 @@ Escalation
 - A cut limit is rounded down. What an agency is owed doesn't raise its limit.
 - A suspended agency can still lend, replace and offset.
 - The advice on a suspension is for the day of the report, as more units may be late enough by the
-  next. It suggests at most one offset for each loan.
+  next. It suggests at most one offset for each loan, and shares out the agency's credits among them,
+  oldest loan first, so that all can be taken. Another sharing may clear more.
 
 The command
 - A journal line that's malformed or out of order stops the run, even if it's after the report's day.

@@ -114,13 +114,13 @@ Limits and suspension
 - Each way that's advised works, taken by itself on the ledger that the advice was for. The goods
   clear the units if they have the advised shelf life, all pass inspection that day and aren't
   recalled. The offset clears the units that it says if the lender consents, and so does forgiveness.
+- An agency's advised offsets are for different loans, and together overdraw none of its credits.
 
 ## Where the proofs stop
 
 - They start from a Depot and its events, and end at the ledger's record, its standings and its
   remedies. They take each event's word for who did what.
-- Two remedies may suggest offsets against the same credit, and then the second can be refused. A
-  shipment that's listed as waiting may also clear less than is needed, or nothing.
+- A shipment that's listed as waiting may also clear less than is needed, or nothing.
 - They don't rule out a panic. Indexes, overflow and the `panic` calls are checked at run time,
   wherever the compiler couldn't prove them safe.
 - A depot's own rules, such as one row for each pair of items, are checked at run time as it's read.

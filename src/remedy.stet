@@ -1,7 +1,7 @@
 // What would lift a suspension.
 import time { Date }
 import ./allowed { is_at_rate, is_in_order }
-import ./depot { Days, Depot, Name, Rate, Units }
+import ./depot { Count, Days, Depot, Name, Rate, Units }
 import ./ledger { Ledger }
 import ./loan { Loan }
 import ./offset { are_mutual }
@@ -13,7 +13,7 @@ pub data Remedy {
   units: Units,
   replacements: List<Replacement>,  // any one of these would clear it all
   waiting: List<Name>,  // shipments that await an inspection, or the lender's acceptance
-  offset: Swap?,  // the offset that would clear the most of it
+  offset: Swap?,  // the offset that would clear the most, with the credit that earlier ones left
 }
 
 pub data Replacement { item: Name, units: i128, shelf_life_days: Days }
@@ -88,20 +88,43 @@ pub fn remedies(ledger: Ledger, agency: Name, today: Date) -> List<Remedy> {
 
   if ledger.standing(agency, today).stage != :suspended { return [] }
 
-  credits = ledger.loans.filter_map((id, loan) => {
-    if loan.deal.lender == agency and loan.outstanding > 0 { some((id, loan)) } else { none }
-  })
+  // The units of each loan to the agency's credit that no offset in the advice has used yet.
+  var unspent = Map<Name, Count>()
+  for id, loan in ledger.loans {
+    if loan.deal.lender == agency { unspent[id] = loan.outstanding }
+  }
 
-  suspending_units(ledger, agency, today).map((id, units) => {
+  var advice = List<Remedy>()
+  suspending = suspending_units(ledger, agency, today)
+  for id, units in suspending {
+    invariant every remedy in advice { is_sound(ledger, agency, today, remedy) }
+    invariant every remedy in advice { not _rest.has(remedy.loan) }
+    invariant every done, _ in suspending {
+      _rest.has(done) or any remedy in advice { remedy.loan == done }
+    }
+
+    invariant every i in 0..advice.size {
+      every j in 0..i { advice[i].loan != advice[j].loan }
+    }
+
+    invariant every other, _ in unspent { ledger.loans.has(other) }
+    invariant every other, credit in ledger.loans {
+      0 <= drawn_from(other, advice) <= credit.outstanding - (unspent.get(other) else 0)
+    }
+
     loan = ledger.loans[id]
-    Remedy {
+    offset = best_swap(ledger, loan, units, unspent)
+    if offset is some(swap) { unspent[swap.against] -= swap.against_units }
+    advice.push(Remedy {
       loan: id,
       units,
       replacements: replacements(ledger.depot, loan.deal.item, units),
       waiting: loan.waiting_shipments(),
-      offset: best_swap(ledger.depot, loan, units, credits),
-    }
-  })
+      offset,
+    })
+  }
+
+  advice
 }
 
 // For each of the agency's loans, the units that are late enough to suspend it.
@@ -138,21 +161,28 @@ fn replacements(depot: Depot, owed: Name, units: Units) -> List<Replacement> {
   })
 }
 
-fn best_swap(depot: Depot, loan: Loan, needed: Units, credits: [(Name, Loan)]) -> Swap? {
-  claim if result is some(swap) {
-    any credit in credits {
-      credit.0 == swap.against and can_swap(depot, loan, credit.1, swap)
-    }
+fn best_swap(ledger: Ledger, loan: Loan, needed: Units, unspent: Map<Name, Count>) -> Swap? {
+  proved require every id, left in unspent {
+    ledger.loans.get(id) is some(credit) and left <= credit.outstanding
   }
 
+  claim if result is some(swap) {
+    ledger.loans.get(swap.against) is some(credit)
+      and can_swap(ledger.depot, loan, credit, swap)
+      and swap.against_units <= (unspent.get(swap.against) else 0)
+  }
+
+  depot = ledger.depot
   var best: Swap? = none
-  for (id, credit) in credits {
+  for id, left in unspent {
+    if left == 0 { continue }
+    credit = ledger.loans[id]
     if not are_mutual(loan, credit) { continue }
     forward = depot.rate(loan.deal.item, credit.deal.item)
     backward = depot.rate(credit.deal.item, loan.deal.item)
       .map(rate => Rate { sent: rate.owed, owed: rate.sent })
     for row in [forward, backward] {
-      swap = swap_at(row else continue, loan, needed, id, credit) else continue
+      swap = swap_at(row else continue, loan, needed, id, left) else continue
       if swap.units >= needed { return swap }
       if swap.units > (best?.units else 0) { best = swap }
     }
@@ -162,19 +192,18 @@ fn best_swap(depot: Depot, loan: Loan, needed: Units, credits: [(Name, Loan)]) -
 }
 
 // An offset has to be exact, so it goes in whole steps of the rate in its lowest terms.
-fn swap_at(rate: Rate, loan: Loan, needed: Units, against: Name, credit: Loan) -> Swap? {
+fn swap_at(rate: Rate, loan: Loan, needed: Units, against: Name, credit: Count) -> Swap? {
   claim if result is some(swap) {
     swap.against == against
       and swap.units <= loan.outstanding
-      and swap.against_units <= credit.outstanding
+      and swap.against_units <= credit
       and swap.units * rate.sent == swap.against_units * rate.owed
   }
 
   common = rate.owed.gcd(rate.sent)
   step = rate.owed / common
   against_step = rate.sent / common
-  steps =
-    min(needed.ceil_div(step), min(loan.outstanding / step, credit.outstanding / against_step))
+  steps = min(needed.ceil_div(step), min(loan.outstanding / step, credit / against_step))
   if steps == 0 { return none }
   Swap { units: steps * step, against, against_units: steps * against_step }
 }
