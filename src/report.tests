@@ -59,3 +59,23 @@ test "a report shows part of a loan in grace, a recalled lot, an offer and two s
 
     """
 }
+
+test "a waiting shipment is advised for what it would clear, with all that it waits for" {
+  ledger = ledger_after([
+    lend("L1", "ana", "bay", 10, due: day(0)),
+    ship("S1", "L1", 1, "dome"),              // less than a tent's worth
+    ship("S2", "L1", 12, expires: day(394)),  // long enough when it was sent, but not by day 30
+    ship("S3", "L1", 9, expires: day(1)),
+    inspect("S3", 2),
+    ship("S4", "L1", 5, "dome", day(395)),
+  ])
+
+  expect report(ledger, day(30)).ends_with("""
+        shipping 15 dome, with 365 days of shelf life at inspection
+        shipment S2, for 10, if it all passes inspection and ana accepts its short shelf life
+        shipment S3, for 2, if ana accepts its short shelf life
+        shipment S4, for 3, if it all passes inspection
+        forgiveness from ana
+
+    """)
+}
