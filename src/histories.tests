@@ -5,7 +5,7 @@ import ./depot { Name }
 import ./events { Event, Outcome }
 import ./ledger { Ledger }
 import ./model { Model, day_of }
-import ./remedy { remedies }
+import ./remedy { Remedy, remedies }
 import ./report { report }
 import ./samples {
   accept, call_in, consent, day, forgive, inspect, ledger_after, lend, onward, propose, recall,
@@ -123,11 +123,31 @@ fn apply_to_both(edit ledger: Ledger, edit model: Model, today: Int, event: Even
   "{outcome}"
 }
 
+// Finds what each of the loan's shipments can still clear, by passing all of it and accepting it.
+fn expect_useful_shipments(ledger: Ledger, remedy: Remedy, today: Int) {
+  loan = ledger.loans[remedy.loan]
+  var useful = List<Name>()
+  for id, shipment in loan.shipments {
+    var trial = copy ledger
+    _ = is_taken(edit trial, today, inspect(id, shipment.goods.units))
+    _ = is_taken(edit trial, today, accept(id, loan.deal.lender))
+    if trial.loans[remedy.loan].outstanding < loan.outstanding { useful.push(id) }
+  }
+
+  expect remedy.waiting == useful
+}
+
+fn is_taken(edit ledger: Ledger, today: Int, event: Event) -> Bool {
+  _ = ledger.apply(day(today), event) catch _ { return false }
+  true
+}
+
 // Does what the remedies say, by a random mix of their ways. Only the last step lifts the
 // suspension.
 fn expect_remedies_to_work(edit rng: Rng, take ledger: Ledger, agency: Name, today: Int) {
   for n, remedy in remedies(ledger, agency, day(today)) {
     expect ledger.standing(agency, day(today)).stage == :suspended
+    expect_useful_shipments(ledger, remedy, today)
     lender = ledger.loans[remedy.loan].deal.lender
     goods = remedy.replacements[rng.below(remedy.replacements.size)]
     expires = day(today + goods.shelf_life_days)
