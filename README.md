@@ -120,7 +120,6 @@ Limits and suspension
 
 - They start from a Depot and its events, and end at the ledger's record, its standings and its
   remedies. They take each event's word for who did what.
-- A shipment that's listed as waiting may also clear less than is needed, or nothing.
 - They don't rule out a panic. Indexes, overflow and the `panic` calls are checked at run time,
   wherever the compiler couldn't prove them safe.
 - A depot's own rules, such as one row for each pair of items, are checked at run time as it's read.
@@ -130,7 +129,8 @@ Limits and suspension
 - Reading the files, the order in which the command applies events, today's date and the exit codes.
 - That two spellings name the same lot, and that different lots are told apart.
 - What `apply` says that an event did, including the spare units, and which reason a refusal gives.
-- That the advice lists every substitute and waiting shipment, and suggests the best offset.
+- That the advice lists every substitute, and suggests the best offset with the credit that's left.
+- Which waiting shipments the advice lists, what each would clear and what it still needs.
 - The totals of outstanding goods, a loan's `schedule` and the printed report.
 
 Besides examples, the tests compare random histories with a model that follows each unit by itself,

@@ -5,7 +5,7 @@ import ./depot { Name }
 import ./events { Event, Outcome }
 import ./ledger { Ledger }
 import ./model { Model, day_of }
-import ./remedy { Remedy, remedies }
+import ./remedy { Pending, Remedy, remedies }
 import ./report { report }
 import ./samples {
   accept, call_in, consent, day, forgive, inspect, ledger_after, lend, onward, propose, recall,
@@ -126,12 +126,15 @@ fn apply_to_both(edit ledger: Ledger, edit model: Model, today: Int, event: Even
 // Finds what each of the loan's shipments can still clear, by passing all of it and accepting it.
 fn expect_useful_shipments(ledger: Ledger, remedy: Remedy, today: Int) {
   loan = ledger.loans[remedy.loan]
-  var useful = List<Name>()
+  var useful = List<Pending>()
   for id, shipment in loan.shipments {
     var trial = copy ledger
-    _ = is_taken(edit trial, today, inspect(id, shipment.goods.units))
-    _ = is_taken(edit trial, today, accept(id, loan.deal.lender))
-    if trial.loans[remedy.loan].outstanding < loan.outstanding { useful.push(id) }
+    needs_inspection = is_taken(edit trial, today, inspect(id, shipment.goods.units))
+    needs_acceptance = is_taken(edit trial, today, accept(id, loan.deal.lender))
+    units = min(loan.outstanding - trial.loans[remedy.loan].outstanding, remedy.units)
+    if units > 0 {
+      useful.push(Pending { shipment: id, units, needs_inspection, needs_acceptance })
+    }
   }
 
   expect remedy.waiting == useful

@@ -5,6 +5,7 @@ import ./depot { Count, Days, Depot, Name, Rate, Units }
 import ./ledger { Ledger }
 import ./loan { Loan }
 import ./offset { are_mutual }
+import ./shipment { Inspection }
 
 // The part of one loan that keeps its borrower suspended, and the ways to clear it. The lender can
 // always forgive it too, and the ways can be mixed.
@@ -12,11 +13,20 @@ pub data Remedy {
   loan: Name,
   units: Units,
   replacements: List<Replacement>,  // any one of these would clear it all
-  waiting: List<Name>,  // shipments that await an inspection, or the lender's acceptance
+  waiting: List<Pending>,
   offset: Swap?,  // the offset that would clear the most, with the credit that earlier ones left
 }
 
 pub data Replacement { item: Name, units: i128, shelf_life_days: Days }
+
+// A shipment that's already been sent, and how many of the remedy's units it would clear that day.
+pub data Pending {
+  shipment: Name,
+  units: Units,
+  needs_inspection: Bool,  // all of it has to pass
+  needs_acceptance: Bool,  // the lender has to overlook its shelf life
+}
+
 pub data Swap { units: Units, against: Name, against_units: Units }
 
 // The remedy asks for just the units that are late enough, and each of its ways would do.
@@ -119,7 +129,7 @@ pub fn remedies(ledger: Ledger, agency: Name, today: Date) -> List<Remedy> {
       loan: id,
       units,
       replacements: replacements(ledger.depot, loan.deal.item, units),
-      waiting: loan.waiting_shipments(),
+      waiting: loan.waiting_shipments().filter_map(sent => pending(loan, sent, units, today)),
       offset,
     })
   }
@@ -159,6 +169,20 @@ fn replacements(depot: Depot, owed: Name, units: Units) -> List<Replacement> {
       shelf_life_days: depot.shelf_life_needed(owed, item),
     }
   })
+}
+
+// Judges a copy of a waiting shipment as if every decision went its way.
+fn pending(loan: Loan, id: Name, needed: Units, today: Date) -> Pending? {
+  var shipment = copy loan.shipments[id]
+  needs_inspection = shipment.inspection is none
+  if needs_inspection {
+    shipment.inspection = Inspection { date: today, passed: shipment.goods.units }
+  }
+
+  needs_acceptance = shipment.verdict() == :short_shelf_life
+  if needs_acceptance { shipment.accepted_by = loan.deal.lender }
+  units = try Units.of(shipment.worth(needed))
+  Pending { shipment: id, units, needs_inspection, needs_acceptance }
 }
 
 fn best_swap(ledger: Ledger, loan: Loan, needed: Units, unspent: Map<Name, Count>) -> Swap? {

@@ -23,7 +23,9 @@ test "only the units that are late enough have to be cleared" {
         Replacement { item: "tent", units: 7, shelf_life_days: 365 },
         Replacement { item: "dome", units: 11, shelf_life_days: 365 },
       ],
-      waiting: ["S2"],
+      waiting: [
+        Pending { shipment: "S2", units: 1, needs_inspection: true, needs_acceptance: false },
+      ],
       offset: none,
     },
   ]

@@ -6,7 +6,7 @@ import ./depot { Name }
 import ./ledger { Ledger }
 import ./loan { Loan }
 import ./offset { other_party }
-import ./remedy { remedies }
+import ./remedy { Pending, remedies }
 import ./standing { Stage, stage_of }
 
 pub fn report(ledger: Ledger, today: Date) -> Text {
@@ -98,8 +98,8 @@ fn suspension_section(ledger: Ledger, agency: Name, today: Date) -> Text {
       lines.add("    shipping {goods.units} {goods.item}{shelf_life}\n")
     }
 
-    for id in remedy.waiting {
-      lines.add("    shipment {id}, which {waits_for(loan, id)}\n")
+    for sent in remedy.waiting {
+      lines.add("    shipment {sent.shipment}, for {sent.units}, if {conditions(loan, sent)}\n")
     }
 
     if remedy.offset is some(swap) {
@@ -110,6 +110,13 @@ fn suspension_section(ledger: Ledger, agency: Name, today: Date) -> Text {
   }
 
   if lines.is_empty() { "" } else { "\nTo lift the suspension of {agency}\n{lines}" }
+}
+
+fn conditions(loan: Loan, sent: Pending) -> Text {
+  var said = List<Text>()
+  if sent.needs_inspection { said.push("it all passes inspection") }
+  if sent.needs_acceptance { said.push("{loan.deal.lender} accepts its short shelf life") }
+  said.join(" and ")
 }
 
 fn wording(stage: Stage) -> Text { stage.name.replace("_", " ") }

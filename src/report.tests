@@ -48,7 +48,7 @@ test "a report shows part of a loan in grace, a recalled lot, an offer and two s
       Clear 7 tent of loan L1, by any mix of:
         shipping 7 tent, with 365 days of shelf life at inspection
         shipping 11 dome, with 365 days of shelf life at inspection
-        shipment S2, which awaits inspection
+        shipment S2, for 1, if it all passes inspection
         offsetting 4 against 6 of loan L3
         forgiveness from ana
 

@@ -27,6 +27,6 @@ To lift the suspension of Refugio
   Clear 40 family tent of loan L1, by any mix of:
     shipping 40 family tent, with 730 days of shelf life at inspection
     shipping 60 dome tent, with 730 days of shelf life at inspection
-    shipment S3, which has too little shelf life, unless Istmo Aid accepts it
+    shipment S3, for 25, if Istmo Aid accepts its short shelf life
     offsetting 15 against 15 of loan L4
     forgiveness from Istmo Aid
