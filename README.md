@@ -50,24 +50,29 @@ The journal is trusted to say who did what. Each new loan is checked against all
 
 ## The library
 
-It reads no files and no clock. From a module in src/:
+It reads no files and no clock. Add this folder to a project with `stet add DIR depot/relief`.
+[relief.stet](relief.stet) lists what you can then use:
 
 ```stet
+import depot/relief { Ledger, Lend, read_depot, remedies }
 import time { Date }
-import ./depot { read_depot }
-import ./events { Lend }
-import ./ledger { Ledger }
-import ./remedy { remedies }
 
-fn advice(depot_json: Str, lent_on: Date, today: Date) -> List<Text> {
+fn advice(depot_json: [u8], lent_on: Date, today: Date) -> List<Text> {
   var ledger = Ledger.new(read_depot(depot_json))
-  request = Lend { id: "L1", lender: "ana", borrower: "bay", item: "tent", units: 10 }
+  request = Lend {
+    id: "L1",
+    lender: "Istmo Aid",
+    borrower: "Refugio",
+    item: "dome tent",
+    units: 10,
+  }
+
   _ = ledger.apply(lent_on, :loan(request))  // This fails with a Refusal if it isn't allowed.
-  remedies(ledger, "bay", today).map(remedy => "clear {remedy.units} of {remedy.loan}")
+  remedies(ledger, "Refugio", today).map(remedy => "clear {remedy.units} of {remedy.loan}")
 }
 ```
 
-`Ledger.standing` gives an agency's stage and limit, `debts.outstanding_goods` who owes what, and
+`Ledger.standing` gives an agency's stage and limit, `outstanding_goods` who owes what, and
 `ledger.loans` each loan's account and shipments.
 
 ## What's proved
@@ -131,6 +136,7 @@ Limits and suspension
 - What `apply` says that an event did, including the spare units, and which reason a refusal gives.
 - That the advice lists every substitute, and suggests the best offset with the credit that's left.
 - Which waiting shipments the advice lists, what each would clear and what it still needs.
+- That relief.stet's three functions pass their arguments on to the ones in src/.
 - The totals of outstanding goods, a loan's `schedule` and the printed report.
 
 Besides examples, the tests compare random histories with a model that follows each unit by itself,

@@ -86,12 +86,12 @@ pub fn Ledger.apply(edit self, date: Date, event: Event) -> Outcome fails Refusa
 }
 
 // A ledger keeps no earlier states, so it can't act or answer for a day before its last event.
-pub fn Ledger.check_date(self, date: Date) {
+internal fn Ledger.check_date(self, date: Date) {
   if @latest is some(latest) and date < latest { fail Refusal.out_of_order(latest) }
 }
 
 // Nothing has to happen for a debt to escalate: its stage follows from the day that's asked about.
-pub fn Ledger.standing(self, agency: Name, today: Date) -> Standing {
+pub fn Ledger.standing(self, agency: Name, today: Date) -> Standing fails Refusal {
   claim succeeds == (is_in_order(self, today) and @depot.agencies.has(agency))
   claim if succeeds { is_standing(@depot, @loans, agency, today, result) }
 

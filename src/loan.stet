@@ -59,7 +59,7 @@ pub spec fn has_shelf_life(goods: Goods, on: Date) -> Bool {
   }
 }
 
-pub fn Loan.new(take deal: Deal, due: Date) -> Loan {
+internal fn Loan.new(take deal: Deal, due: Date) -> Loan {
   proved require deal.lender != deal.borrower
 
   Loan { outstanding: deal.units, deal, due }
@@ -110,13 +110,13 @@ pub fn Loan.waiting_shipments(self) -> List<Name> {
 // The borrowed units that haven't been lent onward.
 pub fn Loan.held(self) -> Count { @deal.units - @lent_onward }
 
-pub fn Loan.lend_onward(edit self, units: Units) {
+internal fn Loan.lend_onward(edit self, units: Units) {
   proved require units <= @held()
 
   @lent_onward += units
 }
 
-pub fn Loan.receive(edit self, id: Name, take goods: Goods, is_recalled: Bool) {
+internal fn Loan.receive(edit self, id: Name, take goods: Goods, is_recalled: Bool) {
   proved require not @shipments.has(id)
 
   @shipments[id] = Shipment { goods, is_recalled }
@@ -139,7 +139,7 @@ spec fn keeps_other_shipments(before: Loan, after: Loan, id: Name) -> Bool {
   }
 }
 
-pub fn Loan.inspect(edit self, id: Name, inspection: Inspection) {
+internal fn Loan.inspect(edit self, id: Name, inspection: Inspection) {
   proved require @shipments.has(id) and @shipments[id].inspection is none
   proved require inspection.passed <= @shipments[id].goods.units
   claim settles(Shipment { ..(old @shipments)[id], inspection }, @shipments[id], old self, self)
@@ -150,7 +150,7 @@ pub fn Loan.inspect(edit self, id: Name, inspection: Inspection) {
 }
 
 // The lender takes a shipment that has too little shelf life.
-pub fn Loan.accept(edit self, id: Name, by: Name) {
+internal fn Loan.accept(edit self, id: Name, by: Name) {
   proved require by == @deal.lender
   proved require @shipments.has(id) and @shipments[id].verdict() == :short_shelf_life
   claim settles(
@@ -208,7 +208,7 @@ pub spec fn gives_grace(before: Loan, after: Loan, grace_ends: Int) -> Bool {
 
 // Puts back on the debt whatever the lot had settled, and returns how many units that is. They fall
 // due at the end of the grace period, or with the rest of the loan if that's later.
-pub fn Loan.recall(edit self, lot: Lot, grace_ends: Date) -> Count {
+internal fn Loan.recall(edit self, lot: Lot, grace_ends: Date) -> Count {
   claim @outstanding == old @outstanding + result and @deal == old @deal
   claim result == (old self).replaced_from(lot)
   claim @offset == old @offset and @forgiven == old @forgiven
@@ -236,7 +236,7 @@ pub fn Loan.recall(edit self, lot: Lot, grace_ends: Date) -> Count {
 }
 
 // Brings the due date forward to the end of the notice. It doesn't shorten a recall's grace period.
-pub fn Loan.call_in(edit self, today: Date, notice: Days) {
+internal fn Loan.call_in(edit self, today: Date, notice: Days) {
   claim @due.day_number() == min((old @due).day_number(), today.day_number() + notice)
 
   if days_between(today, @due) > notice {
@@ -244,14 +244,14 @@ pub fn Loan.call_in(edit self, today: Date, notice: Days) {
   }
 }
 
-pub fn Loan.set_off(edit self, units: Units) {
+internal fn Loan.set_off(edit self, units: Units) {
   proved require units <= @outstanding
 
   @outstanding -= units
   @offset += units
 }
 
-pub fn Loan.forgive(edit self, units: Units) {
+internal fn Loan.forgive(edit self, units: Units) {
   proved require units <= @outstanding
 
   @outstanding -= units
