@@ -8,6 +8,16 @@
   and its lender may forgive it.
 - **On which day is shelf life measured?** On the day of the inspection, which is when the goods
   would settle the debt. A slow inspection can therefore leave a shipment short.
+- **Should a recall of a lot that the ledger has never seen be flagged?** It isn't, since the lot may
+  arrive later. So a mistyped code, such as TB7 for TB-7, only shows as "the recall reopens nothing"
+  in the history. The command could warn of it.
+- **Should an offer lapse once its debt is settled?** It doesn't. The report goes on saying that it
+  awaits consent, though consent would be refused, and if a recall reopens the debt months later, the
+  other agency can still take it up. Either agency may withdraw it.
+- **Should spare goods cover a recall?** They don't. A borrower who sent enough good units to spare
+  owes the recalled ones again, and can be suspended, until the spares are entered as a new shipment.
+- **How many loans will one journal hold?** The time grows with the square of their number, which is
+  fine up to about 10,000. More would need a running total for each agency.
 
 ## Rules that must always hold
 

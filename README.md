@@ -14,7 +14,7 @@ lift a suspension. NOTES.md has the open questions and the finer rules.
 The first run prints [a report](test/example.out), and the second what was decided about each event.
 Without `--on`, the day is today in Panama. Nothing is saved: add a line to the journal, and run it
 again. It exits with 1 if it refused an event, which it names and goes past, with 2 if the input
-can't be read, and with 3 if the output can't be written.
+can't be read, and with 3 if the output can't be written (141 for a closed pipe).
 
 [The depot's file](example/depot.json) has the items, each with its value and minimum shelf life, the
 equivalence table, each agency's limit on the value that it may owe, and these terms:
@@ -46,7 +46,7 @@ equivalence table, each agency's limit on the value that it may owe, and these t
 | `forgive` | `loan by units` | the lender lets some of the debt go |
 
 The journal is trusted to say who did what. Each new loan is checked against all earlier ones, so
-10,000 loans take a second or two, and 50,000 about half a minute.
+10,000 loans take a second or two, and 50,000 over half a minute.
 
 ## The library
 
@@ -96,6 +96,7 @@ Replacements and recalls
 - Those goods had the depot's minimum shelf life at their inspection, or the lender accepted them.
 - A shipment's expiry date, inspection date and passed units are those that its events gave, and no
   later event changes them. Goods that are fit settle all that they're worth, up to the debt.
+- A recall of a listed item, in date order, is never refused, whatever the depot's terms.
 - A recall puts back on each debt exactly what the lot had settled. Only those units get the grace
   period, and until it ends the loan's number of overdue units is as it would have been.
 
@@ -140,4 +141,5 @@ Limits and suspension
 - The totals of outstanding goods, a loan's `schedule` and the printed report.
 
 Besides examples, the tests compare random histories with a model that follows each unit by itself,
-and the suggested offset with every possible one, for a few small debts and tables.
+and the suggested offset with every possible one, for a few small debts and tables. They also look
+for panics with the largest counts, terms and dates.
