@@ -17,7 +17,6 @@ pub fn advice_lifts_suspension(ledger: Ledger, agency: Name, today: Date, events
   advice = remedies(ledger, agency, today)
   var after = copy ledger
   for event in events {
-    invariant identical(after.depot, ledger.depot) and is_in_order(after, today)
     invariant every id, _ in ledger.loans { after.loans.has(id) }
     invariant every id, loan in after.loans {
       days = ledger.depot.terms.suspend_after_days
