@@ -117,9 +117,10 @@ Limits and suspension
 - The advice names each loan that suspends the agency, and just the units that are late enough. If
   each of those loans comes down by that many on that day, the suspension is lifted, whatever else
   happens that day.
-- Each way that's advised works, taken by itself on the ledger that the advice was for. The goods
-  clear the units if they have the advised shelf life, all pass inspection that day and aren't
-  recalled. The offset clears the units that it says if the lender consents, and so does forgiveness.
+- New goods, the offset and forgiveness each work, taken by themselves on the ledger that the advice
+  was for. The goods clear the units if they have the advised shelf life, all pass inspection that
+  day and aren't recalled. The offset clears the units that it says if the lender consents, and so
+  does forgiveness.
 - An agency's advised offsets are for different loans, and together overdraw none of its credits.
 
 ## Where the proofs stop

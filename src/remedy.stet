@@ -29,7 +29,7 @@ pub data Pending {
 
 pub data Swap { units: Units, against: Name, against_units: Units }
 
-// The remedy asks for just the units that are late enough, and each of its ways would do.
+// The remedy asks for just the units that are late enough, and its goods and offset would do.
 pub spec fn is_sound(ledger: Ledger, agency: Name, today: Date, remedy: Remedy) -> Bool {
   depot = ledger.depot
   loan = ledger.loans.get(remedy.loan) else return false
