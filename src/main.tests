@@ -77,3 +77,104 @@ test "a reader that goes away ends the tool with 141" with scenarios {
     expect process.wait_for_exit(1m) == 141
   })
 }
+
+const two_agencies = `
+  {
+    "items": {
+      "tent": {"value": 400, "min_shelf_life_days": 730},
+      "blanket": {"value": 8, "min_shelf_life_days": 365}
+    },
+    "equivalences": [],
+    "agencies": {"Istmo": {"limit": 100000}, "Refugio": {"limit": 100000}},
+    "terms": {
+      "loan_days": 90, "call_in_days": 14, "recall_grace_days": 45,
+      "restrict_after_days": 14, "restricted_percent": 50, "suspend_after_days": 30
+    }
+  }
+  `
+
+fn with_journal(journal: Str, scene: fn()) {
+  files: List<(Str, [u8])> = [("depot", two_agencies), ("journal", journal)]
+  scenarios.run(main, autostart: false, files: files, scene)
+}
+
+test "a mistyped recall gets a warning, with or without the history" with scenarios {
+  mistyped = `
+    {"date":"2026-06-01","type":"loan","id":"L1","lender":"Istmo","borrower":"Refugio","item":"blanket","units":2000}
+    {"date":"2026-08-20","type":"shipment","id":"S1","loan":"L1","item":"blanket","units":2000,"lot":"TB-7","expires":"2031-01-01"}
+    {"date":"2026-08-21","type":"inspection","shipment":"S1","passed":2000}
+    {"date":"2026-09-20","type":"recall","item":"blanket","lot":"TB7"}
+    `
+
+  corrected = `{"date":"2026-09-21","type":"recall","item":"blanket","lot":"tb-7"}`
+  stderr = "relief: line 4 recalls lot TB7 of blanket, which no loan or shipment has had\n"
+  summary = `
+    Borrowed relief stock on 2026-10-01
+
+    Nothing is outstanding.
+
+    Borrowing limits
+      agency   stage     limit  owes  may borrow
+      Istmo    on time  100000     0      100000
+      Refugio  on time  100000     0      100000
+
+    `
+
+  history = `
+    2026-06-01  line 1: loan L1 is granted, due 2026-08-30
+    2026-08-20  line 2: shipment S1 awaits inspection
+    2026-08-21  line 3: shipment S1 is good: it settles 2000, with 0 to spare
+    2026-09-20  line 4: the recall reopens nothing, as no loan or shipment has had that lot
+    2026-09-21  line 5: the recall reopens 2000 of loan L1
+
+    `
+
+  with_journal(mistyped, () => {
+    expect run_command("depot journal --on 2026-10-01") == CommandResult { stdout: summary, stderr }
+    write_file("journal", "{mistyped}\n{corrected}")
+    expect run_command("depot journal --on 2026-10-01 --history")
+      == CommandResult { stdout: history, stderr }
+  })
+}
+
+test "only a loan or a shipment that was taken makes its item's lot a seen one" with scenarios {
+  journal = `
+    {"date":"2026-01-05","type":"loan","id":"L1","lender":"Istmo","borrower":"Refugio","item":"tent","units":20,"lot":"FT-1"}
+    {"date":"2026-02-01","type":"shipment","id":"S1","loan":"L1","item":"tent","units":5,"lot":"FT-2","expires":"2031-01-01"}
+    {"date":"2026-02-01","type":"shipment","id":"S2","loan":"L9","item":"tent","units":5,"lot":"FT-3","expires":"2031-01-01"}
+    {"date":"2026-02-02","type":"recall","item":"tent","lot":"FT-1"}
+    {"date":"2026-02-02","type":"recall","item":"tent","lot":"ft-2"}
+    {"date":"2026-02-02","type":"recall","item":"blanket","lot":"FT-2"}
+    {"date":"2026-02-02","type":"recall","item":"tent","lot":"FT-3"}
+    {"date":"2026-02-03","type":"recall","item":"tent","lot":"FT-3"}
+    {"date":"2026-02-04","type":"shipment","id":"S2","loan":"L1","item":"tent","units":5,"lot":"FT-3","expires":"2031-01-01"}
+    {"date":"2026-02-05","type":"recall","item":"tent","lot":"FT-3"}
+    `
+
+  stdout = `
+    2026-01-05  line 1: loan L1 is granted, due 2026-04-05
+    2026-02-01  line 2: shipment S1 awaits inspection
+    2026-02-01  line 3: refused: there's no loan L9
+    2026-02-02  line 4: the recall reopens nothing
+    2026-02-02  line 5: the recall reopens nothing
+    2026-02-02  line 6: the recall reopens nothing, as no loan or shipment has had that lot
+    2026-02-02  line 7: the recall reopens nothing, as no loan or shipment has had that lot
+    2026-02-03  line 8: the recall reopens nothing, as no loan or shipment has had that lot
+    2026-02-04  line 9: shipment S2 is from a recalled lot
+    2026-02-05  line 10: the recall reopens nothing
+
+    `
+
+  stderr = `
+    relief: line 3 is refused: there's no loan L9
+    relief: line 6 recalls lot FT-2 of blanket, which no loan or shipment has had
+    relief: line 7 recalls lot FT-3 of tent, which no loan or shipment has had
+    relief: line 8 recalls lot FT-3 of tent, which no loan or shipment has had
+
+    `
+
+  with_journal(journal, () => {
+    expect run_command("depot journal --on 2026-03-01 --history")
+      == CommandResult { exit_code: 1, stdout, stderr }
+  })
+}
