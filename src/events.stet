@@ -71,6 +71,7 @@ pub type Outcome =
   | lent(loan: Name, due: Date)
   | judged(shipment: Name, verdict: Verdict, settled: Count, spare: Count)
   | recalled(reopened: List<(Name, Units)>)
+  | recalled_unseen(item: Name, lot: Name)  // No loan or shipment has had the lot. It may be a typo.
   | called_in(loan: Name, due: Date)
   | proposed(offset: Name, awaits: Name)
   | offer_closed(offset: Name, state: OfferState)
@@ -113,6 +114,8 @@ pub Outcome is Shown {
         debts = reopened.map(((loan, units)) => "{units} of loan {loan}").join(", ")
         "the recall reopens {if reopened.is_empty() { "nothing" } else { debts }}"
       }
+      :recalled_unseen(_, _) =>
+        "the recall reopens nothing, as no loan or shipment has had that lot"
       :called_in(loan, due) => "loan {loan} is called in, due {due}"
       :proposed(offset, awaits) => "offset {offset} awaits the consent of {awaits}"
       :offer_closed(offset, state) => "offset {offset} is {state.name}"

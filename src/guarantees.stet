@@ -1,7 +1,7 @@
 // What a ledger is proved to hold to, whatever the event. None of this runs.
 import time { Date }
 import ./depot { Depot, Lot, Name, Units }
-import ./events { Event }
+import ./events { Event, Outcome }
 import ./ledger { Ledger }
 import ./loan { Deal, Loan }
 import ./offset { are_equivalent }
@@ -109,6 +109,22 @@ pub spec fn keeps_others_standing(before: Ledger, after: Ledger, new_borrower: N
 pub spec fn heeds_recall(after: Ledger, event: Event) -> Bool {
   :recall(recall) = event else return true
   if after.depot.items.has(recall.item) { after.recalled.has(Lot(recall.item, recall.lot)) }
+}
+
+// A recall that finds no goods, lent or sent, says so and gives its code as it was entered. No other
+// event raises that alarm.
+pub spec fn flags_unseen_lot(before: Ledger, event: Event, outcome: Outcome) -> Bool {
+  if event is :recall(recall) and is_unseen(before, Lot(recall.item, recall.lot)) {
+    outcome is :recalled_unseen(item, code) and item == recall.item and code == recall.lot
+  } else {
+    outcome is not :recalled_unseen(_, _)
+  }
+}
+
+spec fn is_unseen(ledger: Ledger, lot: Lot) -> Bool {
+  every _, loan in ledger.loans {
+    loan.deal.lot != lot and every _, shipment in loan.shipments { shipment.goods.lot != lot }
+  }
 }
 
 // A shipment only comes to be accepted by an event that says so.

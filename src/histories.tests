@@ -83,7 +83,9 @@ fn expect_agreement(ledger: Ledger, model: Model, today: Int) {
 }
 
 // What the ledger says that an event did is what happened in the model.
-fn expect_true_outcome(outcome: Outcome, before: Model, after: Model) {
+fn expect_true_outcome(event: Event, outcome: Outcome, before: Model, after: Model) {
+  expect (outcome is :recalled_unseen(_, _))
+    == (event is :recall(named) and not before.lots().has((named.item, named.lot.lower_ascii())))
   match outcome {
     :lent(loan, due) | :called_in(loan, due) => expect day_of(due) == after.debts[loan].due
     :judged(shipment, verdict, settled, _) => {
@@ -97,6 +99,7 @@ fn expect_true_outcome(outcome: Outcome, before: Model, after: Model) {
         after.debts.map((id, debt) => (id, debt.due_days().size - before.debts[id].due_days().size))
       expect reopened.map(((id, units)) => ("{id}", Int(units))) == rises.filter(rise => rise.1 > 0)
     }
+    :recalled_unseen(item, lot) => expect event == recall(lot, item) and after.debts == before.debts
     :proposed(offset, awaits) => {
       var agreed = copy after
       expect agreed.apply(0, consent(offset, awaits))
@@ -119,7 +122,7 @@ fn apply_to_both(edit ledger: Ledger, edit model: Model, today: Int, event: Even
   }
 
   expect is_allowed
-  expect_true_outcome(outcome, before, model)
+  expect_true_outcome(event, outcome, before, model)
   "{outcome}"
 }
 
@@ -206,6 +209,7 @@ test "the histories reach the cases that matter" {
   for words in [
     "is good", "is accepted", "recalled and due", "is agreed", "is withdrawn", "is called in",
     "is suspended", "may be borrowed", "lent onward", "offsetting", "awaits the consent",
+    "has had that lot",
   ] {
     expect said.contains(words)
   }

@@ -8,7 +8,7 @@ import ./events {
   Refusal, Ship,
 }
 import ./guarantees {
-  adds_no_loan, buys_no_time, clears_late_first, follows_tables, heeds_recall,
+  adds_no_loan, buys_no_time, clears_late_first, flags_unseen_lot, follows_tables, heeds_recall,
   keeps_others_standing, keeps_record, lends_within_limits, may_borrow, offsets_fairly,
 }
 import ./loan { Deal, Loan, gives_grace, marks_lot }
@@ -65,6 +65,7 @@ pub fn Ledger.apply(edit self, date: Date, event: Event) -> Outcome fails Refusa
   claim buys_no_time(old @loans, @loans), clears_late_first(old @loans, @loans, date)
   claim if event is :onward(onward) { keeps_others_standing(old self, self, onward.borrower) }
   claim if is_in_order(old self, date) { heeds_recall(self, event) }
+  claim if succeeds { flags_unseen_lot(old self, event, result) }
 
   @check_date(date)
   outcome = match event {

@@ -163,6 +163,12 @@ fn Model.open(edit self, today: Int, id: Str, debt: Debt) -> Bool {
   true
 }
 
+// Every lot that was lent or sent, with its item.
+pub fn Model.lots(self) -> List<(Text, Text)> {
+  lent = @debts.filter_map((_, debt) => debt.lot.map(lot => (debt.item, lot)))
+  lent + @parcels.map((_, parcel) => ("{parcel.sent.item}", parcel.sent.lot.lower_ascii()))
+}
+
 fn Model.is_recalled(self, sent: Ship) -> Bool {
   @recalled.has((sent.item, sent.lot.lower_ascii()))
 }
