@@ -8,9 +8,6 @@
   and its lender may forgive it.
 - **On which day is shelf life measured?** On the day of the inspection, which is when the goods
   would settle the debt. A slow inspection can therefore leave a shipment short.
-- **Should a recall of a lot that the ledger has never seen be flagged?** It isn't, since the lot may
-  arrive later. So a mistyped code, such as TB7 for TB-7, only shows as "the recall reopens nothing"
-  in the history. The command could warn of it.
 - **Should an offer lapse once its debt is settled?** It doesn't. The report goes on saying that it
   awaits consent, though consent would be refused, and if a recall reopens the debt months later, the
   other agency can still take it up. Either agency may withdraw it.
@@ -29,6 +26,7 @@
 6. No agency gets a loan while it's suspended, or one that takes it over its limit.
 7. An agency that settles what it's told would lift its suspension, that same day, is no longer
    suspended.
+8. A recall of a lot that the depot has never had is always flagged, and still takes effect.
 
 ## Other rules
 
@@ -56,6 +54,8 @@ Recalls
 - A lot belongs to one item. A recall is final, and also applies to later shipments and loans.
 - Lot codes are compared without regard to case, invisible characters, full-width forms, the kind of
   dash or the kind and number of spaces. Accents count, and so does having a dash or a space at all.
+- A recall's lot is unseen if no earlier loan or shipment has had that lot of that item. Settled loans
+  and uninspected shipments count. Refused events and earlier recalls don't.
 - Reopened units are due when the grace period ends, or with the loan if that's later. Units that were
   already owed keep their date, and whatever is settled next goes to those due soonest.
 

@@ -16,6 +16,10 @@ Without `--on`, the day is today in Panama. Nothing is saved: add a line to the 
 again. It exits with 1 if it refused an event, which it names and goes past, with 2 if the input
 can't be read, and with 3 if the output can't be written (141 for a closed pipe).
 
+If no earlier loan or shipment has had a recall's lot, the command warns of it on standard error, as
+the code may be mistyped. The recall still stands, and the exit code doesn't change. A slip that
+spells another lot of that item, which the depot has had, gets no warning.
+
 [The depot's file](example/depot.json) has the items, each with its value and minimum shelf life, the
 equivalence table, each agency's limit on the value that it may owe, and these terms:
 
@@ -73,7 +77,8 @@ fn advice(depot_json: [u8], lent_on: Date, today: Date) -> List<Text> {
 ```
 
 `Ledger.standing` gives an agency's stage and limit, `outstanding_goods` who owes what, and
-`ledger.loans` each loan's account and shipments.
+`ledger.loans` each loan's account and shipments. For a recall of an unseen lot, `apply` returns
+`:recalled_unseen` in place of `:recalled`.
 
 ## What's proved
 
@@ -97,6 +102,8 @@ Replacements and recalls
 - A shipment's expiry date, inspection date and passed units are those that its events gave, and no
   later event changes them. Goods that are fit settle all that they're worth, up to the debt.
 - A recall of a listed item, in date order, is never refused, whatever the depot's terms.
+- `apply` says that a recall's lot is unseen exactly when no loan or shipment that it took has had
+  that lot. The lot is recalled all the same.
 - A recall puts back on each debt exactly what the lot had settled. Only those units get the grace
   period, and until it ends the loan's number of overdue units is as it would have been.
 
@@ -133,9 +140,11 @@ Limits and suspension
 
 ## What's only tested
 
-- Reading the files, the order in which the command applies events, today's date and the exit codes.
+- Reading the files, the order in which the command applies events, today's date, the warnings and
+  the exit codes.
 - That two spellings name the same lot, and that different lots are told apart.
-- What `apply` says that an event did, including the spare units, and which reason a refusal gives.
+- The rest of what `apply` says that an event did, including the spare units, and which reason a
+  refusal gives.
 - That the advice lists every substitute, and suggests the best offset with the credit that's left.
 - Which waiting shipments the advice lists, what each would clear and what it still needs.
 - That relief.stet's three functions pass their arguments on to the ones in src/.

@@ -71,7 +71,8 @@ pub type Outcome =
   | lent(loan: Name, due: Date)
   | judged(shipment: Name, verdict: Verdict, settled: Count, spare: Count)
   | recalled(reopened: List<(Name, Units)>)
-  | recalled_unseen(item: Name, lot: Name)  // No loan or shipment has had the lot. It may be a typo.
+  // No loan or shipment has had the lot. It may be a typo.
+  | recalled_unseen(item: Name, lot: Name)
   | called_in(loan: Name, due: Date)
   | proposed(offset: Name, awaits: Name)
   | offer_closed(offset: Name, state: OfferState)

@@ -111,8 +111,8 @@ pub spec fn heeds_recall(after: Ledger, event: Event) -> Bool {
   if after.depot.items.has(recall.item) { after.recalled.has(Lot(recall.item, recall.lot)) }
 }
 
-// A recall that finds no goods, lent or sent, says so and gives its code as it was entered. No other
-// event raises that alarm.
+// A recall that finds no goods, lent or sent, says so and gives its code as it was entered. No
+// other event raises that alarm.
 pub spec fn flags_unseen_lot(before: Ledger, event: Event, outcome: Outcome) -> Bool {
   if event is :recall(recall) and is_unseen(before, Lot(recall.item, recall.lot)) {
     outcome is :recalled_unseen(item, code) and item == recall.item and code == recall.lot

@@ -237,11 +237,13 @@ fn Ledger.recall(edit self, date: Date, recall: Recall) -> Outcome {
   claim succeeds == is_allowed(old self, date, :recall(recall))
   claim if succeeds { takes_effect(old self, self, date, :recall(recall)) }
   claim if succeeds { @recalled.has(Lot(recall.item, recall.lot)) }
+  claim if succeeds { flags_unseen_lot(old self, :recall(recall), result) }
 
   if not @depot.items.has(recall.item) { fail Refusal.unknown_item(recall.item) }
   grace_ends = end_of_term(date, @depot.terms.recall_grace_days)
 
   lot = Lot(recall.item, recall.lot)
+  is_seen = @loans.any((_, loan) => loan.has_had(lot))
   reopened = recall_from_each(edit @loans, lot, grace_ends)
   prove every _, loan in @loans {
     every _, shipment in loan.shipments {
@@ -249,8 +251,8 @@ fn Ledger.recall(edit self, date: Date, recall: Recall) -> Outcome {
     }
   }
 
-  @recalled.add(lot)
-  :recalled(reopened)
+  @recalled.add(lot)  // An unseen lot may yet arrive.
+  if is_seen { :recalled(reopened) } else { :recalled_unseen(recall.item, recall.lot) }
 }
 
 // Returns the loans that the recall reopens, each with its number of units.

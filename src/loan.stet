@@ -107,6 +107,11 @@ pub fn Loan.waiting_shipments(self) -> List<Name> {
     .filter(id => @shipments[id].verdict() is :awaiting_inspection | :short_shelf_life)
 }
 
+// Whether goods of this lot were lent, or sent to replace those, whatever became of them.
+internal fn Loan.has_had(self, lot: Lot) -> Bool {
+  @deal.lot == lot or @shipments.any((_, shipment) => shipment.goods.lot == lot)
+}
+
 // The borrowed units that haven't been lent onward.
 pub fn Loan.held(self) -> Count { @deal.units - @lent_onward }
 

@@ -45,6 +45,28 @@ test "a recall reaches a lot whose code was pasted from a document" {
   expect ledger.apply(day(1), recall(pasted)) == :recalled([("L1", 10)])
 }
 
+test "a lot has been seen even if its loan is settled, or its goods were no good" {
+  var ledger = ledger_after([
+    lend("L1", "ana", "bay", 10, lot: "A"),
+    ship("S1", "L1", 4, lot: "B"),
+    inspect("S1", 0),
+    ship("S2", "L1", 4, "blanket", lot: "C"),
+    forgive("L1", "ana", 10),
+  ])
+
+  expect ledger.apply(day(1), each(recall("a"), recall("b"), recall("c", "blanket")))
+    == :recalled([])
+  expect ledger.apply(day(1), recall("C")) == :recalled_unseen("tent", "C")
+}
+
+test "a recall of an unseen lot is flagged as it was entered, and stops the lot when it comes" {
+  var ledger = ledger_after([lend("L1", "ana", "bay", 10)])
+  expect ledger.apply(day(1), recall("Tb\u{2011}7")) == :recalled_unseen("tent", "Tb\u{2011}7")
+  expect ledger.apply(day(2), lend("L2", "ana", "bay", 1, lot: "TB-7")) fails :lot_recalled
+  expect ledger.apply(day(2), recall("TB-7")) == :recalled_unseen("tent", "TB-7")
+  expect ledger.apply(day(3), ship("S1", "L1", 4, lot: "TB-7")) == :judged("S1", :recalled, 0, 0)
+}
+
 test "a recall is taken even if its grace period outlasts the calendar" {
   (on, last_day) =
     (Date { year: 9999, month: 11, day: each(16, 17) }, Date { year: 9999, month: 12, day: 31 })

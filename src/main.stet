@@ -6,7 +6,7 @@ import io
 import system
 import time { Date }
 import ./depot { read_depot }
-import ./journal { read_journal }
+import ./journal { Entry, read_journal }
 import ./ledger { Ledger }
 import ./report { report }
 
@@ -27,6 +27,16 @@ fn today_in_panama() -> Date { time.date(Clock.now() - 5h) }
 
 fn warn(message: Str) { io.print_error("relief: {message}") }
 
+// Applies a line of the journal, and returns what it did, in words.
+fn follow(edit ledger: Ledger, entry: Entry) -> Text {
+  outcome = ledger.apply(entry.date, entry.event)
+  if outcome is :recalled_unseen(item, lot) {
+    warn("line {entry.line_number} recalls lot {lot} of {item}, which no loan or shipment has had")
+  }
+
+  "{outcome}"
+}
+
 // Returns the text to print, and whether any event was refused.
 fn run(options: Options) -> (Text, Bool) {
   depot_text = io.read_text(options.depot.path()) catch e { fail BadInput { message: "{e}" } }
@@ -46,7 +56,7 @@ fn run(options: Options) -> (Text, Bool) {
       break
     }
 
-    decision = "{ledger.apply(entry.date, entry.event)}" catch refusal {
+    decision = follow(edit ledger, entry) catch refusal {
       warn("line {entry.line_number} is refused: {refusal}")
       any_refused = true
       "refused: {refusal}"
