@@ -126,6 +126,21 @@ fn apply_to_both(edit ledger: Ledger, edit model: Model, today: Int, event: Even
   "{outcome}"
 }
 
+// Tries each agency's consent to each offer, and the report has to list just those that are taken.
+fn expect_live_offers(ledger: Ledger, today: Int) {
+  var live = List<Text>(), trial = copy ledger
+  for id, _ in ledger.offers {
+    for agency in agencies {
+      if not is_taken(edit trial, today, consent(id, agency)) { continue }
+      live.push("  offset {id} awaits the consent of {agency}")
+      trial = copy ledger
+    }
+  }
+
+  shown = report(ledger, day(today))
+  expect shown.lines().filter(line => line.starts_with("  offset ")).join("\n") == live.join("\n")
+}
+
 // Finds what each of the loan's shipments can still clear, by passing all of it and accepting it.
 fn expect_useful_shipments(ledger: Ledger, remedy: Remedy, today: Int) {
   loan = ledger.loans[remedy.loan]
@@ -188,6 +203,7 @@ fn play_history(seed: u64) -> Text {
     decision = apply_to_both(edit ledger, edit model, today, event)
     expect_agreement(ledger, model, today)
     if step % 25 == 0 {
+      expect_live_offers(ledger, today)
       expect_remedies_to_work(edit rng, ledger, pick(edit rng, agencies), today)
     }
 

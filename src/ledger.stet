@@ -1,6 +1,6 @@
 // The record of all loans. `Ledger.apply` is the only way to change it.
 import time { Date, days_between }
-import ./allowed { decides_any_day, is_allowed, is_in_order, may_open }
+import ./allowed { decides_any_day, is_allowed, is_in_order, may_offset, may_open }
 import ./depot { Depot, Lot, Name, Units, end_of_term }
 import ./effects { takes_effect, takes_effect_any_day }
 import ./events {
@@ -42,6 +42,11 @@ pub type Ledger {
 
   claim every id, loan_id in @loan_of_shipment {
     @loans.get(loan_id) is some(loan) and loan.shipments.has(id)
+  }
+
+  // An offer is only open while its debts could be offset as it says.
+  claim every _, offer in @offers {
+    offer.state != :open or may_offset(@depot, @loans, offer.proposal)
   }
 
 pub fn Ledger.new(take depot: Depot) -> Ledger {
