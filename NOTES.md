@@ -8,9 +8,6 @@
   and its lender may forgive it.
 - **On which day is shelf life measured?** On the day of the inspection, which is when the goods
   would settle the debt. A slow inspection can therefore leave a shipment short.
-- **Should an offer lapse once its debt is settled?** It doesn't. The report goes on saying that it
-  awaits consent, though consent would be refused, and if a recall reopens the debt months later, the
-  other agency can still take it up. Either agency may withdraw it.
 - **Should spare goods cover a recall?** They don't. A borrower who sent enough good units to spare
   owes the recalled ones again, and can be suspended, until the spares are entered as a new shipment.
 - **How many loans will one journal hold?** The time grows with the square of their number, which is
@@ -27,6 +24,9 @@
 7. An agency that settles what it's told would lift its suspension, that same day, is no longer
    suspended.
 8. A recall of a lot that the depot has never had is always flagged, and still takes effect.
+9. An offer is shown as awaiting consent exactly when that consent would be taken, and one that has
+   lapsed never offsets anything.
+10. A lapse changes no debt.
 
 ## Other rules
 
@@ -62,7 +62,10 @@ Recalls
 Offsets
 - An offset is between two loans that run opposite ways between the same two agencies. It's one for
   one, or exactly at the rate of a row for those two items, in either direction.
-- An offer doesn't expire or hold anything back. Consent is refused if either debt has become too small.
+- An offer has no time limit, and holds nothing back. With exactly its units left, it stays open.
+- Offers that lapse together are named in the order in which they were made.
+- A lapsed offer keeps its id, and the agencies can make a new one. Either may withdraw it, once, and
+  from then on it's refused as withdrawn and not as lapsed.
 
 Escalation
 - A debt is `reminded` from its first late day, then `restricted`, then `suspended`. An agency is at

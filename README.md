@@ -49,6 +49,9 @@ equivalence table, each agency's limit on the value that it may owe, and these t
 | `withdraw` | `offset by` | either agency drops the offer |
 | `forgive` | `loan by units` | the lender lets some of the debt go |
 
+An offer lapses as soon as either of its loans has fewer units outstanding than it names. The history
+says so, the report stops listing it, and a recall doesn't bring it back.
+
 The journal is trusted to say who did what. Each new loan is checked against all earlier ones, so
 10,000 loans take a second or two, and 50,000 over half a minute.
 
@@ -78,7 +81,8 @@ fn advice(depot_json: [u8], lent_on: Date, today: Date) -> List<Text> {
 
 `Ledger.standing` gives an agency's stage and limit, `outstanding_goods` who owes what, and
 `ledger.loans` each loan's account and shipments. For a recall of an unseen lot, `apply` returns
-`:recalled_unseen` in place of `:recalled`.
+`:recalled_unseen` in place of `:recalled`. An outcome's `lapsed` lists the offers that the event
+made lapse, and `ledger.offers` gives each of those the state `:lapsed` unless it's later withdrawn.
 
 ## What's proved
 
@@ -117,6 +121,10 @@ Offsets
 - An offset needs an open offer that one of the two agencies made and the other consented to.
 - It's between two debts that run opposite ways between them, one for one in the same item, or else
   exactly at the rate of a row in the depot's table. It comes off both, once, and off no other.
+- The other agency's consent, in date order, is taken exactly when the offer is open.
+- An open offer lapses exactly when an event, other than its own consent, leaves either loan with
+  fewer units outstanding than it names. That changes no debt. The offer never opens again, so it
+  never offsets anything.
 
 Limits and suspension
 - An agency's stage, limit and the value that it owes follow from its debts and the depot's terms.
@@ -143,12 +151,13 @@ Limits and suspension
 - Reading the files, the order in which the command applies events, today's date, the warnings and
   the exit codes.
 - That two spellings name the same lot, and that different lots are told apart.
-- The rest of what `apply` says that an event did, including the spare units, and which reason a
-  refusal gives.
+- The rest of what `apply` says that an event did, including the spare units and the list of lapsed
+  offers, and which reason a refusal gives.
 - That the advice lists every substitute, and suggests the best offset with the credit that's left.
 - Which waiting shipments the advice lists, what each would clear and what it still needs.
 - That relief.stet's three functions pass their arguments on to the ones in src/.
-- The totals of outstanding goods, a loan's `schedule` and the printed report.
+- The totals of outstanding goods, a loan's `schedule` and the printed report, including that it
+  lists just the offers that can be consented to.
 
 Besides examples, the tests compare random histories with a model that follows each unit by itself,
 and the suggested offset with every possible one, for a few small debts and tables. They also look

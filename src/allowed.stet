@@ -31,8 +31,8 @@ pub spec fn is_allowed(ledger: Ledger, date: Date, event: Event) -> Bool {
       not ledger.offers.has(proposal.id) and may_offset(depot, ledger.loans, proposal)
     :consent(answer) => may_answer(ledger, answer)
       and ledger.offers.get(answer.offset) is some(offer)
+      and offer.state == :open
       and answer.by != offer.proposal.by
-      and may_offset(depot, ledger.loans, offer.proposal)
     :withdraw(answer) => may_answer(ledger, answer)
     :forgive(forgive) => ledger.loans.get(forgive.loan) is some(loan)
       and forgive.by == loan.deal.lender
@@ -96,7 +96,7 @@ pub spec fn is_at_rate(depot: Depot, a: Name, a_units: Int, b: Name, b_units: In
 
 spec fn may_answer(ledger: Ledger, answer: Answer) -> Bool {
   ledger.offers.get(answer.offset) is some(offer)
-    and offer.state == :open
+    and offer.state is :open | :lapsed
     and ledger.loans.get(offer.proposal.loan) is some(loan)
     and (answer.by == loan.deal.lender or answer.by == loan.deal.borrower)
 }

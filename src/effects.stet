@@ -4,7 +4,7 @@
 // leaving that part alone until it's named here.
 import time { Date }
 import ./depot { Lot, Name, Terms }
-import ./events { Event, OfferState, Ship }
+import ./events { Event, OfferState, Propose, Ship }
 import ./ledger { Ledger }
 import ./loan { Deal, Loan, gives_grace, marks_lot, settles }
 import ./offset { Offer }
@@ -13,7 +13,7 @@ import ./shipment { Inspection, Shipment }
 pub spec fn takes_effect(before: Ledger, after: Ledger, date: Date, event: Event) -> Bool {
   updates_loans(before, after, date, event)
     and adds_loan(before, after, date, event)
-    and updates_offers(before.offers, after.offers, event)
+    and updates_offers(before.offers, after, event)
     and updates_recalls(before.recalled, after.recalled, event)
 }
 
@@ -179,30 +179,36 @@ spec fn is_untouched(loan: Loan) -> Bool {
     and loan.reopened.is_empty()
 }
 
-// An event makes or closes just the offer that it names.
-spec fn updates_offers(before: Map<Name, Offer>, after: Map<Name, Offer>, event: Event) -> Bool {
+// An event makes or closes the offer that it names, and changes no other except to make it lapse.
+spec fn updates_offers(before: Map<Name, Offer>, after: Ledger, event: Event) -> Bool {
+  (every id, offer in before {
+    after.offers.get(id) == Offer { ..offer, state: next_state(after.loans, event, id, offer) }
+  })
+    and if event is :offset(proposal) {
+      after.offers.get(proposal.id) == Offer { proposal, state: :open }
+        and every id, _ in after.offers { before.has(id) == (id != proposal.id) }
+    } else {
+      after.offers.keys() == before.keys()
+    }
+}
+
+// `loans` are as the event left them.
+spec fn next_state(loans: Map<Name, Loan>, event: Event, id: Name, offer: Offer) -> OfferState {
   match event {
-    :offset(proposal) => after.get(proposal.id) == Offer { proposal, state: :open }
-      and keeps_other_offers(before, after, proposal.id)
-    :consent(answer) => closes_offer(before, after, answer.offset, :agreed)
-    :withdraw(answer) => closes_offer(before, after, answer.offset, :withdrawn)
-    else => identical(after, before)
+    :consent(answer) if answer.offset == id => :agreed
+    :withdraw(answer) if answer.offset == id => :withdrawn
+    else => if offer.state == :open and falls_short(loans, offer.proposal) {
+      :lapsed
+    } else {
+      offer.state
+    }
   }
 }
 
-spec fn closes_offer(
-  before: Map<Name, Offer>,
-  after: Map<Name, Offer>,
-  id: Name,
-  state: OfferState,
-) -> Bool {
-  before.get(id) is some(offer)
-    and after.get(id) == Offer { ..offer, state }
-    and keeps_other_offers(before, after, id)
-}
-
-spec fn keeps_other_offers(before: Map<Name, Offer>, after: Map<Name, Offer>, id: Name) -> Bool {
-  every other: Name { other == id or after.get(other) == before.get(other) }
+pub spec fn falls_short(loans: Map<Name, Loan>, proposal: Propose) -> Bool {
+  (loans.get(proposal.loan) is some(loan) and loan.outstanding < proposal.units)
+    or (loans.get(proposal.against) is some(against)
+      and against.outstanding < proposal.against_units)
 }
 
 // A lot is only recalled by an event that names it.

@@ -62,21 +62,23 @@ pub data Propose {
 // The other agency consents to an offer, or either one withdraws from it.
 pub data Answer { offset: Name, by: Name }
 
-pub type OfferState = open | agreed | withdrawn
+// An open offer lapses, for good, once either debt is smaller than it says. It can still be
+// withdrawn.
+pub type OfferState = open | agreed | withdrawn | lapsed
 
 pub data Forgive { loan: Name, by: Name, units: Units }
 
-// What an event did.
+// What an event did. `lapsed` has the offers that it made lapse, in the order that they were made.
 pub type Outcome =
   | lent(loan: Name, due: Date)
-  | judged(shipment: Name, verdict: Verdict, settled: Count, spare: Count)
+  | judged(shipment: Name, verdict: Verdict, settled: Count, spare: Count, lapsed: List<Name>)
   | recalled(reopened: List<(Name, Units)>)
   // No loan or shipment has had the lot. It may be a typo.
   | recalled_unseen(item: Name, lot: Name)
   | called_in(loan: Name, due: Date)
   | proposed(offset: Name, awaits: Name)
-  | offer_closed(offset: Name, state: OfferState)
-  | forgiven(loan: Name, outstanding: Count)
+  | offer_closed(offset: Name, state: OfferState, lapsed: List<Name>)
+  | forgiven(loan: Name, outstanding: Count, lapsed: List<Name>)
 
 // Why an event was turned down.
 pub type Refusal =
@@ -107,9 +109,9 @@ pub Outcome is Shown {
   fn text(self) -> Text {
     match self {
       :lent(loan, due) => "loan {loan} is granted, due {due}"
-      :judged(shipment, verdict, settled, spare) => {
+      :judged(shipment, verdict, settled, spare, lapsed) => {
         effect = if verdict.settles { ": it settles {settled}, with {spare} to spare" } else { "" }
-        "shipment {shipment} {verdict.wording}{effect}"
+        "shipment {shipment} {verdict.wording}{effect}{lapses(lapsed)}"
       }
       :recalled(reopened) => {
         debts = reopened.map(((loan, units)) => "{units} of loan {loan}").join(", ")
@@ -119,11 +121,14 @@ pub Outcome is Shown {
         "the recall reopens nothing, as no loan or shipment has had that lot"
       :called_in(loan, due) => "loan {loan} is called in, due {due}"
       :proposed(offset, awaits) => "offset {offset} awaits the consent of {awaits}"
-      :offer_closed(offset, state) => "offset {offset} is {state.name}"
-      :forgiven(loan, outstanding) => "loan {loan} has {outstanding} outstanding after forgiveness"
+      :offer_closed(offset, state, lapsed) => "offset {offset} is {state.name}{lapses(lapsed)}"
+      :forgiven(loan, outstanding, lapsed) =>
+        "loan {loan} has {outstanding} outstanding after forgiveness{lapses(lapsed)}"
     }
   }
 }
+
+fn lapses(offsets: [Name]) -> Text { offsets.map(id => "; offset {id} lapses").join("") }
 
 pub Refusal is Shown {
   fn text(self) -> Text {
@@ -146,6 +151,7 @@ pub Refusal is Shown {
       :nothing_to_accept(verdict) => "there's nothing to accept, as the shipment {verdict.wording}"
       :not_mutual => "those loans aren't two agencies' debts to each other"
       :uneven_offset => "those goods aren't exactly equivalent"
+      :not_open(:lapsed) => "the offset has lapsed"
       :not_open(state) => "the offset is already {state.name}"
       :not_a_party(agency) => "{agency} isn't a party to those loans"
       :only_by(agency) => "only {agency} can do that"

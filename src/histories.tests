@@ -86,9 +86,16 @@ fn expect_agreement(ledger: Ledger, model: Model, today: Int) {
 fn expect_true_outcome(event: Event, outcome: Outcome, before: Model, after: Model) {
   expect (outcome is :recalled_unseen(_, _))
     == (event is :recall(named) and not before.lots().has((named.item, named.lot.lower_ascii())))
+  lapsed = match outcome {
+    :judged(_, _, _, _, ids) | :offer_closed(_, _, ids) | :forgiven(_, _, ids) =>
+      ids.map(id => "{id}")
+    else => []
+  }
+
+  expect after.lapsed == before.lapsed + lapsed
   match outcome {
     :lent(loan, due) | :called_in(loan, due) => expect day_of(due) == after.debts[loan].due
-    :judged(shipment, verdict, settled, _) => {
+    :judged(shipment, verdict, settled, _, _) => {
       parcel = after.parcels[shipment]
       expect settled
         == after.debts[parcel.sent.loan].units.count(unit => unit == :replaced(shipment))
@@ -104,11 +111,11 @@ fn expect_true_outcome(event: Event, outcome: Outcome, before: Model, after: Mod
       var agreed = copy after
       expect agreed.apply(0, consent(offset, awaits))
     }
-    :offer_closed(offset, state) => {
+    :offer_closed(offset, state, _) => {
       expect before.offers[offset] is not none and after.offers[offset] is none
       expect (state == :agreed) == (after.debts != before.debts)
     }
-    :forgiven(loan, outstanding) => expect outstanding == after.debts[loan].due_days().size
+    :forgiven(loan, outstanding, _) => expect outstanding == after.debts[loan].due_days().size
   }
 }
 
@@ -225,7 +232,7 @@ test "the histories reach the cases that matter" {
   for words in [
     "is good", "is accepted", "recalled and due", "is agreed", "is withdrawn", "is called in",
     "is suspended", "may be borrowed", "lent onward", "offsetting", "awaits the consent",
-    "has had that lot",
+    "has had that lot", "lapses", "has lapsed",
   ] {
     expect said.contains(words)
   }

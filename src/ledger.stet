@@ -12,7 +12,7 @@ import ./guarantees {
   keeps_others_standing, keeps_record, lends_within_limits, may_borrow, offsets_fairly,
 }
 import ./loan { Deal, Loan, gives_grace, marks_lot }
-import ./offset { Offer, check_proposal, other_party }
+import ./offset { Offer, check_proposal, lapse_offers, other_party }
 import ./shipment { Goods, Inspection, Shipment }
 import ./standing { Standing, assess, is_standing }
 
@@ -197,7 +197,7 @@ fn Ledger.ship(edit self, ship: Ship) -> Outcome {
 
   loan.receive(ship.id, goods, @recalled.has(goods.lot))
   @loan_of_shipment[ship.id] = ship.loan
-  judgement(ship.id, loan.shipments[ship.id])
+  judgement(ship.id, loan.shipments[ship.id], [])
 }
 
 fn Ledger.inspect(edit self, date: Date, inspect: Inspect) -> Outcome {
@@ -207,13 +207,15 @@ fn Ledger.inspect(edit self, date: Date, inspect: Inspect) -> Outcome {
   claim if succeeds { takes_effect(old self, self, date, :inspection(inspect)) }
 
   id = inspect.shipment
-  edit loan = @loans[@loan_of_shipment.get(id) else fail Refusal.unknown_shipment(id)]
+  loan_id = @loan_of_shipment.get(id) else fail Refusal.unknown_shipment(id)
+  edit loan = @loans[loan_id]
   shipment = loan.shipments[id]
   if shipment.inspection is not none { fail Refusal.already_inspected }
   if inspect.passed > shipment.goods.units { fail Refusal.more_than_shipped(shipment.goods.units) }
 
   loan.inspect(id, Inspection { date, passed: inspect.passed })
-  judgement(id, loan.shipments[id])
+  lapsed = lapse_offers(edit @offers, @loans, [loan_id])
+  judgement(id, @loans[loan_id].shipments[id], lapsed)
 }
 
 fn Ledger.accept(edit self, accept: Accept) -> Outcome {
@@ -223,17 +225,21 @@ fn Ledger.accept(edit self, accept: Accept) -> Outcome {
   claim if succeeds { takes_effect_any_day(old self, self, :accept(accept)) }
 
   id = accept.shipment
-  edit loan = @loans[@loan_of_shipment.get(id) else fail Refusal.unknown_shipment(id)]
+  loan_id = @loan_of_shipment.get(id) else fail Refusal.unknown_shipment(id)
+  edit loan = @loans[loan_id]
   if accept.by != loan.deal.lender { fail Refusal.only_by(loan.deal.lender) }
   verdict = loan.shipments[id].verdict()
   if verdict != :short_shelf_life { fail Refusal.nothing_to_accept(verdict) }
 
   loan.accept(id, accept.by)
-  judgement(id, loan.shipments[id])
+  prove every other, earlier in old @loans { earlier.shipments.has(id) == (other == loan_id) }
+  prove @loans[loan_id].replaced >= (old @loans)[loan_id].replaced
+  lapsed = lapse_offers(edit @offers, @loans, [loan_id])
+  judgement(id, @loans[loan_id].shipments[id], lapsed)
 }
 
-fn judgement(id: Name, shipment: Shipment) -> Outcome {
-  :judged(id, shipment.verdict(), shipment.settled, shipment.spare())
+fn judgement(id: Name, shipment: Shipment, take lapsed: List<Name>) -> Outcome {
+  :judged(id, shipment.verdict(), shipment.settled, shipment.spare(), lapsed)
 }
 
 fn Ledger.recall(edit self, date: Date, recall: Recall) -> Outcome {
@@ -335,14 +341,17 @@ fn Ledger.consent(edit self, answer: Answer) -> Outcome {
         == (old @loans)[proposal.against].offset + proposal.against_units
   }
 
-  proposal = @open_proposal(answer.offset)
+  Offer { proposal, state } =
+    @offers.get(answer.offset) else fail Refusal.unknown_offset(answer.offset)
+  if state != :open { fail Refusal.not_open(state) }
   awaits = check_proposal(@depot, @loans, proposal)
   if answer.by != awaits { fail Refusal.only_by(awaits) }
 
   @loans[proposal.loan].set_off(proposal.units)
   @loans[proposal.against].set_off(proposal.against_units)
   @offers[answer.offset].state = :agreed
-  :offer_closed(answer.offset, :agreed)
+  lapsed = lapse_offers(edit @offers, @loans, [proposal.loan, proposal.against])
+  :offer_closed(answer.offset, :agreed, lapsed)
 }
 
 fn Ledger.withdraw(edit self, answer: Answer) -> Outcome {
@@ -352,15 +361,11 @@ fn Ledger.withdraw(edit self, answer: Answer) -> Outcome {
   claim if succeeds { takes_effect_any_day(old self, self, :withdraw(answer)) }
   claim if succeeds { @offers[answer.offset].state == :withdrawn }
 
-  _ = other_party(@loans[@open_proposal(answer.offset).loan], answer.by)
-  @offers[answer.offset].state = :withdrawn
-  :offer_closed(answer.offset, :withdrawn)
-}
-
-fn Ledger.open_proposal(self, id: Name) -> Propose {
-  offer = @offers.get(id) else fail Refusal.unknown_offset(id)
-  if offer.state != :open { fail Refusal.not_open(offer.state) }
-  offer.proposal
+  edit offer = @offers.get(answer.offset) else fail Refusal.unknown_offset(answer.offset)
+  if offer.state is not :open | :lapsed { fail Refusal.not_open(offer.state) }
+  _ = other_party(@loans[offer.proposal.loan], answer.by)
+  offer.state = :withdrawn
+  :offer_closed(answer.offset, :withdrawn, [])
 }
 
 fn Ledger.forgive(edit self, forgive: Forgive) -> Outcome {
@@ -376,5 +381,6 @@ fn Ledger.forgive(edit self, forgive: Forgive) -> Outcome {
   }
 
   loan.forgive(forgive.units)
-  :forgiven(forgive.loan, loan.outstanding)
+  lapsed = lapse_offers(edit @offers, @loans, [forgive.loan])
+  :forgiven(forgive.loan, @loans[forgive.loan].outstanding, lapsed)
 }

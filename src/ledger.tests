@@ -49,7 +49,7 @@ test "only the lender forgives, and no more than is outstanding" {
   var ledger = ledger_after([lend("L1", "ana", "bay", 10)])
   expect ledger.apply(day(1), forgive("L1", each("bay", "cruz"), 4)) fails :only_by("ana")
   expect ledger.apply(day(1), forgive("L9", "ana", 4)) fails :unknown_loan("L9")
-  expect ledger.apply(day(1), forgive("L1", "ana", 4)) == :forgiven("L1", 6)
+  expect ledger.apply(day(1), forgive("L1", "ana", 4)) == :forgiven("L1", 6, [])
   expect ledger.apply(day(1), forgive("L1", "ana", 7)) fails :more_than_outstanding("L1", 6)
   expect ledger.loans["L1"].forgiven == 4
 }

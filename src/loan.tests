@@ -64,7 +64,8 @@ test "a recall of an unseen lot is flagged as it was entered, and stops the lot 
   expect ledger.apply(day(1), recall("Tb\u{2011}7")) == :recalled_unseen("tent", "Tb\u{2011}7")
   expect ledger.apply(day(2), lend("L2", "ana", "bay", 1, lot: "TB-7")) fails :lot_recalled
   expect ledger.apply(day(2), recall("TB-7")) == :recalled_unseen("tent", "TB-7")
-  expect ledger.apply(day(3), ship("S1", "L1", 4, lot: "TB-7")) == :judged("S1", :recalled, 0, 0)
+  expect ledger.apply(day(3), ship("S1", "L1", 4, lot: "TB-7"))
+    == :judged("S1", :recalled, 0, 0, [])
 }
 
 test "a recall is taken even if its grace period outlasts the calendar" {
@@ -85,9 +86,9 @@ test "a recalled lot settles nothing later, even with the lender's consent" {
     recall("A"),
   ])
 
-  expect ledger.apply(day(1), inspect("S1", 4)) == :judged("S1", :recalled, 0, 0)
+  expect ledger.apply(day(1), inspect("S1", 4)) == :judged("S1", :recalled, 0, 0, [])
   expect ledger.apply(day(1), accept("S2", "ana")) fails :nothing_to_accept(:recalled)
-  expect ledger.apply(day(1), ship("S3", "L1", 4)) == :judged("S3", :recalled, 0, 0)
+  expect ledger.apply(day(1), ship("S3", "L1", 4)) == :judged("S3", :recalled, 0, 0, [])
   expect ledger.loans["L1"].outstanding == 10
 }
 

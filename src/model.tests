@@ -21,7 +21,8 @@ pub data Parcel { sent: Ship, passed: Int? = none, is_waiting_for_lender: Bool =
 pub data Model {
   debts: Map<Text, Debt> = Map(),
   parcels: Map<Text, Parcel> = Map(),
-  offers: Map<Text, Propose?> = Map(),  // none once it's closed
+  offers: Map<Text, Propose?> = Map(),  // none once it's agreed or withdrawn
+  lapsed: List<Text> = [],
   recalled: List<(Text, Text)> = [],
 }
 
@@ -80,6 +81,19 @@ pub fn Model.standing(self, agency: Str, today: Int) -> (Text, Int, Int) {
 
 // Returns whether the event is allowed.
 pub fn Model.apply(edit self, today: Int, event: Event) -> Bool {
+  is_allowed = @decide(today, event)
+  for id, offer in @offers {
+    proposal = offer else continue
+    if proposal.units > @debts[proposal.loan].due_days().size
+        or proposal.against_units > @debts[proposal.against].due_days().size {
+      @lapsed.push_unique(id)
+    }
+  }
+
+  is_allowed
+}
+
+fn Model.decide(edit self, today: Int, event: Event) -> Bool {
   match event {
     :loan(lend) => @open(today, lend.id, Debt {
       lender: lend.lender,
@@ -221,7 +235,7 @@ fn Model.answer(edit self, answer: Answer, agrees: Bool) -> Bool {
   debt = @debts[proposal.loan]
   if answer.by != debt.lender and answer.by != debt.borrower { return false }
   if agrees {
-    if answer.by == proposal.by or not @can_offset(proposal) { return false }
+    if answer.by == proposal.by or @lapsed.has(answer.offset) { return false }
     @debts[proposal.loan].clear(proposal.units, :offset)
     @debts[proposal.against].clear(proposal.against_units, :offset)
   }

@@ -1,6 +1,7 @@
 // Offers to cancel two agencies' debts to each other.
 import ./allowed { may_offset }
 import ./depot { Depot, Name, Units }
+import ./effects { falls_short }
 import ./events { OfferState, Propose, Refusal }
 import ./loan { Loan }
 
@@ -44,6 +45,36 @@ pub fn check_proposal(depot: Depot, loans: Map<Name, Loan>, proposal: Propose) -
   }
 
   other
+}
+
+// Lapses the open offers that ask for more than is now outstanding, and returns them, oldest first.
+// Only those on the `reduced` loans are looked up, since this follows most events of a long
+// journal.
+pub fn lapse_offers(
+  edit offers: Map<Name, Offer>,
+  loans: Map<Name, Loan>,
+  reduced: [Name],
+) -> List<Name> {
+  claim offers.keys() == (old offers).keys()
+  claim every id, offer in old offers {
+    is_touched = reduced.has(offer.proposal.loan) or reduced.has(offer.proposal.against)
+    lapses = offer.state == :open and is_touched and falls_short(loans, offer.proposal)
+    offers.get(id) == if lapses { Offer { ..offer, state: :lapsed } } else { offer }
+  }
+
+  var lapsed = List<Name>()
+  for id, edit offer in offers {
+    if offer.state != :open { continue }
+    proposal = offer.proposal
+    if not reduced.has(proposal.loan) and not reduced.has(proposal.against) { continue }
+    if proposal.units > loans[proposal.loan].outstanding
+        or proposal.against_units > loans[proposal.against].outstanding {
+      offer.state = :lapsed
+      lapsed.push(id)
+    }
+  }
+
+  lapsed
 }
 
 // Fails if the agency is neither the loan's lender nor its borrower.

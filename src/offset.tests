@@ -19,7 +19,7 @@ test "an offset waits for the other agency, and happens once" {
   expect ledger.apply(day(1), propose("O1", first, "L1", 3, "L2", 3)) == :proposed("O1", second)
   expect ledger.apply(day(1), consent("O1", each(first, "cruz"))) fails :only_by(second)
   expect owed(ledger) == [10, 6, 9, 9, 9]
-  expect ledger.apply(day(1), consent("O1", second)) == :offer_closed("O1", :agreed)
+  expect ledger.apply(day(1), consent("O1", second)) == :offer_closed("O1", :agreed, [])
   expect ledger.apply(day(1), each(consent("O1", second), withdraw("O1", first))) fails :not_open(
     :agreed
   )
@@ -57,18 +57,56 @@ test "only two agencies' own debts to each other are offset" {
   ) fails :unknown_offset("O1")
 }
 
-test "an offer is checked again when it's agreed to, and is never half done" {
+test "an offer lapses when one debt is too small for it, and is never half done" {
   var ledger = mutual_debts()
   _ = ledger.apply(day(1), propose("O1", "ana", "L1", 6, "L2", 6))
-  _ = ledger.apply(day(1), forgive("L2", "bay", 1))
-  expect ledger.apply(day(1), consent("O1", "bay")) fails :more_than_outstanding("L2", 5)
+  expect ledger.apply(day(1), forgive("L2", "bay", 1)) == :forgiven("L2", 5, ["O1"])
+  expect ledger.apply(day(1), consent("O1", "bay")) fails :not_open(:lapsed)
   expect owed(ledger) == [10, 5, 9, 9, 9]
+}
+
+test "each debt is held to the units that the offer names for it" {
+  offer = each(propose("O1", "ana", "L1", 4, "L3", 6), propose("O1", "ana", "L3", 6, "L1", 4))
+  (loan, lender, spare, named) = each(("L1", "ana", 6, 4), ("L3", "bay", 3, 6))
+  var ledger = mutual_debts()
+  _ = ledger.apply(day(1), offer)
+  expect ledger.apply(day(1), forgive(loan, lender, spare)) == :forgiven(loan, named, [])
+  expect ledger.apply(day(1), forgive(loan, lender, 1)) == :forgiven(loan, named - 1, ["O1"])
+}
+
+test "an offset makes offers lapse on both of its loans, oldest first" {
+  var ledger = mutual_debts()
+  for event in [
+    lend("L6", "ana", "bay", 6),
+    propose("O3", "ana", "L6", 6, "L2", 6),
+    propose("O2", "ana", "L1", 6, "L3", 9),
+    propose("O1", "bay", "L2", 2, "L6", 2),
+    propose("O4", "ana", "L1", 5, "L2", 5),
+  ] {
+    _ = ledger.apply(day(1), event)
+  }
+
+  expect ledger.apply(day(1), consent("O4", "bay"))
+    == :offer_closed("O4", :agreed, ["O3", "O2", "O1"])
+}
+
+test "either agency can withdraw a lapsed offer, once" {
+  var ledger = mutual_debts()
+  _ = ledger.apply(day(1), propose("O1", "ana", "L1", 6, "L2", 6))
+  _ = ledger.apply(day(1), forgive("L2", "bay", 6))
+  expect ledger.apply(day(1), withdraw("O1", "cruz")) fails :not_a_party("cruz")
+  expect ledger.apply(day(1), withdraw("O1", each("ana", "bay")))
+    == :offer_closed("O1", :withdrawn, [])
+  expect ledger.apply(day(1), each(withdraw("O1", "ana"), consent("O1", "bay"))) fails :not_open(
+    :withdrawn
+  )
 }
 
 test "either agency can take an offer off the table" {
   var ledger = mutual_debts()
   _ = ledger.apply(day(1), propose("O1", "ana", "L1", 6, "L2", 6))
   expect ledger.apply(day(1), withdraw("O1", "cruz")) fails :not_a_party("cruz")
-  expect ledger.apply(day(1), withdraw("O1", each("ana", "bay"))) == :offer_closed("O1", :withdrawn)
+  expect ledger.apply(day(1), withdraw("O1", each("ana", "bay")))
+    == :offer_closed("O1", :withdrawn, [])
   expect ledger.apply(day(1), consent("O1", "bay")) fails :not_open(:withdrawn)
 }
