@@ -52,8 +52,9 @@ equivalence table, each agency's limit on the value that it may owe, and these t
 An offer lapses as soon as either of its loans has fewer units outstanding than it names. The history
 says so, the report stops listing it, and a recall doesn't bring it back.
 
-The journal is trusted to say who did what. Each new loan is checked against all earlier ones, so
-10,000 loans take a second or two, and 50,000 over half a minute.
+The journal is trusted to say who did what. Each new loan is checked against all earlier ones, and
+each settlement against all offers, so 10,000 loans with 5,000 offers take a few seconds, and 50,000
+loans over half a minute.
 
 ## The library
 
