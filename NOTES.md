@@ -2,16 +2,7 @@
 
 ## Open questions about the spec
 
-- **What is a recall?** It could be a maker recalling a faulty lot, or a lender asking for its goods
-  early. Both are supported: the first is a `recall`, and the second a `call_in`.
-- **Is a borrower still in debt for goods that turn out to be recalled?** Yes. The loan is marked,
-  and its lender may forgive it.
-- **On which day is shelf life measured?** On the day of the inspection, which is when the goods
-  would settle the debt. A slow inspection can therefore leave a shipment short.
-- **Should spare goods cover a recall?** They don't. A borrower who sent enough good units to spare
-  owes the recalled ones again, and can be suspended, until the spares are entered as a new shipment.
-- **How many loans will one journal hold?** The time grows with the square of their number, which is
-  fine up to about 10,000. More would need a running total for each agency.
+None.
 
 ## Rules that must always hold
 
@@ -41,16 +32,20 @@ Loans
 
 Replacements
 - A shipment is for one loan, and is inspected once. It stops no escalation until it settles.
+- Shelf life is measured on the day of the inspection, so a slow one can leave a shipment short.
 - An equivalence works in one direction, and rows don't chain. Each shipment is rounded down to whole
   owed units by itself.
-- Good units that the debt has no use for are spare. They aren't kept as credit, even after a recall,
-  but can be entered as a new shipment and judged again.
+- Good units that the debt has no use for are spare. They stay the sender's and may be gone, so they
+  aren't kept as credit and don't cover a recall. They can be entered as a new shipment, and judged
+  again.
 - A substitute needs the longer of the two items' minimum shelf lives. Goods with no expiry date are
   short unless that minimum is 0, and expired goods are always short.
 - A lender can accept a shipment only after it's judged short, and then accepts all that passed, even
   if it has expired. It can't accept the wrong item, or failed or recalled goods, but may forgive.
 
 Recalls
+- There are two kinds: a `recall` of a faulty lot, and a lender's `call_in` of its goods.
+- A borrower still owes lent goods whose lot is recalled, unless the lender forgives them.
 - A lot belongs to one item. A recall is final, and also applies to later shipments and loans.
 - Lot codes are compared without regard to case, invisible characters, full-width forms, the kind of
   dash or the kind and number of spaces. Accents count, and so does having a dash or a space at all.
@@ -79,3 +74,4 @@ Escalation
 The command
 - A journal line that's malformed or out of order stops the run, even if it's after the report's day.
 - Events after the report's day are left out, with a warning.
+- A journal has to hold about 10,000 loans and a few thousand offers, and run in a few seconds.

@@ -3,7 +3,7 @@
 A library, with a small command, that follows loans of tents and blankets between relief agencies.
 It judges replacements, offsets mutual debts by consent, reopens debts when a lot is recalled and
 escalates overdue ones. It shows the outstanding goods, each agency's borrowing limit and what would
-lift a suspension. NOTES.md has the open questions and the finer rules.
+lift a suspension. NOTES.md has the finer rules.
 
 ## The command
 
