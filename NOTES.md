@@ -18,6 +18,10 @@ None.
 9. An offer is shown as awaiting consent exactly when that consent would be taken, and one that has
    lapsed never offsets anything.
 10. A lapse changes no debt.
+11. No debt in a ring falls until every agency in it has consented, and then all fall together, once.
+12. A ring leaves each agency's units owed, less the units owed to it, unchanged.
+13. All the rings in a plan can be agreed together. So can all the offsets and rings in one agency's
+    advice.
 
 ## Other rules
 
@@ -28,7 +32,8 @@ Loans
   loan still counts in full against the first borrower's.
 - A loan's units can be lent onward only once, even if the onward loan has been settled.
 - A call-in only brings a due date forward. It doesn't reach onward loans or shorten a grace period.
-- Loans, shipments and offsets each have their own ids. Ids and names are compared exactly.
+- Loans, shipments and offsets each have their own ids, and a ring's id is an offset's. Ids and names
+  are compared exactly.
 
 Replacements
 - A shipment is for one loan, and is inspected once. It stops no escalation until it settles.
@@ -55,12 +60,27 @@ Recalls
   already owed keep their date, and whatever is settled next goes to those due soonest.
 
 Offsets
-- An offset is between two loans that run opposite ways between the same two agencies. It's one for
-  one, or exactly at the rate of a row for those two items, in either direction.
+- A two-way offset is between two loans that run opposite ways between the same two agencies. It's
+  one for one, or exactly at the rate of a row for those two items, in either direction.
 - An offer has no time limit, and holds nothing back. With exactly its units left, it stays open.
-- Offers that lapse together are named in the order in which they were made.
-- A lapsed offer keeps its id, and the agencies can make a new one. Either may withdraw it, once, and
-  from then on it's refused as withdrawn and not as lapsed.
+- Offers that wait or lapse together are named in the order in which they were made, rings included.
+- A lapsed offer keeps its id, and the agencies can make a new one. Any of them may withdraw it, once,
+  and from then on it's refused as withdrawn and not as lapsed.
+
+Rings
+- A ring is three or more loans of one item, onward loans included. Each one's lender borrows the next,
+  the last one's lender borrows the first, and no agency borrows twice. Its agencies are named in the
+  order in which they borrow.
+- An offer of a ring is refused for the first of these: a used id, an unknown loan, not being a ring,
+  a maker who isn't a party, and a loan with too few units. The first such loan is named.
+- The maker has consented by offering, and the others consent in any order. Any of them may withdraw
+  the offer, even after consenting.
+- On an open ring, a second consent or the maker's is refused as already given, and an outsider's as
+  not a party. On a closed one, anyone's is refused for its being closed.
+- The best ring for a loan starts with it, and has the fewest loans, all with units left. Ties go to
+  the second loan that was granted first, then the third, and so on. Open offers use nothing up.
+- A plan takes the loans oldest first. While one has units left and a best ring, that ring gets the
+  most units that all its loans have left, and those count as used.
 
 Escalation
 - A debt is `reminded` from its first late day, then `restricted`, then `suspended`. An agency is at
@@ -68,10 +88,14 @@ Escalation
 - A cut limit is rounded down. What an agency is owed doesn't raise its limit.
 - A suspended agency can still lend, replace and offset.
 - The advice on a suspension is for the day of the report, as more units may be late enough by the
-  next. It suggests at most one offset for each loan, and shares out the agency's credits among them,
-  oldest loan first, so that all can be taken. Another sharing may clear more.
+  next. It suggests at most one two-way offset for each loan, and shares out the agency's credits among
+  them, oldest loan first, so that all can be taken. Another sharing may clear more.
+- All those offsets count as used, on both their loans. Each loan in the advice, oldest first, then
+  gets rings as in a plan, up to the units that its own offset leaves to clear. Each agency's advice
+  starts afresh, so two agencies may be advised to use the same units.
 
 The command
 - A journal line that's malformed or out of order stops the run, even if it's after the report's day.
 - Events after the report's day are left out, with a warning.
-- A journal has to hold about 10,000 loans and a few thousand offers, and run in a few seconds.
+- A journal has to hold about 10,000 loans among 30 agencies, with a few thousand offers, and run in a
+  few seconds, whichever of the report, the history and the plan is printed.
