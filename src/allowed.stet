@@ -2,7 +2,7 @@
 import time { Date }
 import ./depot { Depot, Name }
 import ./effects { deal_asked_for, due_day }
-import ./events { Accept, Answer, Event, Inspect, Propose }
+import ./events { Accept, Answer, Event, Inspect, Propose, ProposeRing }
 import ./guarantees { may_borrow }
 import ./ledger { Ledger }
 import ./loan { Deal, Loan, has_shelf_life }
@@ -92,6 +92,27 @@ pub spec fn may_offset(depot: Depot, loans: Map<Name, Loan>, proposal: Propose) 
 pub spec fn is_at_rate(depot: Depot, a: Name, a_units: Int, b: Name, b_units: Int) -> Bool {
   (depot.rate(a, b) is some(rate) and a_units * rate.sent == b_units * rate.owed)
     or (depot.rate(b, a) is some(back) and b_units * back.sent == a_units * back.owed)
+}
+
+pub spec fn may_offset_ring(loans: Map<Name, Loan>, ring: ProposeRing) -> Bool {
+  is_ring(loans, ring.loans)
+    and borrows_in(loans, ring.loans, ring.by)
+    and every id in ring.loans { ring.units <= loans[id].outstanding }
+}
+
+pub spec fn is_ring(loans: Map<Name, Loan>, ids: [Name]) -> Bool {
+  ids.size >= 3
+    and (every id in ids { loans.has(id) })
+    and (every id in ids { loans[id].deal.item == loans[ids[0]].deal.item })
+    and (every i in 1..ids.size { loans[ids[i - 1]].deal.lender == loans[ids[i]].deal.borrower })
+    and loans[ids[ids.size - 1]].deal.lender == loans[ids[0]].deal.borrower
+    and every i in 0..ids.size {
+      every j in 0..i { loans[ids[i]].deal.borrower != loans[ids[j]].deal.borrower }
+    }
+}
+
+pub spec fn borrows_in(loans: Map<Name, Loan>, ids: [Name], agency: Name) -> Bool {
+  any id in ids { loans.get(id) is some(loan) and loan.deal.borrower == agency }
 }
 
 spec fn may_answer(ledger: Ledger, answer: Answer) -> Bool {

@@ -59,6 +59,10 @@ pub data Propose {
   against_units: Units,
 }
 
+// One of the agencies in a ring of loans offers to cancel `units` of each. Each loan's lender is
+// the next one's borrower, and the last one's lender is the first one's borrower.
+pub data ProposeRing { id: Name, by: Name, loans: List<Name>, units: Units }
+
 // The other agency consents to an offer, or either one withdraws from it.
 pub data Answer { offset: Name, by: Name }
 
@@ -99,6 +103,7 @@ pub type Refusal =
   | more_than_shipped(Units)
   | nothing_to_accept(Verdict)
   | not_mutual
+  | not_a_ring
   | uneven_offset
   | not_open(OfferState)
   | not_a_party(Name)
@@ -150,6 +155,7 @@ pub Refusal is Shown {
       :more_than_shipped(units) => "the shipment has only {units.with_noun("unit")}"
       :nothing_to_accept(verdict) => "there's nothing to accept, as the shipment {verdict.wording}"
       :not_mutual => "those loans aren't two agencies' debts to each other"
+      :not_a_ring => "those loans aren't a ring of one item"
       :uneven_offset => "those goods aren't exactly equivalent"
       :not_open(:lapsed) => "the offset has lapsed"
       :not_open(state) => "the offset is already {state.name}"

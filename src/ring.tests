@@ -1,0 +1,50 @@
+import ./depot { Units }
+import ./ledger { Ledger }
+import ./samples { ledger_after, lend, onward }
+
+// L1, L2 and L3 are a ring: bay owes ana, who owes cruz, who owes bay.
+fn debts() -> Ledger {
+  ledger_after([
+    lend("L1", "ana", "bay", 10),
+    lend("L2", "cruz", "ana", 8),
+    lend("L3", "bay", "cruz", 6),
+    lend("L4", "bay", "ana", 5),
+    lend("L5", "bay", "cruz", 6, "dome"),
+    lend("L6", "ana", "cruz", 5),
+    onward("L7", "L1", "cruz", 4),
+  ])
+}
+
+fn check(by: Name, loans: [Name], units: Units) {
+  check_ring(debts().loans, ProposeRing { id: "R1", by, loans, units })
+}
+
+test "a ring may start at any of its loans, and have onward loans in it" {
+  by = each("ana", "bay", "cruz")
+  check(by, ["L1", "L2", "L3"], 6)
+  check(by, ["L3", "L1", "L2"], 6)
+  check(by, ["L1", "L2", "L7"], 4)
+}
+
+test "a ring has three or more loans of one item, in order, and no agency borrows twice" {
+  loans = each<List<Name>>(
+    [],
+    ["L1"],
+    ["L1", "L4"],
+    ["L1", "L3", "L2"],
+    ["L1", "L2", "L5"],
+    ["L1", "L2", "L6"],
+    ["L1", "L2", "L6", "L4"],
+    ["L1", "L2", "L3", "L1", "L2", "L3"],
+  )
+
+  expect check("ana", loans, 1) fails :not_a_ring
+}
+
+test "a ring is refused for its first fault, and the first loan that has it" {
+  expect check("zed", ["L1", "L9", "L8"], 99) fails :unknown_loan("L9")
+  expect check("zed", ["L1", "L3", "L2"], 99) fails :not_a_ring
+  expect check("zed", ["L1", "L2", "L3"], 99) fails :not_a_party("zed")
+  expect check("ana", ["L1", "L2", "L3"], 9) fails :more_than_outstanding("L2", 8)
+  expect check("ana", ["L1", "L2", "L3"], 7) fails :more_than_outstanding("L3", 6)
+}
