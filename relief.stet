@@ -40,6 +40,7 @@ pub type Accept = events.Accept
 pub type Recall = events.Recall
 pub type CallIn = events.CallIn
 pub type Propose = events.Propose
+pub type ProposeRing = events.ProposeRing
 pub type Answer = events.Answer
 pub type Forgive = events.Forgive
 pub type Outcome = events.Outcome
@@ -56,6 +57,7 @@ pub type Goods = shipment.Goods
 pub type Inspection = shipment.Inspection
 pub type Verdict = shipment.Verdict
 pub type Offer = offset.Offer
+pub type Proposal = offset.Proposal
 pub type OfferState = events.OfferState
 
 // Where an agency stands, and what would lift its suspension.

@@ -6,6 +6,7 @@ import ./events { Accept, Answer, Event, Inspect, Propose, ProposeRing }
 import ./guarantees { may_borrow }
 import ./ledger { Ledger }
 import ./loan { Deal, Loan, has_shelf_life }
+import ./offset { Offer, Proposal }
 
 pub spec fn is_in_order(ledger: Ledger, date: Date) -> Bool {
   if ledger.latest is some(latest) { latest <= date }
@@ -29,10 +30,11 @@ pub spec fn is_allowed(ledger: Ledger, date: Date, event: Event) -> Bool {
     :call_in(call) => ledger.loans.get(call.loan) is some(loan) and call.by == loan.deal.lender
     :offset(proposal) =>
       not ledger.offers.has(proposal.id) and may_offset(depot, ledger.loans, proposal)
+    :ring(ring) => not ledger.offers.has(ring.id) and may_offset_ring(ledger.loans, ring)
     :consent(answer) => may_answer(ledger, answer)
       and ledger.offers.get(answer.offset) is some(offer)
       and offer.state == :open
-      and answer.by != offer.proposal.by
+      and not has_consented(offer, answer.by)
     :withdraw(answer) => may_answer(ledger, answer)
     :forgive(forgive) => ledger.loans.get(forgive.loan) is some(loan)
       and forgive.by == loan.deal.lender
@@ -78,6 +80,13 @@ spec fn may_accept(loan: Loan, accept: Accept) -> Bool {
     and not has_shelf_life(shipment.goods, inspection.date)
 }
 
+pub spec fn may_propose(depot: Depot, loans: Map<Name, Loan>, proposal: Proposal) -> Bool {
+  match proposal {
+    :two_way(pair) => may_offset(depot, loans, pair)
+    :ring(ring) => may_offset_ring(loans, ring)
+  }
+}
+
 pub spec fn may_offset(depot: Depot, loans: Map<Name, Loan>, proposal: Propose) -> Bool {
   a = loans.get(proposal.loan) else return false
   b = loans.get(proposal.against) else return false
@@ -118,6 +127,17 @@ pub spec fn borrows_in(loans: Map<Name, Loan>, ids: [Name], agency: Name) -> Boo
 spec fn may_answer(ledger: Ledger, answer: Answer) -> Bool {
   ledger.offers.get(answer.offset) is some(offer)
     and offer.state is :open | :lapsed
-    and ledger.loans.get(offer.proposal.loan) is some(loan)
-    and (answer.by == loan.deal.lender or answer.by == loan.deal.borrower)
+    and match offer.proposal {
+      :two_way(pair) => ledger.loans.get(pair.loan) is some(loan)
+        and (answer.by == loan.deal.lender or answer.by == loan.deal.borrower)
+      :ring(ring) => borrows_in(ledger.loans, ring.loans, answer.by)
+    }
+}
+
+// The maker of an offer has consented by making it.
+pub spec fn has_consented(offer: Offer, agency: Name) -> Bool {
+  match offer.proposal {
+    :two_way(pair) => agency == pair.by
+    :ring(ring) => agency == ring.by or offer.consents.has(agency)
+  }
 }

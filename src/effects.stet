@@ -3,17 +3,18 @@
 // Each rule follows one part of the record through every kind of event, so a new kind is held to
 // leaving that part alone until it's named here.
 import time { Date }
+import ./allowed { has_consented }
 import ./depot { Lot, Name, Terms }
-import ./events { Event, OfferState, Propose, Ship }
+import ./events { Event, OfferState, Ship }
 import ./ledger { Ledger }
 import ./loan { Deal, Loan, gives_grace, marks_lot, settles }
-import ./offset { Offer }
+import ./offset { Offer, Proposal }
 import ./shipment { Inspection, Shipment }
 
 pub spec fn takes_effect(before: Ledger, after: Ledger, date: Date, event: Event) -> Bool {
   updates_loans(before, after, date, event)
     and adds_loan(before, after, date, event)
-    and updates_offers(before.offers, after, event)
+    and updates_offers(before, after, event)
     and updates_recalls(before.recalled, after.recalled, event)
 }
 
@@ -60,8 +61,27 @@ spec fn units_forgiven(event: Event, loan: Name, lender: Name) -> Int {
 spec fn units_offset(ledger: Ledger, event: Event, loan: Name) -> Int {
   :consent(answer) = event else return 0
   offer = ledger.offers.get(answer.offset) else return 0
-  if offer.proposal.loan == loan { return offer.proposal.units }
-  if offer.proposal.against == loan { offer.proposal.against_units } else { 0 }
+  if is_last_consent(ledger.loans, offer, answer.by) {
+    units_named(offer.proposal, loan)
+  } else {
+    0
+  }
+}
+
+spec fn is_last_consent(loans: Map<Name, Loan>, offer: Offer, by: Name) -> Bool {
+  :ring(ring) = offer.proposal else return true
+  every id in ring.loans {
+    loans.get(id) is some(loan)
+      and (loan.deal.borrower == by or has_consented(offer, loan.deal.borrower))
+  }
+}
+
+pub spec fn units_named(proposal: Proposal, loan: Name) -> Int {
+  match proposal {
+    :two_way(pair) if pair.loan == loan => pair.units
+    :two_way(pair) => if pair.against == loan { pair.against_units } else { 0 }
+    :ring(ring) => if ring.loans.has(loan) { ring.units } else { 0 }
+  }
 }
 
 // Only its lender's call-in moves a loan's due date, and only a recall gives any units more time.
@@ -179,25 +199,55 @@ spec fn is_untouched(loan: Loan) -> Bool {
     and loan.reopened.is_empty()
 }
 
-// An event makes or closes the offer that it names, and changes no other except to make it lapse.
-spec fn updates_offers(before: Map<Name, Offer>, after: Ledger, event: Event) -> Bool {
-  (every id, offer in before {
-    after.offers.get(id) == Offer { ..offer, state: next_state(after.loans, event, id, offer) }
+// An event makes or answers the offer that it names, and changes no other except to make it lapse.
+spec fn updates_offers(before: Ledger, after: Ledger, event: Event) -> Bool {
+  (every id, was in before.offers {
+    after.offers.get(id) is some(offer)
+      and offer.proposal == was.proposal
+      and offer.state == next_state(before.loans, after.loans, event, id, was)
+      and updates_consents(event, id, was, offer)
   })
-    and if event is :offset(proposal) {
-      after.offers.get(proposal.id) == Offer { proposal, state: :open }
-        and every id, _ in after.offers { before.has(id) == (id != proposal.id) }
-    } else {
-      after.offers.keys() == before.keys()
+    and match event {
+      :offset(pair) => adds_offer(before.offers, after.offers, pair.id, :two_way(pair))
+      :ring(ring) => adds_offer(before.offers, after.offers, ring.id, :ring(ring))
+      else => after.offers.keys() == before.offers.keys()
     }
 }
 
-// `loans` are as the event left them.
-spec fn next_state(loans: Map<Name, Loan>, event: Event, id: Name, offer: Offer) -> OfferState {
+spec fn adds_offer(
+  before: Map<Name, Offer>,
+  after: Map<Name, Offer>,
+  id: Name,
+  proposal: Proposal,
+) -> Bool {
+  after.get(id) == Offer { proposal, state: :open, consents: [] }
+    and every other, _ in after { before.has(other) == (other != id) }
+}
+
+// A ring only has an agency's consent from that agency's own event.
+spec fn updates_consents(event: Event, id: Name, before: Offer, after: Offer) -> Bool {
+  if event is :consent(answer) and answer.offset == id and before.proposal is :ring(_) {
+    after.consents == before.consents + [answer.by]
+  } else {
+    after.consents == before.consents
+  }
+}
+
+spec fn next_state(
+  before: Map<Name, Loan>,
+  after: Map<Name, Loan>,
+  event: Event,
+  id: Name,
+  offer: Offer,
+) -> OfferState {
   match event {
-    :consent(answer) if answer.offset == id => :agreed
+    :consent(answer) if answer.offset == id => if is_last_consent(before, offer, answer.by) {
+      :agreed
+    } else {
+      :open
+    }
     :withdraw(answer) if answer.offset == id => :withdrawn
-    else => if offer.state == :open and falls_short(loans, offer.proposal) {
+    else => if offer.state == :open and falls_short(after, offer.proposal) {
       :lapsed
     } else {
       offer.state
@@ -205,10 +255,8 @@ spec fn next_state(loans: Map<Name, Loan>, event: Event, id: Name, offer: Offer)
   }
 }
 
-pub spec fn falls_short(loans: Map<Name, Loan>, proposal: Propose) -> Bool {
-  (loans.get(proposal.loan) is some(loan) and loan.outstanding < proposal.units)
-    or (loans.get(proposal.against) is some(against)
-      and against.outstanding < proposal.against_units)
+spec fn falls_short(loans: Map<Name, Loan>, proposal: Proposal) -> Bool {
+  any id, loan in loans { loan.outstanding < units_named(proposal, id) }
 }
 
 // A lot is only recalled by an event that names it.

@@ -13,6 +13,7 @@ pub type Event =
   | recall(Recall)
   | call_in(CallIn)
   | offset(Propose)
+  | ring(ProposeRing)
   | consent(Answer)
   | withdraw(Answer)
   | forgive(Forgive)
@@ -63,10 +64,10 @@ pub data Propose {
 // the next one's borrower, and the last one's lender is the first one's borrower.
 pub data ProposeRing { id: Name, by: Name, loans: List<Name>, units: Units }
 
-// The other agency consents to an offer, or either one withdraws from it.
+// One of an offer's other agencies consents to it, or any of its agencies withdraws from it.
 pub data Answer { offset: Name, by: Name }
 
-// An open offer lapses, for good, once either debt is smaller than it says. It can still be
+// An open offer lapses, for good, once any of its debts is smaller than it says. It can still be
 // withdrawn.
 pub type OfferState = open | agreed | withdrawn | lapsed
 
@@ -81,6 +82,8 @@ pub type Outcome =
   | recalled_unseen(item: Name, lot: Name)
   | called_in(loan: Name, due: Date)
   | proposed(offset: Name, awaits: Name)
+  // A ring was offered or consented to, and these agencies have yet to consent.
+  | ring_awaits(offset: Name, agencies: List<Name>)
   | offer_closed(offset: Name, state: OfferState, lapsed: List<Name>)
   | forgiven(loan: Name, outstanding: Count, lapsed: List<Name>)
 
@@ -107,6 +110,7 @@ pub type Refusal =
   | uneven_offset
   | not_open(OfferState)
   | not_a_party(Name)
+  | already_consented(Name)
   | only_by(Name)
   | more_than_outstanding(loan: Name, outstanding: Count)
 
@@ -126,6 +130,8 @@ pub Outcome is Shown {
         "the recall reopens nothing, as no loan or shipment has had that lot"
       :called_in(loan, due) => "loan {loan} is called in, due {due}"
       :proposed(offset, awaits) => "offset {offset} awaits the consent of {awaits}"
+      :ring_awaits(offset, agencies) =>
+        "offset {offset} awaits the consent of {agencies.join(", ")}"
       :offer_closed(offset, state, lapsed) => "offset {offset} is {state.name}{lapses(lapsed)}"
       :forgiven(loan, outstanding, lapsed) =>
         "loan {loan} has {outstanding} outstanding after forgiveness{lapses(lapsed)}"
@@ -160,6 +166,7 @@ pub Refusal is Shown {
       :not_open(:lapsed) => "the offset has lapsed"
       :not_open(state) => "the offset is already {state.name}"
       :not_a_party(agency) => "{agency} isn't a party to those loans"
+      :already_consented(agency) => "{agency} has already consented"
       :only_by(agency) => "only {agency} can do that"
       :more_than_outstanding(loan, outstanding) => "loan {loan} has only {outstanding} outstanding"
     }

@@ -1,7 +1,7 @@
 // What a ledger is proved to hold to, whatever the event. None of this runs.
 import time { Date }
 import ./depot { Depot, Lot, Name, Units }
-import ./events { Event, Outcome }
+import ./events { Answer, Event, Outcome, Propose }
 import ./ledger { Ledger }
 import ./loan { Deal, Loan }
 import ./offset { are_equivalent }
@@ -48,12 +48,18 @@ spec fn may_release(ledger: Ledger, event: Event, id: Name, before: Loan, after:
       forgive.loan == id and forgive.by == deal.lender and forgive.units == released
     :consent(answer) => {
       offer = ledger.offers.get(answer.offset) else return false
-      proposal = offer.proposal
-      offer.state == :open
-        and ((proposal.by == deal.lender and answer.by == deal.borrower)
-          or (proposal.by == deal.borrower and answer.by == deal.lender))
-        and ((proposal.loan == id and proposal.units == released)
-          or (proposal.against == id and proposal.against_units == released))
+      offer.state == :open and match offer.proposal {
+        :two_way(proposal) => ((proposal.by == deal.lender and answer.by == deal.borrower)
+            or (proposal.by == deal.borrower and answer.by == deal.lender))
+          and ((proposal.loan == id and proposal.units == released)
+            or (proposal.against == id and proposal.against_units == released))
+        :ring(ring) => ring.loans.has(id) and ring.units == released and every other in ring.loans {
+          ledger.loans.get(other) is some(loan)
+            and every agency in [loan.deal.lender, loan.deal.borrower] {
+              agency == ring.by or agency == answer.by or offer.consents.has(agency)
+            }
+        }
+      }
     }
     else => false
   }
@@ -140,19 +146,74 @@ spec fn keeps_shipments(before: Ledger, after: Ledger, event: Event) -> Bool {
   }
 }
 
-// An offer is only open as its proposer made it, and never opens again once it's closed.
+// An offer is only open as its proposer made it, with consents that their agencies gave, and never
+// opens again once it's closed.
 spec fn keeps_offers(before: Ledger, after: Ledger, event: Event) -> Bool {
   every id, offer in after.offers {
-    offer.state != :open or before.offers.get(id) == offer or event == :offset(offer.proposal)
+    offer.state != :open
+      or if before.offers.get(id) is some(was) {
+        was.state == :open and was.proposal == offer.proposal and every agency in offer.consents {
+          was.consents.has(agency) or event == :consent(Answer { offset: id, by: agency })
+        }
+      } else {
+        offer.consents.is_empty() and match offer.proposal {
+          :two_way(pair) => event == :offset(pair)
+          :ring(ring) => event == :ring(ring)
+        }
+      }
   }
 }
 
-// Whoever gives up part of a claim in an offset is let off a debt of the same worth, to the same
-// agency.
 pub spec fn offsets_fairly(before: Ledger, after: Ledger, event: Event) -> Bool {
   :consent(answer) = event else return true
   offer = before.offers.get(answer.offset) else return false
-  (one, other) = (offer.proposal.loan, offer.proposal.against)
+  match offer.proposal {
+    :two_way(pair) => swaps_fairly(before, after, pair)
+    :ring(ring) => keeps_balances(before.loans, after.loans)
+      and after.offers.get(answer.offset) is some(now)
+      and falls_together(
+        before.loans,
+        after.loans,
+        ring.loans,
+        if now.state == :agreed { ring.units } else { 0 },
+      )
+  }
+}
+
+// Each of these loans comes down by that many units, and no other loan moves.
+pub spec fn falls_together(
+  before: Map<Name, Loan>,
+  after: Map<Name, Loan>,
+  ids: [Name],
+  units: Int,
+) -> Bool {
+  every id, earlier in before {
+    after.get(id) is some(loan)
+      and earlier.outstanding - loan.outstanding == if ids.has(id) { units } else { 0 }
+  }
+}
+
+pub spec fn keeps_balances(before: Map<Name, Loan>, after: Map<Name, Loan>) -> Bool {
+  every agency: Name {
+    every item: Name {
+      balance(after, agency, item) == balance(before, agency, item)
+    }
+  }
+}
+
+// The units of an item that an agency owes, less those that are owed to it.
+pub spec fn balance(loans: Map<Name, Loan>, agency: Name, item: Name) -> Int {
+  loans.values().sum(loan => {
+    owes = if loan.deal.borrower == agency { loan.outstanding } else { 0 }
+    is_owed = if loan.deal.lender == agency { loan.outstanding } else { 0 }
+    if loan.deal.item == item { owes - is_owed } else { 0 }
+  })
+}
+
+// Whoever gives up part of a claim in a two-way offset is let off a debt of the same worth, to the
+// same agency.
+spec fn swaps_fairly(before: Ledger, after: Ledger, proposal: Propose) -> Bool {
+  (one, other) = (proposal.loan, proposal.against)
   a = before.loans.get(one) else return false
   b = before.loans.get(other) else return false
   a_now = after.loans.get(one) else return false

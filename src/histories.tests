@@ -111,6 +111,10 @@ fn expect_true_outcome(event: Event, outcome: Outcome, before: Model, after: Mod
       var agreed = copy after
       expect agreed.apply(0, consent(offset, awaits))
     }
+    :ring_awaits(offset, awaits) => {
+      expect after.offers[offset]?.awaits == awaits.map(agency => "{agency}")
+      expect after.debts == before.debts
+    }
     :offer_closed(offset, state, _) => {
       expect before.offers[offset] is not none and after.offers[offset] is none
       expect (state == :agreed) == (after.debts != before.debts)

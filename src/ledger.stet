@@ -1,18 +1,19 @@
 // The record of all loans. `Ledger.apply` is the only way to change it.
 import time { Date, days_between }
-import ./allowed { decides_any_day, is_allowed, is_in_order, may_offset, may_open }
+import ./allowed { decides_any_day, is_allowed, is_in_order, may_open, may_propose }
 import ./depot { Depot, Lot, Name, Units, end_of_term }
 import ./effects { takes_effect, takes_effect_any_day }
 import ./events {
-  Accept, Answer, CallIn, Event, Forgive, Inspect, Lend, LendOnward, Outcome, Propose, Recall,
-  Refusal, Ship,
+  Accept, Answer, CallIn, Event, Forgive, Inspect, Lend, LendOnward, Outcome, Propose, ProposeRing,
+  Recall, Refusal, Ship,
 }
 import ./guarantees {
   adds_no_loan, buys_no_time, clears_late_first, flags_unseen_lot, follows_tables, heeds_recall,
   keeps_others_standing, keeps_record, lends_within_limits, may_borrow, offsets_fairly,
 }
 import ./loan { Deal, Loan, gives_grace, marks_lot }
-import ./offset { Offer, check_proposal, lapse_offers, other_party }
+import ./offset { Offer, check_proposal, lapse_offers }
+import ./ring { check_ring, set_off_ring }
 import ./shipment { Goods, Inspection, Shipment }
 import ./standing { Standing, assess, is_standing }
 
@@ -46,7 +47,7 @@ pub type Ledger {
 
   // An offer is only open while its debts could be offset as it says.
   claim every _, offer in @offers {
-    offer.state != :open or may_offset(@depot, @loans, offer.proposal)
+    offer.state != :open or may_propose(@depot, @loans, offer.proposal)
   }
 
 pub fn Ledger.new(take depot: Depot) -> Ledger {
@@ -82,6 +83,7 @@ pub fn Ledger.apply(edit self, date: Date, event: Event) -> Outcome fails Refusa
     :recall(recall) => @recall(date, recall)
     :call_in(call) => @call_in(date, call)
     :offset(proposal) => @propose(proposal)
+    :ring(ring) => @propose_ring(ring)
     :consent(answer) => @consent(answer)
     :withdraw(answer) => @withdraw(answer)
     :forgive(forgive) => @forgive(forgive)
@@ -319,8 +321,20 @@ fn Ledger.propose(edit self, proposal: Propose) -> Outcome {
 
   if @offers.has(proposal.id) { fail Refusal.id_taken(proposal.id) }
   awaits = check_proposal(@depot, @loans, proposal)
-  @offers[proposal.id] = Offer { proposal }
+  @offers[proposal.id] = Offer { proposal: :two_way(proposal) }
   :proposed(proposal.id, awaits)
+}
+
+fn Ledger.propose_ring(edit self, ring: ProposeRing) -> Outcome {
+  claim if fails { identical(self, old self) }
+  claim keeps_record(old self, self, :ring(ring)), adds_no_loan(old @loans, @loans)
+  claim decides_any_day(old self, :ring(ring), succeeds)
+  claim if succeeds { takes_effect_any_day(old self, self, :ring(ring)) }
+
+  if @offers.has(ring.id) { fail Refusal.id_taken(ring.id) }
+  check_ring(@loans, ring)
+  @offers[ring.id] = Offer { proposal: :ring(ring) }
+  :ring_awaits(ring.id, @offers[ring.id].awaits(@loans))
 }
 
 fn Ledger.consent(edit self, answer: Answer) -> Outcome {
@@ -331,19 +345,33 @@ fn Ledger.consent(edit self, answer: Answer) -> Outcome {
   claim if succeeds { offsets_fairly(old self, self, :consent(answer)) }
   claim every date: Date { clears_late_first(old @loans, @loans, date) }
 
+  offer = @offers.get(answer.offset) else fail Refusal.unknown_offset(answer.offset)
+  if offer.state != :open { fail Refusal.not_open(offer.state) }
+  match offer.proposal {
+    :two_way(proposal) => @consent_two_way(answer, proposal)
+    :ring(ring) => @consent_to_ring(answer, ring)
+  }
+}
+
+fn Ledger.consent_two_way(edit self, answer: Answer, proposal: Propose) -> Outcome {
+  proved require @offers.get(answer.offset) is some(offer)
+    and offer.state == :open
+    and offer.proposal == :two_way(proposal)
+  claim if fails { identical(self, old self) }
+  claim keeps_record(old self, self, :consent(answer)), adds_no_loan(old @loans, @loans)
+  claim decides_any_day(old self, :consent(answer), succeeds)
+  claim if succeeds { takes_effect_any_day(old self, self, :consent(answer)) }
+  claim if succeeds { offsets_fairly(old self, self, :consent(answer)) }
+  claim every date: Date { clears_late_first(old @loans, @loans, date) }
+
   // Both debts are canceled or neither is, and the offer can't be used again.
   claim if succeeds {
-    offer = @offers[answer.offset]
-    proposal = offer.proposal
-    offer.state == :agreed
+    @offers[answer.offset].state == :agreed
       and @loans[proposal.loan].offset == (old @loans)[proposal.loan].offset + proposal.units
       and @loans[proposal.against].offset
         == (old @loans)[proposal.against].offset + proposal.against_units
   }
 
-  Offer { proposal, state } =
-    @offers.get(answer.offset) else fail Refusal.unknown_offset(answer.offset)
-  if state != :open { fail Refusal.not_open(state) }
   awaits = check_proposal(@depot, @loans, proposal)
   if answer.by != awaits { fail Refusal.only_by(awaits) }
 
@@ -352,6 +380,32 @@ fn Ledger.consent(edit self, answer: Answer) -> Outcome {
   @offers[answer.offset].state = :agreed
   lapsed = lapse_offers(edit @offers, @loans, [proposal.loan, proposal.against])
   :offer_closed(answer.offset, :agreed, lapsed)
+}
+
+fn Ledger.consent_to_ring(edit self, answer: Answer, ring: ProposeRing) -> Outcome {
+  proved require @offers.get(answer.offset) is some(offer)
+    and offer.state == :open
+    and offer.proposal == :ring(ring)
+  claim if fails { identical(self, old self) }
+  claim keeps_record(old self, self, :consent(answer)), adds_no_loan(old @loans, @loans)
+  claim decides_any_day(old self, :consent(answer), succeeds)
+  claim if succeeds { takes_effect_any_day(old self, self, :consent(answer)) }
+  claim if succeeds { offsets_fairly(old self, self, :consent(answer)) }
+  claim every date: Date { clears_late_first(old @loans, @loans, date) }
+
+  edit offer = @offers[answer.offset]
+  if not offer.agencies(@loans).has(answer.by) { fail Refusal.not_a_party(answer.by) }
+  if answer.by == ring.by or offer.consents.has(answer.by) {
+    fail Refusal.already_consented(answer.by)
+  }
+
+  offer.consents.push(answer.by)
+  awaits = offer.awaits(@loans)
+  if not awaits.is_empty() { return :ring_awaits(answer.offset, awaits) }
+
+  offer.state = :agreed
+  set_off_ring(edit @loans, ring.loans, ring.units)
+  :offer_closed(answer.offset, :agreed, lapse_offers(edit @offers, @loans, ring.loans))
 }
 
 fn Ledger.withdraw(edit self, answer: Answer) -> Outcome {
@@ -363,7 +417,7 @@ fn Ledger.withdraw(edit self, answer: Answer) -> Outcome {
 
   edit offer = @offers.get(answer.offset) else fail Refusal.unknown_offset(answer.offset)
   if offer.state is not :open | :lapsed { fail Refusal.not_open(offer.state) }
-  _ = other_party(@loans[offer.proposal.loan], answer.by)
+  if not offer.agencies(@loans).has(answer.by) { fail Refusal.not_a_party(answer.by) }
   offer.state = :withdrawn
   :offer_closed(answer.offset, :withdrawn, [])
 }

@@ -1,7 +1,7 @@
 // A slow model of the sample depot, which follows each borrowed unit by itself. It shares the event
 // types with the ledger, and calls none of its code.
 import time { Date, days_between }
-import ./events { Answer, Event, Propose, Ship }
+import ./events { Answer, Event, Propose, ProposeRing, Ship }
 
 // Days count from 2027-01-01. A unit that a recall reopened isn't due before its grace ends.
 pub type Unit = owed(grace_ends: Int) | replaced(shipment: Text) | offset | forgiven
@@ -18,10 +18,13 @@ pub data Debt {
 
 pub data Parcel { sent: Ship, passed: Int? = none, is_waiting_for_lender: Bool = false }
 
+// `cuts` has the units to take off each loan.
+pub data Bargain { cuts: List<(Text, Int)>, agencies: List<Text>, awaits: List<Text> }
+
 pub data Model {
   debts: Map<Text, Debt> = Map(),
   parcels: Map<Text, Parcel> = Map(),
-  offers: Map<Text, Propose?> = Map(),  // none once it's agreed or withdrawn
+  offers: Map<Text, Bargain?> = Map(),  // none once it's agreed or withdrawn
   lapsed: List<Text> = [],
   recalled: List<(Text, Text)> = [],
 }
@@ -83,9 +86,8 @@ pub fn Model.standing(self, agency: Str, today: Int) -> (Text, Int, Int) {
 pub fn Model.apply(edit self, today: Int, event: Event) -> Bool {
   is_allowed = @decide(today, event)
   for id, offer in @offers {
-    proposal = offer else continue
-    if proposal.units > @debts[proposal.loan].due_days().size
-        or proposal.against_units > @debts[proposal.against].due_days().size {
+    bargain = offer else continue
+    if bargain.cuts.any(((loan, units)) => units > @debts[loan].due_days().size) {
       @lapsed.push_unique(id)
     }
   }
@@ -151,7 +153,15 @@ fn Model.decide(edit self, today: Int, event: Event) -> Bool {
     }
     :offset(proposal) => {
       if @offers.has(proposal.id) or not @can_offset(proposal) { return false }
-      @offers[proposal.id] = some(proposal)
+      @offer(proposal.id, proposal.by, [
+        (proposal.loan, proposal.units),
+        (proposal.against, proposal.against_units),
+      ])
+      true
+    }
+    :ring(ring) => {
+      if @offers.has(ring.id) or not @can_offset_ring(ring) { return false }
+      @offer(ring.id, ring.by, ring.loans.map(loan => ("{loan}", Int(ring.units))))
       true
     }
     :consent(answer) => @answer(answer, true)
@@ -230,14 +240,33 @@ fn Model.can_offset(self, proposal: Propose) -> Bool {
     and proposal.against_units <= b.due_days().size
 }
 
+fn Model.can_offset_ring(self, ring: ProposeRing) -> Bool {
+  if ring.loans.size < 3 or ring.loans.any(id => not @debts.has(id)) { return false }
+  debts = ring.loans.map(id => @debts[id])
+  borrowers = debts.map(debt => debt.borrower)
+  debts.map(debt => debt.lender) == borrowers[1..] + borrowers[..1]
+    and Set.of(borrowers).size == debts.size
+    and borrowers.has(ring.by)
+    and debts.all(debt => debt.item == debts[0].item and ring.units <= debt.due_days().size)
+}
+
+fn Model.offer(edit self, id: Str, by: Str, cuts: [(Text, Int)]) {
+  agencies = cuts.map(((loan, _)) => @debts[loan].borrower)
+  @offers[id] = some(Bargain { cuts, agencies, awaits: agencies.filter(agency => agency != by) })
+}
+
 fn Model.answer(edit self, answer: Answer, agrees: Bool) -> Bool {
-  some(some(proposal)) = @offers.get(answer.offset) else return false
-  debt = @debts[proposal.loan]
-  if answer.by != debt.lender and answer.by != debt.borrower { return false }
+  some(some(bargain)) = @offers.get(answer.offset) else return false
+  if not bargain.agencies.has(answer.by) { return false }
   if agrees {
-    if answer.by == proposal.by or @lapsed.has(answer.offset) { return false }
-    @debts[proposal.loan].clear(proposal.units, :offset)
-    @debts[proposal.against].clear(proposal.against_units, :offset)
+    if not bargain.awaits.has(answer.by) or @lapsed.has(answer.offset) { return false }
+    awaits = bargain.awaits.filter(agency => agency != answer.by)
+    if not awaits.is_empty() {
+      @offers[answer.offset] = some(Bargain { ..bargain, awaits })
+      return true
+    }
+
+    for (loan, units) in bargain.cuts { @debts[loan].clear(units, :offset) }
   }
 
   @offers[answer.offset] = none

@@ -1,11 +1,46 @@
-// Offers to cancel two agencies' debts to each other.
+// Offers to cancel debts: two agencies' to each other, or those that run round a ring.
 import ./allowed { may_offset }
-import ./depot { Depot, Name, Units }
-import ./effects { falls_short }
-import ./events { OfferState, Propose, Refusal }
+import ./depot { Count, Depot, Name, Units }
+import ./effects { units_named }
+import ./events { OfferState, Propose, ProposeRing, Refusal }
 import ./loan { Loan }
+import ./ring { borrowers }
 
-pub data Offer { proposal: Propose, state: OfferState = :open }
+pub type Proposal = two_way(Propose) | ring(ProposeRing)
+
+pub data Offer {
+  proposal: Proposal,
+  state: OfferState = :open,
+  consents: List<Name> = [],  // for a ring, who has consented since it was offered
+}
+
+// How many units the proposal would take off this loan.
+fn Proposal.units_of(self, loan: Name) -> Count {
+  match self {
+    :two_way(pair) if pair.loan == loan => pair.units
+    :two_way(pair) if pair.against == loan => pair.against_units
+    :ring(ring) if ring.loans.has(loan) => ring.units
+    else => 0
+  }
+}
+
+internal fn Offer.agencies(self, loans: Map<Name, Loan>) -> List<Name> {
+  match @proposal {
+    :two_way(pair) => [loans[pair.loan].deal.borrower, loans[pair.loan].deal.lender]
+    :ring(ring) => borrowers(loans, ring.loans)
+  }
+}
+
+// The agencies whose consent the offer is waiting for. `loans` are those of the offer's ledger.
+pub fn Offer.awaits(self, loans: Map<Name, Loan>) -> List<Name> {
+  if @state != :open { return [] }
+  maker = match @proposal {
+    :two_way(pair) => pair.by
+    :ring(ring) => ring.by
+  }
+
+  @agencies(loans).filter(agency => agency != maker and not @consents.has(agency))
+}
 
 // This reads the depot's rows itself, so it shares nothing with the code that finds a rate.
 pub spec fn are_equivalent(depot: Depot, a: Name, a_units: Int, b: Name, b_units: Int) -> Bool {
@@ -57,18 +92,15 @@ pub fn lapse_offers(
 ) -> List<Name> {
   claim offers.keys() == (old offers).keys()
   claim every id, offer in old offers {
-    is_touched = reduced.has(offer.proposal.loan) or reduced.has(offer.proposal.against)
-    lapses = offer.state == :open and is_touched and falls_short(loans, offer.proposal)
+    lapses = offer.state == :open
+      and any loan in reduced { loans[loan].outstanding < units_named(offer.proposal, loan) }
     offers.get(id) == if lapses { Offer { ..offer, state: :lapsed } } else { offer }
   }
 
   var lapsed = List<Name>()
   for id, edit offer in offers {
     if offer.state != :open { continue }
-    proposal = offer.proposal
-    if not reduced.has(proposal.loan) and not reduced.has(proposal.against) { continue }
-    if proposal.units > loans[proposal.loan].outstanding
-        or proposal.against_units > loans[proposal.against].outstanding {
+    if reduced.any(loan => offer.proposal.units_of(loan) > loans[loan].outstanding) {
       offer.state = :lapsed
       lapsed.push(id)
     }
@@ -78,7 +110,7 @@ pub fn lapse_offers(
 }
 
 // Fails if the agency is neither the loan's lender nor its borrower.
-pub fn other_party(loan: Loan, agency: Name) -> Name {
+fn other_party(loan: Loan, agency: Name) -> Name {
   if agency == loan.deal.lender { return loan.deal.borrower }
   if agency == loan.deal.borrower { return loan.deal.lender }
   fail Refusal.not_a_party(agency)

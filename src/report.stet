@@ -5,7 +5,6 @@ import ./debts { outstanding_goods }
 import ./depot { Name }
 import ./ledger { Ledger }
 import ./loan { Loan }
-import ./offset { other_party }
 import ./remedy { Pending, remedies }
 import ./standing { Stage, stage_of }
 
@@ -58,8 +57,7 @@ fn waiting_section(ledger: Ledger) -> Text {
 
   for id, offer in ledger.offers {
     if offer.state != :open { continue }
-    awaits = other_party(ledger.loans[offer.proposal.loan], offer.proposal.by)
-    lines.add("  offset {id} awaits the consent of {awaits}\n")
+    lines.add("  offset {id} awaits the consent of {offer.awaits(ledger.loans).join(", ")}\n")
   }
 
   if lines.is_empty() { "" } else { "\nWaiting for a decision\n{lines}" }

@@ -1,6 +1,6 @@
 // Debts that run round three or more agencies, and so can be canceled together.
 import ./allowed { is_ring, may_offset_ring }
-import ./depot { Name }
+import ./depot { Name, Units }
 import ./events { ProposeRing, Refusal }
 import ./loan { Loan }
 
@@ -36,4 +36,10 @@ pub fn forms_ring(loans: Map<Name, Loan>, ids: [Name]) -> Bool {
 // For a ring, these are its agencies, in the order in which they're always named.
 pub fn borrowers(loans: Map<Name, Loan>, ids: [Name]) -> List<Name> {
   ids.map(id => loans[id].deal.borrower)
+}
+
+pub fn set_off_ring(edit loans: Map<Name, Loan>, ids: [Name], units: Units) {
+  proved require is_ring(loans, ids) and every id in ids { units <= loans[id].outstanding }
+
+  for id in ids { loans[id].set_off(units) }
 }

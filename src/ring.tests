@@ -1,6 +1,6 @@
 import ./depot { Units }
 import ./ledger { Ledger }
-import ./samples { ledger_after, lend, onward }
+import ./samples { consent, day, forgive, ledger_after, lend, onward, propose_ring, withdraw }
 
 // L1, L2 and L3 are a ring: bay owes ana, who owes cruz, who owes bay.
 fn debts() -> Ledger {
@@ -47,4 +47,43 @@ test "a ring is refused for its first fault, and the first loan that has it" {
   expect check("zed", ["L1", "L2", "L3"], 99) fails :not_a_party("zed")
   expect check("ana", ["L1", "L2", "L3"], 9) fails :more_than_outstanding("L2", 8)
   expect check("ana", ["L1", "L2", "L3"], 7) fails :more_than_outstanding("L3", 6)
+}
+
+fn owed(ledger: Ledger) -> List<Int> { ledger.loans.map((_, loan) => loan.outstanding) }
+
+test "a ring waits for all its agencies, in any order, and is offset once" {
+  (first, last) = each(("bay", "cruz"), ("cruz", "bay"))
+  var ledger = debts()
+  expect ledger.apply(day(1), propose_ring("R1", "ana", ["L1", "L2", "L3"], 6))
+    == :ring_awaits("R1", ["bay", "cruz"])
+  expect ledger.apply(day(1), consent("R1", first)) == :ring_awaits("R1", [last])
+  for agency in ["ana", first] {
+    expect ledger.apply(day(1), consent("R1", agency)) fails :already_consented(agency)
+  }
+
+  expect ledger.apply(day(1), consent("R1", "zed")) fails :not_a_party("zed")
+  expect ledger.loans == debts().loans
+  expect ledger.apply(day(1), consent("R1", last)) == :offer_closed("R1", :agreed, [])
+  expect ledger.apply(
+    day(1),
+    each(consent("R1", last), consent("R1", "zed"), withdraw("R1", "ana")),
+  ) fails :not_open(:agreed)
+  expect owed(ledger) == [4, 2, 0, 5, 6, 5, 4]
+}
+
+test "any agency can withdraw a ring, whether it has consented or not, and lapsed or not" {
+  var ledger = debts()
+  _ = ledger.apply(day(1), propose_ring("R1", "ana", ["L1", "L2", "L3"], 6))
+  _ = ledger.apply(day(1), consent("R1", "bay"))
+  if each(false, true) {
+    expect ledger.apply(day(1), forgive("L2", "cruz", 2)) == :forgiven("L2", 6, [])
+    expect ledger.apply(day(1), forgive("L2", "cruz", 1)) == :forgiven("L2", 5, ["R1"])
+    expect ledger.apply(day(1), consent("R1", "cruz")) fails :not_open(:lapsed)
+  }
+
+  expect ledger.apply(day(1), withdraw("R1", "zed")) fails :not_a_party("zed")
+  expect ledger.apply(day(1), withdraw("R1", each("ana", "bay", "cruz")))
+    == :offer_closed("R1", :withdrawn, [])
+  expect ledger.apply(day(1), consent("R1", "cruz")) fails :not_open(:withdrawn)
+  expect ledger.offers["R1"].awaits(ledger.loans) == []
 }

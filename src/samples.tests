@@ -2,7 +2,8 @@
 import time { Date }
 import ./depot { Count, Depot, Name, Units, read_depot }
 import ./events {
-  Accept, Answer, CallIn, Event, Forgive, Inspect, Lend, LendOnward, Propose, Recall, Ship,
+  Accept, Answer, CallIn, Event, Forgive, Inspect, Lend, LendOnward, Propose, ProposeRing, Recall,
+  Ship,
 }
 import ./ledger { Ledger }
 
@@ -82,6 +83,10 @@ pub fn propose(
   against_units: Units,
 ) -> Event {
   :offset(Propose { id, by, loan, units, against, against_units })
+}
+
+pub fn propose_ring(id: Name, by: Name, loans: [Name], units: Units) -> Event {
+  :ring(ProposeRing { id, by, loans, units })
 }
 
 pub fn consent(offset: Name, by: Name) -> Event { :consent(Answer { offset, by }) }
