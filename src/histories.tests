@@ -8,8 +8,8 @@ import ./model { Model, day_of }
 import ./remedy { Pending, Remedy, remedies }
 import ./report { report }
 import ./samples {
-  accept, call_in, consent, day, forgive, inspect, ledger_after, lend, onward, propose, recall,
-  ship, withdraw,
+  accept, call_in, consent, day, forgive, inspect, ledger_after, lend, onward, propose,
+  propose_ring, recall, ship, withdraw,
 }
 
 const agencies: List<Name> = ["ana", "bay", "cruz"]
@@ -21,13 +21,30 @@ fn pick(edit rng: Rng, names: [Name]) -> Name { names[rng.below(names.size)] }
 // One of the last few ids that were used, or else the next one, which doesn't exist yet.
 fn recent(edit rng: Rng, prefix: Str, used: Int) -> Name { "{prefix}{max(used - rng.below(6), 0)}" }
 
+// Loans of tents that run round the three agencies, as far as there are any, and else any loan.
+fn likely_ring(edit rng: Rng, model: Model) -> List<Name> {
+  var order = copy agencies, loans = List<Name>()
+  rng.shuffle(edit order)
+  for at, borrower in order {
+    wanted = ("{borrower}", "{order[(at + 1) % 3]}", "tent")
+    fitting = model.debts.keys().filter(id => {
+      debt = model.debts[id]
+      (debt.borrower, debt.lender, debt.item) == wanted
+    })
+
+    loans.push(rng.choice(fitting) else "L{rng.below(model.debts.size + 1)}")
+  }
+
+  loans
+}
+
 fn random_event(edit rng: Rng, model: Model, today: Int) -> Event {
   (by, other) = (pick(edit rng, agencies), pick(edit rng, agencies))
   (item, lot, units) = (pick(edit rng, items), pick(edit rng, lots), 1 + rng.below(12))
   loan = "L{rng.below(model.debts.size + 1)}"
   shipment = recent(edit rng, "S", model.parcels.size)
   offset = recent(edit rng, "O", model.offers.size)
-  match rng.below(40) {
+  match rng.below(50) {
     0..=3 =>
       lend("L{model.debts.size}", by, other, units, item, day(today - 1 + rng.below(93)), lot)
     4 => lend(loan, by, other, units * 3, item)
@@ -46,8 +63,10 @@ fn random_event(edit rng: Rng, model: Model, today: Int) -> Event {
       (given, taken) = [(1, 1), (2, 2), (2, 3), (3, 2)][rng.below(4)]
       propose("O{model.offers.size}", by, loan, given, against, taken)
     }
-    34..=36 => consent(offset, by)
-    37 => withdraw(offset, by)
+    34..=36 => propose_ring("O{model.offers.size}", by, likely_ring(edit rng, model), 1 + units / 3)
+    37 => propose_ring(offset, by, likely_ring(edit rng, model)[..rng.below(4)], 1)
+    38..=46 => consent(offset, by)
+    47 => withdraw(offset, by)
     else => forgive(loan, by, units)
   }
 }
@@ -140,11 +159,23 @@ fn apply_to_both(edit ledger: Ledger, edit model: Model, today: Int, event: Even
 // Tries each agency's consent to each offer, and the report has to list just those that are taken.
 fn expect_live_offers(ledger: Ledger, today: Int) {
   var live = List<Text>(), trial = copy ledger
-  for id, _ in ledger.offers {
+  for id, offer in ledger.offers {
+    var awaits = List<Name>()
     for agency in agencies {
       if not is_taken(edit trial, today, consent(id, agency)) { continue }
-      live.push("  offset {id} awaits the consent of {agency}")
+      awaits.push(agency)
       trial = copy ledger
+    }
+
+    if offer.proposal is :ring(ring) {
+      awaits.sort_by(
+        agency => ring.loans.find_where(loan => ledger.loans[loan].deal.borrower == agency)
+          else panic("it's in the ring")
+      )
+    }
+
+    if not awaits.is_empty() {
+      live.push("  offset {id} awaits the consent of {awaits.join(", ")}")
     }
   }
 
@@ -205,10 +236,10 @@ fn expect_remedies_to_work(edit rng: Rng, take ledger: Ledger, agency: Name, tod
   expect ledger.standing(agency, day(today)).stage != :suspended
 }
 
-// Returns the text of every decision and of the last report.
+// Returns the text of every decision, what became of each ring, and the last report.
 fn play_history(seed: u64) -> Text {
   var rng = random.new(seed), ledger = ledger_after([]), model = Model {}, today = 0, said = ""
-  for step in 1..=150 {
+  for step in 1..=200 {
     if rng.below(4) == 0 { today += rng.below(10) }
     event = random_event(edit rng, model, today)
     decision = apply_to_both(edit ledger, edit model, today, event)
@@ -219,6 +250,10 @@ fn play_history(seed: u64) -> Text {
     }
 
     said.add("{decision}\n")
+  }
+
+  for _, offer in ledger.offers {
+    if offer.proposal is :ring(_) { said.add("a ring is {offer.state.name}\n") }
   }
 
   said + report(ledger, day(today))
@@ -234,9 +269,25 @@ test "the histories reach the cases that matter" {
   var said = ""
   for seed in 0..60 { said.add(play_history(u64(seed))) }
   for words in [
-    "is good", "is accepted", "recalled and due", "is agreed", "is withdrawn", "is called in",
-    "is suspended", "may be borrowed", "lent onward", "offsetting", "awaits the consent",
-    "has had that lot", "lapses", "has lapsed",
+    "is good",
+    "is accepted",
+    "recalled and due",
+    "is agreed",
+    "is withdrawn",
+    "is called in",
+    "is suspended",
+    "may be borrowed",
+    "lent onward",
+    "offsetting",
+    "awaits the consent",
+    "has had that lot",
+    "lapses",
+    "has lapsed",
+    "aren't a ring",
+    "has already consented",
+    "a ring is agreed",
+    "a ring is lapsed",
+    "a ring is withdrawn",
   ] {
     expect said.contains(words)
   }
