@@ -1,0 +1,75 @@
+// Chooses rings that can all be agreed together.
+import ./allowed { is_ring }
+import ./depot { Count, Name, Units }
+import ./ledger { Ledger }
+import ./loan { Loan }
+import ./ring { forms_ring }
+import ./ring_search { RingSearch }
+
+// A ring that could be offered, and the units that it would take off each of its loans.
+pub data Ring { loans: List<Name>, units: Units }
+
+// How many units these rings would take off a loan.
+pub spec fn used_by(rings: [Ring], loan: Name) -> Int {
+  rings.sum(ring => if ring.loans.has(loan) { ring.units } else { 0 })
+}
+
+// Gives each loan, oldest first, its best rings until it has no more. Another choice of rings may
+// cancel more.
+pub fn plan_rings(ledger: Ledger) -> List<Ring> {
+  // The rings can all be agreed together: each is a ring, and no loan is overdrawn.
+  claim every ring in result { is_ring(ledger.loans, ring.loans) }
+  claim every id, loan in ledger.loans { used_by(result, id) <= loan.outstanding }
+
+  var left = units_outstanding(ledger.loans), plan = List<Ring>()
+  var search = RingSearch.new(ledger.loans, left)
+  for id, _ in ledger.loans {
+    plan.append(take_rings(ledger.loans, edit left, edit search, id, left[id]))
+  }
+
+  plan
+}
+
+pub fn units_outstanding(loans: Map<Name, Loan>) -> Map<Name, Count> {
+  claim every id: Name { result.get(id) == loans.get(id)?.outstanding }
+
+  var units = Map<Name, Count>()
+  for id, loan in loans { units[id] = loan.outstanding }
+  units
+}
+
+// Takes a loan's best rings out of what's `left`, one after another, for up to `most` units in all.
+pub fn take_rings(
+  loans: Map<Name, Loan>,
+  edit left: Map<Name, Count>,
+  edit search: RingSearch,
+  first: Name,
+  most: Count,
+) -> List<Ring> {
+  claim every ring in result { is_ring(loans, ring.loans) and ring.loans[0] == first }
+  claim every id, was in old left {
+    left.get(id) is some(now) and now == was - used_by(result, id)
+  }
+
+  claim result.sum(ring => ring.units) <= most
+
+  var rings = List<Ring>(), wanted = most
+  while wanted > 0 {
+    ids = search.best_ring(first) else break
+    if not ids.all(id => loans.has(id)) or not forms_ring(loans, ids) or ids[0] != first {
+      panic("the search only finds rings that start with the loan")
+    }
+
+    var units = wanted
+    for id in ids { units = min(units, left[id]) }
+    for id in ids {
+      left[id] -= units
+      if left[id] == 0 { search.use_up(id) }
+    }
+
+    rings.push(Ring { loans: ids, units })
+    wanted -= units
+  }
+
+  rings
+}
