@@ -13,6 +13,7 @@ import ./src/events
 import ./src/ledger
 import ./src/loan
 import ./src/offset
+import ./src/plan
 import ./src/remedy
 import ./src/shipment
 import ./src/standing
@@ -68,12 +69,16 @@ pub type Remedy = remedy.Remedy
 pub type Replacement = remedy.Replacement
 pub type Pending = remedy.Pending
 pub type Swap = remedy.Swap
+pub type Ring = plan.Ring
 
 // Reads the depot's rules from JSON.
 pub fn read_depot(source: [u8]) -> Depot fails json.Error { depot.read_depot(source) }
 
 // The outstanding goods, added up for each borrower, lender and item, and sorted by those.
 pub fn outstanding_goods(record: Ledger) -> List<Debt> { debts.outstanding_goods(record) }
+
+// Rings of debts that could all be offset together. Another choice of rings may cancel more.
+pub fn plan_rings(record: Ledger) -> List<Ring> { plan.plan_rings(record) }
 
 // All that the agency has to clear to be free of suspension on that day. It's empty if the agency
 // isn't suspended.

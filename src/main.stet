@@ -1,4 +1,4 @@
-// relief DEPOT JOURNAL [--on DATE] [--history]
+// relief DEPOT JOURNAL [--on DATE] [--history | --rings]
 //
 // Replays a journal under a depot's rules, and prints where everyone stands.
 import cli
@@ -8,7 +8,7 @@ import time { Date }
 import ./depot { read_depot }
 import ./journal { Entry, read_journal }
 import ./ledger { Ledger }
-import ./report { report }
+import ./report { report, ring_plan }
 
 // Shows who still owes what to whom, and who may borrow again.
 data Options {
@@ -16,6 +16,7 @@ data Options {
   journal: cli.File,  // its events, one JSON object on each line
   on: Date?,          // report on this day, and not today
   history: Bool,      // list what was decided about each event, in place of the report
+  rings: Bool,        // list rings of debts that could be offset, in place of the report
 }
 
 Options is cli.Cli { depot as "DEPOT", journal as "JOURNAL", on as "--on DATE" }
@@ -66,11 +67,16 @@ fn run(options: Options) -> (Text, Bool) {
   }
 
   if options.history { return (history, any_refused) }
+  if options.rings { return (ring_plan(ledger), any_refused) }
   (report(ledger, today) catch _ { panic("no event after today was applied") }, any_refused)
 }
 
 fn main() -> u8 {
   options = cli.read<Options>("relief") catch e { return cli.report(e) }
+  if options.history and options.rings {
+    return cli.report(cli.invalid("relief", "--history and --rings can't be used together"))
+  }
+
   (output, any_refused) = run(options) catch e {
     return io.report(2, "relief: {system.unquoted_line(e.message)}")
   }

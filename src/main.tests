@@ -63,6 +63,7 @@ test "input that can't be read gives no report" with scenarios {
       ("journal journal", "the depot's rules"),
       ("depot depot", "line 1 of the journal"),
       ("depot journal --on 2027-02-30", "--on"),
+      ("depot journal --rings --history", "can't be used together"),
     ] {
       outcome = run_command(arguments)
       expect outcome.exit_code == 2 and outcome.stdout == "" and outcome.stderr.contains(message)
@@ -567,4 +568,52 @@ test "a ring clears the units that are due soonest" with scenarios {
     `
 
   expect_run(journal, "--on 2026-10-01", CommandResult { stdout })
+}
+
+test "the plan has each loan's shortest rings first, and ties go to the loans granted first"
+    with scenarios {
+  journal = `
+    {"date":"2026-06-01","type":"loan","id":"L1","lender":"Istmo","borrower":"Refugio","item":"tent","units":50}
+    {"date":"2026-06-01","type":"loan","id":"L2","lender":"Azuero","borrower":"Istmo","item":"tent","units":30}
+    {"date":"2026-06-01","type":"loan","id":"L3","lender":"Darien","borrower":"Azuero","item":"tent","units":25}
+    {"date":"2026-06-01","type":"loan","id":"L9","lender":"Darien","borrower":"Istmo","item":"tent","units":10}
+    {"date":"2026-06-01","type":"loan","id":"L5","lender":"Darien","borrower":"Istmo","item":"tent","units":5}
+    {"date":"2026-06-01","type":"loan","id":"L6","lender":"Refugio","borrower":"Darien","item":"tent","units":12}
+    {"date":"2026-06-01","type":"loan","id":"L7","lender":"Refugio","borrower":"Darien","item":"tent","units":60}
+    {"date":"2026-06-01","type":"loan","id":"L8","lender":"Refugio","borrower":"Istmo","item":"tent","units":50}
+    {"date":"2026-06-01","type":"loan","id":"B1","lender":"Refugio","borrower":"Azuero","item":"blanket","units":300}
+    {"date":"2026-06-01","type":"loan","id":"B2","lender":"Azuero","borrower":"Darien","item":"blanket","units":200}
+    {"date":"2026-06-01","type":"loan","id":"B3","lender":"Darien","borrower":"Refugio","item":"blanket","units":250}
+    {"date":"2026-10-01","type":"ring","id":"R1","by":"Refugio","loans":["L1","L9","L6"],"units":10}
+    `
+
+  stdout = `
+    10 tent: loans L1, L9, L6 (Refugio, Istmo, Darien)
+    2 tent: loans L1, L5, L6 (Refugio, Istmo, Darien)
+    3 tent: loans L1, L5, L7 (Refugio, Istmo, Darien)
+    25 tent: loans L1, L2, L3, L7 (Refugio, Istmo, Azuero, Darien)
+    200 blanket: loans B1, B3, B2 (Azuero, Refugio, Darien)
+
+    `
+
+  expect_run(journal, "--on 2026-10-01 --rings", CommandResult { stdout })
+}
+
+test "a plan with no ring says so, and has the report's warnings and exit code" with scenarios {
+  journal = `
+    {"date":"2026-06-01","type":"loan","id":"L1","lender":"Istmo","borrower":"Refugio","item":"tent","units":50}
+    {"date":"2026-06-01","type":"loan","id":"L2","lender":"Refugio","borrower":"Istmo","item":"tent","units":50}
+    {"date":"2026-06-01","type":"loan","id":"L3","lender":"Darien","borrower":"Istmo","item":"tent","units":10}
+    {"date":"2026-06-01","type":"loan","id":"L4","lender":"Refugio","borrower":"Darien","item":"blanket","units":500}
+    {"date":"2026-06-01","type":"loan","id":"L5","lender":"Refugio","borrower":"Darien","item":"tent","units":10}
+    {"date":"2026-10-01","type":"forgive","loan":"L5","by":"Refugio","units":10}
+    {"date":"2026-10-01","type":"forgive","loan":"L3","by":"Istmo","units":1}
+    `
+
+  stdout = "No ring can be offset.\n"
+  expect_run(journal, "--on 2026-10-01 --rings", CommandResult {
+    exit_code: 1,
+    stdout,
+    stderr: "relief: line 7 is refused: only Darien can do that\n",
+  })
 }

@@ -5,7 +5,9 @@ import ./debts { outstanding_goods }
 import ./depot { Name }
 import ./ledger { Ledger }
 import ./loan { Loan }
+import ./plan { plan_rings }
 import ./remedy { Pending, remedies }
+import ./ring { borrowers }
 import ./standing { Stage, stage_of }
 
 pub fn report(ledger: Ledger, today: Date) -> Text {
@@ -19,6 +21,17 @@ pub fn report(ledger: Ledger, today: Date) -> Text {
   suspensions =
     ledger.depot.agencies.keys().map(agency => suspension_section(ledger, agency, today))
   "Borrowed relief stock on {today}\n{sections.join("")}{suspensions.join("")}"
+}
+
+pub fn ring_plan(ledger: Ledger) -> Text {
+  var lines = ""
+  for ring in plan_rings(ledger) {
+    item = ledger.loans[ring.loans[0]].deal.item
+    agencies = borrowers(ledger.loans, ring.loans).join(", ")
+    lines.add("{ring.units} {item}: loans {ring.loans.join(", ")} ({agencies})\n")
+  }
+
+  if lines.is_empty() { "No ring can be offset.\n" } else { lines }
 }
 
 fn goods_section(ledger: Ledger) -> Text {

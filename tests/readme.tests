@@ -1,6 +1,7 @@
 // The library's example in README.md. From this folder, it sees only what another project would.
 import relief {
-  Debt, Forgive, Ledger, Lend, Propose, Recall, outstanding_goods, read_depot, remedies,
+  Answer, Debt, Forgive, Ledger, Lend, Name, Propose, ProposeRing, Recall, Ring, outstanding_goods,
+  plan_rings, read_depot, remedies,
 }
 import time { Date }
 
@@ -59,4 +60,24 @@ test "a user can tell that a recall's lot was unseen, and that an offer has laps
   expect ledger.apply(today, :forgive(Forgive { loan: "L1", by: "Istmo Aid", units: 3 }))
     == :forgiven("L1", 7, ["O1"])
   expect ledger.offers["O1"].state == :lapsed
+}
+
+test "a user can find a ring and offset it" {
+  today = Date { year: 2027, month: 1, day: 1 }
+  var ledger = Ledger.new(read_depot(depot_file))
+  agencies: List<Name> = ledger.depot.agencies.keys()[..3]
+  for at, borrower in agencies {
+    lender = agencies[(at + 1) % 3]
+    request = Lend { id: "L{at + 1}", lender, borrower, item: "dome tent", units: 5 }
+    _ = ledger.apply(today, :loan(request))
+  }
+
+  loans: List<Name> = ["L1", "L2", "L3"]
+  expect plan_rings(ledger) == [Ring { loans, units: 5 }]
+  _ = ledger.apply(today, :ring(ProposeRing { id: "R1", by: agencies[0], loans, units: 5 }))
+  for by in ledger.offers["R1"].awaits(ledger.loans) {
+    _ = ledger.apply(today, :consent(Answer { offset: "R1", by }))
+  }
+
+  expect outstanding_goods(ledger) == []
 }
