@@ -219,15 +219,27 @@ fn expect_remedies_to_work(edit rng: Rng, take ledger: Ledger, agency: Name, tod
       inspect("R{n}", Int(goods.units)),
     ]
 
+    var offsets = List<Event>(), left = Int(remedy.units)
     if remedy.offset is some(swap) {
-      steps = [
-        propose("R{n}", agency, remedy.loan, swap.units, swap.against, swap.against_units),
-        consent("R{n}", lender),
-      ]
+      offsets.push(
+        propose("R{n}", agency, remedy.loan, swap.units, swap.against, swap.against_units)
+      )
+      offsets.push(consent("R{n}", lender))
+      left -= swap.units
+    }
 
-      if swap.units < remedy.units {
-        steps.push(forgive(remedy.loan, lender, remedy.units - swap.units))
+    for at, ring in remedy.rings {
+      offsets.push(propose_ring("R{n}.{at}", agency, ring.loans, ring.units))
+      for id in ring.loans[1..] {
+        offsets.push(consent("R{n}.{at}", ledger.loans[id].deal.borrower))
       }
+
+      left -= ring.units
+    }
+
+    if not offsets.is_empty() {
+      steps = offsets
+      if left > 0 { steps.push(forgive(remedy.loan, lender, left)) }
     }
 
     for step in steps { _ = ledger.apply(day(today), step) }
@@ -285,6 +297,7 @@ test "the histories reach the cases that matter" {
     "has lapsed",
     "aren't a ring",
     "has already consented",
+    "round the ring",
     "a ring is agreed",
     "a ring is lapsed",
     "a ring is withdrawn",

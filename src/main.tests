@@ -617,3 +617,63 @@ test "a plan with no ring says so, and has the report's warnings and exit code" 
     stderr: "relief: line 7 is refused: only Darien can do that\n",
   })
 }
+
+test "each agency's advice has rings for what its two-way offsets leave" with scenarios {
+  journal = `
+    {"date":"2026-06-01","type":"loan","id":"L1","lender":"Istmo","borrower":"Refugio","item":"tent","units":30}
+    {"date":"2026-06-01","type":"loan","id":"L2","lender":"Istmo","borrower":"Refugio","item":"tent","units":40}
+    {"date":"2026-06-01","type":"loan","id":"L3","lender":"Darien","borrower":"Istmo","item":"tent","units":45}
+    {"date":"2026-08-01","type":"loan","id":"L4","lender":"Refugio","borrower":"Darien","item":"tent","units":60}
+    {"date":"2026-08-01","type":"loan","id":"L5","lender":"Refugio","borrower":"Istmo","item":"tent","units":10}
+    `
+
+  stdout = `
+    Borrowed relief stock on 2026-10-01
+
+    Outstanding goods
+      borrower  lender   item  units
+      Darien    Refugio  tent     60
+      Istmo     Darien   tent     45
+      Istmo     Refugio  tent     10
+      Refugio   Istmo    tent     70
+
+    Open loans
+      loan  borrower  lender   item  due         stage      lent  replaced  offset  forgiven  owed
+      L1    Refugio   Istmo    tent  2026-08-30  suspended    30         0       0         0    30
+      L2    Refugio   Istmo    tent  2026-08-30  suspended    40         0       0         0    40
+      L3    Istmo     Darien   tent  2026-08-30  suspended    45         0       0         0    45
+      L4    Darien    Refugio  tent  2026-10-30  on time      60         0       0         0    60
+      L5    Istmo     Refugio  tent  2026-10-30  on time      10         0       0         0    10
+
+    Borrowing limits
+      agency   stage       limit   owes  may borrow
+      Istmo    suspended       0  22000           0
+      Refugio  suspended       0  28000           0
+      Darien   on time    100000  24000       76000
+      Azuero   on time    100000      0      100000
+
+    To lift the suspension of Istmo
+      Clear 45 tent of loan L3, by any mix of:
+        shipping 45 tent, with 730 days of shelf life at inspection
+        shipping 2250 blanket, with 730 days of shelf life at inspection
+        offsetting 30 round the ring L3, L4, L1
+        offsetting 15 round the ring L3, L4, L2
+        forgiveness from Darien
+
+    To lift the suspension of Refugio
+      Clear 30 tent of loan L1, by any mix of:
+        shipping 30 tent, with 730 days of shelf life at inspection
+        shipping 1500 blanket, with 730 days of shelf life at inspection
+        offsetting 10 against 10 of loan L5
+        offsetting 20 round the ring L1, L3, L4
+        forgiveness from Istmo
+      Clear 40 tent of loan L2, by any mix of:
+        shipping 40 tent, with 730 days of shelf life at inspection
+        shipping 2000 blanket, with 730 days of shelf life at inspection
+        offsetting 25 round the ring L2, L3, L4
+        forgiveness from Istmo
+
+    `
+
+  expect_run(journal, "--on 2026-10-01", CommandResult { stdout })
+}

@@ -1,10 +1,12 @@
 // What would lift a suspension.
 import time { Date }
-import ./allowed { is_at_rate, is_in_order }
+import ./allowed { is_at_rate, is_in_order, is_ring }
 import ./depot { Count, Days, Depot, Name, Rate, Units }
 import ./ledger { Ledger }
 import ./loan { Loan }
 import ./offset { are_mutual }
+import ./plan { Ring, take_rings, units_outstanding, used_by }
+import ./ring_search { RingSearch }
 import ./shipment { Inspection }
 
 // The part of one loan that keeps its borrower suspended, and the ways to clear it. The lender can
@@ -15,6 +17,7 @@ pub data Remedy {
   replacements: List<Replacement>,  // any one of these would clear it all
   waiting: List<Pending>,
   offset: Swap?,  // the offset that would clear the most, with the credit that earlier ones left
+  rings: List<Ring> = [],  // for the units that the offset leaves, each starting with this loan
 }
 
 pub data Replacement { item: Name, units: i128, shelf_life_days: Days }
@@ -60,6 +63,23 @@ spec fn can_swap(depot: Depot, loan: Loan, credit: Loan, swap: Swap) -> Bool {
     and is_at_rate(depot, loan.deal.item, swap.units, credit.deal.item, swap.against_units)
 }
 
+// Its rings start with its own loan, and clear no more than its offset leaves.
+pub spec fn has_sound_rings(loans: Map<Name, Loan>, remedy: Remedy) -> Bool {
+  (every ring in remedy.rings { is_ring(loans, ring.loans) and ring.loans[0] == remedy.loan })
+    and remedy.rings.sum(ring => ring.units) <= max(remedy.units - (remedy.offset?.units else 0), 0)
+}
+
+// How many units all the advice's offsets and rings would take off a loan.
+spec fn used_by_advice(advice: [Remedy], loan: Name) -> Int {
+  advice.sum(remedy => swapped(remedy, loan) + used_by(remedy.rings, loan))
+}
+
+spec fn swapped(remedy: Remedy, loan: Name) -> Int {
+  swap = remedy.offset else return 0
+  (if remedy.loan == loan { swap.units } else { 0 })
+    + (if swap.against == loan { swap.against_units } else { 0 })
+}
+
 spec fn drawn_from(credit: Name, advice: [Remedy]) -> Int {
   advice.sum(remedy => if remedy.offset is some(swap) and swap.against == credit {
     swap.against_units
@@ -94,6 +114,12 @@ pub fn remedies(ledger: Ledger, agency: Name, today: Date) -> List<Remedy> {
 
   claim if succeeds {
     every id, credit in ledger.loans { drawn_from(id, result) <= credit.outstanding }
+  }
+
+  // So can the rings, along with them.
+  claim if succeeds {
+    (every remedy in result { has_sound_rings(ledger.loans, remedy) })
+      and every id, loan in ledger.loans { used_by_advice(result, id) <= loan.outstanding }
   }
 
   if ledger.standing(agency, today).stage != :suspended { return [] }
@@ -134,7 +160,25 @@ pub fn remedies(ledger: Ledger, agency: Name, today: Date) -> List<Remedy> {
     })
   }
 
+  add_rings(ledger.loans, edit advice)
   advice
+}
+
+// Gives each remedy in turn its rings, out of the units that none of the advice's offsets use.
+fn add_rings(loans: Map<Name, Loan>, edit advice: List<Remedy>) {
+  var left = units_outstanding(loans)
+  for remedy in advice {
+    swap = remedy.offset else continue
+    left[remedy.loan] -= swap.units
+    left[swap.against] -= swap.against_units
+  }
+
+  var search = RingSearch.new(loans, left)
+  for edit remedy in advice {
+    // An offset goes in whole steps of its rate, so it can clear more than the remedy asks for.
+    to_clear = max(remedy.units - (remedy.offset?.units else 0), 0)
+    remedy.rings = take_rings(loans, edit left, edit search, remedy.loan, to_clear)
+  }
 }
 
 // For each of the agency's loans, the units that are late enough to suspend it.

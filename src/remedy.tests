@@ -1,5 +1,6 @@
 import ./depot { Equivalence }
 import ./events { Event }
+import ./plan { agree_rings, random_debts, slow_rings }
 import ./samples {
   consent, day, forgive, inspect, ledger_after, lend, propose, recall, sample_depot, ship,
 }
@@ -148,6 +149,81 @@ test "no offset clears more than the one suggested, and no smaller one at its ra
     is_same_rate = other.units * swap.against_units == swap.units * other.against_units
     if other.against == swap.against and is_same_rate and other.units >= late {
       expect swap.units <= other.units
+    }
+  }
+}
+
+test "a ring doesn't use the credit that a later loan's offset counts on" {
+  ledger = ledger_after([
+    lend("L1", "ana", "bay", 5, due: day(0)),
+    lend("L2", "cruz", "bay", 5, due: day(0)),
+    lend("L3", "cruz", "ana", 5),
+    lend("L4", "bay", "cruz", 7),
+  ])
+
+  advice = remedies(ledger, "bay", day(30))
+  expect advice[1].offset == Swap { units: 5, against: "L4", against_units: 5 }
+  expect advice.map(remedy => remedy.rings) == [[Ring { loans: ["L1", "L3", "L4"], units: 2 }], []]
+}
+
+test "rings are only advised for the late units that an offset leaves" {
+  (domes, expected) = each<(Units, List<Int>)>((1, [3]), (3, [1]), (6, []))
+  ledger = ledger_after([
+    lend("L1", "ana", "bay", 10, due: day(0)),
+    ship("S1", "L1", 7),
+    inspect("S1", 7),
+    recall("A"),
+    lend("L2", "cruz", "ana", 10),
+    lend("L3", "bay", "cruz", 10),
+    lend("L4", "bay", "ana", domes, "dome"),
+  ])
+
+  expect remedies(ledger, "bay", day(30))[0].rings.map(ring => Int(ring.units)) == expected
+}
+
+fn age(ledger: Ledger, loan: Name) -> Int { ledger.loans.position(loan) else panic("it's a loan") }
+
+test "the advice has the rings that the rule gives" (seed: u64) {
+  set_time_limit(120s)
+  ledger = random_debts(seed)
+  for agency, _ in ledger.depot.agencies {
+    advice = remedies(ledger, agency, day(30))
+    var left = ledger.loans.map((_, loan) => Int(loan.outstanding))
+    for remedy in advice {
+      swap = remedy.offset else continue
+      left[age(ledger, remedy.loan)] -= swap.units
+      left[age(ledger, swap.against)] -= swap.against_units
+    }
+
+    for remedy in advice {
+      to_clear = remedy.units - (remedy.offset?.units else 0)
+      expect remedy.rings == slow_rings(ledger, edit left, age(ledger, remedy.loan), to_clear)
+    }
+  }
+}
+
+test "an agency's advised offsets and rings can all be agreed together" (seed: u64) {
+  set_time_limit(120s)
+  ledger = random_debts(seed)
+  for agency, _ in ledger.depot.agencies {
+    advice = remedies(ledger, agency, day(30))
+    var after = copy ledger
+    for remedy in advice {
+      swap = remedy.offset else continue
+      offer =
+        propose(remedy.loan, agency, remedy.loan, swap.units, swap.against, swap.against_units)
+      _ = after.apply(day(30), offer)
+    }
+
+    agree_rings(edit after, advice.flat_map(remedy => remedy.rings))
+    for remedy in advice {
+      loan = ledger.loans[remedy.loan]
+      if remedy.offset is not none {
+        _ = after.apply(day(30), consent(remedy.loan, loan.deal.lender))
+      }
+
+      expect loan.outstanding - after.loans[remedy.loan].outstanding
+        == (remedy.offset?.units else 0) + remedy.rings.sum(ring => ring.units)
     }
   }
 }

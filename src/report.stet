@@ -117,6 +117,10 @@ fn suspension_section(ledger: Ledger, agency: Name, today: Date) -> Text {
       lines.add("    offsetting {swap.units} against {swap.against_units} of loan {swap.against}\n")
     }
 
+    for ring in remedy.rings {
+      lines.add("    offsetting {ring.units} round the ring {ring.loans.join(", ")}\n")
+    }
+
     lines.add("    forgiveness from {loan.deal.lender}\n")
   }
 
