@@ -12,9 +12,10 @@ import ./guarantees {
   keeps_others_standing, keeps_record, lends_within_limits, may_borrow, offsets_fairly,
 }
 import ./loan { Deal, Loan, gives_grace, marks_lot }
-import ./offset { Offer, check_proposal, lapse_offers }
+import ./offset { Offer, check_proposal, is_indexed, lapse_offers }
 import ./ring { check_ring, set_off_ring }
 import ./shipment { Goods, Inspection, Shipment }
+import ./stakes { Stakes }
 import ./standing { Standing, assess, is_standing }
 
 pub type Ledger {
@@ -24,6 +25,7 @@ pub type Ledger {
   pub readonly recalled: Set<Lot> = Set(),
   pub readonly offers: Map<Name, Offer> = Map(),
   loan_of_shipment: Map<Name, Name> = Map(),
+  stakes: Stakes,
 }
   claim every _, loan in @loans {
     every _, shipment in loan.shipments { follows_tables(@depot, loan.deal.item, shipment.goods) }
@@ -50,11 +52,13 @@ pub type Ledger {
     offer.state != :open or may_propose(@depot, @loans, offer.proposal)
   }
 
+  claim is_indexed(@offers, @stakes)
+
 pub fn Ledger.new(take depot: Depot) -> Ledger {
   claim identical(result.depot, old depot) and result.latest is none
   claim result.loans.is_empty() and result.offers.is_empty() and result.recalled.is_empty()
 
-  Ledger { depot }
+  Ledger { depot, stakes: Stakes.new() }
 }
 
 // Records an event, or fails with the reason that it's refused. Events come in order of date.
@@ -216,7 +220,7 @@ fn Ledger.inspect(edit self, date: Date, inspect: Inspect) -> Outcome {
   if inspect.passed > shipment.goods.units { fail Refusal.more_than_shipped(shipment.goods.units) }
 
   loan.inspect(id, Inspection { date, passed: inspect.passed })
-  lapsed = lapse_offers(edit @offers, @loans, [loan_id])
+  lapsed = lapse_offers(edit @offers, edit @stakes, @loans, [loan_id])
   judgement(id, @loans[loan_id].shipments[id], lapsed)
 }
 
@@ -236,7 +240,7 @@ fn Ledger.accept(edit self, accept: Accept) -> Outcome {
   loan.accept(id, accept.by)
   prove every other, earlier in old @loans { earlier.shipments.has(id) == (other == loan_id) }
   prove @loans[loan_id].replaced >= (old @loans)[loan_id].replaced
-  lapsed = lapse_offers(edit @offers, @loans, [loan_id])
+  lapsed = lapse_offers(edit @offers, edit @stakes, @loans, [loan_id])
   judgement(id, @loans[loan_id].shipments[id], lapsed)
 }
 
@@ -322,6 +326,8 @@ fn Ledger.propose(edit self, proposal: Propose) -> Outcome {
   if @offers.has(proposal.id) { fail Refusal.id_taken(proposal.id) }
   awaits = check_proposal(@depot, @loans, proposal)
   @offers[proposal.id] = Offer { proposal: :two_way(proposal) }
+  @stakes.add(proposal.id, [proposal.loan], proposal.units)
+  @stakes.add(proposal.id, [proposal.against], proposal.against_units)
   :proposed(proposal.id, awaits)
 }
 
@@ -334,6 +340,7 @@ fn Ledger.propose_ring(edit self, ring: ProposeRing) -> Outcome {
   if @offers.has(ring.id) { fail Refusal.id_taken(ring.id) }
   check_ring(@loans, ring)
   @offers[ring.id] = Offer { proposal: :ring(ring) }
+  @stakes.add(ring.id, ring.loans, ring.units)
   :ring_awaits(ring.id, @offers[ring.id].awaits(@loans))
 }
 
@@ -378,7 +385,7 @@ fn Ledger.consent_two_way(edit self, answer: Answer, proposal: Propose) -> Outco
   @loans[proposal.loan].set_off(proposal.units)
   @loans[proposal.against].set_off(proposal.against_units)
   @offers[answer.offset].state = :agreed
-  lapsed = lapse_offers(edit @offers, @loans, [proposal.loan, proposal.against])
+  lapsed = lapse_offers(edit @offers, edit @stakes, @loans, [proposal.loan, proposal.against])
   :offer_closed(answer.offset, :agreed, lapsed)
 }
 
@@ -405,7 +412,8 @@ fn Ledger.consent_to_ring(edit self, answer: Answer, ring: ProposeRing) -> Outco
 
   offer.state = :agreed
   set_off_ring(edit @loans, ring.loans, ring.units)
-  :offer_closed(answer.offset, :agreed, lapse_offers(edit @offers, @loans, ring.loans))
+  lapsed = lapse_offers(edit @offers, edit @stakes, @loans, ring.loans)
+  :offer_closed(answer.offset, :agreed, lapsed)
 }
 
 fn Ledger.withdraw(edit self, answer: Answer) -> Outcome {
@@ -435,6 +443,6 @@ fn Ledger.forgive(edit self, forgive: Forgive) -> Outcome {
   }
 
   loan.forgive(forgive.units)
-  lapsed = lapse_offers(edit @offers, @loans, [forgive.loan])
+  lapsed = lapse_offers(edit @offers, edit @stakes, @loans, [forgive.loan])
   :forgiven(forgive.loan, @loans[forgive.loan].outstanding, lapsed)
 }

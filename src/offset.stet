@@ -1,10 +1,11 @@
 // Offers to cancel debts: two agencies' to each other, or those that run round a ring.
 import ./allowed { may_offset }
-import ./depot { Count, Depot, Name, Units }
+import ./depot { Depot, Name, Units }
 import ./effects { units_named }
 import ./events { OfferState, Propose, ProposeRing, Refusal }
 import ./loan { Loan }
 import ./ring { borrowers }
+import ./stakes { Stakes }
 
 pub type Proposal = two_way(Propose) | ring(ProposeRing)
 
@@ -12,16 +13,6 @@ pub data Offer {
   proposal: Proposal,
   state: OfferState = :open,
   consents: List<Name> = [],  // for a ring, who has consented since it was offered
-}
-
-// How many units the proposal would take off this loan.
-fn Proposal.units_of(self, loan: Name) -> Count {
-  match self {
-    :two_way(pair) if pair.loan == loan => pair.units
-    :two_way(pair) if pair.against == loan => pair.against_units
-    :ring(ring) if ring.loans.has(loan) => ring.units
-    else => 0
-  }
 }
 
 internal fn Offer.agencies(self, loans: Map<Name, Loan>) -> List<Name> {
@@ -82,14 +73,29 @@ pub fn check_proposal(depot: Depot, loans: Map<Name, Loan>, proposal: Propose) -
   other
 }
 
-// Lapses the open offers that ask for more than is now outstanding, and returns them, oldest first.
-// Only those on the `reduced` loans are looked up, since this follows most events of a long
-// journal.
+// The index has every open offer under each of its loans. It may still have closed ones.
+pub spec fn is_indexed(offers: Map<Name, Offer>, stakes: Stakes) -> Bool {
+  every loan: Name {
+    every id: Name {
+      if offers.get(id) is some(offer) {
+        offer.state != :open or stakes.units(loan, id) == units_named(offer.proposal, loan)
+      } else {
+        stakes.units(loan, id) == 0
+      }
+    }
+  }
+}
+
+// Lapses the open offers that ask for more than is now outstanding on one of the `reduced` loans,
+// and returns them, oldest first.
 pub fn lapse_offers(
   edit offers: Map<Name, Offer>,
+  edit stakes: Stakes,
   loans: Map<Name, Loan>,
   reduced: [Name],
 ) -> List<Name> {
+  proved require is_indexed(offers, stakes)
+  claim is_indexed(offers, stakes)
   claim offers.keys() == (old offers).keys()
   claim every id, offer in old offers {
     lapses = offer.state == :open
@@ -98,15 +104,15 @@ pub fn lapse_offers(
   }
 
   var lapsed = List<Name>()
-  for id, edit offer in offers {
-    if offer.state != :open { continue }
-    if reduced.any(loan => offer.proposal.units_of(loan) > loans[loan].outstanding) {
-      offer.state = :lapsed
+  for loan in reduced {
+    for id in stakes.remove_over(loan, loans[loan].outstanding) {
+      if offers[id].state != :open { continue }
+      offers[id].state = :lapsed
       lapsed.push(id)
     }
   }
 
-  lapsed
+  lapsed.sorted_by(id => offers.position(id) else panic("it's an offer"))
 }
 
 // Fails if the agency is neither the loan's lender nor its borrower.
