@@ -110,6 +110,7 @@ pub spec fn may_offset_ring(loans: Map<Name, Loan>, ring: ProposeRing) -> Bool {
 }
 
 pub spec fn is_ring(loans: Map<Name, Loan>, ids: [Name]) -> Bool {
+  opaque
   ids.size >= 3
     and (every id in ids { loans.has(id) })
     and (every id in ids { loans[id].deal.item == loans[ids[0]].deal.item })
@@ -127,11 +128,15 @@ pub spec fn borrows_in(loans: Map<Name, Loan>, ids: [Name], agency: Name) -> Boo
 spec fn may_answer(ledger: Ledger, answer: Answer) -> Bool {
   ledger.offers.get(answer.offset) is some(offer)
     and offer.state is :open | :lapsed
-    and match offer.proposal {
-      :two_way(pair) => ledger.loans.get(pair.loan) is some(loan)
-        and (answer.by == loan.deal.lender or answer.by == loan.deal.borrower)
-      :ring(ring) => borrows_in(ledger.loans, ring.loans, answer.by)
-    }
+    and is_party(ledger.loans, offer, answer.by)
+}
+
+pub spec fn is_party(loans: Map<Name, Loan>, offer: Offer, agency: Name) -> Bool {
+  match offer.proposal {
+    :two_way(pair) => loans.get(pair.loan) is some(loan)
+      and (agency == loan.deal.lender or agency == loan.deal.borrower)
+    :ring(ring) => borrows_in(loans, ring.loans, agency)
+  }
 }
 
 // The maker of an offer has consented by making it.

@@ -68,7 +68,7 @@ spec fn units_offset(ledger: Ledger, event: Event, loan: Name) -> Int {
   }
 }
 
-spec fn is_last_consent(loans: Map<Name, Loan>, offer: Offer, by: Name) -> Bool {
+pub spec fn is_last_consent(loans: Map<Name, Loan>, offer: Offer, by: Name) -> Bool {
   :ring(ring) = offer.proposal else return true
   every id in ring.loans {
     loans.get(id) is some(loan)
@@ -255,7 +255,7 @@ spec fn next_state(
   }
 }
 
-spec fn falls_short(loans: Map<Name, Loan>, proposal: Proposal) -> Bool {
+pub spec fn falls_short(loans: Map<Name, Loan>, proposal: Proposal) -> Bool {
   any id, loan in loans { loan.outstanding < units_named(proposal, id) }
 }
 

@@ -1,8 +1,10 @@
 // The record of all loans. `Ledger.apply` is the only way to change it.
 import time { Date, days_between }
-import ./allowed { decides_any_day, is_allowed, is_in_order, may_open, may_propose }
+import ./allowed {
+  decides_any_day, is_allowed, is_in_order, is_party, may_offset, may_offset_ring, may_open,
+}
 import ./depot { Depot, Lot, Name, Units, end_of_term }
-import ./effects { takes_effect, takes_effect_any_day }
+import ./effects { is_last_consent, takes_effect, takes_effect_any_day, units_named }
 import ./events {
   Accept, Answer, CallIn, Event, Forgive, Inspect, Lend, LendOnward, Outcome, Propose, ProposeRing,
   Recall, Refusal, Ship,
@@ -12,8 +14,8 @@ import ./guarantees {
   keeps_others_standing, keeps_record, lends_within_limits, may_borrow, offsets_fairly,
 }
 import ./loan { Deal, Loan, gives_grace, marks_lot }
-import ./offset { Offer, check_proposal, is_indexed, lapse_offers }
-import ./ring { check_ring, set_off_ring }
+import ./offset { Offer, are_live, check_proposal, is_indexed, lapse_offers, stay_live }
+import ./ring { check_ring, is_set_off, lenders_borrow, set_off_ring }
 import ./shipment { Goods, Inspection, Shipment }
 import ./stakes { Stakes }
 import ./standing { Standing, assess, is_standing }
@@ -48,8 +50,11 @@ pub type Ledger {
   }
 
   // An offer is only open while its debts could be offset as it says.
+  claim are_live(@depot, @loans, @offers)
   claim every _, offer in @offers {
-    offer.state != :open or may_propose(@depot, @loans, offer.proposal)
+    offer.state != :open or every id: Name {
+      units_named(offer.proposal, id) <= (@loans.get(id)?.outstanding else 0)
+    }
   }
 
   claim is_indexed(@offers, @stakes)
@@ -93,6 +98,7 @@ pub fn Ledger.apply(edit self, date: Date, event: Event) -> Outcome fails Refusa
     :forgive(forgive) => @forgive(forgive)
   }
 
+  prove flags_unseen_lot(old self, event, outcome) by { cases event }
   @latest = date
   outcome
 }
@@ -131,6 +137,7 @@ fn Ledger.lend(edit self, date: Date, lend: Lend) -> Outcome {
 
   loan = @approve(date, lend.id, deal, lend.due)
   @loans[lend.id] = loan
+  proof stay_live(@depot, old @loans, old @offers, @loans, @offers)
   :lent(lend.id, loan.due)
 }
 
@@ -140,6 +147,7 @@ fn Ledger.lend_onward(edit self, date: Date, onward: LendOnward) -> Outcome {
   claim keeps_record(old self, self, :onward(onward)), lends_within_limits(old self, @loans, date)
   claim succeeds == is_allowed(old self, date, :onward(onward))
   claim if succeeds { takes_effect(old self, self, date, :onward(onward)) }
+  claim clears_late_first(old @loans, @loans, date)
   claim keeps_others_standing(old self, self, onward.borrower)
 
   source = @loans.get(onward.source) else fail Refusal.unknown_loan(onward.source)
@@ -155,6 +163,7 @@ fn Ledger.lend_onward(edit self, date: Date, onward: LendOnward) -> Outcome {
   loan = @approve(date, onward.id, deal, onward.due)
   @loans[onward.source].lend_onward(onward.units)
   @loans[onward.id] = loan
+  proof stay_live(@depot, old @loans, old @offers, @loans, @offers)
   :lent(onward.id, loan.due)
 }
 
@@ -203,6 +212,7 @@ fn Ledger.ship(edit self, ship: Ship) -> Outcome {
 
   loan.receive(ship.id, goods, @recalled.has(goods.lot))
   @loan_of_shipment[ship.id] = ship.loan
+  proof stay_live(@depot, old @loans, old @offers, @loans, @offers)
   judgement(ship.id, loan.shipments[ship.id], [])
 }
 
@@ -211,6 +221,7 @@ fn Ledger.inspect(edit self, date: Date, inspect: Inspect) -> Outcome {
   claim keeps_record(old self, self, :inspection(inspect)), adds_no_loan(old @loans, @loans)
   claim succeeds == is_allowed(old self, date, :inspection(inspect))
   claim if succeeds { takes_effect(old self, self, date, :inspection(inspect)) }
+  claim clears_late_first(old @loans, @loans, date)
 
   id = inspect.shipment
   loan_id = @loan_of_shipment.get(id) else fail Refusal.unknown_shipment(id)
@@ -221,6 +232,7 @@ fn Ledger.inspect(edit self, date: Date, inspect: Inspect) -> Outcome {
 
   loan.inspect(id, Inspection { date, passed: inspect.passed })
   lapsed = lapse_offers(edit @offers, edit @stakes, @loans, [loan_id])
+  proof stay_live(@depot, old @loans, old @offers, @loans, @offers)
   judgement(id, @loans[loan_id].shipments[id], lapsed)
 }
 
@@ -229,6 +241,7 @@ fn Ledger.accept(edit self, accept: Accept) -> Outcome {
   claim keeps_record(old self, self, :accept(accept)), adds_no_loan(old @loans, @loans)
   claim decides_any_day(old self, :accept(accept), succeeds)
   claim if succeeds { takes_effect_any_day(old self, self, :accept(accept)) }
+  claim every date: Date { clears_late_first(old @loans, @loans, date) }
 
   id = accept.shipment
   loan_id = @loan_of_shipment.get(id) else fail Refusal.unknown_shipment(id)
@@ -241,6 +254,7 @@ fn Ledger.accept(edit self, accept: Accept) -> Outcome {
   prove every other, earlier in old @loans { earlier.shipments.has(id) == (other == loan_id) }
   prove @loans[loan_id].replaced >= (old @loans)[loan_id].replaced
   lapsed = lapse_offers(edit @offers, edit @stakes, @loans, [loan_id])
+  proof stay_live(@depot, old @loans, old @offers, @loans, @offers)
   judgement(id, @loans[loan_id].shipments[id], lapsed)
 }
 
@@ -269,6 +283,7 @@ fn Ledger.recall(edit self, date: Date, recall: Recall) -> Outcome {
   }
 
   @recalled.add(lot)  // An unseen lot may yet arrive.
+  proof stay_live(@depot, old @loans, old @offers, @loans, @offers)
   if is_seen { :recalled(reopened) } else { :recalled_unseen(recall.item, recall.lot) }
 }
 
@@ -313,6 +328,7 @@ fn Ledger.call_in(edit self, date: Date, call: CallIn) -> Outcome {
   if call.by != loan.deal.lender { fail Refusal.only_by(loan.deal.lender) }
 
   loan.call_in(date, @depot.terms.call_in_days)
+  proof stay_live(@depot, old @loans, old @offers, @loans, @offers)
   :called_in(call.loan, loan.due)
 }
 
@@ -351,6 +367,7 @@ fn Ledger.consent(edit self, answer: Answer) -> Outcome {
   claim if succeeds { takes_effect_any_day(old self, self, :consent(answer)) }
   claim if succeeds { offsets_fairly(old self, self, :consent(answer)) }
   claim every date: Date { clears_late_first(old @loans, @loans, date) }
+  claim if succeeds { result is not :recalled_unseen(_, _) }
 
   offer = @offers.get(answer.offset) else fail Refusal.unknown_offset(answer.offset)
   if offer.state != :open { fail Refusal.not_open(offer.state) }
@@ -370,6 +387,7 @@ fn Ledger.consent_two_way(edit self, answer: Answer, proposal: Propose) -> Outco
   claim if succeeds { takes_effect_any_day(old self, self, :consent(answer)) }
   claim if succeeds { offsets_fairly(old self, self, :consent(answer)) }
   claim every date: Date { clears_late_first(old @loans, @loans, date) }
+  claim if succeeds { result is not :recalled_unseen(_, _) }
 
   // Both debts are canceled or neither is, and the offer can't be used again.
   claim if succeeds {
@@ -379,13 +397,29 @@ fn Ledger.consent_two_way(edit self, answer: Answer, proposal: Propose) -> Outco
         == (old @loans)[proposal.against].offset + proposal.against_units
   }
 
+  prove may_offset(@depot, @loans, proposal)
+  prove proposal.loan != proposal.against
   awaits = check_proposal(@depot, @loans, proposal)
+  prove @loans.has(proposal.loan) and @loans.has(proposal.against)
+  prove @loans[proposal.loan].deal.lender != @loans[proposal.loan].deal.borrower
+  prove awaits != proposal.by
+  prove (answer.by == awaits)
+    == (is_party(@loans, @offers[answer.offset], answer.by) and answer.by != proposal.by)
   if answer.by != awaits { fail Refusal.only_by(awaits) }
 
   @loans[proposal.loan].set_off(proposal.units)
   @loans[proposal.against].set_off(proposal.against_units)
+  prove @loans[proposal.loan].offset == (old @loans)[proposal.loan].offset + proposal.units
+  prove @loans[proposal.against].offset
+    == (old @loans)[proposal.against].offset + proposal.against_units
+  prove every id, before in old @loans {
+    @loans.get(id) is some(after) and is_set_off(before, after, units_named(:two_way(proposal), id))
+  }
+
+  prove every id, _ in @loans { (old @loans).has(id) }
   @offers[answer.offset].state = :agreed
   lapsed = lapse_offers(edit @offers, edit @stakes, @loans, [proposal.loan, proposal.against])
+  proof stay_live(@depot, old @loans, old @offers, @loans, @offers)
   :offer_closed(answer.offset, :agreed, lapsed)
 }
 
@@ -399,7 +433,10 @@ fn Ledger.consent_to_ring(edit self, answer: Answer, ring: ProposeRing) -> Outco
   claim if succeeds { takes_effect_any_day(old self, self, :consent(answer)) }
   claim if succeeds { offsets_fairly(old self, self, :consent(answer)) }
   claim every date: Date { clears_late_first(old @loans, @loans, date) }
+  claim if succeeds { result is not :recalled_unseen(_, _) }
 
+  prove may_offset_ring(@loans, ring)
+  spec was = @offers[answer.offset]
   edit offer = @offers[answer.offset]
   if not offer.agencies(@loans).has(answer.by) { fail Refusal.not_a_party(answer.by) }
   if answer.by == ring.by or offer.consents.has(answer.by) {
@@ -408,11 +445,23 @@ fn Ledger.consent_to_ring(edit self, answer: Answer, ring: ProposeRing) -> Outco
 
   offer.consents.push(answer.by)
   awaits = offer.awaits(@loans)
-  if not awaits.is_empty() { return :ring_awaits(answer.offset, awaits) }
+  prove every id in ring.loans { @loans.has(id) }
+  prove if not awaits.is_empty() { awaits.has(awaits[0]) }
+  prove awaits.is_empty() == is_last_consent(@loans, was, answer.by)
+  if not awaits.is_empty() {
+    proof stay_live(@depot, old @loans, old @offers, @loans, @offers)
+    return :ring_awaits(answer.offset, awaits)
+  }
 
+  proof lenders_borrow(@loans, ring.loans)
   offer.state = :agreed
   set_off_ring(edit @loans, ring.loans, ring.units)
+  prove every id, after in @loans {
+    (old @loans).get(id) is some(before) and identical(after.shipments, before.shipments)
+  }
+
   lapsed = lapse_offers(edit @offers, edit @stakes, @loans, ring.loans)
+  proof stay_live(@depot, old @loans, old @offers, @loans, @offers)
   :offer_closed(answer.offset, :agreed, lapsed)
 }
 
@@ -444,5 +493,6 @@ fn Ledger.forgive(edit self, forgive: Forgive) -> Outcome {
 
   loan.forgive(forgive.units)
   lapsed = lapse_offers(edit @offers, edit @stakes, @loans, [forgive.loan])
+  proof stay_live(@depot, old @loans, old @offers, @loans, @offers)
   :forgiven(forgive.loan, @loans[forgive.loan].outstanding, lapsed)
 }

@@ -1,7 +1,7 @@
 // Offers to cancel debts: two agencies' to each other, or those that run round a ring.
-import ./allowed { may_offset }
-import ./depot { Depot, Name, Units }
-import ./effects { units_named }
+import ./allowed { has_consented, is_party, is_ring, may_offset, may_propose }
+import ./depot { Count, Depot, Name, Units }
+import ./effects { falls_short, units_named }
 import ./events { OfferState, Propose, ProposeRing, Refusal }
 import ./loan { Loan }
 import ./ring { borrowers }
@@ -16,6 +16,8 @@ pub data Offer {
 }
 
 internal fn Offer.agencies(self, loans: Map<Name, Loan>) -> List<Name> {
+  claim every agency: Name { result.has(agency) == is_party(loans, self, agency) }
+
   match @proposal {
     :two_way(pair) => [loans[pair.loan].deal.borrower, loans[pair.loan].deal.lender]
     :ring(ring) => borrowers(loans, ring.loans)
@@ -24,13 +26,16 @@ internal fn Offer.agencies(self, loans: Map<Name, Loan>) -> List<Name> {
 
 // The agencies whose consent the offer is waiting for. `loans` are those of the offer's ledger.
 pub fn Offer.awaits(self, loans: Map<Name, Loan>) -> List<Name> {
-  if @state != :open { return [] }
-  maker = match @proposal {
-    :two_way(pair) => pair.by
-    :ring(ring) => ring.by
+  claim every agency: Name {
+    result.has(agency)
+      == (@state == :open and is_party(loans, self, agency) and not has_consented(self, agency))
   }
 
-  @agencies(loans).filter(agency => agency != maker and not @consents.has(agency))
+  if @state != :open { return [] }
+  @agencies(loans).filter(agency => match @proposal {
+    :two_way(pair) => agency != pair.by
+    :ring(ring) => agency != ring.by and not @consents.has(agency)
+  })
 }
 
 // This reads the depot's rows itself, so it shares nothing with the code that finds a rate.
@@ -48,6 +53,11 @@ pub fn check_proposal(depot: Depot, loans: Map<Name, Loan>, proposal: Propose) -
   claim if succeeds {
     (a, b) = (loans[proposal.loan].deal.item, loans[proposal.against].deal.item)
     are_equivalent(depot, a, proposal.units, b, proposal.against_units)
+  }
+
+  claim if succeeds {
+    deal = loans[proposal.loan].deal
+    result == if proposal.by == deal.lender { deal.borrower } else { deal.lender }
   }
 
   loan = loans.get(proposal.loan) else fail Refusal.unknown_loan(proposal.loan)
@@ -73,8 +83,69 @@ pub fn check_proposal(depot: Depot, loans: Map<Name, Loan>, proposal: Propose) -
   other
 }
 
+pub spec fn are_live(depot: Depot, loans: Map<Name, Loan>, offers: Map<Name, Offer>) -> Bool {
+  opaque
+  every _, offer in offers {
+    offer.state != :open or may_propose(depot, loans, offer.proposal)
+  }
+}
+
+pub spec fn keeps_deals(before: Map<Name, Loan>, after: Map<Name, Loan>) -> Bool {
+  every id, earlier in before { after.get(id) is some(loan) and loan.deal == earlier.deal }
+}
+
+// Deals never change, so an offer could be taken for as long as its debts are large enough.
+pub proof fn stay_live(
+  depot: Depot,
+  old_loans: Map<Name, Loan>,
+  old_offers: Map<Name, Offer>,
+  loans: Map<Name, Loan>,
+  offers: Map<Name, Offer>,
+) {
+  require are_live(depot, old_loans, old_offers), keeps_deals(old_loans, loans)
+  require every id, offer in offers {
+    offer.state != :open
+      or (old_offers.get(id) is some(was)
+        and was.state == :open
+        and was.proposal == offer.proposal
+        and not falls_short(loans, offer.proposal))
+  }
+
+  claim are_live(depot, loans, offers)
+
+  prove every _, offer in offers {
+    offer.state != :open or may_propose(depot, loans, offer.proposal)
+  } by {
+    if offer.state == :open { stays_live(depot, old_loans, loans, offer.proposal) }
+  }
+}
+
+proof fn stays_live(
+  depot: Depot,
+  before: Map<Name, Loan>,
+  after: Map<Name, Loan>,
+  proposal: Proposal,
+) {
+  require may_propose(depot, before, proposal),
+    keeps_deals(before, after),
+    not falls_short(after, proposal)
+  claim may_propose(depot, after, proposal)
+
+  if proposal is :ring(ring) { stays_ring(before, after, ring.loans) }
+}
+
+pub proof fn stays_ring(before: Map<Name, Loan>, after: Map<Name, Loan>, ids: [Name]) {
+  require is_ring(before, ids), keeps_deals(before, after)
+  claim is_ring(after, ids)
+
+  prove every i in 0..ids.size {
+    after.has(ids[i]) and after[ids[i]].deal == before[ids[i]].deal
+  }
+}
+
 // The index has every open offer under each of its loans. It may still have closed ones.
 pub spec fn is_indexed(offers: Map<Name, Offer>, stakes: Stakes) -> Bool {
+  opaque
   every loan: Name {
     every id: Name {
       if offers.get(id) is some(offer) {
@@ -95,24 +166,72 @@ pub fn lapse_offers(
   reduced: [Name],
 ) -> List<Name> {
   proved require is_indexed(offers, stakes)
+  proved require every _, offer in offers {
+    offer.state != :open or every id, loan in loans {
+      reduced.has(id) or units_named(offer.proposal, id) <= loan.outstanding
+    }
+  }
+
   claim is_indexed(offers, stakes)
   claim offers.keys() == (old offers).keys()
   claim every id, offer in old offers {
-    lapses = offer.state == :open
-      and any loan in reduced { loans[loan].outstanding < units_named(offer.proposal, loan) }
+    lapses = offer.state == :open and falls_short(loans, offer.proposal)
     offers.get(id) == if lapses { Offer { ..offer, state: :lapsed } } else { offer }
   }
 
   var lapsed = List<Name>()
-  for loan in reduced {
-    for id in stakes.remove_over(loan, loans[loan].outstanding) {
-      if offers[id].state != :open { continue }
-      offers[id].state = :lapsed
-      lapsed.push(id)
+  for at, loan in reduced {
+    invariant is_indexed(offers, stakes) and offers.keys() == (old offers).keys()
+    invariant every id, was in old offers {
+      offers.get(id) is some(offer)
+        and (offer == was
+          or (was.state == :open
+            and falls_short(loans, was.proposal)
+            and offer == Offer { ..was, state: :lapsed }))
     }
+
+    invariant every _, offer in offers {
+      offer.state != :open or every done in reduced[..at] {
+        loans.get(done) is some(it_loan)
+          and units_named(offer.proposal, done) <= it_loan.outstanding
+      }
+    }
+
+    lapsed.append(lapse_on_loan(edit offers, edit stakes, loan, loans[loan].outstanding))
   }
 
   lapsed.sorted_by(id => offers.position(id) else panic("it's an offer"))
+}
+
+fn lapse_on_loan(
+  edit offers: Map<Name, Offer>,
+  edit stakes: Stakes,
+  loan: Name,
+  outstanding: Count,
+) -> List<Name> {
+  proved require is_indexed(offers, stakes)
+  claim is_indexed(offers, stakes)
+  claim offers.keys() == (old offers).keys()
+  claim every id, offer in old offers {
+    lapses = offer.state == :open and outstanding < units_named(offer.proposal, loan)
+    offers.get(id) == if lapses { Offer { ..offer, state: :lapsed } } else { offer }
+  }
+
+  var lapsed = List<Name>()
+  over = stakes.remove_over(loan, outstanding)
+  for at, id in over {
+    invariant offers.keys() == (old offers).keys()
+    invariant every other, offer in old offers {
+      lapses = offer.state == :open and over[..at].has(other)
+      offers.get(other) == if lapses { Offer { ..offer, state: :lapsed } } else { offer }
+    }
+
+    if offers[id].state != :open { continue }
+    offers[id].state = :lapsed
+    lapsed.push(id)
+  }
+
+  lapsed
 }
 
 // Fails if the agency is neither the loan's lender nor its borrower.

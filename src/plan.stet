@@ -24,6 +24,11 @@ pub fn plan_rings(ledger: Ledger) -> List<Ring> {
   var left = units_outstanding(ledger.loans), plan = List<Ring>()
   var search = RingSearch.new(ledger.loans, left)
   for id, _ in ledger.loans {
+    invariant every ring in plan { is_ring(ledger.loans, ring.loans) }
+    invariant every other, loan in ledger.loans {
+      left.get(other) is some(units) and units == loan.outstanding - used_by(plan, other)
+    }
+
     plan.append(take_rings(ledger.loans, edit left, edit search, id, left[id]))
   }
 
@@ -55,6 +60,13 @@ pub fn take_rings(
 
   var rings = List<Ring>(), wanted = most
   while wanted > 0 {
+    invariant every ring in rings { is_ring(loans, ring.loans) and ring.loans[0] == first }
+    invariant every id, was in old left {
+      left.get(id) is some(now) and now == was - used_by(rings, id)
+    }
+
+    invariant rings.sum(ring => ring.units) + wanted == most
+
     ids = search.best_ring(first) else break
     if not ids.all(id => loans.has(id)) or not forms_ring(loans, ids) or ids[0] != first {
       panic("the search only finds rings that start with the loan")
@@ -62,8 +74,8 @@ pub fn take_rings(
 
     var units = wanted
     for id in ids { units = min(units, left[id]) }
+    spend(edit left, ids, units)
     for id in ids {
-      left[id] -= units
       if left[id] == 0 { search.use_up(id) }
     }
 
@@ -72,4 +84,22 @@ pub fn take_rings(
   }
 
   rings
+}
+
+fn spend(edit left: Map<Name, Count>, ids: [Name], units: Count) {
+  proved require every i in 0..ids.size {
+    every j in 0..i { ids[i] != ids[j] }
+  }
+
+  claim every id, was in old left {
+    left.get(id) is some(now) and now == was - if ids.has(id) { units } else { 0 }
+  }
+
+  for at, id in ids {
+    invariant every other, was in old left {
+      left.get(other) is some(now) and now == was - if ids[..at].has(other) { units } else { 0 }
+    }
+
+    left[id] -= units
+  }
 }

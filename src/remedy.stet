@@ -134,6 +134,7 @@ pub fn remedies(ledger: Ledger, agency: Name, today: Date) -> List<Remedy> {
   suspending = suspending_units(ledger, agency, today)
   for id, units in suspending {
     invariant every remedy in advice { is_sound(ledger, agency, today, remedy) }
+    invariant every remedy in advice { remedy.rings.is_empty() }
     invariant every remedy in advice { not _rest.has(remedy.loan) }
     invariant every done, _ in suspending {
       _rest.has(done) or any remedy in advice { remedy.loan == done }
@@ -166,15 +167,44 @@ pub fn remedies(ledger: Ledger, agency: Name, today: Date) -> List<Remedy> {
 
 // Gives each remedy in turn its rings, out of the units that none of the advice's offsets use.
 fn add_rings(loans: Map<Name, Loan>, edit advice: List<Remedy>) {
+  proved require every remedy in advice { remedy.rings.is_empty() }
+  claim advice.size == (old advice).size
+  claim every i in 0..advice.size {
+    advice[i] == Remedy { ..(old advice)[i], rings: advice[i].rings }
+  }
+
+  claim every remedy in advice { has_sound_rings(loans, remedy) }
+  claim every id, loan in loans { used_by_advice(advice, id) <= loan.outstanding }
+  claim every id: Name { drawn_from(id, advice) == drawn_from(id, old advice) }
+
   var left = units_outstanding(loans)
-  for remedy in advice {
+  for at, remedy in advice {
+    invariant every id, loan in loans {
+      left.get(id) is some(units)
+        and units == loan.outstanding - advice[..at].sum(done => swapped(done, id))
+    }
+
     swap = remedy.offset else continue
     left[remedy.loan] -= swap.units
     left[swap.against] -= swap.against_units
   }
 
   var search = RingSearch.new(loans, left)
-  for edit remedy in advice {
+  for at in 0..advice.size {
+    invariant advice.size == (old advice).size
+    invariant every i in 0..advice.size {
+      advice[i] == Remedy { ..(old advice)[i], rings: advice[i].rings }
+    }
+
+    invariant every i in at..advice.size { advice[i].rings.is_empty() }
+    invariant every i in 0..at { has_sound_rings(loans, advice[i]) }
+    invariant every id: Name { drawn_from(id, advice) == drawn_from(id, old advice) }
+    invariant every id, loan in loans {
+      left.get(id) is some(units) and units == loan.outstanding - used_by_advice(advice, id)
+    }
+
+    edit remedy = advice[at]
+
     // An offset goes in whole steps of its rate, so it can clear more than the remedy asks for.
     to_clear = max(remedy.units - (remedy.offset?.units else 0), 0)
     remedy.rings = take_rings(loans, edit left, edit search, remedy.loan, to_clear)
