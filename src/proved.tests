@@ -32,3 +32,18 @@ test "a suspension is lifted by a mix of ways, among other events" {
 
   expect ledger.standing("bay", day(30)).stage == :on_time
 }
+
+test "a plan, and advice with an offset and two rings, can be agreed" {
+  ledger = ledger_after([
+    lend("L1", "ana", "bay", 10, due: day(0)),
+    lend("L2", "bay", "ana", 3),
+    lend("L3", "cruz", "ana", 9),
+    lend("L4", "bay", "cruz", 4),
+    lend("L5", "bay", "cruz", 4),
+  ])
+
+  remedy = remedies(ledger, "bay", day(30))[0]
+  expect remedy.offset is not none and remedy.rings.size == 2 and plan_rings(ledger).size == 2
+  _ = advice_can_be_agreed(ledger, "bay", day(30))
+  _ = plan_can_be_agreed(ledger, day(30))
+}

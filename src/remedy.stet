@@ -70,11 +70,11 @@ pub spec fn has_sound_rings(loans: Map<Name, Loan>, remedy: Remedy) -> Bool {
 }
 
 // How many units all the advice's offsets and rings would take off a loan.
-spec fn used_by_advice(advice: [Remedy], loan: Name) -> Int {
+pub spec fn used_by_advice(advice: [Remedy], loan: Name) -> Int {
   advice.sum(remedy => swapped(remedy, loan) + used_by(remedy.rings, loan))
 }
 
-spec fn swapped(remedy: Remedy, loan: Name) -> Int {
+pub spec fn swapped(remedy: Remedy, loan: Name) -> Int {
   swap = remedy.offset else return 0
   (if remedy.loan == loan { swap.units } else { 0 })
     + (if swap.against == loan { swap.against_units } else { 0 })
