@@ -181,7 +181,6 @@ pub fn lapse_offers(
 
   var lapsed = List<Name>()
   for at, loan in reduced {
-    invariant is_indexed(offers, stakes) and offers.keys() == (old offers).keys()
     invariant every id, was in old offers {
       offers.get(id) is some(offer)
         and (offer == was

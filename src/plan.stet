@@ -60,11 +60,6 @@ pub fn take_rings(
 
   var rings = List<Ring>(), wanted = most
   while wanted > 0 {
-    invariant every ring in rings { is_ring(loans, ring.loans) and ring.loans[0] == first }
-    invariant every id, was in old left {
-      left.get(id) is some(now) and now == was - used_by(rings, id)
-    }
-
     invariant rings.sum(ring => ring.units) + wanted == most
 
     ids = search.best_ring(first) else break

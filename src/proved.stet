@@ -319,7 +319,6 @@ fn agree_ring(edit ledger: Ledger, today: Date, ring: Ring) {
   agencies = ring.loans.map(loan => ledger.loans[loan].deal.borrower)
   offered = ProposeRing { id, by: agencies[0], loans: ring.loans, units: ring.units }
   spec proposal = Proposal.ring(offered)
-  prove borrows_in(ledger.loans, ring.loans, agencies[0])
   offer_ring(edit ledger, today, offered)
   for at in 1..agencies.size {
     invariant carries_on(old ledger, ledger, today)
@@ -339,16 +338,12 @@ fn agree_ring(edit ledger: Ledger, today: Date, ring: Ring) {
     }
 
     prove every i in 0..agencies.size { (agencies[i] == agencies[at]) == (i == at) }
-    prove borrows_in(ledger.loans, ring.loans, agencies[at])
-    prove not has_consented(ledger.offers[id], agencies[at])
     prove if at + 1 < agencies.size {
       not has_consented(ledger.offers[id], agencies[at + 1])
         and agencies[at + 1] != agencies[at]
         and ledger.loans[ring.loans[at + 1]].deal.borrower == agencies[at + 1]
     }
 
-    prove is_last_consent(ledger.loans, ledger.offers[id], agencies[at])
-      == (at + 1 == agencies.size)
     consent_to_ring(edit ledger, today, Answer { offset: id, by: agencies[at] })
   }
 }

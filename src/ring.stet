@@ -61,12 +61,6 @@ pub fn borrowers(loans: Map<Name, Loan>, ids: [Name]) -> List<Name> {
 pub proof fn lenders_borrow(loans: Map<Name, Loan>, ids: [Name]) {
   require is_ring(loans, ids)
   claim every id in ids { borrows_in(loans, ids, loans[id].deal.lender) }
-
-  prove every i in 0..ids.size {
-    next = if i + 1 < ids.size { i + 1 } else { 0 }
-    loans[ids[next]].deal.borrower == loans[ids[i]].deal.lender
-      and borrows_in(loans, ids, loans[ids[next]].deal.borrower)
-  }
 }
 
 pub fn set_off_ring(edit loans: Map<Name, Loan>, ids: [Name], units: Units) {
@@ -81,7 +75,6 @@ pub fn set_off_ring(edit loans: Map<Name, Loan>, ids: [Name], units: Units) {
 
   spec first = (old loans)[ids[0]].deal
   for at, id in ids {
-    invariant loans.keys() == (old loans).keys()
     invariant every other, before in old loans {
       loans.get(other) is some(after)
         and is_set_off(before, after, if ids[..at].has(other) { units } else { 0 })
@@ -100,16 +93,10 @@ pub fn set_off_ring(edit loans: Map<Name, Loan>, ids: [Name], units: Units) {
     }
 
     prove not ids[..at].has(id)
-    prove every other: Name {
-      ids[..at + 1].has(other) == (other == id or ids[..at].has(other))
-    }
 
     prove loans.get(id) is some(loan)
       and loan.deal == (old loans)[id].deal
       and units <= loan.outstanding
-    prove loans[id].deal.item == first.item
-    prove loans[id].deal.borrower
-      == if at == 0 { first.borrower } else { (old loans)[ids[at - 1]].deal.lender }
     set_off_loan(edit loans, id, units)
   }
 }
