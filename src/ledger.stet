@@ -13,8 +13,9 @@ import ./guarantees {
   adds_no_loan, buys_no_time, clears_late_first, flags_unseen_lot, follows_tables, heeds_recall,
   keeps_others_standing, keeps_record, lends_within_limits, may_borrow, offsets_fairly,
 }
+import ./live_offers { are_live, stay_live }
 import ./loan { Deal, Loan, gives_grace, marks_lot }
-import ./offset { Offer, are_live, check_proposal, is_indexed, lapse_offers, stay_live }
+import ./offset { Offer, check_proposal, is_indexed, lapse_offers }
 import ./ring { check_ring, is_set_off, lenders_borrow, set_off_ring }
 import ./shipment { Goods, Inspection, Shipment }
 import ./stakes { Stakes }

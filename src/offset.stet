@@ -1,5 +1,5 @@
 // Offers to cancel debts: two agencies' to each other, or those that run round a ring.
-import ./allowed { has_consented, is_party, is_ring, may_offset, may_propose }
+import ./allowed { has_consented, is_party, may_offset }
 import ./depot { Count, Depot, Name, Units }
 import ./effects { falls_short, units_named }
 import ./events { OfferState, Propose, ProposeRing, Refusal }
@@ -83,66 +83,6 @@ pub fn check_proposal(depot: Depot, loans: Map<Name, Loan>, proposal: Propose) -
   other
 }
 
-pub spec fn are_live(depot: Depot, loans: Map<Name, Loan>, offers: Map<Name, Offer>) -> Bool {
-  opaque
-  every _, offer in offers {
-    offer.state != :open or may_propose(depot, loans, offer.proposal)
-  }
-}
-
-pub spec fn keeps_deals(before: Map<Name, Loan>, after: Map<Name, Loan>) -> Bool {
-  every id, earlier in before { after.get(id) is some(loan) and loan.deal == earlier.deal }
-}
-
-// Deals never change, so an offer could be taken for as long as its debts are large enough.
-pub proof fn stay_live(
-  depot: Depot,
-  old_loans: Map<Name, Loan>,
-  old_offers: Map<Name, Offer>,
-  loans: Map<Name, Loan>,
-  offers: Map<Name, Offer>,
-) {
-  require are_live(depot, old_loans, old_offers), keeps_deals(old_loans, loans)
-  require every id, offer in offers {
-    offer.state != :open
-      or (old_offers.get(id) is some(was)
-        and was.state == :open
-        and was.proposal == offer.proposal
-        and not falls_short(loans, offer.proposal))
-  }
-
-  claim are_live(depot, loans, offers)
-
-  prove every _, offer in offers {
-    offer.state != :open or may_propose(depot, loans, offer.proposal)
-  } by {
-    if offer.state == :open { stays_live(depot, old_loans, loans, offer.proposal) }
-  }
-}
-
-proof fn stays_live(
-  depot: Depot,
-  before: Map<Name, Loan>,
-  after: Map<Name, Loan>,
-  proposal: Proposal,
-) {
-  require may_propose(depot, before, proposal),
-    keeps_deals(before, after),
-    not falls_short(after, proposal)
-  claim may_propose(depot, after, proposal)
-
-  if proposal is :ring(ring) { stays_ring(before, after, ring.loans) }
-}
-
-pub proof fn stays_ring(before: Map<Name, Loan>, after: Map<Name, Loan>, ids: [Name]) {
-  require is_ring(before, ids), keeps_deals(before, after)
-  claim is_ring(after, ids)
-
-  prove every i in 0..ids.size {
-    after.has(ids[i]) and after[ids[i]].deal == before[ids[i]].deal
-  }
-}
-
 // The index has every open offer under each of its loans. It may still have closed ones.
 pub spec fn is_indexed(offers: Map<Name, Offer>, stakes: Stakes) -> Bool {
   opaque
@@ -191,8 +131,8 @@ pub fn lapse_offers(
 
     invariant every _, offer in offers {
       offer.state != :open or every done in reduced[..at] {
-        loans.get(done) is some(it_loan)
-          and units_named(offer.proposal, done) <= it_loan.outstanding
+        loans.get(done) is some(checked)
+          and units_named(offer.proposal, done) <= checked.outstanding
       }
     }
 

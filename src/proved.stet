@@ -9,8 +9,9 @@ import ./events { Answer, Event, Forgive, Inspect, Propose, ProposeRing, Ship }
 import ./effects { is_last_consent, units_named }
 import ./guarantees { adds_no_loan, falls_together }
 import ./ledger { Ledger }
+import ./live_offers { keeps_deals, stays_ring }
 import ./loan { has_shelf_life, settles }
-import ./offset { Offer, Proposal, keeps_deals, stays_ring }
+import ./offset { Offer, Proposal }
 import ./plan { Ring, plan_rings, used_by }
 import ./remedy {
   Remedy, Replacement, has_sound_rings, is_sound, remedies, swapped, used_by_advice,
@@ -130,10 +131,8 @@ pub fn advised_offset_clears(
     against_units: swap.against_units,
   }
 
-  lender = ledger.loans[remedy.loan].deal.lender
   var after = copy ledger
-  _ = after.apply(today, :offset(proposal))
-  _ = after.apply(today, :consent(Answer { offset: id, by: lender }))
+  agree_two_way(edit after, today, proposal)
   cleared(ledger, after, remedy.loan) == swap.units
 }
 
@@ -248,6 +247,7 @@ spec fn carries_on(before: Ledger, after: Ledger, today: Date) -> Bool {
     and adds_no_loan(before.loans, after.loans)
 }
 
+// One agency offers the offset, and the other consents.
 fn agree_two_way(edit ledger: Ledger, today: Date, proposal: Propose) {
   proved require is_in_order(ledger, today) and not ledger.offers.has(proposal.id)
   proved require may_offset(ledger.depot, ledger.loans, proposal)
