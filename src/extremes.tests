@@ -4,9 +4,10 @@ import time { Date }
 import ./depot { Agency, Depot, Equivalence, Item, Name, Terms, Units, end_of_term }
 import ./events { Event }
 import ./ledger { Ledger }
-import ./report { report }
+import ./report { report, ring_plan }
 import ./samples {
-  accept, call_in, consent, forgive, inspect, lend, onward, propose, recall, ship, withdraw,
+  accept, call_in, consent, forgive, inspect, lend, onward, propose, propose_ring, recall,
+  sample_depot, ship, withdraw,
 }
 
 const amounts: List<Units> = [
@@ -86,4 +87,24 @@ test "no depot, count or date is too large for the ledger or its report" (seed: 
       }
     }
   }
+}
+
+test "a ring of the largest debts is planned, advised and agreed" {
+  (most, today) = (Int.max_value(), Date { year: 2027, month: 1, day: 1 })
+  members: List<Name> = ["ana", "bay", "cruz"]
+  var ledger = Ledger.new(Depot {
+    items: Map.of(items, name => (name, Item { value: 1, min_shelf_life_days: 0 })),
+    agencies: Map.of(members, name => (name, Agency { limit: most })),
+    terms: sample_depot().terms,
+  })
+
+  for at, borrower in members {
+    _ = ledger.apply(today, lend("L{at}", members[(at + 1) % 3], borrower, most))
+  }
+
+  expect ring_plan(ledger) == "{most} tent: loans L0, L1, L2 (ana, bay, cruz)\n"
+  expect report(ledger, last_day).contains("offsetting {most} round the ring L1, L2, L0\n")
+  _ = ledger.apply(last_day, propose_ring("R", "ana", ["L0", "L1", "L2"], most))
+  for agency in members[1..] { _ = ledger.apply(last_day, consent("R", agency)) }
+  expect report(ledger, last_day).contains("Nothing is outstanding")
 }
