@@ -10,7 +10,7 @@ None.
 2. Lending goods onward never releases the first borrower.
 3. Every borrowed unit is outstanding, replaced, offset or forgiven, and only one of those.
 4. Goods that failed inspection or were recalled never count as a replacement.
-5. No debt is offset unless both agencies agree, and none is forgiven except by its lender.
+5. No debt is offset unless all the offer's agencies agree, and none is forgiven except by its lender.
 6. No agency gets a loan while it's suspended, or one that takes it over its limit.
 7. An agency that settles what it's told would lift its suspension, that same day, is no longer
    suspended.

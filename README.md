@@ -1,20 +1,23 @@
 # Borrowed Relief Stock
 
 A library, with a small command, that follows loans of tents and blankets between relief agencies.
-It judges replacements, offsets mutual debts by consent, reopens debts when a lot is recalled and
-escalates overdue ones. It shows the outstanding goods, each agency's borrowing limit and what would
-lift a suspension. NOTES.md has the finer rules.
+It judges replacements, offsets mutual debts and rings of debts by consent, reopens debts when a lot
+is recalled and escalates overdue ones. It shows the outstanding goods, each agency's borrowing limit
+and what would lift a suspension. NOTES.md has the finer rules.
 
 ## The command
 
     stet build
     tmp/main example/depot.json example/journal.jsonl --on 2026-10-01
     tmp/main example/depot.json example/journal.jsonl --history
+    tmp/main example/depot.json example/journal.jsonl --rings
 
-The first run prints [a report](test/example.out), and the second what was decided about each event.
+The first run prints [a report](test/example.out), the second what was decided about each event, and
+the third a plan of [rings](#rings) to offset.
 Without `--on`, the day is today in Panama. Nothing is saved: add a line to the journal, and run it
 again. It exits with 1 if it refused an event, which it names and goes past, with 2 if the input
-can't be read, and with 3 if the output can't be written (141 for a closed pipe).
+can't be read or it's given both `--history` and `--rings`, and with 3 if the output can't be written
+(141 for a closed pipe).
 
 If no earlier loan or shipment has had a recall's lot, the command warns of it on standard error, as
 the code may be mistyped. The recall still stands, and the exit code doesn't change. A slip that
@@ -45,16 +48,33 @@ equivalence table, each agency's limit on the value that it may owe, and these t
 | `recall` | `item lot` | a lot is faulty |
 | `call_in` | `loan by` | the lender wants its goods early |
 | `offset` | `id by loan units against against_units` | an offer to cancel two mutual debts |
-| `consent` | `offset by` | the other agency agrees |
-| `withdraw` | `offset by` | either agency drops the offer |
+| `ring` | `id by loans units` | an offer to cancel `units` of each loan in a ring |
+| `consent` | `offset by` | one of the offer's other agencies agrees |
+| `withdraw` | `offset by` | any of its agencies drops the offer |
 | `forgive` | `loan by units` | the lender lets some of the debt go |
 
-An offer lapses as soon as either of its loans has fewer units outstanding than it names. The history
+An offer lapses as soon as any of its loans has fewer units outstanding than it names. The history
 says so, the report stops listing it, and a recall doesn't bring it back.
 
-The journal is trusted to say who did what. Each new loan is checked against all earlier ones, and
-each settlement against all offers, so 10,000 loans with 5,000 offers take a few seconds, and 50,000
-loans over half a minute.
+The journal is trusted to say who did what. Each new loan is checked against all earlier ones, so
+10,000 loans with 5,000 offers take a few seconds at most, and five times the loans take about 25
+times as long.
+
+### Rings
+
+If Refugio owes Istmo 50 tents, Istmo owes Darien 50 and Darien owes Refugio 50, the three debts can
+be canceled together. A ring is three or more loans of one item, where each one's lender borrows the
+next, the last one's lender borrows the first, and no agency borrows twice. One of its agencies offers
+it, and no debt changes until each of the others has sent a `consent`.
+
+`--rings` prints rings that can all be agreed together, or `No ring can be offset.`:
+
+    50 tent: loans L1, L2, L3 (Refugio, Istmo, Darien)
+
+It takes the loans oldest first, and gives each its shortest rings, through the oldest loans. Another
+choice of rings may cancel more. The advice on a suspension has rings too, for the units that its
+two-way offsets leave. Each agency's advice is worked out by itself, so taking one agency's may use
+up the units that another's, or the plan, counts on.
 
 ## The library
 
@@ -85,11 +105,14 @@ fn advice(depot_json: [u8], lent_on: Date, today: Date) -> List<Text> {
 `:recalled_unseen` in place of `:recalled`. An outcome's `lapsed` lists the offers that the event
 made lapse, and `ledger.offers` gives each of those the state `:lapsed` unless it's later withdrawn.
 
+`plan_rings` gives the plan, and each remedy has its `rings`. Offer one with the event `:ring`. Until
+its last consent `apply` returns `:ring_awaits`, with who's left, and an offer's `awaits` says the same.
+
 ## What's proved
 
 These hold for any depot and any sequence of events given to `Ledger.apply`. The claims are beside
 the code, with the longer rules in src/guarantees.stet, src/effects.stet and src/allowed.stet, and
-those about following the advice in src/proved.stet.
+those about following the advice or a plan in src/proved.stet.
 
 The account
 - A loan's outstanding, replaced, offset and forgiven units add up to what was borrowed.
@@ -119,13 +142,28 @@ Onward loans and due dates
   less overdue, on any day, except by the units that it clears.
 
 Offsets
-- An offset needs an open offer that one of the two agencies made and the other consented to.
+- A two-way offset needs an open offer that one of the two agencies made and the other consented to.
 - It's between two debts that run opposite ways between them, one for one in the same item, or else
   exactly at the rate of a row in the depot's table. It comes off both, once, and off no other.
 - The other agency's consent, in date order, is taken exactly when the offer is open.
-- An open offer lapses exactly when an event, other than its own consent, leaves either loan with
-  fewer units outstanding than it names. That changes no debt. The offer never opens again, so it
-  never offsets anything.
+- An open offer of either kind lapses exactly when an event, other than its own consent, leaves one of
+  its loans with fewer units outstanding than it names. That changes no debt. The offer never opens
+  again, so it never offsets anything.
+
+Rings
+- An offer of a ring, in date order, is taken exactly when its id is new, its loans are a ring with
+  enough units outstanding, and its maker is one of their agencies.
+- A consent, in date order, is taken exactly when the ring is open and the agency is in it and hasn't
+  yet consented or made the offer. Those are just the agencies that an offer's `awaits` gives.
+- No debt falls until every lender and borrower in the ring has made the offer or sent its own
+  consent. The last consent takes the ring's units off each of its loans, once, and off no other.
+  They count as offset, and are the most overdue units.
+- That leaves each agency's units owed, less the units owed to it, unchanged for every item.
+- A plan's rings together overdraw no loan. Offered and agreed one after another, all are taken, and
+  each loan comes down by what the plan says. The same holds for all the offsets and rings in one
+  agency's advice. A loan's advised rings start with it, and clear no more than its offset leaves.
+- That rests on checks that run on every call: that what the search finds is a ring that starts with
+  the loan, and that no loan's unused units go below zero. Finding the rings is only tested.
 
 Limits and suspension
 - An agency's stage, limit and the value that it owes follow from its debts and the depot's terms.
@@ -141,8 +179,8 @@ Limits and suspension
 
 ## Where the proofs stop
 
-- They start from a Depot and its events, and end at the ledger's record, its standings and its
-  remedies. They take each event's word for who did what.
+- They start from a Depot and its events, and end at the ledger's record, its standings, its
+  remedies and its plan. They take each event's word for who did what.
 - They don't rule out a panic. Indexes, overflow and the `panic` calls are checked at run time,
   wherever the compiler couldn't prove them safe.
 - A depot's own rules, such as one row for each pair of items, are checked at run time as it's read.
@@ -155,11 +193,15 @@ Limits and suspension
 - The rest of what `apply` says that an event did, including the spare units and the list of lapsed
   offers, and which reason a refusal gives.
 - That the advice lists every substitute, and suggests the best offset with the credit that's left.
+- That a plan and the advice miss no ring, choose the best ones and give each all the units it can
+  have. That those can also be agreed when all are offered first.
+- The order in which a ring's agencies are named.
 - Which waiting shipments the advice lists, what each would clear and what it still needs.
-- That relief.stet's three functions pass their arguments on to the ones in src/.
-- The totals of outstanding goods, a loan's `schedule` and the printed report, including that it
-  lists just the offers that can be consented to.
+- That relief.stet's four functions pass their arguments on to the ones in src/.
+- The totals of outstanding goods, a loan's `schedule` and the printed report and plan, including that
+  the report lists just the offers that can be consented to.
 
 Besides examples, the tests compare random histories with a model that follows each unit by itself,
-and the suggested offset with every possible one, for a few small debts and tables. They also look
-for panics with the largest counts, terms and dates.
+the suggested offset with every possible one, for a few small debts and tables, and the chosen rings
+with every possible one, for random debts among up to seven agencies. They also look for panics with
+the largest counts, terms and dates.
