@@ -10,7 +10,8 @@ None.
 2. Lending goods onward never releases the first borrower.
 3. Every borrowed unit is outstanding, replaced, offset or forgiven, and only one of those.
 4. Goods that failed inspection or were recalled never count as a replacement.
-5. No debt is offset unless all the offer's agencies agree, and none is forgiven except by its lender.
+5. No debt is offset unless all the offer's agencies agree, and none is forgiven except by its
+   lender.
 6. No agency gets a loan while it's suspended, or one that takes it over its limit.
 7. An agency that settles what it's told would lift its suspension, that same day, is no longer
    suspended.
@@ -18,7 +19,8 @@ None.
 9. An offer is shown as awaiting consent exactly when that consent would be taken, and one that has
    lapsed never offsets anything.
 10. A lapse changes no debt.
-11. No debt in a ring falls until every agency in it has consented, and then all fall together, once.
+11. No debt in a ring falls until every agency in it has consented, and then all fall together,
+    once.
 12. A ring leaves each agency's units owed, less the units owed to it, unchanged.
 13. All the rings in a plan can be agreed together. So can all the offsets and rings in one agency's
     advice.
@@ -32,21 +34,22 @@ Loans
   loan still counts in full against the first borrower's.
 - A loan's units can be lent onward only once, even if the onward loan has been settled.
 - A call-in only brings a due date forward. It doesn't reach onward loans or shorten a grace period.
-- Loans, shipments and offsets each have their own ids, and a ring's id is an offset's. Ids and names
-  are compared exactly.
+- Loans, shipments and offsets each have their own ids, and a ring's id is an offset's. Ids and
+  names are compared exactly.
 
 Replacements
 - A shipment is for one loan, and is inspected once. It stops no escalation until it settles.
 - Shelf life is measured on the day of the inspection, so a slow one can leave a shipment short.
-- An equivalence works in one direction, and rows don't chain. Each shipment is rounded down to whole
-  owed units by itself.
+- An equivalence works in one direction, and rows don't chain. Each shipment is rounded down to
+  whole owed units by itself.
 - Good units that the debt has no use for are spare. They stay the sender's and may be gone, so they
   aren't kept as credit and don't cover a recall. They can be entered as a new shipment, and judged
   again.
 - A substitute needs the longer of the two items' minimum shelf lives. Goods with no expiry date are
   short unless that minimum is 0, and expired goods are always short.
-- A lender can accept a shipment only after it's judged short, and then accepts all that passed, even
-  if it has expired. It can't accept the wrong item, or failed or recalled goods, but may forgive.
+- A lender can accept a shipment only after it's judged short, and then accepts all that passed,
+  even if it has expired. It can't accept the wrong item, or failed or recalled goods, but may
+  forgive.
 
 Recalls
 - There are two kinds: a `recall` of a faulty lot, and a lender's `call_in` of its goods.
@@ -54,25 +57,25 @@ Recalls
 - A lot belongs to one item. A recall is final, and also applies to later shipments and loans.
 - Lot codes are compared without regard to case, invisible characters, full-width forms, the kind of
   dash or the kind and number of spaces. Accents count, and so does having a dash or a space at all.
-- A recall's lot is unseen if no earlier loan or shipment has had that lot of that item. Settled loans
-  and uninspected shipments count. Refused events and earlier recalls don't.
-- Reopened units are due when the grace period ends, or with the loan if that's later. Units that were
-  already owed keep their date, and whatever is settled next goes to those due soonest.
+- A recall's lot is unseen if no earlier loan or shipment has had that lot of that item. Settled
+  loans and uninspected shipments count. Refused events and earlier recalls don't.
+- Reopened units are due when the grace period ends, or with the loan if that's later. Units that
+  were already owed keep their date, and whatever is settled next goes to those due soonest.
 
 Offsets
 - A two-way offset is between two loans that run opposite ways between the same two agencies. It's
   one for one, or exactly at the rate of a row for those two items, in either direction.
 - An offer has no time limit, and holds nothing back. With exactly its units left, it stays open.
 - Offers that wait or lapse together are named in the order in which they were made, rings included.
-- A lapsed offer keeps its id, and the agencies can make a new one. Any of them may withdraw it, once,
-  and from then on it's refused as withdrawn and not as lapsed.
+- A lapsed offer keeps its id, and the agencies can make a new one. Any of them may withdraw it,
+  once, and from then on it's refused as withdrawn and not as lapsed.
 
 Rings
-- A ring is three or more loans of one item, onward loans included. Each one's lender borrows the next,
-  the last one's lender borrows the first, and no agency borrows twice. Its agencies are named in the
-  order in which they borrow.
-- An offer of a ring is refused for the first of these: a used id, an unknown loan, not being a ring,
-  a maker who isn't a party, and a loan with too few units. The first such loan is named.
+- A ring is three or more loans of one item, onward loans included. Each one's lender borrows the
+  next, the last one's lender borrows the first, and no agency borrows twice. Its agencies are named
+  in the order in which they borrow.
+- An offer of a ring is refused for the first of these: a used id, an unknown loan, not being a
+  ring, a maker who isn't a party, and a loan with too few units. The first such loan is named.
 - The maker has consented by offering, and the others consent in any order. Any of them may withdraw
   the offer, even after consenting.
 - On an open ring, a second consent or the maker's is refused as already given, and an outsider's as
@@ -88,14 +91,15 @@ Escalation
 - A cut limit is rounded down. What an agency is owed doesn't raise its limit.
 - A suspended agency can still lend, replace and offset.
 - The advice on a suspension is for the day of the report, as more units may be late enough by the
-  next. It suggests at most one two-way offset for each loan, and shares out the agency's credits among
-  them, oldest loan first, so that all can be taken. Another sharing may clear more.
+  next. It suggests at most one two-way offset for each loan, and shares out the agency's credits
+  among them, oldest loan first, so that all can be taken. Another sharing may clear more.
 - All those offsets count as used, on both their loans. Each loan in the advice, oldest first, then
   gets rings as in a plan, up to the units that its own offset leaves to clear. Each agency's advice
   starts afresh, so two agencies may be advised to use the same units.
 
 The command
-- A journal line that's malformed or out of order stops the run, even if it's after the report's day.
+- A journal line that's malformed or out of order stops the run, even if it's after the report's
+  day.
 - Events after the report's day are left out, with a warning.
-- A journal has to hold about 10,000 loans among 30 agencies, with a few thousand offers, and run in a
-  few seconds, whichever of the report, the history and the plan is printed.
+- A journal has to hold about 10,000 loans among 30 agencies, with a few thousand offers, and run in
+  a few seconds, whichever of the report, the history and the plan is printed.

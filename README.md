@@ -2,8 +2,8 @@
 
 A library, with a small command, that follows loans of tents and blankets between relief agencies.
 It judges replacements, offsets mutual debts and rings of debts by consent, reopens debts when a lot
-is recalled and escalates overdue ones. It shows the outstanding goods, each agency's borrowing limit
-and what would lift a suspension. NOTES.md has the finer rules.
+is recalled and escalates overdue ones. It shows the outstanding goods, each agency's borrowing
+limit and what would lift a suspension. NOTES.md has the finer rules.
 
 ## The command
 
@@ -16,15 +16,15 @@ The first run prints [a report](test/example.out), the second what was decided a
 the third a plan of [rings](#rings) to offset.
 Without `--on`, the day is today in Panama. Nothing is saved: add a line to the journal, and run it
 again. It exits with 1 if it refused an event, which it names and goes past, with 2 if the input
-can't be read or it's given both `--history` and `--rings`, and with 3 if the output can't be written
-(141 for a closed pipe).
+can't be read or it's given both `--history` and `--rings`, and with 3 if the output can't be
+written (141 for a closed pipe).
 
 If no earlier loan or shipment has had a recall's lot, the command warns of it on standard error, as
 the code may be mistyped. The recall still stands, and the exit code doesn't change. A slip that
 spells another lot of that item, which the depot has had, gets no warning.
 
-[The depot's file](example/depot.json) has the items, each with its value and minimum shelf life, the
-equivalence table, each agency's limit on the value that it may owe, and these terms:
+[The depot's file](example/depot.json) has the items, each with its value and minimum shelf life,
+the equivalence table, each agency's limit on the value that it may owe, and these terms:
 
 | Term | Meaning |
 |-|-|
@@ -64,17 +64,17 @@ times as long.
 
 If Refugio owes Istmo 50 tents, Istmo owes Darien 50 and Darien owes Refugio 50, the three debts can
 be canceled together. A ring is three or more loans of one item, where each one's lender borrows the
-next, the last one's lender borrows the first, and no agency borrows twice. One of its agencies offers
-it, and no debt changes until each of the others has sent a `consent`.
+next, the last one's lender borrows the first, and no agency borrows twice. One of its agencies
+offers it, and no debt changes until each of the others has sent a `consent`.
 
 `--rings` prints rings that can all be agreed together, or `No ring can be offset.`:
 
     50 tent: loans L1, L2, L3 (Refugio, Istmo, Darien)
 
-It takes the loans oldest first, and gives each its shortest rings, through the oldest loans. Another
-choice of rings may cancel more. The advice on a suspension has rings too, for the units that its
-two-way offsets leave. Each agency's advice is worked out by itself, so taking one agency's may use
-up the units that another's, or the plan, counts on.
+It takes the loans oldest first, and gives each its shortest rings, through the oldest loans.
+Another choice of rings may cancel more. The advice on a suspension has rings too, for the units
+that its two-way offsets leave. Each agency's advice is worked out by itself, so taking one agency's
+may use up the units that another's, or the plan, counts on.
 
 ## The library
 
@@ -105,8 +105,9 @@ fn advice(depot_json: [u8], lent_on: Date, today: Date) -> List<Text> {
 `:recalled_unseen` in place of `:recalled`. An outcome's `lapsed` lists the offers that the event
 made lapse, and `ledger.offers` gives each of those the state `:lapsed` unless it's later withdrawn.
 
-`plan_rings` gives the plan, and each remedy has its `rings`. Offer one with the event `:ring`. Until
-its last consent `apply` returns `:ring_awaits`, with who's left, and an offer's `awaits` says the same.
+`plan_rings` gives the plan, and each remedy has its `rings`. Offer one with the event `:ring`.
+Until its last consent `apply` returns `:ring_awaits`, with who's left, and an offer's `awaits` says
+the same.
 
 ## What's proved
 
@@ -118,8 +119,8 @@ The account
 - A loan's outstanding, replaced, offset and forgiven units add up to what was borrowed.
 - A new loan has the parties, goods and due date that were asked for, and is owed in full.
 - A debt only falls by the inspection or acceptance of that loan's own shipment, by its lender's
-  forgiveness, or by an offset. Units are only ever forgiven by the lender's event for that loan, and
-  by the number that it gives.
+  forgiveness, or by an offset. Units are only ever forgiven by the lender's event for that loan,
+  and by the number that it gives.
 - An event is refused exactly when it's out of order or src/allowed.stet doesn't allow it. A refused
   event changes nothing.
 
@@ -146,15 +147,16 @@ Offsets
 - It's between two debts that run opposite ways between them, one for one in the same item, or else
   exactly at the rate of a row in the depot's table. It comes off both, once, and off no other.
 - The other agency's consent, in date order, is taken exactly when the offer is open.
-- An open offer of either kind lapses exactly when an event, other than its own consent, leaves one of
-  its loans with fewer units outstanding than it names. That changes no debt. The offer never opens
-  again, so it never offsets anything.
+- An open offer of either kind lapses exactly when an event, other than its own consent, leaves one
+  of its loans with fewer units outstanding than it names. That changes no debt. The offer never
+  opens again, so it never offsets anything.
 
 Rings
 - An offer of a ring, in date order, is taken exactly when its id is new, its loans are a ring with
   enough units outstanding, and its maker is one of their agencies.
-- A consent, in date order, is taken exactly when the ring is open and the agency is in it and hasn't
-  yet consented or made the offer. Those are just the agencies that an offer's `awaits` gives.
+- A consent, in date order, is taken exactly when the ring is open and the agency is in it and
+  hasn't yet consented or made the offer. Those are just the agencies that an offer's `awaits`
+  gives.
 - No debt falls until every lender and borrower in the ring has made the offer or sent its own
   consent. The last consent takes the ring's units off each of its loans, once, and off no other.
   They count as offset, and are the most overdue units.
@@ -198,8 +200,8 @@ Limits and suspension
 - The order in which a ring's agencies are named.
 - Which waiting shipments the advice lists, what each would clear and what it still needs.
 - That relief.stet's four functions pass their arguments on to the ones in src/.
-- The totals of outstanding goods, a loan's `schedule` and the printed report and plan, including that
-  the report lists just the offers that can be consented to.
+- The totals of outstanding goods, a loan's `schedule` and the printed report and plan, including
+  that the report lists just the offers that can be consented to.
 
 Besides examples, the tests compare random histories with a model that follows each unit by itself,
 the suggested offset with every possible one, for a few small debts and tables, and the chosen rings
