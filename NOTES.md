@@ -2,7 +2,10 @@
 
 ## Open questions about the spec
 
-None.
+- Should goods that are handed back settle a debt even if their lot is recalled? The hand-back
+  ticket counts them as replaced and doesn't mention recalls, but rule 4 says that recalled goods
+  never count. Rule 4 is kept, as "Recalls" says below. So a borrower that gave goods back unused
+  owes them again after a recall, unless its lender forgives them.
 
 ## Rules that must always hold
 
@@ -24,6 +27,8 @@ None.
 12. A ring leaves each agency's units owed, less the units owed to it, unchanged.
 13. All the rings in a plan can be agreed together. So can all the offsets and rings in one agency's
     advice.
+14. Only the lender's own entry counts goods as handed back.
+15. No agency hands back, or lends onward, more of a loan than it holds.
 
 ## Other rules
 
@@ -32,7 +37,9 @@ Loans
 - A loan's term or a grace period that would outlast the calendar ends on 9999-12-31.
 - An onward loan has its own due date and counts against its own borrower's limit, while the first
   loan still counts in full against the first borrower's.
-- A loan's units can be lent onward only once, even if the onward loan has been settled.
+- A borrower holds a loan's units, less those that are lent onward and those that it has handed
+  back. Units stop being lent onward only when they're handed back on the onward loan, and not when
+  it's settled in any other way.
 - A call-in only brings a due date forward. It doesn't reach onward loans or shorten a grace period.
 - Loans, shipments and offsets each have their own ids, and a ring's id is an offset's. Ids and
   names are compared exactly.
@@ -51,9 +58,19 @@ Replacements
   even if it has expired. It can't accept the wrong item, or failed or recalled goods, but may
   forgive.
 
+Hand-backs
+- A hand-back is the lender's acceptance of its own goods, whatever their shelf life, with no
+  inspection. They come off the debt at once, soonest due first, and count as replaced.
+- It's refused for the first of these: an unknown loan, not being by the lender, too few units
+  outstanding, too few held, and a recalled lot.
+- On an onward loan, it leaves the debt of that loan's lender as it was.
+
 Recalls
 - There are two kinds: a `recall` of a faulty lot, and a lender's `call_in` of its goods.
 - A borrower still owes lent goods whose lot is recalled, unless the lender forgives them.
+- Those goods can't be handed back, and the recall reopens any that were, on onward loans too. They
+  stay where they are, so it changes nothing that's held or lent onward. No recall reaches the goods
+  of a loan that names no lot.
 - A lot belongs to one item. A recall is final, and also applies to later shipments and loans.
 - Lot codes are compared without regard to case, invisible characters, full-width forms, the kind of
   dash or the kind and number of spaces. Accents count, and so does having a dash or a space at all.
@@ -89,7 +106,7 @@ Escalation
 - A debt is `reminded` from its first late day, then `restricted`, then `suspended`. An agency is at
   the stage of its worst debt, and leaves that stage as soon as those units are cleared.
 - A cut limit is rounded down. What an agency is owed doesn't raise its limit.
-- A suspended agency can still lend, replace and offset.
+- A suspended agency can still lend, replace, hand back and offset.
 - The advice on a suspension is for the day of the report, as more units may be late enough by the
   next. It suggests at most one two-way offset for each loan, and shares out the agency's credits
   among them, oldest loan first, so that all can be taken. Another sharing may clear more.
