@@ -44,6 +44,7 @@ pub type Propose = events.Propose
 pub type ProposeRing = events.ProposeRing
 pub type Answer = events.Answer
 pub type Forgive = events.Forgive
+pub type HandBack = events.HandBack
 pub type Outcome = events.Outcome
 pub type Refusal = events.Refusal
 

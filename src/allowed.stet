@@ -18,7 +18,7 @@ pub spec fn is_allowed(ledger: Ledger, date: Date, event: Event) -> Bool {
     :loan(lend) => deal_asked_for(ledger, event) is some(deal)
       and may_open(ledger, date, lend.id, deal, lend.due)
     :onward(onward) => ledger.loans.get(onward.source) is some(first)
-      and first.lent_onward + onward.units <= first.deal.units
+      and holds(first, onward.units)
       and deal_asked_for(ledger, event) is some(deal)
       and may_open(ledger, date, onward.id, deal, onward.due)
     :shipment(ship) => ledger.loans.has(ship.loan)
@@ -39,7 +39,15 @@ pub spec fn is_allowed(ledger: Ledger, date: Date, event: Event) -> Bool {
     :forgive(forgive) => ledger.loans.get(forgive.loan) is some(loan)
       and forgive.by == loan.deal.lender
       and forgive.units <= loan.outstanding
+    :hand_back(back) => ledger.loans.get(back.loan) is some(loan)
+      and back.by == loan.deal.lender
+      and back.units <= loan.outstanding
+      and holds(loan, back.units)
   }
+}
+
+spec fn holds(loan: Loan, units: Int) -> Bool {
+  loan.lent_onward + loan.handed_back + units <= loan.deal.units
 }
 
 // For the kinds of event that are allowed or not whatever their date.

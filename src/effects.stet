@@ -37,12 +37,14 @@ spec fn updates_loans(before: Ledger, after: Ledger, date: Date, event: Event) -
 // moves units from replaced to outstanding, and nowhere else.
 spec fn updates_account(ledger: Ledger, event: Event, id: Name, before: Loan, after: Loan) -> Bool {
   after.lent_onward == before.lent_onward + units_lent_onward(event, id)
+    and after.handed_back == before.handed_back + units_handed_back(event, id, before.deal.lender)
     and after.forgiven == before.forgiven + units_forgiven(event, id, before.deal.lender)
     and after.offset == before.offset + units_offset(ledger, event, id)
     and match event {
       :inspection(inspect) if before.shipments.has(inspect.shipment) =>
         after.replaced >= before.replaced
       :accept(accept) if before.shipments.has(accept.shipment) => after.replaced >= before.replaced
+      :hand_back(back) if back.loan == id => after.replaced == before.replaced + back.units
       :recall(recall) =>
         after.outstanding == before.outstanding + before.replaced_from(Lot(recall.item, recall.lot))
       else => after.replaced == before.replaced
@@ -51,6 +53,11 @@ spec fn updates_account(ledger: Ledger, event: Event, id: Name, before: Loan, af
 
 spec fn units_lent_onward(event: Event, loan: Name) -> Int {
   if event is :onward(onward) and onward.source == loan { onward.units } else { 0 }
+}
+
+spec fn units_handed_back(event: Event, loan: Name, lender: Name) -> Int {
+  :hand_back(back) = event else return 0
+  if back.loan == loan and back.by == lender { back.units } else { 0 }
 }
 
 spec fn units_forgiven(event: Event, loan: Name, lender: Name) -> Int {
@@ -195,6 +202,7 @@ spec fn in_calendar(day: Int) -> Int { min(day, 2_932_896) }
 spec fn is_untouched(loan: Loan) -> Bool {
   loan.outstanding == loan.deal.units
     and loan.lent_onward == 0
+    and loan.handed_back == 0
     and loan.shipments.is_empty()
     and loan.reopened.is_empty()
 }

@@ -17,6 +17,7 @@ pub type Event =
   | consent(Answer)
   | withdraw(Answer)
   | forgive(Forgive)
+  | hand_back(HandBack)
 
 pub Event is Json { tag = :member("type") }
 
@@ -73,6 +74,9 @@ pub type OfferState = open | agreed | withdrawn | lapsed
 
 pub data Forgive { loan: Name, by: Name, units: Units }
 
+// The lender says that so many of the very goods that it lent are back.
+pub data HandBack { loan: Name, by: Name, units: Units }
+
 // What an event did. `lapsed` has the offers that it made lapse, in the order that they were made.
 pub type Outcome =
   | lent(loan: Name, due: Date)
@@ -86,6 +90,7 @@ pub type Outcome =
   | ring_awaits(offset: Name, agencies: List<Name>)
   | offer_closed(offset: Name, state: OfferState, lapsed: List<Name>)
   | forgiven(loan: Name, outstanding: Count, lapsed: List<Name>)
+  | handed_back(loan: Name, outstanding: Count, lapsed: List<Name>)
 
 // Why an event was turned down.
 pub type Refusal =
@@ -102,6 +107,7 @@ pub type Refusal =
   | suspended(Name)
   | over_limit(value: i128, available: i128)
   | more_than_held(loan: Name, held: Count)
+  | too_few_to_hand_back(loan: Name, held: Count)
   | already_inspected
   | more_than_shipped(Units)
   | nothing_to_accept(Verdict)
@@ -135,6 +141,8 @@ pub Outcome is Shown {
       :offer_closed(offset, state, lapsed) => "offset {offset} is {state.name}{lapses(lapsed)}"
       :forgiven(loan, outstanding, lapsed) =>
         "loan {loan} has {outstanding} outstanding after forgiveness{lapses(lapsed)}"
+      :handed_back(loan, outstanding, lapsed) =>
+        "loan {loan} has {outstanding} outstanding after the hand-back{lapses(lapsed)}"
     }
   }
 }
@@ -157,6 +165,7 @@ pub Refusal is Shown {
       :suspended(agency) => "{agency} is suspended"
       :over_limit(value, available) => "it's worth {value}, and only {available} may be borrowed"
       :more_than_held(loan, held) => "loan {loan} has only {held} left to lend onward"
+      :too_few_to_hand_back(loan, held) => "loan {loan} has only {held} left to hand back"
       :already_inspected => "the shipment has already been inspected"
       :more_than_shipped(units) => "the shipment has only {units.with_noun("unit")}"
       :nothing_to_accept(verdict) => "there's nothing to accept, as the shipment {verdict.wording}"

@@ -46,6 +46,7 @@ spec fn may_release(ledger: Ledger, event: Event, id: Name, before: Loan, after:
       and after.replaced == before.replaced + released
     :forgive(forgive) =>
       forgive.loan == id and forgive.by == deal.lender and forgive.units == released
+    :hand_back(back) => back.loan == id and back.by == deal.lender and back.units == released
     :consent(answer) => {
       offer = ledger.offers.get(answer.offset) else return false
       offer.state == :open and match offer.proposal {

@@ -78,7 +78,7 @@ fn expect_agreement(ledger: Ledger, model: Model, today: Int) {
     expect loan.schedule().flat_map(part => List.filled(part.units, day_of(part.due)))
       == debt.due_days()
     expect loan.outstanding == debt.due_days().size
-    expect loan.replaced == debt.units.count(unit => unit is :replaced(_))
+    expect loan.replaced == debt.units.count(unit => unit is :replaced(_) | :handed_back)
     expect loan.offset == debt.units.count(unit => unit is :offset)
     expect loan.forgiven == debt.units.count(unit => unit is :forgiven)
   }
@@ -106,8 +106,10 @@ fn expect_true_outcome(event: Event, outcome: Outcome, before: Model, after: Mod
   expect (outcome is :recalled_unseen(_, _))
     == (event is :recall(named) and not before.lots().has((named.item, named.lot.lower_ascii())))
   lapsed = match outcome {
-    :judged(_, _, _, _, ids) | :offer_closed(_, _, ids) | :forgiven(_, _, ids) =>
-      ids.map(id => "{id}")
+    :judged(_, _, _, _, ids)
+      | :offer_closed(_, _, ids)
+      | :forgiven(_, _, ids)
+      | :handed_back(_, _, ids) => ids.map(id => "{id}")
     else => []
   }
 
@@ -138,7 +140,8 @@ fn expect_true_outcome(event: Event, outcome: Outcome, before: Model, after: Mod
       expect before.offers[offset] is not none and after.offers[offset] is none
       expect (state == :agreed) == (after.debts != before.debts)
     }
-    :forgiven(loan, outstanding, _) => expect outstanding == after.debts[loan].due_days().size
+    :forgiven(loan, outstanding, _) | :handed_back(loan, outstanding, _) =>
+      expect outstanding == after.debts[loan].due_days().size
   }
 }
 

@@ -6,8 +6,8 @@ import ./allowed {
 import ./depot { Depot, Lot, Name, Units, end_of_term }
 import ./effects { is_last_consent, takes_effect, takes_effect_any_day, units_named }
 import ./events {
-  Accept, Answer, CallIn, Event, Forgive, Inspect, Lend, LendOnward, Outcome, Propose, ProposeRing,
-  Recall, Refusal, Ship,
+  Accept, Answer, CallIn, Event, Forgive, HandBack, Inspect, Lend, LendOnward, Outcome, Propose,
+  ProposeRing, Recall, Refusal, Ship,
 }
 import ./guarantees {
   adds_no_loan, buys_no_time, clears_late_first, flags_unseen_lot, follows_tables, heeds_recall,
@@ -97,6 +97,7 @@ pub fn Ledger.apply(edit self, date: Date, event: Event) -> Outcome fails Refusa
     :consent(answer) => @consent(answer)
     :withdraw(answer) => @withdraw(answer)
     :forgive(forgive) => @forgive(forgive)
+    :hand_back(back) => @hand_back(back)
   }
 
   prove flags_unseen_lot(old self, event, outcome) by { cases event }
@@ -302,6 +303,7 @@ fn recall_from_each(
       and after.offset == before.offset
       and after.forgiven == before.forgiven
       and after.lent_onward == before.lent_onward
+      and after.handed_back == before.handed_back
       and gives_grace(before, after, grace_ends.day_number())
       and marks_lot(before, after, lot)
   }
@@ -496,4 +498,24 @@ fn Ledger.forgive(edit self, forgive: Forgive) -> Outcome {
   lapsed = lapse_offers(edit @offers, edit @stakes, @loans, [forgive.loan])
   proof stay_live(@depot, old @loans, old @offers, @loans, @offers)
   :forgiven(forgive.loan, @loans[forgive.loan].outstanding, lapsed)
+}
+
+fn Ledger.hand_back(edit self, back: HandBack) -> Outcome {
+  claim if fails { identical(self, old self) }
+  claim keeps_record(old self, self, :hand_back(back)), adds_no_loan(old @loans, @loans)
+  claim decides_any_day(old self, :hand_back(back), succeeds)
+  claim if succeeds { takes_effect_any_day(old self, self, :hand_back(back)) }
+
+  edit loan = @loans.get(back.loan) else fail Refusal.unknown_loan(back.loan)
+  if back.by != loan.deal.lender { fail Refusal.only_by(loan.deal.lender) }
+  if back.units > loan.outstanding {
+    fail Refusal.more_than_outstanding(back.loan, loan.outstanding)
+  }
+
+  if back.units > loan.held() { fail Refusal.too_few_to_hand_back(back.loan, loan.held()) }
+
+  loan.hand_back(back.units)
+  lapsed = lapse_offers(edit @offers, edit @stakes, @loans, [back.loan])
+  proof stay_live(@depot, old @loans, old @offers, @loans, @offers)
+  :handed_back(back.loan, @loans[back.loan].outstanding, lapsed)
 }

@@ -1,5 +1,7 @@
 import ./depot { Terms }
-import ./samples { day, forgive, inspect, ledger_after, lend, onward, recall, sample_depot, ship }
+import ./samples {
+  day, forgive, hand_back, inspect, ledger_after, lend, onward, recall, sample_depot, ship,
+}
 
 test "a loan runs for the depot's term, or less" {
   var ledger = ledger_after([])
@@ -77,4 +79,32 @@ test "the same goods can't be lent onward twice, but can go down a chain" {
   expect ledger.apply(day(0), onward("L3", "L2", "ana", 6)) == :lent("L3", day(90))
   expect ledger.loans.values().map(loan => (loan.outstanding, loan.held()))
     == [(10, 4), (6, 0), (6, 6)]
+}
+
+test "goods that are handed back count as replaced, and are no longer held" {
+  var ledger = ledger_after([lend("L1", "ana", "bay", 10)])
+  expect ledger.apply(day(9), hand_back("L1", "ana", 6)) == :handed_back("L1", 4, [])
+  expect ledger.loans["L1"].replaced == 6 and ledger.loans["L1"].handed_back == 6
+  expect ledger.apply(day(9), onward("L2", "L1", "cruz", 5)) fails :more_than_held("L1", 4)
+}
+
+test "a hand-back is refused for the first of its faults" {
+  var ledger = ledger_after([
+    lend("L1", "ana", "bay", 10),
+    onward("L2", "L1", "cruz", 7),
+    forgive("L1", "ana", 4),
+  ])
+
+  expect ledger.apply(day(1), hand_back("L9", "bay", 7)) fails :unknown_loan("L9")
+  expect ledger.apply(day(1), hand_back("L1", each("bay", "cruz"), 7)) fails :only_by("ana")
+  expect ledger.apply(day(1), hand_back("L1", "ana", 7)) fails :more_than_outstanding("L1", 6)
+  expect ledger.apply(day(1), hand_back("L1", "ana", 4)) fails :too_few_to_hand_back("L1", 3)
+  expect ledger.apply(day(1), hand_back("L1", "ana", 3)) == :handed_back("L1", 3, [])
+}
+
+test "a hand-back clears the units that are due soonest" {
+  var ledger = ledger_after([lend("L1", "ana", "bay", 10), ship("S1", "L1", 7), inspect("S1", 7)])
+  _ = ledger.apply(day(200), recall("A"))
+  _ = ledger.apply(day(200), hand_back("L1", "ana", 4))
+  expect ledger.loans["L1"].schedule().map(part => (part.units, part.due)) == [(6, day(245))]
 }

@@ -25,17 +25,18 @@ pub type Loan {
   pub readonly forgiven: Count = 0,
   pub readonly shipments: Map<Name, Shipment> = Map(),
   pub readonly lent_onward: Count = 0,
+  pub readonly handed_back: Count = 0,
   // What each recall put back on the debt, oldest first. Whatever settles a loan goes to the units
   // that are due soonest, so these are the last to go, and the list never needs trimming.
   pub readonly reopened: List<Installment> = [],
 }
   // Every borrowed unit is accounted for, once.
   claim @outstanding + @replaced + @offset + @forgiven == @deal.units
-  claim @lent_onward <= @deal.units
+  claim @lent_onward + @handed_back <= @deal.units
   claim @deal.lender != @deal.borrower
 
-  // Each replaced unit is backed by a shipment that's fit to replace it.
-  claim @replaced == @shipments.values().sum(shipment => shipment.settled)
+  // Each replaced unit was handed back, or is backed by a shipment that's fit to replace it.
+  claim @replaced == @handed_back + @shipments.values().sum(shipment => shipment.settled)
   claim every _, shipment in @shipments { shipment.settled == 0 or is_fit(shipment) }
   claim every _, shipment in @shipments {
     (shipment.accepted_by is none or shipment.accepted_by == @deal.lender)
@@ -112,13 +113,21 @@ internal fn Loan.has_had(self, lot: Lot) -> Bool {
   @deal.lot == lot or @shipments.any((_, shipment) => shipment.goods.lot == lot)
 }
 
-// The borrowed units that haven't been lent onward.
-pub fn Loan.held(self) -> Count { @deal.units - @lent_onward }
+// The borrowed units that aren't lent onward and haven't been handed back.
+pub fn Loan.held(self) -> Count { @deal.units - @lent_onward - @handed_back }
 
 internal fn Loan.lend_onward(edit self, units: Units) {
   proved require units <= @held()
 
   @lent_onward += units
+}
+
+internal fn Loan.hand_back(edit self, units: Units) {
+  proved require units <= @outstanding and units <= @held()
+
+  @handed_back += units
+  @outstanding -= units
+  @replaced += units
 }
 
 internal fn Loan.receive(edit self, id: Name, take goods: Goods, is_recalled: Bool) {

@@ -4,7 +4,7 @@ import time { Date, days_between }
 import ./events { Answer, Event, Propose, ProposeRing, Ship }
 
 // Days count from 2027-01-01. A unit that a recall reopened isn't due before its grace ends.
-pub type Unit = owed(grace_ends: Int) | replaced(shipment: Text) | offset | forgiven
+pub type Unit = owed(grace_ends: Int) | replaced(shipment: Text) | handed_back | offset | forgiven
 
 pub data Debt {
   lender: Text,
@@ -170,6 +170,16 @@ fn Model.decide(edit self, today: Int, event: Event) -> Bool {
       edit debt = @debts.get(forgive.loan) else return false
       if forgive.by != debt.lender or forgive.units > debt.due_days().size { return false }
       debt.clear(forgive.units, :forgiven)
+      true
+    }
+    :hand_back(back) => {
+      edit debt = @debts.get(back.loan) else return false
+      if back.by != debt.lender or back.units > min(debt.due_days().size, debt.held) {
+        return false
+      }
+
+      debt.clear(back.units, :handed_back)
+      debt.held -= back.units
       true
     }
   }

@@ -130,6 +130,7 @@ pub spec fn is_set_off(before: Loan, after: Loan, units: Int) -> Bool {
     and after.replaced == before.replaced
     and after.forgiven == before.forgiven
     and after.lent_onward == before.lent_onward
+    and after.handed_back == before.handed_back
     and after.reopened == before.reopened
     and identical(after.shipments, before.shipments)
 }

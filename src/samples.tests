@@ -2,8 +2,8 @@
 import time { Date }
 import ./depot { Count, Depot, Name, Units, read_depot }
 import ./events {
-  Accept, Answer, CallIn, Event, Forgive, Inspect, Lend, LendOnward, Propose, ProposeRing, Recall,
-  Ship,
+  Accept, Answer, CallIn, Event, Forgive, HandBack, Inspect, Lend, LendOnward, Propose, ProposeRing,
+  Recall, Ship,
 }
 import ./ledger { Ledger }
 
@@ -95,4 +95,8 @@ pub fn withdraw(offset: Name, by: Name) -> Event { :withdraw(Answer { offset, by
 
 pub fn forgive(loan: Name, by: Name, units: Units) -> Event {
   :forgive(Forgive { loan, by, units })
+}
+
+pub fn hand_back(loan: Name, by: Name, units: Units) -> Event {
+  :hand_back(HandBack { loan, by, units })
 }

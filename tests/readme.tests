@@ -1,7 +1,7 @@
 // The library's example in README.md. From this folder, it sees only what another project would.
 import relief {
-  Answer, Debt, Forgive, Ledger, Lend, Name, Propose, ProposeRing, Recall, Ring, outstanding_goods,
-  plan_rings, read_depot, remedies,
+  Answer, Debt, Forgive, HandBack, Ledger, Lend, Name, Propose, ProposeRing, Recall, Ring,
+  outstanding_goods, plan_rings, read_depot, remedies,
 }
 import time { Date }
 
@@ -80,4 +80,14 @@ test "a user can find a ring and offset it" {
   }
 
   expect outstanding_goods(ledger) == []
+}
+
+test "a user can take its own goods back" {
+  today = Date { year: 2027, month: 1, day: 1 }
+  var ledger = Ledger.new(read_depot(depot_file))
+  out = Lend { id: "L1", lender: "Istmo Aid", borrower: "Refugio", item: "dome tent", units: 10 }
+  _ = ledger.apply(today, :loan(out))
+  expect ledger.apply(today, :hand_back(HandBack { loan: "L1", by: "Istmo Aid", units: 3 }))
+    == :handed_back("L1", 7, [])
+  expect ledger.loans["L1"].held() == 7
 }
