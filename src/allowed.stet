@@ -43,6 +43,7 @@ pub spec fn is_allowed(ledger: Ledger, date: Date, event: Event) -> Bool {
       and back.by == loan.deal.lender
       and back.units <= loan.outstanding
       and holds(loan, back.units)
+      and not (loan.deal.lot is some(lot) and ledger.recalled.has(lot))
   }
 }
 

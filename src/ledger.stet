@@ -41,6 +41,12 @@ pub type Ledger {
     }
   }
 
+  // Goods that were handed back settle the debt exactly while their lot isn't recalled.
+  claim every _, loan in @loans {
+    is_recalled = loan.deal.lot is some(lot) and @recalled.has(lot)
+    loan.settled_by_hand_back == if is_recalled { 0 } else { loan.handed_back }
+  }
+
   // A shipment's id names just one shipment, so an event can't reach another loan's.
   claim every loan_id, loan in @loans {
     every id, _ in loan.shipments { @loan_of_shipment.get(id) == loan_id }
@@ -506,15 +512,16 @@ fn Ledger.hand_back(edit self, back: HandBack) -> Outcome {
   claim decides_any_day(old self, :hand_back(back), succeeds)
   claim if succeeds { takes_effect_any_day(old self, self, :hand_back(back)) }
 
-  edit loan = @loans.get(back.loan) else fail Refusal.unknown_loan(back.loan)
+  loan = @loans.get(back.loan) else fail Refusal.unknown_loan(back.loan)
   if back.by != loan.deal.lender { fail Refusal.only_by(loan.deal.lender) }
   if back.units > loan.outstanding {
     fail Refusal.more_than_outstanding(back.loan, loan.outstanding)
   }
 
   if back.units > loan.held() { fail Refusal.too_few_to_hand_back(back.loan, loan.held()) }
+  if @is_recalled(loan.deal) { fail Refusal.lot_recalled }
 
-  loan.hand_back(back.units)
+  @loans[back.loan].hand_back(back.units)
   lapsed = lapse_offers(edit @offers, edit @stakes, @loans, [back.loan])
   proof stay_live(@depot, old @loans, old @offers, @loans, @offers)
   :handed_back(back.loan, @loans[back.loan].outstanding, lapsed)

@@ -26,6 +26,7 @@ pub type Loan {
   pub readonly shipments: Map<Name, Shipment> = Map(),
   pub readonly lent_onward: Count = 0,
   pub readonly handed_back: Count = 0,
+  pub readonly settled_by_hand_back: Count = 0,  // all of those, until their lot is recalled
   // What each recall put back on the debt, oldest first. Whatever settles a loan goes to the units
   // that are due soonest, so these are the last to go, and the list never needs trimming.
   pub readonly reopened: List<Installment> = [],
@@ -36,7 +37,7 @@ pub type Loan {
   claim @deal.lender != @deal.borrower
 
   // Each replaced unit was handed back, or is backed by a shipment that's fit to replace it.
-  claim @replaced == @handed_back + @shipments.values().sum(shipment => shipment.settled)
+  claim @replaced == @settled_by_hand_back + @shipments.values().sum(shipment => shipment.settled)
   claim every _, shipment in @shipments { shipment.settled == 0 or is_fit(shipment) }
   claim every _, shipment in @shipments {
     (shipment.accepted_by is none or shipment.accepted_by == @deal.lender)
@@ -126,6 +127,7 @@ internal fn Loan.hand_back(edit self, units: Units) {
   proved require units <= @outstanding and units <= @held()
 
   @handed_back += units
+  @settled_by_hand_back += units
   @outstanding -= units
   @replaced += units
 }
@@ -193,7 +195,9 @@ fn Loan.settle(edit self, id: Name) {
 pub spec fn Loan.replaced_from(self, lot: Lot) -> Int {
   claim result >= 0
 
-  @shipments.values().sum(shipment => if shipment.goods.lot == lot { shipment.settled } else { 0 })
+  shipped = @shipments.values()
+    .sum(shipment => if shipment.goods.lot == lot { shipment.settled } else { 0 })
+  shipped + if @deal.lot == lot { @settled_by_hand_back } else { 0 }
 }
 
 // The loan's shipments of this lot have been marked as recalled and settle nothing. The rest are as
@@ -243,6 +247,7 @@ internal fn Loan.recall(edit self, lot: Lot, grace_ends: Date) -> Count {
     shipment.is_recalled = true
   }
 
+  if @deal.lot == lot { units += replace(edit @settled_by_hand_back, 0) }
   @replaced -= units
   @outstanding += units
   if units > 0 { @reopened.push(Installment { units, due: grace_ends }) }

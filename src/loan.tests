@@ -1,5 +1,5 @@
 import ./samples {
-  accept, call_in, day, forgive, inspect, ledger_after, lend, onward, recall, ship,
+  accept, call_in, day, forgive, hand_back, inspect, ledger_after, lend, onward, recall, ship,
 }
 
 test "a recall reopens what its lot settled, however the lot is typed, and only once" {
@@ -116,6 +116,48 @@ test "recalled goods can't be lent, but those already lent are still owed" {
   expect ledger.apply(day(1), request) fails :lot_recalled
   expect ledger.loans.all((_, loan) => ledger.is_recalled(loan.deal))
   expect ledger.loans.values().map(loan => loan.outstanding) == [10, 4]
+}
+
+test "recalled goods can't be handed back, which is the last reason that's given" {
+  var ledger = ledger_after([
+    lend("L1", "ana", "bay", 10, lot: "A"),
+    onward("L2", "L1", "cruz", 4),
+    recall("a"),
+  ])
+
+  back = each(hand_back("L1", "ana", 6), hand_back("L2", "bay", 4))
+  expect ledger.apply(day(1), back) fails :lot_recalled
+  expect ledger.apply(day(1), hand_back("L1", "ana", 7)) fails :too_few_to_hand_back("L1", 6)
+  expect ledger.loans.values().map(loan => loan.outstanding) == [10, 4]
+}
+
+test "a recall reopens the goods that were handed back, once, with those shipped from their lot" {
+  var ledger = ledger_after([
+    lend("L1", "ana", "bay", 10, lot: "A"),
+    hand_back("L1", "ana", 4),
+    ship("S1", "L1", 3),
+    inspect("S1", 3),
+  ])
+
+  expect ledger.apply(day(80), recall("a")) == :recalled([("L1", 7)])
+  expect ledger.apply(day(81), recall("A")) == :recalled([])
+  loan = ledger.loans["L1"]
+  expect loan.replaced == 0 and loan.held() == 6
+  expect loan.schedule()
+    == [Installment { units: 3, due: day(90) }, Installment { units: 7, due: day(125) }]
+}
+
+test "a recall of other goods leaves a hand-back settled" {
+  var ledger = ledger_after([
+    lend("L1", "ana", "bay", 10, lot: each<Name?>("B", none)),
+    hand_back("L1", "ana", 4),
+    ship("S1", "L1", 3),
+    inspect("S1", 3),
+    recall("B", "dome"),
+  ])
+
+  expect ledger.apply(day(1), recall("A")) == :recalled([("L1", 3)])
+  expect ledger.apply(day(1), hand_back("L1", "ana", 6)) == :handed_back("L1", 0, [])
 }
 
 test "a lender can call a loan in with notice, which never puts it off" {

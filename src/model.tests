@@ -139,7 +139,9 @@ fn Model.decide(edit self, today: Int, event: Event) -> Bool {
       @recalled.push((recall.item, recall.lot.lower_ascii()))
       bad = @parcels.keys().filter(id => @is_recalled(@parcels[id].sent))
       for _, edit debt in @debts {
+        was_lent = debt.item == recall.item and debt.lot == recall.lot.lower_ascii()
         for edit unit in debt.units {
+          if unit == :handed_back and was_lent { unit = :owed(today + 45) }
           if unit is :replaced(shipment) and bad.has(shipment) { unit = :owed(today + 45) }
         }
       }
@@ -178,6 +180,7 @@ fn Model.decide(edit self, today: Int, event: Event) -> Bool {
         return false
       }
 
+      if debt.lot is some(lot) and @recalled.has((debt.item, lot)) { return false }
       debt.clear(back.units, :handed_back)
       debt.held -= back.units
       true
