@@ -36,7 +36,7 @@ spec fn updates_loans(before: Ledger, after: Ledger, date: Date, event: Event) -
 // Whatever isn't forgiven, offset or replaced is outstanding, by the claim on Loan. So a recall
 // moves units from replaced to outstanding, and nowhere else.
 spec fn updates_account(ledger: Ledger, event: Event, id: Name, before: Loan, after: Loan) -> Bool {
-  after.lent_onward == before.lent_onward + units_lent_onward(event, id)
+  after.lent_onward == before.lent_onward + units_lent_onward(ledger, event, id)
     and after.handed_back == before.handed_back + units_handed_back(event, id, before.deal.lender)
     and after.forgiven == before.forgiven + units_forgiven(event, id, before.deal.lender)
     and after.offset == before.offset + units_offset(ledger, event, id)
@@ -51,8 +51,14 @@ spec fn updates_account(ledger: Ledger, event: Event, id: Name, before: Loan, af
     }
 }
 
-spec fn units_lent_onward(event: Event, loan: Name) -> Int {
-  if event is :onward(onward) and onward.source == loan { onward.units } else { 0 }
+// Only a hand-back on an onward loan frees any of its source's units.
+spec fn units_lent_onward(ledger: Ledger, event: Event, loan: Name) -> Int {
+  match event {
+    :onward(onward) if onward.source == loan => onward.units
+    :hand_back(back) if ledger.loans.get(back.loan) is some(next) and next.deal.source == loan =>
+      -back.units
+    else => 0
+  }
 }
 
 spec fn units_handed_back(event: Event, loan: Name, lender: Name) -> Int {

@@ -521,6 +521,7 @@ fn Ledger.hand_back(edit self, back: HandBack) -> Outcome {
   if back.units > loan.held() { fail Refusal.too_few_to_hand_back(back.loan, loan.held()) }
   if @is_recalled(loan.deal) { fail Refusal.lot_recalled }
 
+  if loan.deal.source is some(source) { @loans[source].regain(back.units) }
   @loans[back.loan].hand_back(back.units)
   lapsed = lapse_offers(edit @offers, edit @stakes, @loans, [back.loan])
   proof stay_live(@depot, old @loans, old @offers, @loans, @offers)

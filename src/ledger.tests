@@ -108,3 +108,31 @@ test "a hand-back clears the units that are due soonest" {
   _ = ledger.apply(day(200), hand_back("L1", "ana", 4))
   expect ledger.loans["L1"].schedule().map(part => (part.units, part.due)) == [(6, day(245))]
 }
+
+test "goods that are handed back go one step up a chain, and release nobody above" {
+  var ledger = ledger_after([
+    lend("L1", "ana", "bay", 10),
+    onward("L2", "L1", "cruz", 8),
+    onward("L3", "L2", "ana", 6),
+  ])
+
+  expect ledger.apply(day(1), hand_back("L3", "cruz", 5)) == :handed_back("L3", 1, [])
+  expect ledger.loans.values().map(loan => (loan.outstanding, loan.lent_onward, loan.held()))
+    == [(10, 8, 2), (8, 1, 7), (1, 0, 1)]
+
+  expect ledger.apply(day(1), hand_back("L2", "bay", 7)) == :handed_back("L2", 1, [])
+  expect ledger.apply(day(1), onward("L4", "L1", "cruz", 10)) fails :more_than_held("L1", 9)
+  expect ledger.apply(day(1), onward("L4", "L1", "cruz", 9)) == :lent("L4", day(91))
+}
+
+test "settling an onward loan in another way frees no units" {
+  var ledger = ledger_after([
+    lend("L1", "ana", "bay", 10),
+    onward("L2", "L1", "cruz", 10),
+    ship("S1", "L2", 6),
+    inspect("S1", 6),
+    forgive("L2", "bay", 4),
+  ])
+
+  expect ledger.apply(day(1), hand_back("L1", "ana", 1)) fails :too_few_to_hand_back("L1", 0)
+}

@@ -123,6 +123,13 @@ internal fn Loan.lend_onward(edit self, units: Units) {
   @lent_onward += units
 }
 
+// Units that were lent onward have been handed back to this loan's borrower.
+internal fn Loan.regain(edit self, units: Units) {
+  proved require units <= @lent_onward
+
+  @lent_onward -= units
+}
+
 internal fn Loan.hand_back(edit self, units: Units) {
   proved require units <= @outstanding and units <= @held()
 

@@ -147,6 +147,18 @@ test "a recall reopens the goods that were handed back, once, with those shipped
     == [Installment { units: 3, due: day(90) }, Installment { units: 7, due: day(125) }]
 }
 
+test "a recall reopens each loan that goods were handed back on, and leaves them where they are" {
+  var ledger = ledger_after([
+    lend("L1", "ana", "bay", 10, lot: "A"),
+    onward("L2", "L1", "cruz", 8),
+    hand_back("L2", "bay", 5),
+    hand_back("L1", "ana", 6),
+  ])
+
+  expect ledger.apply(day(1), recall("A")) == :recalled([("L1", 6), ("L2", 5)])
+  expect ledger.loans.values().map(loan => (loan.lent_onward, loan.held())) == [(3, 1), (0, 3)]
+}
+
 test "a recall of other goods leaves a hand-back settled" {
   var ledger = ledger_after([
     lend("L1", "ana", "bay", 10, lot: each<Name?>("B", none)),

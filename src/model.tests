@@ -11,6 +11,7 @@ pub data Debt {
   borrower: Text,
   item: Text,
   lot: Text?,
+  source: Text? = none,
   due: Int,
   held: Int,
   units: List<Unit>,
@@ -112,6 +113,7 @@ fn Model.decide(edit self, today: Int, event: Event) -> Bool {
         ..source,
         lender: source.borrower,
         borrower: onward.borrower,
+        source: onward.source,
         due: onward.due.map(due => day_of(due)) else today + 90,
         held: onward.units,
         units: List.filled(onward.units, Unit.owed(0)),
@@ -183,6 +185,7 @@ fn Model.decide(edit self, today: Int, event: Event) -> Bool {
       if debt.lot is some(lot) and @recalled.has((debt.item, lot)) { return false }
       debt.clear(back.units, :handed_back)
       debt.held -= back.units
+      if copy debt.source is some(source) { @debts[source].held += back.units }
       true
     }
   }
