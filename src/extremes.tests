@@ -6,8 +6,8 @@ import ./events { Event }
 import ./ledger { Ledger }
 import ./report { report, ring_plan }
 import ./samples {
-  accept, call_in, consent, forgive, inspect, lend, onward, propose, propose_ring, recall,
-  sample_depot, ship, withdraw,
+  accept, call_in, consent, forgive, hand_back, inspect, lend, onward, propose, propose_ring,
+  recall, sample_depot, ship, withdraw,
 }
 
 const amounts: List<Units> = [
@@ -58,7 +58,7 @@ fn extreme_event(edit rng: Rng) -> Event {
   (by, other, item) = (agencies[side], agencies[1 - side], items[rng.below(2)])
   (loan, second, id) = ("L{rng.below(4)}", "L{rng.below(4)}", "{rng.below(10)}")
   (units, lot) = (amount(edit rng), "{rng.below(4)}")
-  match rng.below(16) {
+  match rng.below(17) {
     0..=2 => lend(loan, by, other, units, item)
     3 => onward(loan, second, other, units)
     4..=6 => ship(id, loan, units, item, if side == 0 { some(last_day) } else { none }, lot)
@@ -69,6 +69,7 @@ fn extreme_event(edit rng: Rng) -> Event {
     12 => propose(id, by, loan, units, second, amount(edit rng))
     13 => consent(id, by)
     14 => withdraw(id, by)
+    15 => hand_back(loan, by, units)
     else => forgive(loan, by, units)
   }
 }

@@ -8,7 +8,7 @@ import ./model { Model, day_of }
 import ./remedy { Pending, Remedy, remedies }
 import ./report { report }
 import ./samples {
-  accept, call_in, consent, day, forgive, inspect, ledger_after, lend, onward, propose,
+  accept, call_in, consent, day, forgive, hand_back, inspect, ledger_after, lend, onward, propose,
   propose_ring, recall, ship, withdraw,
 }
 
@@ -44,7 +44,7 @@ fn random_event(edit rng: Rng, model: Model, today: Int) -> Event {
   loan = "L{rng.below(model.debts.size + 1)}"
   shipment = recent(edit rng, "S", model.parcels.size)
   offset = recent(edit rng, "O", model.offers.size)
-  match rng.below(50) {
+  match rng.below(55) {
     0..=3 =>
       lend("L{model.debts.size}", by, other, units, item, day(today - 1 + rng.below(93)), lot)
     4 => lend(loan, by, other, units * 3, item)
@@ -67,7 +67,9 @@ fn random_event(edit rng: Rng, model: Model, today: Int) -> Event {
     37 => propose_ring(offset, by, likely_ring(edit rng, model)[..rng.below(4)], 1)
     38..=46 => consent(offset, by)
     47 => withdraw(offset, by)
-    else => forgive(loan, by, units)
+    48..=49 => forgive(loan, by, units)
+    50 => hand_back(loan, by, units)
+    else => hand_back(loan, model.debts.get(loan)?.lender else by, 1 + units / 4)
   }
 }
 
@@ -81,6 +83,7 @@ fn expect_agreement(ledger: Ledger, model: Model, today: Int) {
     expect loan.replaced == debt.units.count(unit => unit is :replaced(_) | :handed_back)
     expect loan.offset == debt.units.count(unit => unit is :offset)
     expect loan.forgiven == debt.units.count(unit => unit is :forgiven)
+    expect loan.held() == debt.held
   }
 
   var owed_goods = Map<(Text, Text, Text), Int>()
@@ -251,10 +254,10 @@ fn expect_remedies_to_work(edit rng: Rng, take ledger: Ledger, agency: Name, tod
   expect ledger.standing(agency, day(today)).stage != :suspended
 }
 
-// Returns the text of every decision, what became of each ring, and the last report.
+// Returns the text of every decision, what became of rings and hand-backs, and the last report.
 fn play_history(seed: u64) -> Text {
   var rng = random.new(seed), ledger = ledger_after([]), model = Model {}, today = 0, said = ""
-  for step in 1..=200 {
+  for step in 1..=220 {
     if rng.below(4) == 0 { today += rng.below(10) }
     event = random_event(edit rng, model, today)
     decision = apply_to_both(edit ledger, edit model, today, event)
@@ -269,6 +272,12 @@ fn play_history(seed: u64) -> Text {
 
   for _, offer in ledger.offers {
     if offer.proposal is :ring(_) { said.add("a ring is {offer.state.name}\n") }
+  }
+
+  for _, loan in ledger.loans {
+    if loan.handed_back == 0 { continue }
+    if loan.deal.source is not none { said.add("an onward loan is handed back\n") }
+    if ledger.is_recalled(loan.deal) { said.add("a hand-back is recalled\n") }
   }
 
   said + report(ledger, day(today))
@@ -304,6 +313,10 @@ test "the histories reach the cases that matter" {
     "a ring is agreed",
     "a ring is lapsed",
     "a ring is withdrawn",
+    "left to hand back",
+    "after the hand-back; offset",
+    "an onward loan is handed back",
+    "a hand-back is recalled",
   ] {
     expect said.contains(words)
   }
