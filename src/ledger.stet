@@ -13,6 +13,7 @@ import ./guarantees {
   adds_no_loan, buys_no_time, clears_late_first, flags_unseen_lot, follows_tables, heeds_recall,
   keeps_others_standing, keeps_record, lends_within_limits, may_borrow, offsets_fairly,
 }
+import ./holdings { counts_onward, is_returned, source_counts, stay_counted, units_away }
 import ./live_offers { are_live, stay_live }
 import ./loan { Deal, Loan, gives_grace, marks_lot }
 import ./offset { Offer, check_proposal, is_indexed, lapse_offers }
@@ -46,6 +47,9 @@ pub type Ledger {
     is_recalled = loan.deal.lot is some(lot) and @recalled.has(lot)
     loan.settled_by_hand_back == if is_recalled { 0 } else { loan.handed_back }
   }
+
+  // What a loan counts as lent onward is just what's still out on its onward loans.
+  claim counts_onward(@loans)
 
   // A shipment's id names just one shipment, so an event can't reach another loan's.
   claim every loan_id, loan in @loans {
@@ -221,6 +225,7 @@ fn Ledger.ship(edit self, ship: Ship) -> Outcome {
   loan.receive(ship.id, goods, @recalled.has(goods.lot))
   @loan_of_shipment[ship.id] = ship.loan
   proof stay_live(@depot, old @loans, old @offers, @loans, @offers)
+  proof stay_counted(old @loans, @loans)
   judgement(ship.id, loan.shipments[ship.id], [])
 }
 
@@ -241,6 +246,7 @@ fn Ledger.inspect(edit self, date: Date, inspect: Inspect) -> Outcome {
   loan.inspect(id, Inspection { date, passed: inspect.passed })
   lapsed = lapse_offers(edit @offers, edit @stakes, @loans, [loan_id])
   proof stay_live(@depot, old @loans, old @offers, @loans, @offers)
+  proof stay_counted(old @loans, @loans)
   judgement(id, @loans[loan_id].shipments[id], lapsed)
 }
 
@@ -263,6 +269,7 @@ fn Ledger.accept(edit self, accept: Accept) -> Outcome {
   prove @loans[loan_id].replaced >= (old @loans)[loan_id].replaced
   lapsed = lapse_offers(edit @offers, edit @stakes, @loans, [loan_id])
   proof stay_live(@depot, old @loans, old @offers, @loans, @offers)
+  proof stay_counted(old @loans, @loans)
   judgement(id, @loans[loan_id].shipments[id], lapsed)
 }
 
@@ -292,6 +299,7 @@ fn Ledger.recall(edit self, date: Date, recall: Recall) -> Outcome {
 
   @recalled.add(lot)  // An unseen lot may yet arrive.
   proof stay_live(@depot, old @loans, old @offers, @loans, @offers)
+  proof stay_counted(old @loans, @loans)
   if is_seen { :recalled(reopened) } else { :recalled_unseen(recall.item, recall.lot) }
 }
 
@@ -310,10 +318,13 @@ fn recall_from_each(
       and after.forgiven == before.forgiven
       and after.lent_onward == before.lent_onward
       and after.handed_back == before.handed_back
+      and after.settled_by_hand_back
+        == (if before.deal.lot == lot { 0 } else { before.settled_by_hand_back })
       and gives_grace(before, after, grace_ends.day_number())
       and marks_lot(before, after, lot)
   }
 
+  claim loans.keys() == (old loans).keys()
   claim every id, after in loans {
     (old loans).get(id) is some(before) and marks_lot(before, after, lot)
   }
@@ -338,6 +349,7 @@ fn Ledger.call_in(edit self, date: Date, call: CallIn) -> Outcome {
 
   loan.call_in(date, @depot.terms.call_in_days)
   proof stay_live(@depot, old @loans, old @offers, @loans, @offers)
+  proof stay_counted(old @loans, @loans)
   :called_in(call.loan, loan.due)
 }
 
@@ -429,6 +441,7 @@ fn Ledger.consent_two_way(edit self, answer: Answer, proposal: Propose) -> Outco
   @offers[answer.offset].state = :agreed
   lapsed = lapse_offers(edit @offers, edit @stakes, @loans, [proposal.loan, proposal.against])
   proof stay_live(@depot, old @loans, old @offers, @loans, @offers)
+  proof stay_counted(old @loans, @loans)
   :offer_closed(answer.offset, :agreed, lapsed)
 }
 
@@ -471,6 +484,7 @@ fn Ledger.consent_to_ring(edit self, answer: Answer, ring: ProposeRing) -> Outco
 
   lapsed = lapse_offers(edit @offers, edit @stakes, @loans, ring.loans)
   proof stay_live(@depot, old @loans, old @offers, @loans, @offers)
+  proof stay_counted(old @loans, @loans)
   :offer_closed(answer.offset, :agreed, lapsed)
 }
 
@@ -503,6 +517,7 @@ fn Ledger.forgive(edit self, forgive: Forgive) -> Outcome {
   loan.forgive(forgive.units)
   lapsed = lapse_offers(edit @offers, edit @stakes, @loans, [forgive.loan])
   proof stay_live(@depot, old @loans, old @offers, @loans, @offers)
+  proof stay_counted(old @loans, @loans)
   :forgiven(forgive.loan, @loans[forgive.loan].outstanding, lapsed)
 }
 
@@ -511,6 +526,7 @@ fn Ledger.hand_back(edit self, back: HandBack) -> Outcome {
   claim keeps_record(old self, self, :hand_back(back)), adds_no_loan(old @loans, @loans)
   claim decides_any_day(old self, :hand_back(back), succeeds)
   claim if succeeds { takes_effect_any_day(old self, self, :hand_back(back)) }
+  claim if succeeds { result is not :recalled_unseen(_, _) }
 
   loan = @loans.get(back.loan) else fail Refusal.unknown_loan(back.loan)
   if back.by != loan.deal.lender { fail Refusal.only_by(loan.deal.lender) }
@@ -521,9 +537,39 @@ fn Ledger.hand_back(edit self, back: HandBack) -> Outcome {
   if back.units > loan.held() { fail Refusal.too_few_to_hand_back(back.loan, loan.held()) }
   if @is_recalled(loan.deal) { fail Refusal.lot_recalled }
 
-  if loan.deal.source is some(source) { @loans[source].regain(back.units) }
-  @loans[back.loan].hand_back(back.units)
+  return_goods(edit @loans, back.loan, back.units)
   lapsed = lapse_offers(edit @offers, edit @stakes, @loans, [back.loan])
   proof stay_live(@depot, old @loans, old @offers, @loans, @offers)
   :handed_back(back.loan, @loans[back.loan].outstanding, lapsed)
+}
+
+// The goods go back to the loan's lender, which holds them again if it had borrowed them itself.
+fn return_goods(edit loans: Map<Name, Loan>, id: Name, units: Units) {
+  proved require counts_onward(loans)
+  proved require loans.get(id) is some(loan) and units <= loan.outstanding and units <= loan.held()
+
+  spec deal = (old loans)[id].deal
+  claim counts_onward(loans) and loans.keys() == (old loans).keys()
+  claim every other, before in old loans {
+    loans.get(other) is some(after)
+      and is_returned(
+        before,
+        after,
+        if other == id { units } else { 0 },
+        if deal.source == other { units } else { 0 },
+      )
+  }
+
+  loans[id].hand_back(units)
+  prove every other: Name {
+    units_away(loans, other)
+      == units_away(old loans, other) - if deal.source == other { units } else { 0 }
+  }
+
+  if loans[id].deal.source is some(source) {
+    proof source_counts(old loans, id, source)
+    spec handed = loans
+    loans[source].regain(units)
+    prove every other: Name { units_away(loans, other) == units_away(handed, other) }
+  }
 }

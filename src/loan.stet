@@ -237,6 +237,7 @@ internal fn Loan.recall(edit self, lot: Lot, grace_ends: Date) -> Count {
   claim @outstanding == old @outstanding + result and @deal == old @deal
   claim result == (old self).replaced_from(lot)
   claim @offset == old @offset and @forgiven == old @forgiven
+  claim @settled_by_hand_back == if @deal.lot == lot { 0 } else { old @settled_by_hand_back }
   claim marks_lot(old self, self, lot), gives_grace(old self, self, grace_ends.day_number())
 
   // Until the grace period is over, a recall makes the borrower no more overdue, and no less.
