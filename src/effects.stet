@@ -203,7 +203,7 @@ pub spec fn due_day(terms: Terms, lent_on: Date, asked: Date?) -> Int {
 }
 
 // The limit is the day number of 9999-12-31.
-spec fn in_calendar(day: Int) -> Int { min(day, 2_932_896) }
+pub spec fn in_calendar(day: Int) -> Int { min(day, 2_932_896) }
 
 spec fn is_untouched(loan: Loan) -> Bool {
   loan.outstanding == loan.deal.units

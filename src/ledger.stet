@@ -4,7 +4,7 @@ import ./allowed {
   decides_any_day, is_allowed, is_in_order, is_party, may_offset, may_offset_ring, may_open,
 }
 import ./depot { Depot, Lot, Name, Units, end_of_term }
-import ./effects { is_last_consent, takes_effect, takes_effect_any_day, units_named }
+import ./effects { in_calendar, is_last_consent, takes_effect, takes_effect_any_day, units_named }
 import ./events {
   Accept, Answer, CallIn, Event, Forgive, HandBack, Inspect, Lend, LendOnward, Outcome, Propose,
   ProposeRing, Recall, Refusal, Ship,
@@ -15,7 +15,7 @@ import ./guarantees {
 }
 import ./holdings { counts_onward, is_returned, source_counts, stay_counted, units_away }
 import ./live_offers { are_live, stay_live }
-import ./loan { Deal, Loan, gives_grace, marks_lot }
+import ./loan { Deal, Loan, gives_grace, marks_lot, reopens_lot }
 import ./offset { Offer, check_proposal, is_indexed, lapse_offers }
 import ./ring { check_ring, is_set_off, lenders_borrow, set_off_ring }
 import ./shipment { Goods, Inspection, Shipment }
@@ -287,6 +287,7 @@ fn Ledger.recall(edit self, date: Date, recall: Recall) -> Outcome {
 
   if not @depot.items.has(recall.item) { fail Refusal.unknown_item(recall.item) }
   grace_ends = end_of_term(date, @depot.terms.recall_grace_days)
+  prove grace_ends.day_number() == in_calendar(date.day_number() + @depot.terms.recall_grace_days)
 
   lot = Lot(recall.item, recall.lot)
   is_seen = @loans.any((_, loan) => loan.has_had(lot))
@@ -295,6 +296,17 @@ fn Ledger.recall(edit self, date: Date, recall: Recall) -> Outcome {
     every _, shipment in loan.shipments {
       shipment.is_recalled == (shipment.goods.lot == lot or @recalled.has(shipment.goods.lot))
     }
+  }
+
+  prove every id, before in old @loans {
+    @loans.get(id) is some(after)
+      and after.outstanding == before.outstanding + before.replaced_from(lot)
+      and after.due == before.due
+      and after.offset == before.offset
+      and after.forgiven == before.forgiven
+      and after.lent_onward == before.lent_onward
+      and after.handed_back == before.handed_back
+      and every sent, _ in after.shipments { before.shipments.has(sent) }
   }
 
   @recalled.add(lot)  // An unseen lot may yet arrive.
@@ -311,15 +323,7 @@ fn recall_from_each(
 ) -> List<(Name, Units)> {
   claim every id, before in old loans {
     loans.get(id) is some(after)
-      and after.deal == before.deal
-      and after.due == before.due
-      and after.outstanding == before.outstanding + before.replaced_from(lot)
-      and after.offset == before.offset
-      and after.forgiven == before.forgiven
-      and after.lent_onward == before.lent_onward
-      and after.handed_back == before.handed_back
-      and after.settled_by_hand_back
-        == (if before.deal.lot == lot { 0 } else { before.settled_by_hand_back })
+      and reopens_lot(before, after, lot)
       and gives_grace(before, after, grace_ends.day_number())
       and marks_lot(before, after, lot)
   }

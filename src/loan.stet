@@ -207,6 +207,20 @@ pub spec fn Loan.replaced_from(self, lot: Lot) -> Int {
   shipped + if @deal.lot == lot { @settled_by_hand_back } else { 0 }
 }
 
+// What the lot had replaced is outstanding again, and the rest of the account is as it was.
+pub spec fn reopens_lot(before: Loan, after: Loan, lot: Lot) -> Bool {
+  opaque
+  after.outstanding == before.outstanding + before.replaced_from(lot)
+    and after.settled_by_hand_back
+      == (if before.deal.lot == lot { 0 } else { before.settled_by_hand_back })
+    and after.deal == before.deal
+    and after.due == before.due
+    and after.offset == before.offset
+    and after.forgiven == before.forgiven
+    and after.lent_onward == before.lent_onward
+    and after.handed_back == before.handed_back
+}
+
 // The loan's shipments of this lot have been marked as recalled and settle nothing. The rest are as
 // they were.
 pub spec fn marks_lot(before: Loan, after: Loan, lot: Lot) -> Bool {
@@ -237,7 +251,7 @@ internal fn Loan.recall(edit self, lot: Lot, grace_ends: Date) -> Count {
   claim @outstanding == old @outstanding + result and @deal == old @deal
   claim result == (old self).replaced_from(lot)
   claim @offset == old @offset and @forgiven == old @forgiven
-  claim @settled_by_hand_back == if @deal.lot == lot { 0 } else { old @settled_by_hand_back }
+  claim reopens_lot(old self, self, lot)
   claim marks_lot(old self, self, lot), gives_grace(old self, self, grace_ends.day_number())
 
   // Until the grace period is over, a recall makes the borrower no more overdue, and no less.
