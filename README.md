@@ -52,6 +52,7 @@ the equivalence table, each agency's limit on the value that it may owe, and the
 | `consent` | `offset by` | one of the offer's other agencies agrees |
 | `withdraw` | `offset by` | any of its agencies drops the offer |
 | `forgive` | `loan by units` | the lender lets some of the debt go |
+| `hand_back` | `loan by units` | the lender has some of its own goods back, unused |
 
 An offer lapses as soon as any of its loans has fewer units outstanding than it names. The history
 says so, the report stops listing it, and a recall doesn't bring it back.
@@ -59,6 +60,19 @@ says so, the report stops listing it, and a recall doesn't bring it back.
 The journal is trusted to say who did what. Each new loan is checked against all earlier ones, so
 10,000 loans with 5,000 offers take a few seconds at most, and five times the loans take about 25
 times as long.
+
+### Hand-backs
+
+If a borrower gives back the very goods that it was lent, the lender enters one `hand_back`. They
+need no inspection, whatever their shelf life. They come off the debt at once, and count as
+replaced.
+
+A borrower holds a loan's units, less those that are lent onward and those that it has handed back.
+It can hand back, or lend onward, only what it holds. Units that are handed back on an onward loan
+are held by that loan's lender again, whose own debt stays as it was.
+
+Recalled goods never count as a replacement. So if the lot that was lent is recalled, a hand-back is
+refused, and units that were already handed back are owed again, with the usual grace period.
 
 ### Rings
 
@@ -105,6 +119,9 @@ fn advice(depot_json: [u8], lent_on: Date, today: Date) -> List<Text> {
 `:recalled_unseen` in place of `:recalled`. An outcome's `lapsed` lists the offers that the event
 made lapse, and `ledger.offers` gives each of those the state `:lapsed` unless it's later withdrawn.
 
+The event `:hand_back` returns `:handed_back`. A loan's `held()` is what its borrower holds, and its
+`handed_back` is what has gone back, whether or not it was later recalled.
+
 `plan_rings` gives the plan, and each remedy has its `rings`. Offer one with the event `:ring`.
 Until its last consent `apply` returns `:ring_awaits`, with who's left, and an offer's `awaits` says
 the same.
@@ -119,14 +136,14 @@ The account
 - A loan's outstanding, replaced, offset and forgiven units add up to what was borrowed.
 - A new loan has the parties, goods and due date that were asked for, and is owed in full.
 - A debt only falls by the inspection or acceptance of that loan's own shipment, by its lender's
-  forgiveness, or by an offset. Units are only ever forgiven by the lender's event for that loan,
-  and by the number that it gives.
+  forgiveness, by a hand-back or by an offset. Units are only ever forgiven by the lender's event
+  for that loan, and by the number that it gives.
 - An event is refused exactly when it's out of order or src/allowed.stet doesn't allow it. A refused
   event changes nothing.
 
 Replacements and recalls
-- Every replaced unit is backed by goods that passed inspection, aren't from a recalled lot, and are
-  the same item or worth that much by the depot's table.
+- Every replaced unit that wasn't handed back is backed by goods that passed inspection, aren't from
+  a recalled lot, and are the same item or worth that much by the depot's table.
 - Those goods had the depot's minimum shelf life at their inspection, or the lender accepted them.
 - A shipment's expiry date, inspection date and passed units are those that its events gave, and no
   later event changes them. Goods that are fit settle all that they're worth, up to the debt.
@@ -136,9 +153,18 @@ Replacements and recalls
 - A recall puts back on each debt exactly what the lot had settled. Only those units get the grace
   period, and until it ends the loan's number of overdue units is as it would have been.
 
+Hand-backs
+- Units only count as handed back by the lender's event for that loan, and by the number that it
+  gives. They come off that debt and no other, and are the most overdue units.
+- A hand-back, in date order, is taken exactly when it's by the loan's lender, the borrower owes and
+  holds that many units, and the lot that was lent isn't recalled.
+- The units that were handed back count as replaced exactly while that lot isn't recalled.
+- What a loan counts as lent onward is the units of its onward loans, less those handed back on
+  them. That and the units handed back on the loan itself never add up to more than was borrowed.
+
 Onward loans and due dates
 - Lending onward leaves every agency but the new borrower owing what it did, and as overdue as it
-  would have been on every day. Nor does settling the onward loan change the first one.
+  would have been on every day. Nor does settling the onward loan change the first debt.
 - Only its lender's call-in moves a loan's due date, and never to a later day. No event makes a loan
   less overdue, on any day, except by the units that it clears.
 
