@@ -128,9 +128,11 @@ the same.
 
 ## What's proved
 
-These hold for any depot and any sequence of events given to `Ledger.apply`. The claims are beside
-the code, with the longer rules in src/guarantees.stet, src/effects.stet and src/allowed.stet, and
-those about following the advice or a plan in src/proved.stet.
+These hold for any depot and any sequence of events given to `Ledger.apply`. An event that's dated
+before the last one taken is always refused, so the rules below are about events in date order.
+
+The claims are beside the code, with the longer rules in src/guarantees.stet, src/effects.stet and
+src/allowed.stet, and those about following the advice or a plan in src/proved.stet.
 
 The account
 - A loan's outstanding, replaced, offset and forgiven units add up to what was borrowed.
@@ -138,77 +140,86 @@ The account
 - A debt only falls by the inspection or acceptance of that loan's own shipment, by its lender's
   forgiveness, by a hand-back or by an offset. Units are only ever forgiven by the lender's event
   for that loan, and by the number that it gives.
-- An event is refused exactly when it's out of order or src/allowed.stet doesn't allow it. A refused
-  event changes nothing.
+- An event is refused exactly when it breaks one of the rules in src/allowed.stet. A refused event
+  changes nothing.
 
 Replacements and recalls
 - Every replaced unit that wasn't handed back is backed by goods that passed inspection, aren't from
   a recalled lot, and are the same item or worth that much by the depot's table.
 - Those goods had the depot's minimum shelf life at their inspection, or the lender accepted them.
 - A shipment's expiry date, inspection date and passed units are those that its events gave, and no
-  later event changes them. Goods that are fit settle all that they're worth, up to the debt.
-- A recall of a listed item, in date order, is never refused, whatever the depot's terms.
-- `apply` says that a recall's lot is unseen exactly when no loan or shipment that it took has had
+  later event changes them.
+- Goods that are good enough settle all that they're worth, up to what's owed when they're inspected
+  or accepted. The rest settle nothing later, even if a recall reopens the debt.
+- A recall of a listed item is never refused, whatever the depot's terms.
+- `apply` says that a recall's lot is unseen exactly when no loan or shipment in the ledger has had
   that lot. The lot is recalled all the same.
 - A recall puts back on each debt exactly what the lot had settled. Only those units get the grace
-  period, and until it ends the loan's number of overdue units is as it would have been.
+  period. Until it ends, the recall makes the loan no more overdue, and no less.
 
 Hand-backs
 - Units only count as handed back by the lender's event for that loan, and by the number that it
   gives. They come off that debt and no other, and are the most overdue units.
-- A hand-back, in date order, is taken exactly when it's by the loan's lender, the borrower owes and
-  holds that many units, and the lot that was lent isn't recalled.
-- The units that were handed back count as replaced exactly while that lot isn't recalled.
-- What a loan counts as lent onward is the units of its onward loans, less those handed back on
-  them. That and the units handed back on the loan itself never add up to more than was borrowed.
+- A hand-back is taken exactly when it's by the loan's lender, the borrower owes and holds that many
+  units, and the lot that was lent isn't recalled.
+- Units that were handed back count as replaced until that lot is recalled. If the loan names no
+  lot, no recall reaches them.
+- No borrower hands back, or lends onward, more of a loan than it holds. Units count as lent onward
+  until they're handed back on the onward loan.
 
 Onward loans and due dates
-- Lending onward leaves every agency but the new borrower owing what it did, and as overdue as it
-  would have been on every day. Nor does settling the onward loan change the first debt.
-- Only its lender's call-in moves a loan's due date, and never to a later day. No event makes a loan
-  less overdue, on any day, except by the units that it clears.
+- Lending onward changes only the new borrower's debts. No other agency owes less, or gets more
+  time.
+- Settling an onward loan doesn't change the first debt, unless it's by an offset or a ring that
+  names both loans. Then both come down.
+- Only its lender's call-in moves a loan's due date, and never to a later day. Apart from a recall's
+  grace period for the units that it reopens, no event gives a borrower more time.
 
 Offsets
 - A two-way offset needs an open offer that one of the two agencies made and the other consented to.
 - It's between two debts that run opposite ways between them, one for one in the same item, or else
   exactly at the rate of a row in the depot's table. It comes off both, once, and off no other.
-- The other agency's consent, in date order, is taken exactly when the offer is open.
+- The other agency's consent is taken exactly when the offer is open.
 - An open offer of either kind lapses exactly when an event, other than its own consent, leaves one
   of its loans with fewer units outstanding than it names. That changes no debt. The offer never
   opens again, so it never offsets anything.
 
 Rings
-- An offer of a ring, in date order, is taken exactly when its id is new, its loans are a ring with
-  enough units outstanding, and its maker is one of their agencies.
-- A consent, in date order, is taken exactly when the ring is open and the agency is in it and
-  hasn't yet consented or made the offer. Those are just the agencies that an offer's `awaits`
-  gives.
-- No debt falls until every lender and borrower in the ring has made the offer or sent its own
-  consent. The last consent takes the ring's units off each of its loans, once, and off no other.
-  They count as offset, and are the most overdue units.
+- An offer of a ring is taken exactly when its id is new, its loans are a ring with enough units
+  outstanding, and its maker is one of their agencies.
+- A consent is taken exactly when the ring is open and the agency is in it and hasn't yet consented
+  or made the offer. Those are just the agencies that an offer's `awaits` gives.
+- A ring lowers no debt until every agency in it, besides its maker, has sent its own consent. The
+  last consent takes the ring's units off each of its loans, once, and off no other. They count as
+  offset, and are the most overdue units.
 - That leaves each agency's units owed, less the units owed to it, unchanged for every item.
-- A plan's rings together overdraw no loan. Offered and agreed one after another, all are taken, and
-  each loan comes down by what the plan says. The same holds for all the offsets and rings in one
-  agency's advice. A loan's advised rings start with it, and clear no more than its offset leaves.
-- That rests on checks that run on every call: that what the search finds is a ring that starts with
-  the loan, and that no loan's unused units go below zero. Finding the rings is only tested.
 
 Limits and suspension
 - An agency's stage, limit and the value that it owes follow from its debts and the depot's terms.
 - No loan, onward or not, goes to an agency that's suspended or would then be over its limit.
+
+The advice and the plan
 - The advice names each loan that suspends the agency, and just the units that are late enough. If
   each of those loans comes down by that many on that day, the suspension is lifted, whatever else
   happens that day.
-- New goods, the offset and forgiveness each work, taken by themselves on the ledger that the advice
-  was for. The goods clear the units if they have the advised shelf life, all pass inspection that
-  day and aren't recalled. The offset clears the units that it says if the lender consents, and so
-  does forgiveness.
-- An agency's advised offsets are for different loans, and together overdraw none of its credits.
+- These ways to clear a loan's units each work, if nothing else has happened since the advice:
+  - The advised goods clear them all, if they have the advised shelf life, all pass inspection that
+    day and aren't recalled.
+  - The advised offset clears as many as it says, if the lender consents.
+  - The lender can forgive them all.
+- All the rings in a plan can be offered and agreed, one after another, and each loan then comes
+  down by what the plan says. So can all the offsets and rings in one agency's advice. A loan's
+  advised rings start with it, and clear no more than its offset leaves.
+- That last rule rests on two checks that run on every call, and panic if they fail: that each ring
+  found really is one, starting with its loan, and that no loan is used for more than it has
+  outstanding. Finding the rings is only tested.
 
 ## Where the proofs stop
 
 - They start from a Depot and its events, and end at the ledger's record, its standings, its
   remedies and its plan. They take each event's word for who did what.
+- They're about a depot whose rules never change. The command judges the whole journal by the
+  depot's file as it is now, so editing that can refuse an old loan or reopen a settled debt.
 - They don't rule out a panic. Indexes, overflow and the `panic` calls are checked at run time,
   wherever the compiler couldn't prove them safe.
 - A depot's own rules, such as one row for each pair of items, are checked at run time as it's read.
