@@ -78,3 +78,54 @@ These all follow README.md and NOTES.md, but could hurt a user. Each uses exampl
    reopens nothing", and leaves the faulty lot counting.
 
 The owner has already settled that spare goods don't cover a recall, and they don't.
+
+## 2027-01-09, second review, of commit d473b7c
+
+I found no new bug. The code hasn't changed since the review above, so its slow report is still
+open. I looked where that review didn't.
+
+### What I tried
+
+- The library, added to another project as README.md says. The README's example works there, and
+  the compiler refused seven ways of changing a ledger without `apply`.
+- 1,500 random journals (170,000 events of every kind but `ring`) through that caller, under random
+  tables and terms. Its decisions were the command's, each event came back unchanged from JSON, and
+  each loan's `schedule` agreed with its outstanding and late units. A report with an earlier `--on`
+  was that of the journal cut at that day.
+- Following 55,000 pieces of advice from those journals, each by a random mix of its offsets, rings,
+  waiting shipments, goods and forgiveness. Each lifted the suspension, and none did so too soon.
+  16,000 plans were agreed too, and left no ring. All offers were made first, and agreed in a random
+  order.
+- Faults in the depot's file, such as an agency or an item given twice, a padded name or a bad row.
+  Journals with a field of another event, UTF-16, lone CRs, NULs or two events on a line. Each was
+  refused aloud. So were swapped files and a folder, and a full or closed output exits with 3.
+- Ten large journals of other shapes. They include 10,000 loans to one late borrower, 50,000
+  shipments, 20,000 shipments for one loan, 5,000 offers on one pair of loans, one chain of 10,000
+  onward loans, and three recalls on each of 10,000 loans. The slowest run took 6 s.
+
+### For the owner to decide
+
+These go on from the list above. None breaks README.md or NOTES.md, and each uses
+example/depot.json.
+
+6. **The advice can send an agency to ship goods that it could offset.** Refugio owes Istmo 50 tents
+   on one loan, and Istmo owes Refugio 50 on five loans of 10. Refugio is advised only `offsetting
+   10 against 10 of loan L2`, which leaves 40 to ship or have forgiven. Five offsets clear it all,
+   and the ledger takes them. NOTES.md allows one offset for each loan, but the report doesn't say
+   that there may be more.
+7. **Two agencies can be advised to use the same units,** and the report doesn't say so. Refugio
+   owes Istmo 50 tents (L1), Istmo owes Refugio 50 and Darién 50, and Darién owes Refugio 50.
+   Refugio's offset and Darién's ring each need all of L1, so only one can be taken.
+8. **A shipment of the wrong item isn't in the report.** Refugio has a loan of tents and one of
+   blankets, and its 50 good tents are entered against the blankets by mistake. The shipment and its
+   inspection are taken with no warning and exit code 0, and Refugio is later suspended for the
+   tents too. Only `--history` says `isn't an equivalent item`. Should it warn, as an unseen lot
+   does?
+9. **A recall doesn't say who has the faulty goods once their loan is settled.** Refugio borrows 50
+   tents of lot X, keeps them and ships new ones. When X is recalled, the history says `the recall
+   reopens nothing` and the report `Nothing is outstanding`. Only an open loan gets the remark that
+   its lot is recalled.
+10. **In the library, one mistyped year stops a ledger.** After an event is taken with the date
+    2062-06-02, an event or a standing for 2026 is refused with `the ledger has already reached
+    2062-06-02`. The caller has to go back to a copy, or replay its events. The command isn't
+    affected, as it leaves out events after the report's day.
