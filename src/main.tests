@@ -890,3 +890,78 @@ test "a hand-back of no units can't be read" with scenarios {
     expect outcome.exit_code == 2 and outcome.stdout == "" and outcome.stderr.contains("units")
   })
 }
+
+const three_items = `
+  {
+    "items": {
+      "tent": {"value": 400, "min_shelf_life_days": 730},
+      "dome": {"value": 280, "min_shelf_life_days": 730},
+      "blanket": {"value": 8, "min_shelf_life_days": 365}
+    },
+    "equivalences": [{"owed": "tent", "owed_units": 2, "sent": "dome", "sent_units": 3}],
+    "agencies": {
+      "Istmo": {"limit": 100000}, "Refugio": {"limit": 100000}, "Darien": {"limit": 100000}
+    },
+    "terms": {
+      "loan_days": 90, "call_in_days": 14, "recall_grace_days": 45,
+      "restrict_after_days": 14, "restricted_percent": 50, "suspend_after_days": 30
+    }
+  }
+  `
+
+test "a shipment against a loan of another item gets one warning" with scenarios {
+  journal = `
+    {"date":"2026-06-01","type":"loan","id":"L1","lender":"Istmo","borrower":"Refugio","item":"tent","units":50}
+    {"date":"2026-06-01","type":"loan","id":"L2","lender":"Istmo","borrower":"Refugio","item":"blanket","units":500}
+    {"date":"2026-06-10","type":"shipment","id":"S1","loan":"L2","item":"tent","units":50,"lot":"N-1","expires":"2031-01-01"}
+    {"date":"2026-06-10","type":"inspection","shipment":"S1","passed":50}
+    `
+
+  stdout = `
+    Borrowed relief stock on 2026-07-01
+
+    Outstanding goods
+      borrower  lender  item     units
+      Refugio   Istmo   blanket    500
+      Refugio   Istmo   tent        50
+
+    Open loans
+      loan  borrower  lender  item     due         stage    lent  replaced  offset  forgiven  owed
+      L1    Refugio   Istmo   tent     2026-08-30  on time    50         0       0         0    50
+      L2    Refugio   Istmo   blanket  2026-08-30  on time   500         0       0         0   500
+
+    Borrowing limits
+      agency   stage     limit   owes  may borrow
+      Istmo    on time  100000      0      100000
+      Refugio  on time  100000  24000       76000
+      Darien   on time  100000      0      100000
+
+    `
+
+  stderr = "relief: line 3 ships tent, which can't replace the blanket of loan L2\n"
+  expect_run(journal, "--on 2026-07-01", CommandResult { stdout, stderr }, three_items)
+}
+
+test "the wrong item gets a warning even if its lot is recalled" with scenarios {
+  journal = `
+    {"date":"2026-06-01","type":"loan","id":"L1","lender":"Istmo","borrower":"Refugio","item":"tent","units":50}
+    {"date":"2026-06-01","type":"loan","id":"L2","lender":"Istmo","borrower":"Refugio","item":"dome","units":30,"lot":"D-1"}
+    {"date":"2026-06-10","type":"shipment","id":"S1","loan":"L1","item":"dome","units":30,"lot":"N-1","expires":"2031-01-01"}
+    {"date":"2026-06-10","type":"shipment","id":"S0","loan":"L1","item":"tent","units":5,"lot":"T-9","expires":"2031-01-01"}
+    {"date":"2026-06-10","type":"recall","item":"tent","lot":"T-9"}
+    {"date":"2026-06-10","type":"shipment","id":"S2","loan":"L2","item":"tent","units":20,"lot":"T-9","expires":"2031-01-01"}
+    `
+
+  stdout = `
+    2026-06-01  line 1: loan L1 is granted, due 2026-08-30
+    2026-06-01  line 2: loan L2 is granted, due 2026-08-30
+    2026-06-10  line 3: shipment S1 awaits inspection
+    2026-06-10  line 4: shipment S0 awaits inspection
+    2026-06-10  line 5: the recall reopens nothing
+    2026-06-10  line 6: shipment S2 is from a recalled lot
+
+    `
+
+  stderr = "relief: line 6 ships tent, which can't replace the dome of loan L2\n"
+  expect_run(journal, "--on 2026-10-01 --history", CommandResult { stdout, stderr }, three_items)
+}
