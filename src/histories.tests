@@ -38,7 +38,7 @@ fn likely_ring(edit rng: Rng, model: Model) -> List<Name> {
   loans
 }
 
-fn random_event(edit rng: Rng, model: Model, today: Int) -> Event {
+pub fn random_event(edit rng: Rng, model: Model, today: Int) -> Event {
   (by, other) = (pick(edit rng, agencies), pick(edit rng, agencies))
   (item, lot, units) = (pick(edit rng, items), pick(edit rng, lots), 1 + rng.below(12))
   loan = "L{rng.below(model.debts.size + 1)}"

@@ -1,6 +1,7 @@
 // These tests run the real main on a simulated machine.
 import server/scenarios { CommandResult, move_clock, run_command, start_command, write_file }
-import ./samples { depot_json }
+import ./journals { random_journal }
+import ./samples { day, depot_json }
 
 const two_events = """
   \{"date":"2027-01-01","type":"loan","id":"L1","lender":"ana","borrower":"bay","item":"tent","units":10}
@@ -964,4 +965,21 @@ test "the wrong item gets a warning even if its lot is recalled" with scenarios 
 
   stderr = "relief: line 6 ships tent, which can't replace the dome of loan L2\n"
   expect_run(journal, "--on 2026-10-01 --history", CommandResult { stdout, stderr }, three_items)
+}
+
+test "each slip in a journal gets one warning, which changes nothing else" (seed: u64)
+    with scenarios {
+  set_time_limit(120s)
+  journal = random_journal(seed)
+  today = day(journal.last_day)
+  with_tool(() => {
+    write_file("journal", journal.text)
+    for option in ["", " --history", " --rings"] {
+      outcome = run_command("depot journal --on {today}{option}")
+      warnings = outcome.stderr.lines().filter(line => not line.contains(" is refused: "))
+      expect warnings.join("\n") == journal.warnings.join("\n")
+      expect outcome.exit_code == if journal.any_refused { 1 } else { 0 }
+      if option == "" { expect outcome.stdout == report(journal.ledger, today) }
+    }
+  })
 }

@@ -213,6 +213,11 @@ fn Model.is_recalled(self, sent: Ship) -> Bool {
   @recalled.has((sent.item, sent.lot.lower_ascii()))
 }
 
+pub fn Model.can_replace(self, sent: Ship) -> Bool {
+  owed = @debts[sent.loan].item
+  sent.item == owed or (sent.item == "dome" and owed == "tent")
+}
+
 fn Model.inspect(edit self, today: Int, id: Str, passed: Int) -> Bool {
   parcel = @parcels.get(id) else return false
   sent = parcel.sent
@@ -220,8 +225,7 @@ fn Model.inspect(edit self, today: Int, id: Str, passed: Int) -> Bool {
   @parcels[id].passed = passed
 
   owed = @debts[sent.loan].item
-  is_equivalent = sent.item == owed or (sent.item == "dome" and owed == "tent")
-  if passed == 0 or not is_equivalent or @is_recalled(sent) { return true }
+  if passed == 0 or not @can_replace(sent) or @is_recalled(sent) { return true }
   lasts = if sent.expires is some(expires) { day_of(expires) - today } else { 0 }
   if lasts >= shelf_life_of(owed) {
     @replace(id)
