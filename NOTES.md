@@ -29,6 +29,7 @@
     advice.
 14. Only the lender's own entry counts goods as handed back.
 15. No agency hands back, or lends onward, more of a loan than it holds.
+16. A warning changes no debt.
 
 ## Other rules
 

@@ -19,9 +19,13 @@ again. It exits with 1 if it refused an event, which it names and goes past, wit
 can't be read or it's given both `--history` and `--rings`, and with 3 if the output can't be
 written (141 for a closed pipe).
 
-If no earlier loan or shipment has had a recall's lot, the command warns of it on standard error, as
-the code may be mistyped. The recall still stands, and the exit code doesn't change. A slip that
-spells another lot of that item, which the depot has had, gets no warning.
+Whichever it prints, it warns on standard error of these lines, which may be slips. They still
+count, and the exit code doesn't change.
+
+- A recall of a lot that no earlier loan or shipment has had. A slip that spells another lot of that
+  item, which the depot has had, gets no warning.
+- A shipment whose item can't replace its loan's, whether or not its lot is recalled. It settles
+  nothing, so enter it again, with a new id, for the right loan.
 
 [The depot's file](example/depot.json) has the items, each with its value and minimum shelf life,
 the equivalence table, each agency's limit on the value that it may owe, and these terms:

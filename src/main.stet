@@ -9,6 +9,7 @@ import ./depot { read_depot }
 import ./journal { Entry, read_journal }
 import ./ledger { Ledger }
 import ./report { report, ring_plan }
+import ./slips { find_slip }
 
 // Shows who still owes what to whom, and who may borrow again.
 data Options {
@@ -31,10 +32,7 @@ fn warn(message: Str) { io.print_error("relief: {message}") }
 // Applies a line of the journal, and returns what it did, in words.
 fn follow(edit ledger: Ledger, entry: Entry) -> Text {
   outcome = ledger.apply(entry.date, entry.event)
-  if outcome is :recalled_unseen(item, lot) {
-    warn("line {entry.line_number} recalls lot {lot} of {item}, which no loan or shipment has had")
-  }
-
+  if find_slip(ledger, entry, outcome) is some(slip) { warn("line {entry.line_number} {slip}") }
   "{outcome}"
 }
 
