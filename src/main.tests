@@ -983,3 +983,78 @@ test "each slip in a journal gets one warning, which changes nothing else" (seed
     }
   })
 }
+
+test "a hand-back that's entered twice counts twice, with a warning" with scenarios {
+  journal = `
+    {"date":"2026-06-01","type":"loan","id":"L1","lender":"Istmo","borrower":"Refugio","item":"tent","units":70}
+    {"date":"2026-06-10","type":"hand_back","loan":"L1","by":"Istmo","units":20}
+    {"date":"2026-06-10","type":"forgive","loan":"L1","by":"Istmo","units":20}
+    {"date":"2026-06-10","type":"hand_back","loan":"L1","by":"Istmo","units":20}
+    {"date":"2026-06-10","type":"hand_back","loan":"L1","by":"Istmo","units":20}
+    {"date":"2026-06-11","type":"hand_back","loan":"L1","by":"Istmo","units":5}
+    `
+
+  stdout = `
+    2026-06-01  line 1: loan L1 is granted, due 2026-08-30
+    2026-06-10  line 2: loan L1 has 50 outstanding after the hand-back
+    2026-06-10  line 3: loan L1 has 30 outstanding after forgiveness
+    2026-06-10  line 4: loan L1 has 10 outstanding after the hand-back
+    2026-06-10  line 5: refused: loan L1 has only 10 outstanding
+    2026-06-11  line 6: loan L1 has 5 outstanding after the hand-back
+
+    `
+
+  stderr = `
+    relief: line 4 repeats line 2
+    relief: line 5 is refused: loan L1 has only 10 outstanding
+
+    `
+
+  expect_run(
+    journal,
+    "--on 2026-10-01 --history",
+    CommandResult { exit_code: 1, stdout, stderr },
+    three_items,
+  )
+}
+
+test "a repeat is never of a refused line, or of another day's" with scenarios {
+  journal = `
+    {"date":"2026-06-01","type":"loan","id":"L1","lender":"Istmo","borrower":"Refugio","item":"tent","units":50}
+    {"date":"2026-06-10","type":"forgive","loan":"L1","by":"Refugio","units":10}
+    {"date":"2026-06-10","type":"forgive","loan":"L1","by":"Istmo","units":10}
+    {"date":"2026-06-10","type":"forgive","loan":"L1","by":"Istmo","units":10}
+    {"date":"2026-06-11","type":"forgive","loan":"L1","by":"Istmo","units":10}
+    `
+
+  stdout = "No ring can be offset.\n"
+  stderr = `
+    relief: line 2 is refused: only Istmo can do that
+    relief: line 4 repeats line 3
+
+    `
+
+  expect_run(
+    journal,
+    "--on 2026-10-01 --rings",
+    CommandResult { exit_code: 1, stdout, stderr },
+    three_items,
+  )
+}
+
+test "each repeat names the first such line, however it's spelled" with scenarios {
+  journal = `
+    {"date":"2026-06-01","type":"loan","id":"L1","lender":"Istmo","borrower":"Refugio","item":"tent","units":50}
+    {"date":"2026-06-01","type":"loan","id":"L2","lender":"Istmo","borrower":"Refugio","item":"tent","units":50}
+    {"date":"2026-06-10","type":"forgive","loan":"L1","by":"Istmo","units":10}
+    {"date":"2026-06-10","type":"forgive","loan":"L2","by":"Istmo","units":10}
+    {"date":"2026-06-10","type":"forgive","loan":"L1","by":"Istmo","units":9}
+
+    {"type": "forgive", "units": 10, "by": "Istmo", "loan": "L1", "date": "2026-06-10"}
+    {"date":"2026-06-10","type":"forgive","loan":"L1","by":"Istmo","units":10}
+    `
+
+  stdout = "No ring can be offset.\n"
+  stderr = "relief: line 7 repeats line 3\nrelief: line 8 repeats line 3\n"
+  expect_run(journal, "--on 2026-10-01 --rings", CommandResult { stdout, stderr }, three_items)
+}
