@@ -26,6 +26,9 @@ count, and the exit code doesn't change.
   item, which the depot has had, gets no warning.
 - A shipment whose item can't replace its loan's, whether or not its lot is recalled. It settles
   nothing, so enter it again, with a new id, for the right loan.
+- A `hand_back` or `forgive` with the same date, type, loan and units as an earlier one. The warning
+  names the first such line, and refused lines count on neither side. A copy with another date goes
+  unnoticed.
 
 [The depot's file](example/depot.json) has the items, each with its value and minimum shelf life,
 the equivalence table, each agency's limit on the value that it may owe, and these terms:

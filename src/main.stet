@@ -9,7 +9,7 @@ import ./depot { read_depot }
 import ./journal { Entry, read_journal }
 import ./ledger { Ledger }
 import ./report { report, ring_plan }
-import ./slips { find_slip }
+import ./slips { Slips }
 
 // Shows who still owes what to whom, and who may borrow again.
 data Options {
@@ -30,9 +30,9 @@ fn today_in_panama() -> Date { time.date(Clock.now() - 5h) }
 fn warn(message: Str) { io.print_error("relief: {message}") }
 
 // Applies a line of the journal, and returns what it did, in words.
-fn follow(edit ledger: Ledger, entry: Entry) -> Text {
+fn follow(edit ledger: Ledger, edit slips: Slips, entry: Entry) -> Text {
   outcome = ledger.apply(entry.date, entry.event)
-  if find_slip(ledger, entry, outcome) is some(slip) { warn("line {entry.line_number} {slip}") }
+  if slips.check(ledger, entry, outcome) is some(slip) { warn("line {entry.line_number} {slip}") }
   "{outcome}"
 }
 
@@ -46,7 +46,7 @@ fn run(options: Options) -> (Text, Bool) {
   }
 
   today = options.on else today_in_panama()
-  var ledger = Ledger.new(depot), history = "", any_refused = false
+  var ledger = Ledger.new(depot), slips = Slips.new(), history = "", any_refused = false
   for entry in entries {
     if entry.date > today {
       warn(
@@ -55,7 +55,7 @@ fn run(options: Options) -> (Text, Bool) {
       break
     }
 
-    decision = follow(edit ledger, entry) catch refusal {
+    decision = follow(edit ledger, edit slips, entry) catch refusal {
       warn("line {entry.line_number} is refused: {refusal}")
       any_refused = true
       "refused: {refusal}"
