@@ -157,7 +157,7 @@ test "only a loan or a shipment that was taken makes its item's lot a seen one" 
     2026-01-05  line 1: loan L1 is granted, due 2026-04-05
     2026-02-01  line 2: shipment S1 awaits inspection
     2026-02-01  line 3: refused: there's no loan L9
-    2026-02-02  line 4: the recall reopens nothing
+    2026-02-02  line 4: the recall reopens nothing; Refugio holds 20 from loan L1
     2026-02-02  line 5: the recall reopens nothing
     2026-02-02  line 6: the recall reopens nothing, as no loan or shipment has had that lot
     2026-02-02  line 7: the recall reopens nothing, as no loan or shipment has had that lot
@@ -1057,4 +1057,37 @@ test "each repeat names the first such line, however it's spelled" with scenario
   stdout = "No ring can be offset.\n"
   stderr = "relief: line 7 repeats line 3\nrelief: line 8 repeats line 3\n"
   expect_run(journal, "--on 2026-10-01 --rings", CommandResult { stdout, stderr }, three_items)
+}
+
+test "a recall names each borrower that holds the lot, even on a settled loan" with scenarios {
+  journal = `
+    {"date":"2026-06-01","type":"loan","id":"L1","lender":"Istmo","borrower":"Refugio","item":"tent","units":50,"lot":"T-1"}
+    {"date":"2026-06-01","type":"loan","id":"L2","lender":"Istmo","borrower":"Darien","item":"tent","units":10,"lot":"T-1"}
+    {"date":"2026-06-01","type":"loan","id":"L3","lender":"Istmo","borrower":"Darien","item":"tent","units":5,"lot":"T-2"}
+    {"date":"2026-06-10","type":"onward","id":"L4","source":"L1","borrower":"Darien","units":20}
+    {"date":"2026-06-10","type":"hand_back","loan":"L2","by":"Istmo","units":10}
+    {"date":"2026-06-10","type":"shipment","id":"S1","loan":"L1","item":"tent","units":50,"lot":"N-1","expires":"2031-01-01"}
+    {"date":"2026-06-10","type":"inspection","shipment":"S1","passed":50}
+    {"date":"2026-06-10","type":"forgive","loan":"L3","by":"Istmo","units":5}
+    {"date":"2026-06-10","type":"recall","item":"tent","lot":"t-1"}
+    {"date":"2026-06-10","type":"recall","item":"tent","lot":"T-2"}
+    {"date":"2026-06-10","type":"recall","item":"tent","lot":"N-1"}
+    `
+
+  stdout = `
+    2026-06-01  line 1: loan L1 is granted, due 2026-08-30
+    2026-06-01  line 2: loan L2 is granted, due 2026-08-30
+    2026-06-01  line 3: loan L3 is granted, due 2026-08-30
+    2026-06-10  line 4: loan L4 is granted, due 2026-09-08
+    2026-06-10  line 5: loan L2 has 0 outstanding after the hand-back
+    2026-06-10  line 6: shipment S1 awaits inspection
+    2026-06-10  line 7: shipment S1 is good: it settles 50, with 0 to spare
+    2026-06-10  line 8: loan L3 has 0 outstanding after forgiveness
+    2026-06-10  line 9: the recall reopens 10 of loan L2; Refugio holds 30 from loan L1; Darien holds 20 from loan L4
+    2026-06-10  line 10: the recall reopens nothing; Darien holds 5 from loan L3
+    2026-06-10  line 11: the recall reopens 50 of loan L1
+
+    `
+
+  expect_run(journal, "--on 2026-10-01 --history", CommandResult { stdout }, three_items)
 }
