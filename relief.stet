@@ -46,6 +46,7 @@ pub type Answer = events.Answer
 pub type Forgive = events.Forgive
 pub type HandBack = events.HandBack
 pub type Outcome = events.Outcome
+pub type Holder = events.Holder
 pub type Refusal = events.Refusal
 
 // The record.

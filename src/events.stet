@@ -77,11 +77,14 @@ pub data Forgive { loan: Name, by: Name, units: Units }
 // The lender says that so many of the very goods that it lent are back.
 pub data HandBack { loan: Name, by: Name, units: Units }
 
+// A borrower that still holds so many of the goods that it was lent, whatever it owes for them.
+pub data Holder { borrower: Name, units: Units, loan: Name }
+
 // What an event did. `lapsed` has the offers that it made lapse, in the order that they were made.
 pub type Outcome =
   | lent(loan: Name, due: Date)
   | judged(shipment: Name, verdict: Verdict, settled: Count, spare: Count, lapsed: List<Name>)
-  | recalled(reopened: List<(Name, Units)>)
+  | recalled(reopened: List<(Name, Units)>, holders: List<Holder>)
   // No loan or shipment has had the lot. It may be a typo.
   | recalled_unseen(item: Name, lot: Name)
   | called_in(loan: Name, due: Date)
@@ -128,7 +131,7 @@ pub Outcome is Shown {
         effect = if verdict.settles { ": it settles {settled}, with {spare} to spare" } else { "" }
         "shipment {shipment} {verdict.wording}{effect}{lapses(lapsed)}"
       }
-      :recalled(reopened) => {
+      :recalled(reopened, _) => {
         debts = reopened.map(((loan, units)) => "{units} of loan {loan}").join(", ")
         "the recall reopens {if reopened.is_empty() { "nothing" } else { debts }}"
       }

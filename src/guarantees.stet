@@ -1,7 +1,7 @@
 // What a ledger is proved to hold to, whatever the event. None of this runs.
 import time { Date }
 import ./depot { Depot, Lot, Name, Units }
-import ./events { Answer, Event, Outcome, Propose }
+import ./events { Answer, Event, Outcome, Propose, Recall }
 import ./ledger { Ledger }
 import ./loan { Deal, Loan }
 import ./offset { are_equivalent }
@@ -132,6 +132,24 @@ spec fn is_unseen(ledger: Ledger, lot: Lot) -> Bool {
   every _, loan in ledger.loans {
     loan.deal.lot != lot and every _, shipment in loan.shipments { shipment.goods.lot != lot }
   }
+}
+
+// A recall names every borrower that holds goods of the lot, with how many, and nobody else.
+pub spec fn names_holders(loans: Map<Name, Loan>, recall: Recall, outcome: Outcome) -> Bool {
+  lot = Lot(recall.item, recall.lot)
+  :recalled(_, holders) = outcome else return every _, loan in loans { loan.deal.lot != lot }
+  (every id, loan in loans {
+    units_held(loan, lot) == 0 or any holder in holders { holder.loan == id }
+  })
+    and every holder in holders {
+      loans.get(holder.loan) is some(loan)
+        and holder.borrower == loan.deal.borrower
+        and holder.units == units_held(loan, lot)
+    }
+}
+
+spec fn units_held(loan: Loan, lot: Lot) -> Int {
+  if loan.deal.lot == lot { loan.deal.units - loan.lent_onward - loan.handed_back } else { 0 }
 }
 
 // A shipment only comes to be accepted by an event that says so.

@@ -125,10 +125,13 @@ fn expect_true_outcome(event: Event, outcome: Outcome, before: Model, after: Mod
         == after.debts[parcel.sent.loan].units.count(unit => unit == :replaced(shipment))
       expect (verdict == :short_shelf_life) == parcel.is_waiting_for_lender
     }
-    :recalled(reopened) => {
+    :recalled(reopened, holders) => {
       rises =
         after.debts.map((id, debt) => (id, debt.due_days().size - before.debts[id].due_days().size))
       expect reopened.map(((id, units)) => ("{id}", Int(units))) == rises.filter(rise => rise.1 > 0)
+      :recall(named) = event else panic("only a recall recalls")
+      expect holders.map(holder => ("{holder.borrower}", Int(holder.units), "{holder.loan}"))
+        == after.holders(named.item, named.lot)
     }
     :recalled_unseen(item, lot) => expect event == recall(lot, item) and after.debts == before.debts
     :proposed(offset, awaits) => {

@@ -11,7 +11,8 @@ import ./events {
 }
 import ./guarantees {
   adds_no_loan, buys_no_time, clears_late_first, flags_unseen_lot, follows_tables, heeds_recall,
-  keeps_others_standing, keeps_record, lends_within_limits, may_borrow, offsets_fairly,
+  keeps_others_standing, keeps_record, lends_within_limits, may_borrow, names_holders,
+  offsets_fairly,
 }
 import ./holdings { counts_onward, is_returned, source_counts, stay_counted, units_away }
 import ./live_offers { are_live, stay_live }
@@ -92,6 +93,7 @@ pub fn Ledger.apply(edit self, date: Date, event: Event) -> Outcome fails Refusa
   claim if event is :onward(onward) { keeps_others_standing(old self, self, onward.borrower) }
   claim if is_in_order(old self, date) { heeds_recall(self, event) }
   claim if succeeds { flags_unseen_lot(old self, event, result) }
+  claim if succeeds and event is :recall(recall) { names_holders(old @loans, recall, result) }
 
   @check_date(date)
   outcome = match event {
@@ -284,6 +286,7 @@ fn Ledger.recall(edit self, date: Date, recall: Recall) -> Outcome {
   claim if succeeds { takes_effect(old self, self, date, :recall(recall)) }
   claim if succeeds { @recalled.has(Lot(recall.item, recall.lot)) }
   claim if succeeds { flags_unseen_lot(old self, :recall(recall), result) }
+  claim if succeeds { names_holders(old @loans, recall, result) }
 
   if not @depot.items.has(recall.item) { fail Refusal.unknown_item(recall.item) }
   grace_ends = end_of_term(date, @depot.terms.recall_grace_days)
@@ -312,7 +315,7 @@ fn Ledger.recall(edit self, date: Date, recall: Recall) -> Outcome {
   @recalled.add(lot)  // An unseen lot may yet arrive.
   proof stay_live(@depot, old @loans, old @offers, @loans, @offers)
   proof stay_counted(old @loans, @loans)
-  if is_seen { :recalled(reopened) } else { :recalled_unseen(recall.item, recall.lot) }
+  if is_seen { :recalled(reopened, []) } else { :recalled_unseen(recall.item, recall.lot) }
 }
 
 // Returns the loans that the recall reopens, each with its number of units.

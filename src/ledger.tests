@@ -28,7 +28,7 @@ test "a depot that sets no real time limits can still lend and recall" {
     _ = ledger.apply(day(0), event)
   }
 
-  expect ledger.apply(day(1), recall("A")) == :recalled([("L1", 10)])
+  expect ledger.apply(day(1), recall("A")) == :recalled([("L1", 10)], [])
 }
 
 test "a loan needs a new id, a listed item and two listed agencies" {

@@ -1,3 +1,4 @@
+import ./events { Holder }
 import ./samples {
   accept, call_in, day, forgive, hand_back, inspect, ledger_after, lend, onward, recall, ship,
 }
@@ -13,8 +14,8 @@ test "a recall reopens what its lot settled, however the lot is typed, and only 
     inspect("S3", 3),
   ])
 
-  expect ledger.apply(day(1), recall("lote-ñ")) == :recalled([("L1", 4)])
-  expect ledger.apply(day(2), recall("Lote-Ñ")) == :recalled([])
+  expect ledger.apply(day(1), recall("lote-ñ")) == :recalled([("L1", 4)], [])
+  expect ledger.apply(day(2), recall("Lote-Ñ")) == :recalled([], [])
   expect ledger.apply(day(2), recall("B", "yurt")) fails :unknown_item("yurt")
   expect ledger.loans["L1"].replaced == 5
   expect ledger.loans["L1"].schedule() == [Installment { units: 5, due: day(90) }]
@@ -30,7 +31,7 @@ test "a recall reaches every loan that its lot settled, and forgives nothing" {
     inspect("S2", 5),
   ])
 
-  expect ledger.apply(day(1), recall("ñ")) == :recalled([("L1", 4), ("L2", 3)])
+  expect ledger.apply(day(1), recall("ñ")) == :recalled([("L1", 4), ("L2", 3)], [])
   expect ledger.loans.values().map(loan => (loan.outstanding, loan.forgiven)) == [(10, 0), (3, 0)]
 }
 
@@ -42,7 +43,7 @@ test "a recall reaches a lot whose code was pasted from a document" {
     inspect("S1", 10),
   ])
 
-  expect ledger.apply(day(1), recall(pasted)) == :recalled([("L1", 10)])
+  expect ledger.apply(day(1), recall(pasted)) == :recalled([("L1", 10)], [])
 }
 
 test "a lot has been seen even if its loan is settled, or its goods were no good" {
@@ -54,8 +55,9 @@ test "a lot has been seen even if its loan is settled, or its goods were no good
     forgive("L1", "ana", 10),
   ])
 
-  expect ledger.apply(day(1), each(recall("a"), recall("b"), recall("c", "blanket")))
-    == :recalled([])
+  expect ledger.apply(day(1), recall("a"))
+    == :recalled([], [Holder { borrower: "bay", units: 10, loan: "L1" }])
+  expect ledger.apply(day(1), each(recall("b"), recall("c", "blanket"))) == :recalled([], [])
   expect ledger.apply(day(1), recall("C")) == :recalled_unseen("tent", "C")
 }
 
@@ -72,7 +74,7 @@ test "a recall is taken even if its grace period outlasts the calendar" {
   (on, last_day) =
     (Date { year: 9999, month: 11, day: each(16, 17) }, Date { year: 9999, month: 12, day: 31 })
   var ledger = ledger_after([lend("L1", "ana", "bay", 10), ship("S1", "L1", 10), inspect("S1", 10)])
-  expect ledger.apply(on, recall("A")) == :recalled([("L1", 10)])
+  expect ledger.apply(on, recall("A")) == :recalled([("L1", 10)], [])
   expect ledger.loans["L1"].schedule() == [Installment { units: 10, due: last_day }]
   expect ledger.standing("bay", last_day).stage == :on_time
 }
@@ -139,8 +141,9 @@ test "a recall reopens the goods that were handed back, once, with those shipped
     inspect("S1", 3),
   ])
 
-  expect ledger.apply(day(80), recall("a")) == :recalled([("L1", 7)])
-  expect ledger.apply(day(81), recall("A")) == :recalled([])
+  holder = Holder { borrower: "bay", units: 6, loan: "L1" }
+  expect ledger.apply(day(80), recall("a")) == :recalled([("L1", 7)], [holder])
+  expect ledger.apply(day(81), recall("A")) == :recalled([], [holder])
   loan = ledger.loans["L1"]
   expect loan.replaced == 0 and loan.held() == 6
   expect loan.schedule()
@@ -155,7 +158,12 @@ test "a recall reopens each loan that goods were handed back on, and leaves them
     hand_back("L1", "ana", 6),
   ])
 
-  expect ledger.apply(day(1), recall("A")) == :recalled([("L1", 6), ("L2", 5)])
+  holders: List<Holder> = [
+    Holder { borrower: "bay", units: 1, loan: "L1" },
+    Holder { borrower: "cruz", units: 3, loan: "L2" },
+  ]
+
+  expect ledger.apply(day(1), recall("A")) == :recalled([("L1", 6), ("L2", 5)], holders)
   expect ledger.loans.values().map(loan => (loan.lent_onward, loan.held())) == [(3, 1), (0, 3)]
 }
 
@@ -168,7 +176,7 @@ test "a recall of other goods leaves a hand-back settled" {
     recall("B", "dome"),
   ])
 
-  expect ledger.apply(day(1), recall("A")) == :recalled([("L1", 3)])
+  expect ledger.apply(day(1), recall("A")) == :recalled([("L1", 3)], [])
   expect ledger.apply(day(1), hand_back("L1", "ana", 6)) == :handed_back("L1", 0, [])
 }
 

@@ -209,6 +209,18 @@ pub fn Model.lots(self) -> List<(Text, Text)> {
   lent + @parcels.map((_, parcel) => ("{parcel.sent.item}", parcel.sent.lot.lower_ascii()))
 }
 
+// Who has goods of the lot, how many and from which loan, oldest first.
+pub fn Model.holders(self, item: Str, lot: Str) -> List<(Text, Int, Text)> {
+  var found = List<(Text, Int, Text)>()
+  for id, debt in @debts {
+    if debt.item == item and debt.lot == lot.lower_ascii() and debt.held > 0 {
+      found.push((debt.borrower, debt.held, id))
+    }
+  }
+
+  found
+}
+
 fn Model.is_recalled(self, sent: Ship) -> Bool {
   @recalled.has((sent.item, sent.lot.lower_ascii()))
 }
