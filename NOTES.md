@@ -30,6 +30,7 @@
 14. Only the lender's own entry counts goods as handed back.
 15. No agency hands back, or lends onward, more of a loan than it holds.
 16. A warning changes no debt.
+17. Every borrower that holds goods of a recalled lot is named by the recall.
 
 ## Other rules
 
@@ -77,6 +78,8 @@ Recalls
   dash or the kind and number of spaces. Accents count, and so does having a dash or a space at all.
 - A recall's lot is unseen if no earlier loan or shipment has had that lot of that item. Settled
   loans and uninspected shipments count. Refused events and earlier recalls don't.
+- A recall's holders are borrowers only. It doesn't follow goods that were shipped as replacements,
+  or that are back with their first lender. A second recall of the lot names the holders again.
 - Reopened units are due when the grace period ends, or with the loan if that's later. Units that
   were already owed keep their date, and whatever is settled next goes to those due soonest.
 

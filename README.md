@@ -68,6 +68,13 @@ The journal is trusted to say who did what. Each new loan is checked against all
 10,000 loans with 5,000 offers take a few seconds at most, and five times the loans take about 25
 times as long.
 
+### Recalls
+
+A recall's line in the history says which debts it reopens. It then names each loan of that lot
+whose borrower still [holds](#hand-backs) any, settled or not, onward loans included, oldest first:
+
+    the recall reopens 10 of loan L2; Refugio holds 30 from loan L1; Darien holds 20 from loan L4
+
 ### Hand-backs
 
 If a borrower gives back the very goods that it was lent, the lender enters one `hand_back`. They
@@ -122,9 +129,10 @@ fn advice(depot_json: [u8], lent_on: Date, today: Date) -> List<Text> {
 ```
 
 `Ledger.standing` gives an agency's stage and limit, `outstanding_goods` who owes what, and
-`ledger.loans` each loan's account and shipments. For a recall of an unseen lot, `apply` returns
-`:recalled_unseen` in place of `:recalled`. An outcome's `lapsed` lists the offers that the event
-made lapse, and `ledger.offers` gives each of those the state `:lapsed` unless it's later withdrawn.
+`ledger.loans` each loan's account and shipments. For a recall, `apply` returns `:recalled`, with
+the debts that it `reopened` and the lot's `holders`, or `:recalled_unseen` for an unseen lot. An
+outcome's `lapsed` lists the offers that the event made lapse, and `ledger.offers` gives each of
+those the state `:lapsed` unless it's later withdrawn.
 
 The event `:hand_back` returns `:handed_back`. A loan's `held()` is what its borrower holds, and its
 `handed_back` is what has gone back, whether or not it was later recalled.

@@ -131,9 +131,10 @@ pub Outcome is Shown {
         effect = if verdict.settles { ": it settles {settled}, with {spare} to spare" } else { "" }
         "shipment {shipment} {verdict.wording}{effect}{lapses(lapsed)}"
       }
-      :recalled(reopened, _) => {
+      :recalled(reopened, holders) => {
         debts = reopened.map(((loan, units)) => "{units} of loan {loan}").join(", ")
-        "the recall reopens {if reopened.is_empty() { "nothing" } else { debts }}"
+        held = holders.map(who => "; {who.borrower} holds {who.units} from loan {who.loan}")
+        "the recall reopens {if reopened.is_empty() { "nothing" } else { debts }}{held.join("")}"
       }
       :recalled_unseen(_, _) =>
         "the recall reopens nothing, as no loan or shipment has had that lot"

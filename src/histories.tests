@@ -308,6 +308,7 @@ test "the histories reach the cases that matter" {
     "offsetting",
     "awaits the consent",
     "has had that lot",
+    " holds ",
     "lapses",
     "has lapsed",
     "aren't a ring",

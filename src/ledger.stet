@@ -6,8 +6,8 @@ import ./allowed {
 import ./depot { Depot, Lot, Name, Units, end_of_term }
 import ./effects { in_calendar, is_last_consent, takes_effect, takes_effect_any_day, units_named }
 import ./events {
-  Accept, Answer, CallIn, Event, Forgive, HandBack, Inspect, Lend, LendOnward, Outcome, Propose,
-  ProposeRing, Recall, Refusal, Ship,
+  Accept, Answer, CallIn, Event, Forgive, HandBack, Holder, Inspect, Lend, LendOnward, Outcome,
+  Propose, ProposeRing, Recall, Refusal, Ship,
 }
 import ./guarantees {
   adds_no_loan, buys_no_time, clears_late_first, flags_unseen_lot, follows_tables, heeds_recall,
@@ -294,6 +294,7 @@ fn Ledger.recall(edit self, date: Date, recall: Recall) -> Outcome {
 
   lot = Lot(recall.item, recall.lot)
   is_seen = @loans.any((_, loan) => loan.has_had(lot))
+  holders = holders_of(@loans, lot)
   reopened = recall_from_each(edit @loans, lot, grace_ends)
   prove every _, loan in @loans {
     every _, shipment in loan.shipments {
@@ -315,7 +316,17 @@ fn Ledger.recall(edit self, date: Date, recall: Recall) -> Outcome {
   @recalled.add(lot)  // An unseen lot may yet arrive.
   proof stay_live(@depot, old @loans, old @offers, @loans, @offers)
   proof stay_counted(old @loans, @loans)
-  if is_seen { :recalled(reopened, []) } else { :recalled_unseen(recall.item, recall.lot) }
+  if is_seen { :recalled(reopened, holders) } else { :recalled_unseen(recall.item, recall.lot) }
+}
+
+fn holders_of(loans: Map<Name, Loan>, lot: Lot) -> List<Holder> {
+  var holders = List<Holder>()
+  for id, loan in loans {
+    if loan.deal.lot != lot or loan.held() == 0 { continue }
+    holders.push(Holder { borrower: loan.deal.borrower, units: loan.held(), loan: id })
+  }
+
+  holders
 }
 
 // Returns the loans that the recall reopens, each with its number of units.

@@ -1,6 +1,6 @@
 // The library's example in README.md. From this folder, it sees only what another project would.
 import relief {
-  Answer, Debt, Forgive, HandBack, Ledger, Lend, Name, Propose, ProposeRing, Recall, Ring,
+  Answer, Debt, Forgive, HandBack, Holder, Ledger, Lend, Name, Propose, ProposeRing, Recall, Ring,
   outstanding_goods, plan_rings, read_depot, remedies,
 }
 import time { Date }
@@ -90,4 +90,13 @@ test "a user can take its own goods back" {
   expect ledger.apply(today, :hand_back(HandBack { loan: "L1", by: "Istmo Aid", units: 3 }))
     == :handed_back("L1", 7, [])
   expect ledger.loans["L1"].held() == 7
+}
+
+test "a user can tell who holds a recalled lot" {
+  today = Date { year: 2027, month: 1, day: 1 }
+  var ledger = Ledger.new(read_depot(depot_file))
+  out = Lend { id: "L1", lender: "Istmo Aid", borrower: "Refugio", item: "dome tent", units: 10 }
+  _ = ledger.apply(today, :loan(Lend { ..out, lot: "DT88" }))
+  expect ledger.apply(today, :recall(Recall { item: "dome tent", lot: "DT88" }))
+    == :recalled([], [Holder { borrower: "Refugio", units: 10, loan: "L1" }])
 }
