@@ -2,10 +2,7 @@
 
 ## Open questions about the spec
 
-- Should goods that are handed back settle a debt even if their lot is recalled? The hand-back
-  ticket counts them as replaced and doesn't mention recalls, but rule 4 says that recalled goods
-  never count. Rule 4 is kept, as "Recalls" says below. So a borrower that gave goods back unused
-  owes them again after a recall, unless its lender forgives them.
+None.
 
 ## Rules that must always hold
 

@@ -86,7 +86,9 @@ It can hand back, or lend onward, only what it holds. Units that are handed back
 are held by that loan's lender again, whose own debt stays as it was.
 
 Recalled goods never count as a replacement. So if the lot that was lent is recalled, a hand-back is
-refused, and units that were already handed back are owed again, with the usual grace period.
+refused, and units that were already handed back are owed again, with the usual grace period, unless
+the lender forgives them. That has a cost. If the same 50 tents are lent, handed back, lent again
+and handed back again, a recall reopens 100, as the journal can't tell that they were the same.
 
 ### Rings
 

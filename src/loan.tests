@@ -167,6 +167,17 @@ test "a recall reopens each loan that goods were handed back on, and leaves them
   expect ledger.loans.values().map(loan => (loan.lent_onward, loan.held())) == [(3, 1), (0, 3)]
 }
 
+test "goods that were lent and handed back twice are owed twice after a recall" {
+  var ledger = ledger_after([
+    lend("L1", "ana", "bay", 50, lot: "A"),
+    hand_back("L1", "ana", 50),
+    lend("L2", "ana", "bay", 50, lot: "A"),
+    hand_back("L2", "ana", 50),
+  ])
+
+  expect ledger.apply(day(1), recall("A")) == :recalled([("L1", 50), ("L2", 50)], [])
+}
+
 test "a recall of other goods leaves a hand-back settled" {
   var ledger = ledger_after([
     lend("L1", "ana", "bay", 10, lot: each<Name?>("B", none)),
