@@ -229,11 +229,10 @@ fn expect_remedies_to_work(edit rng: Rng, take ledger: Ledger, agency: Name, tod
     ]
 
     var offsets = List<Event>(), left = Int(remedy.units)
-    if remedy.offset is some(swap) {
-      offsets.push(
-        propose("R{n}", agency, remedy.loan, swap.units, swap.against, swap.against_units)
-      )
-      offsets.push(consent("R{n}", lender))
+    for at, swap in remedy.offsets {
+      id = "R{n}-{at}"
+      offsets.push(propose(id, agency, remedy.loan, swap.units, swap.against, swap.against_units))
+      offsets.push(consent(id, lender))
       left -= swap.units
     }
 

@@ -14,7 +14,7 @@ import ./loan { has_shelf_life, settles }
 import ./offset { Offer, Proposal }
 import ./plan { Ring, plan_rings, used_by }
 import ./remedy {
-  Remedy, Replacement, has_sound_rings, is_sound, remedies, swapped, used_by_advice,
+  Remedy, Replacement, Swap, has_sound_rings, is_sound, remedies, swapped, used_by_advice,
 }
 import ./shipment { Inspection, Shipment }
 
@@ -108,20 +108,20 @@ fn pass_inspection(edit ledger: Ledger, today: Date, loan: Name, id: Name, units
   )
 }
 
-// The offset that a remedy suggests is taken if the lender agrees, and clears the units that it
+// Each offset that a remedy suggests is taken if the lender agrees, and clears the units that it
 // says.
 pub fn advised_offset_clears(
   ledger: Ledger,
   agency: Name,
   today: Date,
   remedy: Remedy,
+  swap: Swap,
   id: Name,
 ) -> Bool {
   proved require is_in_order(ledger, today) and is_sound(ledger, agency, today, remedy)
-  proved require not ledger.offers.has(id)
+  proved require remedy.offsets.has(swap) and not ledger.offers.has(id)
   claim succeeds and result
 
-  swap = remedy.offset else return true
   proposal = Propose {
     id,
     by: agency,
@@ -198,7 +198,7 @@ pub fn advice_can_be_agreed(ledger: Ledger, agency: Name, today: Date) -> ProofO
       swapped(remedy, id) + used_by(remedy.rings, id) <= loan.outstanding
     }
 
-    if remedy.offset is some(swap) {
+    for swap in remedy.offsets {
       proposal = Propose {
         id: unused_id(after),
         by: agency,

@@ -10,7 +10,7 @@ test "each way that's advised can be taken" {
   remedy = remedies(ledger, "bay", day(30))[0]
   domes = Ship { id: "S1", loan: "L1", item: "dome", units: 15, lot: "A", expires: day(395) }
   expect advised_shipment_clears(ledger, "bay", day(30), remedy, remedy.replacements[1], domes)
-  expect remedy.offset is not none and advised_offset_clears(ledger, "bay", day(30), remedy, "O1")
+  expect advised_offset_clears(ledger, "bay", day(30), remedy, remedy.offsets[0], "O1")
   expect advised_forgiveness_clears(ledger, "bay", day(30), remedy)
 }
 
@@ -43,7 +43,7 @@ test "a plan, and advice with an offset and two rings, can be agreed" {
   ])
 
   remedy = remedies(ledger, "bay", day(30))[0]
-  expect remedy.offset is not none and remedy.rings.size == 2 and plan_rings(ledger).size == 2
+  expect remedy.offsets.size == 1 and remedy.rings.size == 2 and plan_rings(ledger).size == 2
   _ = advice_can_be_agreed(ledger, "bay", day(30))
   _ = plan_can_be_agreed(ledger, day(30))
 }

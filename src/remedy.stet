@@ -16,8 +16,8 @@ pub data Remedy {
   units: Units,
   replacements: List<Replacement>,  // any one of these would clear it all
   waiting: List<Pending>,
-  offset: Swap?,  // the offset that would clear the most, with the credit that earlier ones left
-  rings: List<Ring> = [],  // for the units that the offset leaves, each starting with this loan
+  offsets: List<Swap>,     // these can all be taken, with the credit that earlier remedies left
+  rings: List<Ring> = [],  // for the units that the offsets leave, each starting with this loan
 }
 
 pub data Replacement { item: Name, units: i128, shelf_life_days: Days }
@@ -32,7 +32,7 @@ pub data Pending {
 
 pub data Swap { units: Units, against: Name, against_units: Units }
 
-// The remedy asks for just the units that are late enough, and its goods and offset would do.
+// The remedy asks for just the units that are late enough, and its goods and offsets would do.
 pub spec fn is_sound(ledger: Ledger, agency: Name, today: Date, remedy: Remedy) -> Bool {
   depot = ledger.depot
   loan = ledger.loans.get(remedy.loan) else return false
@@ -42,7 +42,7 @@ pub spec fn is_sound(ledger: Ledger, agency: Name, today: Date, remedy: Remedy) 
     and (every goods in remedy.replacements {
       is_just_enough(depot, loan.deal.item, remedy.units, goods)
     })
-    and if remedy.offset is some(swap) {
+    and every swap in remedy.offsets {
       ledger.loans.get(swap.against) is some(credit) and can_swap(depot, loan, credit, swap)
     }
 }
@@ -63,10 +63,10 @@ spec fn can_swap(depot: Depot, loan: Loan, credit: Loan, swap: Swap) -> Bool {
     and is_at_rate(depot, loan.deal.item, swap.units, credit.deal.item, swap.against_units)
 }
 
-// Its rings start with its own loan, and clear no more than its offset leaves.
+// Its rings start with its own loan, and clear no more than its offsets leave.
 pub spec fn has_sound_rings(loans: Map<Name, Loan>, remedy: Remedy) -> Bool {
   (every ring in remedy.rings { is_ring(loans, ring.loans) and ring.loans[0] == remedy.loan })
-    and remedy.rings.sum(ring => ring.units) <= max(remedy.units - (remedy.offset?.units else 0), 0)
+    and remedy.rings.sum(ring => ring.units) <= max(remedy.units - cleared_by(remedy.offsets), 0)
 }
 
 // How many units all the advice's offsets and rings would take off a loan.
@@ -75,17 +75,17 @@ pub spec fn used_by_advice(advice: [Remedy], loan: Name) -> Int {
 }
 
 pub spec fn swapped(remedy: Remedy, loan: Name) -> Int {
-  swap = remedy.offset else return 0
-  (if remedy.loan == loan { swap.units } else { 0 })
-    + (if swap.against == loan { swap.against_units } else { 0 })
+  (if remedy.loan == loan { cleared_by(remedy.offsets) } else { 0 }) + drawn(remedy.offsets, loan)
+}
+
+spec fn cleared_by(swaps: [Swap]) -> Int { swaps.sum(swap => swap.units) }
+
+spec fn drawn(swaps: [Swap], credit: Name) -> Int {
+  swaps.sum(swap => if swap.against == credit { swap.against_units } else { 0 })
 }
 
 spec fn drawn_from(credit: Name, advice: [Remedy]) -> Int {
-  advice.sum(remedy => if remedy.offset is some(swap) and swap.against == credit {
-    swap.against_units
-  } else {
-    0
-  })
+  advice.sum(remedy => drawn(remedy.offsets, credit))
 }
 
 // All that the agency has to clear to be free of suspension on that day. It's empty if the agency
@@ -105,7 +105,8 @@ pub fn remedies(ledger: Ledger, agency: Name, today: Date) -> List<Remedy> {
     }
   }
 
-  // The offsets can all be taken together: each is for another loan, and no credit is overdrawn.
+  // The offsets can all be taken together: each remedy is for another loan, and no credit is
+  // overdrawn.
   claim if succeeds {
     every i in 0..result.size {
       every j in 0..i { result[i].loan != result[j].loan }
@@ -157,7 +158,7 @@ pub fn remedies(ledger: Ledger, agency: Name, today: Date) -> List<Remedy> {
       units,
       replacements: replacements(ledger.depot, loan.deal.item, units),
       waiting: loan.waiting_shipments().filter_map(sent => pending(loan, sent, units, today)),
-      offset,
+      offsets: if offset is some(swap) { [swap] } else { [] },
     })
   }
 
@@ -184,9 +185,10 @@ fn add_rings(loans: Map<Name, Loan>, edit advice: List<Remedy>) {
         and units == loan.outstanding - advice[..at].sum(done => swapped(done, id))
     }
 
-    swap = remedy.offset else continue
-    left[remedy.loan] -= swap.units
-    left[swap.against] -= swap.against_units
+    for swap in remedy.offsets {
+      left[remedy.loan] -= swap.units
+      left[swap.against] -= swap.against_units
+    }
   }
 
   var search = RingSearch.new(loans, left)
@@ -206,7 +208,7 @@ fn add_rings(loans: Map<Name, Loan>, edit advice: List<Remedy>) {
     edit remedy = advice[at]
 
     // An offset goes in whole steps of its rate, so it can clear more than the remedy asks for.
-    to_clear = max(remedy.units - (remedy.offset?.units else 0), 0)
+    to_clear = max(remedy.units - remedy.offsets.sum(swap => swap.units), 0)
     remedy.rings = take_rings(loans, edit left, edit search, remedy.loan, to_clear)
   }
 }

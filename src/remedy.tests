@@ -27,7 +27,7 @@ test "only the units that are late enough have to be cleared" {
       waiting: [
         Pending { shipment: "S2", units: 1, needs_inspection: true, needs_acceptance: false },
       ],
-      offset: none,
+      offsets: [],
     },
   ]
 
@@ -47,11 +47,11 @@ test "the offset that's suggested is the largest, and can be carried out" {
     lend("L5", "bay", "cruz", 10),
   ])
 
-  expect remedies(ledger, "bay", day(30))[0].offset
+  expect remedies(ledger, "bay", day(30))[0].offsets[0]
     == Swap { units: 4, against: "L3", against_units: 6 }
   _ = ledger.apply(day(30), propose("O1", "bay", "L1", 4, "L3", 6))
   _ = ledger.apply(day(30), consent("O1", "ana"))
-  expect remedies(ledger, "bay", day(30))[0].offset
+  expect remedies(ledger, "bay", day(30))[0].offsets[0]
     == Swap { units: 3, against: "L2", against_units: 3 }
 }
 
@@ -62,11 +62,12 @@ test "two remedies share a credit, and don't both count on all of it" {
     lend("L3", "bay", "ana", 7),
   ])
 
-  expect remedies(ledger, "bay", day(30)).map(remedy => remedy.offset?.units else 0) == [5, 2]
+  expect remedies(ledger, "bay", day(30)).map(remedy => remedy.offsets[0].units) == [5, 2]
   _ = ledger.apply(day(30), propose("O1", "bay", "L1", 5, "L3", 5))
   _ = ledger.apply(day(30), consent("O1", "ana"))
-  expect remedies(ledger, "bay", day(30)).map(remedy => (remedy.loan, remedy.units, remedy.offset))
-    == [("L2", 5, some(Swap { units: 2, against: "L3", against_units: 2 }))]
+  [remedy] = remedies(ledger, "bay", day(30)) else panic("one loan is left")
+  expect remedy.loan == "L2" and remedy.units == 5
+  expect remedy.offsets == [Swap { units: 2, against: "L3", against_units: 2 }]
 }
 
 test "a remedy moves on to the next credit when one is used up" {
@@ -77,9 +78,9 @@ test "a remedy moves on to the next credit when one is used up" {
     lend("L4", "bay", "ana", 5),
   ])
 
-  expect remedies(ledger, "bay", day(30)).map(remedy => remedy.offset) == [
-    some(Swap { units: 5, against: "L3", against_units: 5 }),
-    some(Swap { units: 5, against: "L4", against_units: 5 }),
+  expect remedies(ledger, "bay", day(30)).map(remedy => remedy.offsets) == [
+    [Swap { units: 5, against: "L3", against_units: 5 }],
+    [Swap { units: 5, against: "L4", against_units: 5 }],
   ]
 }
 
@@ -138,7 +139,7 @@ test "no offset clears more than the one suggested, and no smaller one at its ra
   ])
 
   possible = possible_swaps(ledger)
-  swap = remedies(ledger, "bay", day(30))[0].offset else {
+  swap = remedies(ledger, "bay", day(30))[0].offsets.first() else {
     expect possible == []
     return
   }
@@ -162,7 +163,7 @@ test "a ring doesn't use the credit that a later loan's offset counts on" {
   ])
 
   advice = remedies(ledger, "bay", day(30))
-  expect advice[1].offset == Swap { units: 5, against: "L4", against_units: 5 }
+  expect advice[1].offsets == [Swap { units: 5, against: "L4", against_units: 5 }]
   expect advice.map(remedy => remedy.rings) == [[Ring { loans: ["L1", "L3", "L4"], units: 2 }], []]
 }
 
@@ -190,13 +191,14 @@ test "the advice has the rings that the rule gives" (seed: u64) {
     advice = remedies(ledger, agency, day(30))
     var left = ledger.loans.map((_, loan) => Int(loan.outstanding))
     for remedy in advice {
-      swap = remedy.offset else continue
-      left[age(ledger, remedy.loan)] -= swap.units
-      left[age(ledger, swap.against)] -= swap.against_units
+      for swap in remedy.offsets {
+        left[age(ledger, remedy.loan)] -= swap.units
+        left[age(ledger, swap.against)] -= swap.against_units
+      }
     }
 
     for remedy in advice {
-      to_clear = remedy.units - (remedy.offset?.units else 0)
+      to_clear = remedy.units - remedy.offsets.sum(swap => swap.units)
       expect remedy.rings == slow_rings(ledger, edit left, age(ledger, remedy.loan), to_clear)
     }
   }
@@ -209,21 +211,22 @@ test "an agency's advised offsets and rings can all be agreed together" (seed: u
     advice = remedies(ledger, agency, day(30))
     var after = copy ledger
     for remedy in advice {
-      swap = remedy.offset else continue
-      offer =
-        propose(remedy.loan, agency, remedy.loan, swap.units, swap.against, swap.against_units)
-      _ = after.apply(day(30), offer)
+      for at, swap in remedy.offsets {
+        id = "{remedy.loan}-{at}"
+        offer = propose(id, agency, remedy.loan, swap.units, swap.against, swap.against_units)
+        _ = after.apply(day(30), offer)
+      }
     }
 
     agree_rings(edit after, advice.flat_map(remedy => remedy.rings))
     for remedy in advice {
       loan = ledger.loans[remedy.loan]
-      if remedy.offset is not none {
-        _ = after.apply(day(30), consent(remedy.loan, loan.deal.lender))
+      for at in 0..remedy.offsets.size {
+        _ = after.apply(day(30), consent("{remedy.loan}-{at}", loan.deal.lender))
       }
 
       expect loan.outstanding - after.loans[remedy.loan].outstanding
-        == (remedy.offset?.units else 0) + remedy.rings.sum(ring => ring.units)
+        == remedy.offsets.sum(swap => swap.units) + remedy.rings.sum(ring => ring.units)
     }
   }
 }

@@ -113,7 +113,7 @@ fn suspension_section(ledger: Ledger, agency: Name, today: Date) -> Text {
       lines.add("    shipment {sent.shipment}, for {sent.units}, if {conditions(loan, sent)}\n")
     }
 
-    if remedy.offset is some(swap) {
+    for swap in remedy.offsets {
       lines.add("    offsetting {swap.units} against {swap.against_units} of loan {swap.against}\n")
     }
 
