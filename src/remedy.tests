@@ -1,3 +1,4 @@
+import random
 import ./depot { Equivalence }
 import ./events { Event }
 import ./plan { agree_rings, random_debts, slow_rings }
@@ -101,14 +102,13 @@ test "every substitute for the owed item is offered, and nothing else" {
     == [("tent", 3), ("blanket", 90), ("dome", 5)]
 }
 
-// Every offset of L1 that the ledger would take, found by offering it each one.
-fn possible_swaps(ledger: Ledger) -> List<Swap> {
-  var swaps = List<Swap>()
+// Every offset of one of bay's loans that the ledger would take, found by offering it each one.
+fn possible_swaps(ledger: Ledger, loan: Name) -> List<Swap> {
+  var swaps = List<Swap>(), trial = copy ledger
   for against, credit in ledger.loans {
-    for units in 1..=ledger.loans["L1"].outstanding {
+    for units in 1..=ledger.loans[loan].outstanding {
       for against_units in 1..=credit.outstanding {
-        var trial = copy ledger
-        offer = propose("O1", "bay", "L1", units, against, against_units)
+        offer = propose("trial {swaps.size}", "bay", loan, units, against, against_units)
         _ = trial.apply(day(30), offer) catch _ { continue }
         swaps.push(Swap { units, against, against_units })
       }
@@ -138,7 +138,7 @@ test "no offset clears more than the one suggested, and no smaller one at its ra
     lend("L3", "bay", "ana", 3, each("tent", "blanket")),
   ])
 
-  possible = possible_swaps(ledger)
+  possible = possible_swaps(ledger, "L1")
   swap = remedies(ledger, "bay", day(30))[0].offsets.first() else {
     expect possible == []
     return
@@ -152,6 +152,92 @@ test "no offset clears more than the one suggested, and no smaller one at its ra
       expect swap.units <= other.units
     }
   }
+}
+
+// Debts to and from bay, under a random table. Its own are late by day 30, apart from the units
+// that a recall reopened. Their ids aren't in order of age.
+fn mutual_debts(seed: u64) -> Ledger {
+  items: List<Name> = ["tent", "dome", "blanket"]
+  var rng = random.new(seed), rows = List<Equivalence>(), events = List<Event>()
+  for owed in items {
+    for sent in items {
+      if owed == sent or rng.below(2) == 0 { continue }
+      rows.push(row(1 + rng.below(4), owed, 1 + rng.below(4), sent))
+    }
+  }
+
+  for n in 0..rng.below(13) {
+    (id, item) = ("L{n * 5 % 13}", items[rng.below(3)])
+    other = if rng.below(5) == 0 { "cruz" } else { "ana" }
+    if n > 3 or rng.below(3) == 0 {
+      events.push(lend(id, "bay", other, 1 + rng.below(3) * rng.below(4), item))
+      continue
+    }
+
+    reopened = rng.below(4)
+    events.push(lend(id, other, "bay", 1 + rng.below(12), item, day(0)))
+    if reopened > 0 {
+      events += [ship(id, id, reopened, item), inspect(id, reopened)]
+    }
+  }
+
+  ledger_with(rows, events + items.map(item => recall("A", item)))
+}
+
+fn agree_swap(edit ledger: Ledger, loan: Name, swap: Swap) {
+  id = "O{ledger.offers.size}"
+  _ = ledger.apply(day(30), propose(id, "bay", loan, swap.units, swap.against, swap.against_units))
+  _ = ledger.apply(day(30), consent(id, ledger.loans[loan].deal.lender))
+}
+
+test "the advice leaves no late units that a two-way offset could clear" (seed: u64) {
+  var ledger = mutual_debts(seed)
+  for remedy in remedies(ledger, "bay", day(30)) {
+    for swap in remedy.offsets { agree_swap(edit ledger, remedy.loan, swap) }
+  }
+
+  for remedy in remedies(ledger, "bay", day(30)) {
+    expect possible_swaps(ledger, remedy.loan) == []
+  }
+}
+
+// The rule for a loan's offsets, which picks each from a list of all that there are, and agrees it.
+fn slow_swaps(edit ledger: Ledger, loan: Name, late: Int) -> List<Swap> {
+  var swaps = List<Swap>(), rest = late
+  while rest > 0 {
+    best = possible_swaps(ledger, loan).min_by(swap => {
+      (owed, sent) = (ledger.loans[loan].deal.item, ledger.loans[swap.against].deal.item)
+      is_forward = ledger.depot.equivalences.any(row => {
+        (row.owed, row.sent) == (owed, sent)
+          and swap.units * row.sent_units == swap.against_units * row.owed_units
+      })
+
+      (max(rest - swap.units, 0), age(ledger, swap.against), not is_forward, swap.units)
+    }) else break
+
+    agree_swap(edit ledger, loan, best)
+    rest -= best.units
+    swaps.push(best)
+  }
+
+  swaps
+}
+
+test "the advice has the offsets that the rule gives" (seed: u64) {
+  var ledger = mutual_debts(seed)
+  for remedy in remedies(ledger, "bay", day(30)) {
+    expect remedy.offsets == slow_swaps(edit ledger, remedy.loan, remedy.units)
+  }
+}
+
+test "the mutual debts call for many offsets, two against one loan, and more than is late" {
+  seeds = List.filled_by(500, seed => u64(seed))
+  advice = seeds.flat_map(seed => remedies(mutual_debts(seed), "bay", day(30)))
+  expect advice.any(remedy => remedy.offsets.size >= 4)
+  expect advice.any(remedy => remedy.offsets.sum(swap => swap.units) > remedy.units)
+  expect advice.any(remedy => {
+    Set.of(remedy.offsets.map(swap => swap.against)).size < remedy.offsets.size
+  })
 }
 
 test "a ring doesn't use the credit that a later loan's offset counts on" {
