@@ -28,6 +28,8 @@ None.
 15. No agency hands back, or lends onward, more of a loan than it holds.
 16. A warning changes no debt.
 17. Every borrower that holds goods of a recalled lot is named by the recall.
+18. The advice leaves a loan's late units to other means only when no two-way offset is left for
+    them.
 
 ## Other rules
 
@@ -109,11 +111,13 @@ Escalation
 - A cut limit is rounded down. What an agency is owed doesn't raise its limit.
 - A suspended agency can still lend, replace, hand back and offset.
 - The advice on a suspension is for the day of the report, as more units may be late enough by the
-  next. It suggests at most one two-way offset for each loan, and shares out the agency's credits
-  among them, oldest loan first, so that all can be taken. Another sharing may clear more.
-- All those offsets count as used, on both their loans. Each loan in the advice, oldest first, then
-  gets rings as in a plan, up to the units that its own offset leaves to clear. Each agency's advice
-  starts afresh, so two agencies may be advised to use the same units.
+  next.
+- An advised offset goes in whole steps of its rate, and takes the fewest that clear the rest, so it
+  can clear units that aren't late yet. Where two rows link the items, and both clear the rest or
+  the same units, the one whose `owed` is the late loan's item is used.
+- All the advised offsets count as used, on both their loans. Each loan in the advice, oldest first,
+  then gets rings as in a plan, up to the units that its own offsets leave to clear. Each agency's
+  advice starts afresh, so two agencies may be advised to use the same units.
 
 The command
 - A journal line that's malformed or out of order stops the run, even if it's after the report's

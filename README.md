@@ -102,9 +102,17 @@ offers it, and no debt changes until each of the others has sent a `consent`.
     50 tent: loans L1, L2, L3 (Refugio, Istmo, Darien)
 
 It takes the loans oldest first, and gives each its shortest rings, through the oldest loans.
-Another choice of rings may cancel more. The advice on a suspension has rings too, for the units
-that its two-way offsets leave. Each agency's advice is worked out by itself, so taking one agency's
-may use up the units that another's, or the plan, counts on.
+Another choice of rings may cancel more.
+
+### The advice on a suspension
+
+The report gives each loan that suspends an agency, oldest first, two-way offsets until its late
+units are cleared or no more is possible. Each is chosen from what the earlier ones left of both
+debts: against the oldest loan that clears the rest, or else the one that clears the most, the
+oldest on a tie. Another choice may clear more. Rings get the units that all the offsets leave.
+
+Each agency's advice is worked out by itself, so taking one agency's may use up the units that
+another's, or the plan, counts on.
 
 ## The library
 
@@ -139,9 +147,9 @@ those the state `:lapsed` unless it's later withdrawn.
 The event `:hand_back` returns `:handed_back`. A loan's `held()` is what its borrower holds, and its
 `handed_back` is what has gone back, whether or not it was later recalled.
 
-`plan_rings` gives the plan, and each remedy has its `rings`. Offer one with the event `:ring`.
-Until its last consent `apply` returns `:ring_awaits`, with who's left, and an offer's `awaits` says
-the same.
+`plan_rings` gives the plan, and each remedy has its two-way `offsets` and its `rings`. Offer a ring
+with the event `:ring`. Until its last consent `apply` returns `:ring_awaits`, with who's left, and
+an offer's `awaits` says the same.
 
 ## What's proved
 

@@ -151,14 +151,12 @@ pub fn remedies(ledger: Ledger, agency: Name, today: Date) -> List<Remedy> {
     }
 
     loan = ledger.loans[id]
-    offset = best_swap(ledger, loan, units, unspent)
-    if offset is some(swap) { unspent[swap.against] -= swap.against_units }
     advice.push(Remedy {
       loan: id,
       units,
       replacements: replacements(ledger.depot, loan.deal.item, units),
       waiting: loan.waiting_shipments().filter_map(sent => pending(loan, sent, units, today)),
-      offsets: if offset is some(swap) { [swap] } else { [] },
+      offsets: take_swaps(ledger, loan, units, edit unspent),
     })
   }
 
@@ -261,7 +259,35 @@ fn pending(loan: Loan, id: Name, needed: Units, today: Date) -> Pending? {
   Pending { shipment: id, units, needs_inspection, needs_acceptance }
 }
 
-fn best_swap(ledger: Ledger, loan: Loan, needed: Units, unspent: Map<Name, Count>) -> Swap? {
+// Takes a loan's best offsets out of what's `unspent`, until they clear its `late` units or there's
+// no other.
+fn take_swaps(
+  ledger: Ledger,
+  loan: Loan,
+  late: Units,
+  edit unspent: Map<Name, Count>,
+) -> List<Swap> {
+  var swaps = List<Swap>(), cleared = 0
+  while cleared < late {
+    swap = best_swap(ledger, loan, loan.outstanding - cleared, late - cleared, unspent) else break
+    unspent[swap.against] -= swap.against_units
+    cleared += swap.units
+    swaps.push(swap)
+  }
+
+  swaps
+}
+
+// The offset against the oldest credit that clears what's `needed`, or else the one that clears the
+// most. The loan has `owed` units left.
+fn best_swap(
+  ledger: Ledger,
+  loan: Loan,
+  owed: Count,
+  needed: Units,
+  unspent: Map<Name, Count>,
+) -> Swap? {
+  proved require owed <= loan.outstanding
   proved require every id, left in unspent {
     ledger.loans.get(id) is some(credit) and left <= credit.outstanding
   }
@@ -282,7 +308,7 @@ fn best_swap(ledger: Ledger, loan: Loan, needed: Units, unspent: Map<Name, Count
     backward = depot.rate(credit.deal.item, loan.deal.item)
       .map(rate => Rate { sent: rate.owed, owed: rate.sent })
     for row in [forward, backward] {
-      swap = swap_at(row else continue, loan, needed, id, left) else continue
+      swap = swap_at(row else continue, owed, needed, id, left) else continue
       if swap.units >= needed { return swap }
       if swap.units > (best?.units else 0) { best = swap }
     }
@@ -292,10 +318,10 @@ fn best_swap(ledger: Ledger, loan: Loan, needed: Units, unspent: Map<Name, Count
 }
 
 // An offset has to be exact, so it goes in whole steps of the rate in its lowest terms.
-fn swap_at(rate: Rate, loan: Loan, needed: Units, against: Name, credit: Count) -> Swap? {
+fn swap_at(rate: Rate, owed: Count, needed: Units, against: Name, credit: Count) -> Swap? {
   claim if result is some(swap) {
     swap.against == against
-      and swap.units <= loan.outstanding
+      and swap.units <= owed
       and swap.against_units <= credit
       and swap.units * rate.sent == swap.against_units * rate.owed
   }
@@ -303,7 +329,7 @@ fn swap_at(rate: Rate, loan: Loan, needed: Units, against: Name, credit: Count) 
   common = rate.owed.gcd(rate.sent)
   step = rate.owed / common
   against_step = rate.sent / common
-  steps = min(needed.ceil_div(step), min(loan.outstanding / step, credit / against_step))
+  steps = min(needed.ceil_div(step), min(owed / step, credit / against_step))
   if steps == 0 { return none }
   Swap { units: steps * step, against, against_units: steps * against_step }
 }

@@ -161,7 +161,7 @@ fn mutual_debts(seed: u64) -> Ledger {
   var rng = random.new(seed), rows = List<Equivalence>(), events = List<Event>()
   for owed in items {
     for sent in items {
-      if owed == sent or rng.below(2) == 0 { continue }
+      if owed == sent or rng.below(4) == 0 { continue }
       rows.push(row(1 + rng.below(4), owed, 1 + rng.below(4), sent))
     }
   }
@@ -170,12 +170,12 @@ fn mutual_debts(seed: u64) -> Ledger {
     (id, item) = ("L{n * 5 % 13}", items[rng.below(3)])
     other = if rng.below(5) == 0 { "cruz" } else { "ana" }
     if n > 3 or rng.below(3) == 0 {
-      events.push(lend(id, "bay", other, 1 + rng.below(3) * rng.below(4), item))
+      events.push(lend(id, "bay", other, 1 + rng.below(10), item))
       continue
     }
 
     reopened = rng.below(4)
-    events.push(lend(id, other, "bay", 1 + rng.below(12), item, day(0)))
+    events.push(lend(id, other, "bay", 1 + rng.below(24), item, day(0)))
     if reopened > 0 {
       events += [ship(id, id, reopened, item), inspect(id, reopened)]
     }
@@ -191,6 +191,7 @@ fn agree_swap(edit ledger: Ledger, loan: Name, swap: Swap) {
 }
 
 test "the advice leaves no late units that a two-way offset could clear" (seed: u64) {
+  set_time_limit(120s)
   var ledger = mutual_debts(seed)
   for remedy in remedies(ledger, "bay", day(30)) {
     for swap in remedy.offsets { agree_swap(edit ledger, remedy.loan, swap) }
@@ -224,6 +225,7 @@ fn slow_swaps(edit ledger: Ledger, loan: Name, late: Int) -> List<Swap> {
 }
 
 test "the advice has the offsets that the rule gives" (seed: u64) {
+  set_time_limit(120s)
   var ledger = mutual_debts(seed)
   for remedy in remedies(ledger, "bay", day(30)) {
     expect remedy.offsets == slow_swaps(edit ledger, remedy.loan, remedy.units)
