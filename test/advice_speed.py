@@ -1,0 +1,54 @@
+#!/usr/bin/env python3
+"""Times the report of the built program, $PROGRAM, on 10,000 loans that call for much advice.
+
+The history of the same journal takes about a second, and is the yardstick for this machine.
+"""
+import json
+import os
+import resource
+import subprocess
+
+LOANS, MOST_HISTORIES = 10_000, 5
+AGENCIES = [f"Agency {n}" for n in range(30)]
+
+
+def timed(*options):
+    command = [os.environ["PROGRAM"], "depot.json", "journal.jsonl", "--on", "2026-10-01", *options]
+    before = resource.getrusage(resource.RUSAGE_CHILDREN).ru_utime
+    output = subprocess.run(command, check=True, capture_output=True, text=True).stdout
+    return output, resource.getrusage(resource.RUSAGE_CHILDREN).ru_utime - before
+
+
+def check(name, items, rows, loans, shipments, offsets):
+    """Each loan is (lender, borrower, item, units). The advice has so many lines of each way."""
+    with open(os.path.join(os.path.dirname(__file__), "../example/depot.json")) as file:
+        depot = json.load(file)
+    depot["agencies"] = {agency: {"limit": 10**15} for agency in AGENCIES}
+    depot["items"] = {item: {"value": 5, "min_shelf_life_days": 365} for item in items}
+    depot["equivalences"] = [dict(zip(["owed", "owed_units", "sent", "sent_units"], row))
+                             for row in rows]
+    with open("depot.json", "w") as file:
+        json.dump(depot, file)
+    with open("journal.jsonl", "w") as file:
+        for n, (lender, borrower, item, units) in enumerate(loans):
+            loan = {"id": f"L{n}", "lender": AGENCIES[lender], "borrower": AGENCIES[borrower],
+                    "item": item, "units": units}
+            print(json.dumps({"date": "2026-06-01", "type": "loan", **loan}), file=file)
+
+    _, yardstick = timed("--history")
+    report, seconds = timed()
+    print(f"{name}: the report took {seconds:.1f} s, and the history {yardstick:.1f} s")
+    assert (report.count("    shipping "), report.count(" against ")) == (shipments, offsets), name
+    assert seconds <= MOST_HISTORIES * yardstick, name
+
+
+def tents_for_blankets(kinds):
+    """Two agencies have most of the loans. Any tent replaces any other, as does any blanket."""
+    items = [f"{kind} {n}" for kind in ("tent", "blanket") for n in range(kinds)]
+    rows = [(a, 1, b, 1) for a in items for b in items if a != b and a[0] == b[0]]
+    parties = [(n % 2, 1 - n % 2) if n < 8000 else (n % 30, (n + 7) % 30) for n in range(LOANS)]
+    loans = [(*parties[n], items[n % 2 * kinds + n // 2 % kinds], 10) for n in range(LOANS)]
+    check(f"{len(rows)} rows", items, rows, loans, shipments=LOANS * kinds, offsets=0)
+
+
+tents_for_blankets(20)
