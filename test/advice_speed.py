@@ -1,7 +1,7 @@
 #!/usr/bin/env python3
 """Times the report of the built program, $PROGRAM, on 10,000 loans that call for much advice.
 
-The history of the same journal takes about a second, and is the yardstick for this machine.
+The history of the same journal has no advice, and is the yardstick for this machine.
 """
 import json
 import os
@@ -51,4 +51,35 @@ def tents_for_blankets(kinds):
     check(f"{len(rows)} rows", items, rows, loans, shipments=LOANS * kinds, offsets=0)
 
 
+def one_loan_against_all():
+    """It takes an offset against each of the others, and each of those takes one against it."""
+    credits = [(1, 0, "tent", 1 + n % 97) for n in range(LOANS - 1)]
+    loans = [(0, 1, "tent", sum(units for *_, units in credits))] + credits
+    check("one loan", ["tent"], [], loans, shipments=LOANS, offsets=2 * len(credits))
+
+
+def uneven_rates(kinds):
+    """Any 3 blankets replace any 2 tents, so each loan of 7 keeps one that no offset can use."""
+    tents, blankets = ([f"{kind} {n}" for n in range(kinds)] for kind in ("tent", "blanket"))
+    rows = [(tent, 2, blanket, 3) for tent in tents for blanket in blankets]
+    loans = [(0, 1, tents[n // 5 % kinds], 16) if n % 5 == 0 else (1, 0, blankets[n % kinds], 7)
+             for n in range(LOANS)]
+    check("uneven rates", tents + blankets, rows, loans, shipments=LOANS + LOANS // 5 * kinds,
+          offsets=2 * (LOANS - LOANS // 5))
+
+
+def spread_out(kinds):
+    """Every agency owes every other, and each loan has one just like it that runs the other way."""
+    items = [f"tent {n}" for n in range(kinds)]
+    rows = [(a, 1, b, 1) for a in items for b in items if a != b]
+    pairs = [(a, b) for a in range(len(AGENCIES)) for b in range(a)]
+    out = [(*pairs[n % len(pairs)], items[n % kinds], 10) for n in range(LOANS // 2)]
+    loans = out + [(borrower, lender, *goods) for lender, borrower, *goods in out]
+    check("spread out", items, rows, loans, shipments=LOANS * kinds, offsets=LOANS)
+
+
 tents_for_blankets(20)
+tents_for_blankets(60)
+one_loan_against_all()
+uneven_rates(40)
+spread_out(61)
