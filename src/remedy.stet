@@ -6,6 +6,7 @@ import ./ledger { Ledger }
 import ./loan { Loan }
 import ./offset { are_mutual }
 import ./plan { Ring, take_rings, units_outstanding, used_by }
+import ./rates { Rates, are_rates_of, rates_of }
 import ./ring_search { RingSearch }
 import ./shipment { Inspection }
 
@@ -131,6 +132,7 @@ pub fn remedies(ledger: Ledger, agency: Name, today: Date) -> List<Remedy> {
     if loan.deal.lender == agency { unspent[id] = loan.outstanding }
   }
 
+  rates = rates_of(ledger.depot)
   var advice = List<Remedy>()
   suspending = suspending_units(ledger, agency, today)
   for id, units in suspending {
@@ -154,9 +156,9 @@ pub fn remedies(ledger: Ledger, agency: Name, today: Date) -> List<Remedy> {
     advice.push(Remedy {
       loan: id,
       units,
-      replacements: replacements(ledger.depot, loan.deal.item, units),
+      replacements: replacements(ledger.depot, rates, loan.deal.item, units),
       waiting: loan.waiting_shipments().filter_map(sent => pending(loan, sent, units, today)),
-      offsets: take_swaps(ledger, loan, units, edit unspent),
+      offsets: take_swaps(ledger, rates, loan, units, edit unspent),
     })
   }
 
@@ -230,18 +232,15 @@ fn suspending_units(ledger: Ledger, agency: Name, today: Date) -> Map<Name, Unit
   found
 }
 
-fn replacements(depot: Depot, owed: Name, units: Units) -> List<Replacement> {
+fn replacements(depot: Depot, rates: Rates, owed: Name, units: Units) -> List<Replacement> {
+  proved require are_rates_of(depot, rates)
   claim any goods in result { goods.item == owed }
   claim every goods in result { is_just_enough(depot, owed, units, goods) }
 
-  substitutes = depot.equivalences.filter(row => row.owed == owed).map(row => row.sent)
-  ([owed] + substitutes).map(item => {
-    rate = depot.rate(owed, item) else panic("it's the item itself, or in the table")
-    Replacement {
-      item,
-      units: rate.needed_for(units),
-      shelf_life_days: depot.shelf_life_needed(owed, item),
-    }
+  rates[owed].map((item, rate) => Replacement {
+    item,
+    units: rate.needed_for(units),
+    shelf_life_days: depot.shelf_life_needed(owed, item),
   })
 }
 
@@ -263,13 +262,15 @@ fn pending(loan: Loan, id: Name, needed: Units, today: Date) -> Pending? {
 // no other.
 fn take_swaps(
   ledger: Ledger,
+  rates: Rates,
   loan: Loan,
   late: Units,
   edit unspent: Map<Name, Count>,
 ) -> List<Swap> {
   var swaps = List<Swap>(), cleared = 0
   while cleared < late {
-    swap = best_swap(ledger, loan, loan.outstanding - cleared, late - cleared, unspent) else break
+    swap =
+      best_swap(ledger, rates, loan, loan.outstanding - cleared, late - cleared, unspent) else break
     unspent[swap.against] -= swap.against_units
     cleared += swap.units
     swaps.push(swap)
@@ -282,6 +283,7 @@ fn take_swaps(
 // most. The loan has `owed` units left.
 fn best_swap(
   ledger: Ledger,
+  rates: Rates,
   loan: Loan,
   owed: Count,
   needed: Units,
@@ -298,14 +300,13 @@ fn best_swap(
       and swap.against_units <= (unspent.get(swap.against) else 0)
   }
 
-  depot = ledger.depot
   var best: Swap? = none
   for id, left in unspent {
     if left == 0 { continue }
     credit = ledger.loans[id]
     if not are_mutual(loan, credit) { continue }
-    forward = depot.rate(loan.deal.item, credit.deal.item)
-    backward = depot.rate(credit.deal.item, loan.deal.item)
+    forward = rates[loan.deal.item].get(credit.deal.item)
+    backward = rates[credit.deal.item].get(loan.deal.item)
       .map(rate => Rate { sent: rate.owed, owed: rate.sent })
     for row in [forward, backward] {
       swap = swap_at(row else continue, owed, needed, id, left) else continue
