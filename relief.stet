@@ -17,6 +17,7 @@ import ./src/plan
 import ./src/remedy
 import ./src/shipment
 import ./src/standing
+import ./src/swaps
 
 // The depot's rules.
 pub type Depot = depot.Depot
@@ -70,7 +71,7 @@ pub type Stage = standing.Stage
 pub type Remedy = remedy.Remedy
 pub type Replacement = remedy.Replacement
 pub type Pending = remedy.Pending
-pub type Swap = remedy.Swap
+pub type Swap = swaps.Swap
 pub type Ring = plan.Ring
 
 // Reads the depot's rules from JSON.

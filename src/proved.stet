@@ -14,9 +14,10 @@ import ./loan { has_shelf_life, settles }
 import ./offset { Offer, Proposal }
 import ./plan { Ring, plan_rings, used_by }
 import ./remedy {
-  Remedy, Replacement, Swap, has_sound_rings, is_sound, remedies, swapped, used_by_advice,
+  Remedy, Replacement, has_sound_rings, is_sound, remedies, swapped, used_by_advice,
 }
 import ./shipment { Inspection, Shipment }
+import ./swaps { Swap }
 
 // An agency that brings each loan down by the units that it's told to is no longer suspended that
 // day. It may do so in any way and any order, and anything else may happen that day too.

@@ -4,11 +4,11 @@ import ./allowed { is_at_rate, is_in_order, is_ring }
 import ./depot { Count, Days, Depot, Name, Rate, Units }
 import ./ledger { Ledger }
 import ./loan { Loan }
-import ./offset { are_mutual }
 import ./plan { Ring, take_rings, units_outstanding, used_by }
 import ./rates { Rates, are_rates_of, rates_of }
 import ./ring_search { RingSearch }
 import ./shipment { Inspection }
+import ./swaps { Credits, Swap }
 
 // The part of one loan that keeps its borrower suspended, and the ways to clear it. The lender can
 // always forgive it too, and the ways can be mixed.
@@ -30,8 +30,6 @@ pub data Pending {
   needs_inspection: Bool,  // all of it has to pass
   needs_acceptance: Bool,  // the lender has to overlook its shelf life
 }
-
-pub data Swap { units: Units, against: Name, against_units: Units }
 
 // The remedy asks for just the units that are late enough, and its goods and offsets would do.
 pub spec fn is_sound(ledger: Ledger, agency: Name, today: Date, remedy: Remedy) -> Bool {
@@ -126,14 +124,8 @@ pub fn remedies(ledger: Ledger, agency: Name, today: Date) -> List<Remedy> {
 
   if ledger.standing(agency, today).stage != :suspended { return [] }
 
-  // The units of each loan to the agency's credit that no offset in the advice has used yet.
-  var unspent = Map<Name, Count>()
-  for id, loan in ledger.loans {
-    if loan.deal.lender == agency { unspent[id] = loan.outstanding }
-  }
-
   rates = rates_of(ledger.depot)
-  var advice = List<Remedy>()
+  var credits = Credits.new(ledger.loans, agency), advice = List<Remedy>()
   suspending = suspending_units(ledger, agency, today)
   for id, units in suspending {
     invariant every remedy in advice { is_sound(ledger, agency, today, remedy) }
@@ -147,18 +139,13 @@ pub fn remedies(ledger: Ledger, agency: Name, today: Date) -> List<Remedy> {
       every j in 0..i { advice[i].loan != advice[j].loan }
     }
 
-    invariant every other, _ in unspent { ledger.loans.has(other) }
-    invariant every other, credit in ledger.loans {
-      0 <= drawn_from(other, advice) <= credit.outstanding - (unspent.get(other) else 0)
-    }
-
     loan = ledger.loans[id]
     advice.push(Remedy {
       loan: id,
       units,
       replacements: replacements(ledger.depot, rates, loan.deal.item, units),
       waiting: loan.waiting_shipments().filter_map(sent => pending(loan, sent, units, today)),
-      offsets: take_swaps(ledger, rates, loan, units, edit unspent),
+      offsets: credits.take_swaps(ledger, rates, loan, units),
     })
   }
 
@@ -256,81 +243,4 @@ fn pending(loan: Loan, id: Name, needed: Units, today: Date) -> Pending? {
   if needs_acceptance { shipment.accepted_by = loan.deal.lender }
   units = try Units.of(shipment.worth(needed))
   Pending { shipment: id, units, needs_inspection, needs_acceptance }
-}
-
-// Takes a loan's best offsets out of what's `unspent`, until they clear its `late` units or there's
-// no other.
-fn take_swaps(
-  ledger: Ledger,
-  rates: Rates,
-  loan: Loan,
-  late: Units,
-  edit unspent: Map<Name, Count>,
-) -> List<Swap> {
-  var swaps = List<Swap>(), cleared = 0
-  while cleared < late {
-    swap =
-      best_swap(ledger, rates, loan, loan.outstanding - cleared, late - cleared, unspent) else break
-    unspent[swap.against] -= swap.against_units
-    cleared += swap.units
-    swaps.push(swap)
-  }
-
-  swaps
-}
-
-// The offset against the oldest credit that clears what's `needed`, or else the one that clears the
-// most. The loan has `owed` units left.
-fn best_swap(
-  ledger: Ledger,
-  rates: Rates,
-  loan: Loan,
-  owed: Count,
-  needed: Units,
-  unspent: Map<Name, Count>,
-) -> Swap? {
-  proved require owed <= loan.outstanding
-  proved require every id, left in unspent {
-    ledger.loans.get(id) is some(credit) and left <= credit.outstanding
-  }
-
-  claim if result is some(swap) {
-    ledger.loans.get(swap.against) is some(credit)
-      and can_swap(ledger.depot, loan, credit, swap)
-      and swap.against_units <= (unspent.get(swap.against) else 0)
-  }
-
-  var best: Swap? = none
-  for id, left in unspent {
-    if left == 0 { continue }
-    credit = ledger.loans[id]
-    if not are_mutual(loan, credit) { continue }
-    forward = rates[loan.deal.item].get(credit.deal.item)
-    backward = rates[credit.deal.item].get(loan.deal.item)
-      .map(rate => Rate { sent: rate.owed, owed: rate.sent })
-    for row in [forward, backward] {
-      swap = swap_at(row else continue, owed, needed, id, left) else continue
-      if swap.units >= needed { return swap }
-      if swap.units > (best?.units else 0) { best = swap }
-    }
-  }
-
-  best
-}
-
-// An offset has to be exact, so it goes in whole steps of the rate in its lowest terms.
-fn swap_at(rate: Rate, owed: Count, needed: Units, against: Name, credit: Count) -> Swap? {
-  claim if result is some(swap) {
-    swap.against == against
-      and swap.units <= owed
-      and swap.against_units <= credit
-      and swap.units * rate.sent == swap.against_units * rate.owed
-  }
-
-  common = rate.owed.gcd(rate.sent)
-  step = rate.owed / common
-  against_step = rate.sent / common
-  steps = min(needed.ceil_div(step), min(owed / step, credit / against_step))
-  if steps == 0 { return none }
-  Swap { units: steps * step, against, against_units: steps * against_step }
 }
