@@ -107,12 +107,12 @@ pub fn Depot.rate(self, owed: Str, sent: Str) -> Rate? {
 }
 
 // Returns an item that's known to be listed, such as one that's on loan.
-internal fn Depot.item(self, name: Str) -> Item {
+internal fn Depot.item(self, name: Name) -> Item {
   @items.get(name) else panic("the item is listed")
 }
 
 // A substitute has to meet the stricter of the two items' minimums.
-internal fn Depot.shelf_life_needed(self, owed: Str, sent: Str) -> Days {
+internal fn Depot.shelf_life_needed(self, owed: Name, sent: Name) -> Days {
   claim result >= @items[owed].min_shelf_life_days and result >= @items[sent].min_shelf_life_days
 
   max(@item(owed).min_shelf_life_days, @item(sent).min_shelf_life_days)

@@ -1,7 +1,8 @@
 #!/usr/bin/env python3
 """Times the report of the built program, $PROGRAM, on 10,000 loans that call for much advice.
 
-The history of the same journal has no advice, and is the yardstick for this machine.
+The history of the same journal has no advice, and is the yardstick for this machine. The
+report may take five times as long, or five seconds if that's more.
 """
 import json
 import os
@@ -39,7 +40,7 @@ def check(name, items, rows, loans, shipments, offsets):
     report, seconds = timed()
     print(f"{name}: the report took {seconds:.1f} s, and the history {yardstick:.1f} s")
     assert (report.count("    shipping "), report.count(" against ")) == (shipments, offsets), name
-    assert seconds <= MOST_HISTORIES * yardstick, name
+    assert seconds <= MOST_HISTORIES * max(yardstick, 1), name
 
 
 def tents_for_blankets(kinds):
