@@ -1,7 +1,7 @@
 // What a ledger is proved to hold to, whatever the event. None of this runs.
 import time { Date }
 import ./depot { Depot, Lot, Name, Units }
-import ./events { Answer, Event, Outcome, Propose, Recall }
+import ./events { Answer, Event, Holder, Outcome, Propose, Recall }
 import ./ledger { Ledger }
 import ./loan { Deal, Loan }
 import ./offset { are_equivalent }
@@ -138,6 +138,11 @@ spec fn is_unseen(ledger: Ledger, lot: Lot) -> Bool {
 pub spec fn names_holders(loans: Map<Name, Loan>, recall: Recall, outcome: Outcome) -> Bool {
   lot = Lot(recall.item, recall.lot)
   :recalled(_, holders) = outcome else return every _, loan in loans { loan.deal.lot != lot }
+  are_holders(loans, lot, holders)
+}
+
+pub spec fn are_holders(loans: Map<Name, Loan>, lot: Lot, holders: [Holder]) -> Bool {
+  opaque
   (every id, loan in loans {
     units_held(loan, lot) == 0 or any holder in holders { holder.loan == id }
   })
@@ -148,7 +153,7 @@ pub spec fn names_holders(loans: Map<Name, Loan>, recall: Recall, outcome: Outco
     }
 }
 
-spec fn units_held(loan: Loan, lot: Lot) -> Int {
+pub spec fn units_held(loan: Loan, lot: Lot) -> Int {
   if loan.deal.lot == lot { loan.deal.units - loan.lent_onward - loan.handed_back } else { 0 }
 }
 

@@ -10,9 +10,9 @@ import ./events {
   Propose, ProposeRing, Recall, Refusal, Ship,
 }
 import ./guarantees {
-  adds_no_loan, buys_no_time, clears_late_first, flags_unseen_lot, follows_tables, heeds_recall,
-  keeps_others_standing, keeps_record, lends_within_limits, may_borrow, names_holders,
-  offsets_fairly,
+  adds_no_loan, are_holders, buys_no_time, clears_late_first, flags_unseen_lot, follows_tables,
+  heeds_recall, keeps_others_standing, keeps_record, lends_within_limits, may_borrow, names_holders,
+  offsets_fairly, units_held,
 }
 import ./holdings { counts_onward, is_returned, source_counts, stay_counted, units_away }
 import ./live_offers { are_live, stay_live }
@@ -320,8 +320,20 @@ fn Ledger.recall(edit self, date: Date, recall: Recall) -> Outcome {
 }
 
 fn holders_of(loans: Map<Name, Loan>, lot: Lot) -> List<Holder> {
+  claim are_holders(loans, lot, result)
+
   var holders = List<Holder>()
   for id, loan in loans {
+    invariant every done, lent in loans {
+      _rest.has(done) or units_held(lent, lot) == 0 or any holder in holders { holder.loan == done }
+    }
+
+    invariant every holder in holders {
+      loans.get(holder.loan) is some(lent)
+        and holder.borrower == lent.deal.borrower
+        and holder.units == units_held(lent, lot)
+    }
+
     if loan.deal.lot != lot or loan.held() == 0 { continue }
     holders.push(Holder { borrower: loan.deal.borrower, units: loan.held(), loan: id })
   }

@@ -13,11 +13,9 @@ import ./live_offers { keeps_deals, stays_ring }
 import ./loan { has_shelf_life, settles }
 import ./offset { Offer, Proposal }
 import ./plan { Ring, plan_rings, used_by }
-import ./remedy {
-  Remedy, Replacement, has_sound_rings, is_sound, remedies, swapped, used_by_advice,
-}
+import ./remedy { Remedy, Replacement, has_sound_rings, is_sound, remedies, used_by_advice }
 import ./shipment { Inspection, Shipment }
-import ./swaps { Swap }
+import ./swaps { Swap, can_swap, swapped }
 
 // An agency that brings each loan down by the units that it's told to is no longer suspended that
 // day. It may do so in any way and any order, and anything else may happen that day too.
@@ -186,7 +184,9 @@ pub fn advice_can_be_agreed(ledger: Ledger, agency: Name, today: Date) -> ProofO
 
     prove every id: Name {
       used_by_advice(advice[..at + 1], id)
-        == used_by_advice(advice[..at], id) + swapped(remedy, id) + used_by(remedy.rings, id)
+        == used_by_advice(advice[..at], id)
+          + swapped(remedy.loan, remedy.offsets, id)
+          + used_by(remedy.rings, id)
     }
 
     prove every id: Name {
@@ -196,31 +196,18 @@ pub fn advice_can_be_agreed(ledger: Ledger, agency: Name, today: Date) -> ProofO
     prove every id: Name { used_by(remedy.rings, id) >= 0 }
     prove is_sound(ledger, agency, today, remedy) and has_sound_rings(ledger.loans, remedy)
     prove every id, loan in after.loans {
-      swapped(remedy, id) + used_by(remedy.rings, id) <= loan.outstanding
+      swapped(remedy.loan, remedy.offsets, id) + used_by(remedy.rings, id) <= loan.outstanding
     }
 
-    for swap in remedy.offsets {
-      proposal = Propose {
-        id: unused_id(after),
-        by: agency,
-        loan: remedy.loan,
-        units: swap.units,
-        against: swap.against,
-        against_units: swap.against_units,
-      }
+    prove every swap in remedy.offsets {
+      swap.units <= swapped(remedy.loan, remedy.offsets, remedy.loan)
+        and swap.against_units <= swapped(remedy.loan, remedy.offsets, swap.against)
+    }
 
-      prove remedy.loan != swap.against
-      prove every id: Name { swapped(remedy, id) == units_named(:two_way(proposal), id) }
-      spec before = after.loans
-      agree_two_way(edit after, today, proposal)
-      prove every id, loan in before {
-        after.loans.get(id) is some(now)
-          and now.outstanding == loan.outstanding - swapped(remedy, id)
-      }
-
-      prove every id, now in after.loans {
-        before.has(id) and used_by(remedy.rings, id) <= now.outstanding
-      }
+    spec before = after.loans
+    agree_swaps(edit after, today, remedy.loan, remedy.offsets)
+    prove every id, now in after.loans {
+      before.has(id) and used_by(remedy.rings, id) <= now.outstanding
     }
 
     prove keeps_deals(ledger.loans, after.loans)
@@ -246,6 +233,48 @@ spec fn carries_on(before: Ledger, after: Ledger, today: Date) -> Bool {
     and identical(after.depot, before.depot)
     and keeps_deals(before.loans, after.loans)
     and adds_no_loan(before.loans, after.loans)
+}
+
+// A loan's offsets that together overdraw no loan can all be agreed.
+fn agree_swaps(edit ledger: Ledger, today: Date, first: Name, swaps: [Swap]) {
+  proved require is_in_order(ledger, today) and ledger.loans.has(first)
+  proved require every swap in swaps { can_swap(ledger, ledger.loans[first], swap) }
+  proved require every id, loan in ledger.loans { swapped(first, swaps, id) <= loan.outstanding }
+  claim succeeds and carries_on(old ledger, ledger, today)
+  claim every id, before in old ledger.loans {
+    ledger.loans.get(id) is some(after)
+      and after.outstanding == before.outstanding - swapped(first, swaps, id)
+  }
+
+  for at, swap in swaps {
+    invariant carries_on(old ledger, ledger, today)
+    invariant every id, before in old ledger.loans {
+      ledger.loans.get(id) is some(after)
+        and after.outstanding == before.outstanding - swapped(first, swaps[..at], id)
+    }
+
+    proposal = Propose {
+      id: unused_id(ledger),
+      by: ledger.loans[first].deal.borrower,
+      loan: first,
+      units: swap.units,
+      against: swap.against,
+      against_units: swap.against_units,
+    }
+
+    prove can_swap(old ledger, (old ledger).loans[first], swap)
+    prove first != swap.against
+    prove every id: Name {
+      swapped(first, swaps[..at + 1], id)
+        == swapped(first, swaps[..at], id) + units_named(:two_way(proposal), id)
+    }
+
+    prove every id: Name {
+      swapped(first, swaps[..at + 1], id) <= swapped(first, swaps, id)
+    }
+
+    agree_two_way(edit ledger, today, proposal)
+  }
 }
 
 // One agency offers the offset, and the other consents.

@@ -1,6 +1,6 @@
 // What would lift a suspension.
 import time { Date }
-import ./allowed { is_at_rate, is_in_order, is_ring }
+import ./allowed { is_in_order, is_ring }
 import ./depot { Count, Days, Depot, Name, Rate, Units }
 import ./ledger { Ledger }
 import ./loan { Loan }
@@ -8,7 +8,7 @@ import ./plan { Ring, take_rings, units_outstanding, used_by }
 import ./rates { Rates, are_rates_of, rates_of }
 import ./ring_search { RingSearch }
 import ./shipment { Inspection }
-import ./swaps { Credits, Swap }
+import ./swaps { Credits, Swap, can_swap, cleared_by, drawn, swapped }
 
 // The part of one loan that keeps its borrower suspended, and the ways to clear it. The lender can
 // always forgive it too, and the ways can be mixed.
@@ -41,9 +41,7 @@ pub spec fn is_sound(ledger: Ledger, agency: Name, today: Date, remedy: Remedy) 
     and (every goods in remedy.replacements {
       is_just_enough(depot, loan.deal.item, remedy.units, goods)
     })
-    and every swap in remedy.offsets {
-      ledger.loans.get(swap.against) is some(credit) and can_swap(depot, loan, credit, swap)
-    }
+    and every swap in remedy.offsets { can_swap(ledger, loan, swap) }
 }
 
 spec fn is_just_enough(depot: Depot, owed: Name, units: Units, goods: Replacement) -> Bool {
@@ -54,14 +52,6 @@ spec fn is_just_enough(depot: Depot, owed: Name, units: Units, goods: Replacemen
     and (goods.units - 1) * rate.owed < units * rate.sent <= goods.units * rate.owed
 }
 
-spec fn can_swap(depot: Depot, loan: Loan, credit: Loan, swap: Swap) -> Bool {
-  loan.deal.lender == credit.deal.borrower
-    and loan.deal.borrower == credit.deal.lender
-    and swap.units <= loan.outstanding
-    and swap.against_units <= credit.outstanding
-    and is_at_rate(depot, loan.deal.item, swap.units, credit.deal.item, swap.against_units)
-}
-
 // Its rings start with its own loan, and clear no more than its offsets leave.
 pub spec fn has_sound_rings(loans: Map<Name, Loan>, remedy: Remedy) -> Bool {
   (every ring in remedy.rings { is_ring(loans, ring.loans) and ring.loans[0] == remedy.loan })
@@ -70,21 +60,24 @@ pub spec fn has_sound_rings(loans: Map<Name, Loan>, remedy: Remedy) -> Bool {
 
 // How many units all the advice's offsets and rings would take off a loan.
 pub spec fn used_by_advice(advice: [Remedy], loan: Name) -> Int {
-  advice.sum(remedy => swapped(remedy, loan) + used_by(remedy.rings, loan))
-}
-
-pub spec fn swapped(remedy: Remedy, loan: Name) -> Int {
-  (if remedy.loan == loan { cleared_by(remedy.offsets) } else { 0 }) + drawn(remedy.offsets, loan)
-}
-
-spec fn cleared_by(swaps: [Swap]) -> Int { swaps.sum(swap => swap.units) }
-
-spec fn drawn(swaps: [Swap], credit: Name) -> Int {
-  swaps.sum(swap => if swap.against == credit { swap.against_units } else { 0 })
+  advice.sum(remedy => swapped(remedy.loan, remedy.offsets, loan) + used_by(remedy.rings, loan))
 }
 
 spec fn drawn_from(credit: Name, advice: [Remedy]) -> Int {
   advice.sum(remedy => drawn(remedy.offsets, credit))
+}
+
+// The remedy's offsets clear all its units, or else no other would fit in what the advice's offsets
+// leave of the two debts.
+spec fn misses_no_offset(ledger: Ledger, advice: [Remedy], remedy: Remedy) -> Bool {
+  loan = ledger.loans.get(remedy.loan) else return false
+  cleared = cleared_by(remedy.offsets)
+  cleared >= remedy.units or every swap: Swap {
+    if can_swap(ledger, loan, swap) and ledger.loans.get(swap.against) is some(credit) {
+      cleared + swap.units > loan.outstanding
+        or drawn_from(swap.against, advice) + swap.against_units > credit.outstanding
+    }
+  }
 }
 
 // All that the agency has to clear to be free of suspension on that day. It's empty if the agency
@@ -122,10 +115,14 @@ pub fn remedies(ledger: Ledger, agency: Name, today: Date) -> List<Remedy> {
       and every id, loan in ledger.loans { used_by_advice(result, id) <= loan.outstanding }
   }
 
+  claim if succeeds {
+    every remedy in result { misses_no_offset(ledger, result, remedy) }
+  }
+
   if ledger.standing(agency, today).stage != :suspended { return [] }
 
   rates = rates_of(ledger.depot)
-  var credits = Credits.new(ledger.loans, agency), advice = List<Remedy>()
+  var credits = Credits.new(ledger, agency), advice = List<Remedy>()
   suspending = suspending_units(ledger, agency, today)
   for id, units in suspending {
     invariant every remedy in advice { is_sound(ledger, agency, today, remedy) }
@@ -138,6 +135,14 @@ pub fn remedies(ledger: Ledger, agency: Name, today: Date) -> List<Remedy> {
     invariant every i in 0..advice.size {
       every j in 0..i { advice[i].loan != advice[j].loan }
     }
+
+    invariant credits.is_for(ledger, agency)
+    invariant every other, credit in ledger.loans {
+      drawn_from(other, advice)
+        == if credit.deal.lender == agency { credit.outstanding - credits.left(other) } else { 0 }
+    }
+
+    invariant every remedy in advice { misses_no_offset(ledger, advice, remedy) }
 
     loan = ledger.loans[id]
     advice.push(Remedy {
@@ -169,13 +174,11 @@ fn add_rings(loans: Map<Name, Loan>, edit advice: List<Remedy>) {
   for at, remedy in advice {
     invariant every id, loan in loans {
       left.get(id) is some(units)
-        and units == loan.outstanding - advice[..at].sum(done => swapped(done, id))
+        and units
+          == loan.outstanding - advice[..at].sum(done => swapped(done.loan, done.offsets, id))
     }
 
-    for swap in remedy.offsets {
-      left[remedy.loan] -= swap.units
-      left[swap.against] -= swap.against_units
-    }
+    spend_swaps(edit left, remedy)
   }
 
   var search = RingSearch.new(loans, left)
@@ -197,6 +200,21 @@ fn add_rings(loans: Map<Name, Loan>, edit advice: List<Remedy>) {
     // An offset goes in whole steps of its rate, so it can clear more than the remedy asks for.
     to_clear = max(remedy.units - remedy.offsets.sum(swap => swap.units), 0)
     remedy.rings = take_rings(loans, edit left, edit search, remedy.loan, to_clear)
+  }
+}
+
+fn spend_swaps(edit left: Map<Name, Count>, remedy: Remedy) {
+  claim every id, was in old left {
+    left.get(id) is some(now) and now == was - swapped(remedy.loan, remedy.offsets, id)
+  }
+
+  for at, swap in remedy.offsets {
+    invariant every id, was in old left {
+      left.get(id) is some(now) and now == was - swapped(remedy.loan, remedy.offsets[..at], id)
+    }
+
+    left[remedy.loan] -= swap.units
+    left[swap.against] -= swap.against_units
   }
 }
 

@@ -1,0 +1,125 @@
+// Why trying just the steps finds an offset whenever there is one. None of this runs.
+part of swaps
+
+// Each step is an exact offset of a debt of that item to that lender, and none is smaller.
+spec fn are_steps(
+  ledger: Ledger,
+  credits: [Name],
+  lender: Name,
+  item: Name,
+  steps: [Step],
+) -> Bool {
+  opaque
+  (every step in steps {
+    step.credit < credits.size
+      and is_exact(ledger, lender, item, credits[step.credit], step.units, step.against_units)
+  }) and every at in 0..credits.size { covers(ledger, lender, item, credits[at], at, steps) }
+}
+
+spec fn covers(ledger: Ledger, lender: Name, item: Name, id: Name, at: Int, steps: [Step]) -> Bool {
+  every units: Units {
+    every against_units: Units {
+      if is_exact(ledger, lender, item, id, units, against_units) {
+        any step in steps {
+          step.credit == at and step.units <= units and step.against_units <= against_units
+        }
+      }
+    }
+  }
+}
+
+spec fn is_exact(
+  ledger: Ledger,
+  lender: Name,
+  item: Name,
+  against: Name,
+  units: Int,
+  against_units: Int,
+) -> Bool {
+  ledger.loans.get(against) is some(credit)
+    and credit.deal.borrower == lender
+    and is_at_rate(ledger.depot, item, units, credit.deal.item, against_units)
+}
+
+spec fn fits(step: Step, unspent: Map<Name, Count>, owed: Int) -> Bool {
+  step.units <= owed and step.against_units <= (unspent.values().get(step.credit) else 0)
+}
+
+// Euclid's descent: if a ratio could be written in smaller terms, the remainders would be smaller
+// still.
+proof fn no_lower_terms(x: Units, y: Units, a: Int, b: Int) {
+  require a >= 1 and a * y == b * x
+  claim x / x.gcd(y) <= a
+  decreases a
+
+  common = x.gcd(y)
+  (p, q) = (x / common, y / common)
+  prove x == p * common and y == q * common
+  prove a * q == b * p
+  if a < p {
+    times = p / a
+    if p % a > 0 {
+      prove (p % a) * y == (q - times * b) * x
+      no_lower_terms(x, y, p % a, q - times * b)
+    } else {
+      prove p == times * a and times >= 2
+      prove q == times * b
+      prove x == a * (times * common) and y == b * (times * common)
+      prove x % (times * common) == 0 and y % (times * common) == 0
+      prove common % (times * common) == 0
+    }
+  }
+}
+
+// If no step fits, nor does any offset.
+proof fn none_fits(
+  ledger: Ledger,
+  loan: Loan,
+  unspent: Map<Name, Count>,
+  steps: [Step],
+  owed: Int,
+  swap: Swap,
+) {
+  require are_steps(ledger, unspent.keys(), loan.deal.lender, loan.deal.item, steps)
+  require every step in steps { not fits(step, unspent, owed) }
+  require can_swap(ledger, loan, swap)
+  claim swap.units > owed or swap.against_units > (unspent.get(swap.against) else 0)
+
+  if unspent.position(swap.against) is some(at) {
+    prove unspent.keys()[at] == swap.against and unspent.values()[at] == unspent[swap.against]
+    prove covers(ledger, loan.deal.lender, loan.deal.item, swap.against, at, steps)
+    prove is_exact(
+      ledger, loan.deal.lender, loan.deal.item, swap.against, swap.units, swap.against_units,
+    )
+  }
+}
+
+// An offset in the ratio of a step is as exact as the step.
+proof fn is_multiple(
+  ledger: Ledger,
+  lender: Name,
+  item: Name,
+  credits: [Name],
+  steps: [Step],
+  swap: Swap,
+) {
+  require are_steps(ledger, credits, lender, item, steps)
+  require any step in steps {
+    credits.get(step.credit) == swap.against
+      and swap.units * step.against_units == swap.against_units * step.units
+  }
+
+  claim is_exact(ledger, lender, item, swap.against, swap.units, swap.against_units)
+
+  if steps.first_where(
+    step => credits.get(step.credit) == swap.against
+      and swap.units * step.against_units == swap.against_units * step.units
+  ) is some(step) {
+    prove is_exact(ledger, lender, item, swap.against, step.units, step.against_units)
+    prove every x: Units {
+      every y: Units {
+        if step.units * x == step.against_units * y { swap.units * x == swap.against_units * y }
+      }
+    }
+  }
+}
