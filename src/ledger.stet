@@ -324,10 +324,6 @@ fn holders_of(loans: Map<Name, Loan>, lot: Lot) -> List<Holder> {
 
   var holders = List<Holder>()
   for id, loan in loans {
-    invariant every done, lent in loans {
-      _rest.has(done) or units_held(lent, lot) == 0 or any holder in holders { holder.loan == done }
-    }
-
     invariant every holder in holders {
       loans.get(holder.loan) is some(lent)
         and holder.borrower == lent.deal.borrower

@@ -1,7 +1,7 @@
 // What would lift a suspension.
 import time { Date }
 import ./allowed { is_in_order, is_ring }
-import ./depot { Count, Days, Depot, Name, Rate, Units }
+import ./depot { Count, Days, Depot, Name, Units }
 import ./ledger { Ledger }
 import ./loan { Loan }
 import ./plan { Ring, take_rings, units_outstanding, used_by }

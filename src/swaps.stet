@@ -2,7 +2,7 @@
 part swaps_proof
 
 import ./allowed { is_at_rate }
-import ./depot { Count, Depot, Name, Rate, Units }
+import ./depot { Count, Name, Units }
 import ./ledger { Ledger }
 import ./loan { Loan }
 import ./offset { are_mutual }

@@ -54,19 +54,15 @@ proof fn no_lower_terms(x: Units, y: Units, a: Int, b: Int) {
 
   common = x.gcd(y)
   (p, q) = (x / common, y / common)
-  prove x == p * common and y == q * common
-  prove a * q == b * p
   if a < p {
     times = p / a
     if p % a > 0 {
-      prove (p % a) * y == (q - times * b) * x
       no_lower_terms(x, y, p % a, q - times * b)
     } else {
-      prove p == times * a and times >= 2
       prove q == times * b
-      prove x == a * (times * common) and y == b * (times * common)
+
+      // So x and y would have a common divisor that's greater than their greatest.
       prove x % (times * common) == 0 and y % (times * common) == 0
-      prove common % (times * common) == 0
     }
   }
 }
@@ -88,9 +84,6 @@ proof fn none_fits(
   if unspent.position(swap.against) is some(at) {
     prove unspent.keys()[at] == swap.against and unspent.values()[at] == unspent[swap.against]
     prove covers(ledger, loan.deal.lender, loan.deal.item, swap.against, at, steps)
-    prove is_exact(
-      ledger, loan.deal.lender, loan.deal.item, swap.against, swap.units, swap.against_units,
-    )
   }
 }
 
@@ -110,16 +103,4 @@ proof fn is_multiple(
   }
 
   claim is_exact(ledger, lender, item, swap.against, swap.units, swap.against_units)
-
-  if steps.first_where(
-    step => credits.get(step.credit) == swap.against
-      and swap.units * step.against_units == swap.against_units * step.units
-  ) is some(step) {
-    prove is_exact(ledger, lender, item, swap.against, step.units, step.against_units)
-    prove every x: Units {
-      every y: Units {
-        if step.units * x == step.against_units * y { swap.units * x == swap.against_units * y }
-      }
-    }
-  }
 }
