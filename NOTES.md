@@ -124,4 +124,5 @@ The command
   day.
 - Events after the report's day are left out, with a warning.
 - A journal has to hold about 10,000 loans among 30 agencies, with a few thousand offers, and run in
-  a few seconds, whichever of the report, the history and the plan is printed.
+  a few seconds, whichever of the report, the history and the plan is printed. That goes for a table
+  of hundreds of rows too, and for advice with thousands of offsets.

@@ -179,6 +179,8 @@ Replacements and recalls
 - A recall of a listed item is never refused, whatever the depot's terms.
 - `apply` says that a recall's lot is unseen exactly when no loan or shipment in the ledger has had
   that lot. The lot is recalled all the same.
+- `apply`'s answer to a recall names every loan of that lot whose borrower holds any of it, with
+  that borrower and how many it holds, and names no other.
 - A recall puts back on each debt exactly what the lot had settled. Only those units get the grace
   period. Until it ends, the recall makes the loan no more overdue, and no less.
 
@@ -230,11 +232,13 @@ The advice and the plan
 - These ways to clear a loan's units each work, if nothing else has happened since the advice:
   - The advised goods clear them all, if they have the advised shelf life, all pass inspection that
     day and aren't recalled.
-  - The advised offset clears as many as it says, if the lender consents.
+  - Each advised offset clears as many as it says, if the lender consents.
   - The lender can forgive them all.
+- A loan's advised offsets clear all its late units, or else no other two-way offset would fit in
+  what the advice's offsets leave of that loan and of any debt that runs the other way.
 - All the rings in a plan can be offered and agreed, one after another, and each loan then comes
   down by what the plan says. So can all the offsets and rings in one agency's advice. A loan's
-  advised rings start with it, and clear no more than its offset leaves.
+  advised rings start with it, and clear no more than its offsets leave.
 - That last rule rests on two checks that run on every call, and panic if they fail: that each ring
   found really is one, starting with its loan, and that no loan is used for more than it has
   outstanding. Finding the rings is only tested.
@@ -252,11 +256,12 @@ The advice and the plan
 ## What's only tested
 
 - Reading the files, the order in which the command applies events, today's date, the warnings and
-  the exit codes.
+  the exit codes. The code that warns can only read the ledger, which the compiler checks.
 - That two spellings name the same lot, and that different lots are told apart.
-- The rest of what `apply` says that an event did, including the spare units and the list of lapsed
-  offers, and which reason a refusal gives.
-- That the advice lists every substitute, and suggests the best offset with the credit that's left.
+- The rest of what `apply` says that an event did, including the spare units, the list of lapsed
+  offers and that a recall's holders come once each, oldest first, and which reason a refusal gives.
+- That the advice lists every substitute, and chooses each offset as "The advice on a suspension"
+  says, with no more units than it needs.
 - That a plan and the advice miss no ring, choose the best ones and give each all the units it can
   have. That those can also be agreed when all are offered first.
 - The order in which a ring's agencies are named.
@@ -265,7 +270,8 @@ The advice and the plan
 - The totals of outstanding goods, a loan's `schedule` and the printed report and plan, including
   that the report lists just the offers that can be consented to.
 
-Besides examples, the tests compare random histories with a model that follows each unit by itself,
-the suggested offset with every possible one, for a few small debts and tables, and the chosen rings
-with every possible one, for random debts among up to seven agencies. They also look for panics with
-the largest counts, terms and dates.
+Besides examples, the tests compare random histories and their warnings with a model that follows
+each unit by itself. They compare the advised offsets with every possible one, for random debts and
+tables, and the chosen rings with every possible one, for random debts among up to seven agencies.
+They also look for panics with the largest counts, terms and dates, and time the report on 10,000
+loans with up to 7,080 equivalences or 20,000 advised offsets.
