@@ -83,12 +83,15 @@ replaced.
 
 A borrower holds a loan's units, less those that are lent onward and those that it has handed back.
 It can hand back, or lend onward, only what it holds. Units that are handed back on an onward loan
-are held by that loan's lender again, whose own debt stays as it was.
+are held by that loan's lender again, whose own debt stays as it was. Settling an onward loan in any
+other way frees no units. So goods that turn up after their onward loan is forgiven can't be handed
+back, only shipped.
 
 Recalled goods never count as a replacement. So if the lot that was lent is recalled, a hand-back is
 refused, and units that were already handed back are owed again, with the usual grace period, unless
-the lender forgives them. That has a cost. If the same 50 tents are lent, handed back, lent again
-and handed back again, a recall reopens 100, as the journal can't tell that they were the same.
+the lender forgives them. That goes for onward loans too, and doesn't change who holds the goods. It
+has a cost. If the same 50 tents are lent, handed back, lent again and handed back again, a recall
+reopens 100, as the journal can't tell that they were the same.
 
 ### Rings
 
@@ -137,6 +140,10 @@ fn advice(depot_json: [u8], lent_on: Date, today: Date) -> List<Text> {
   remedies(ledger, "Refugio", today).map(remedy => "clear {remedy.units} of {remedy.loan}")
 }
 ```
+
+A ledger only moves forward in time. If it takes one event whose year is mistyped as a later one, it
+refuses every earlier date from then on, and you have to go back to a copy or replay your events.
+The command isn't affected, as it leaves out the events after the report's day.
 
 `Ledger.standing` gives an agency's stage and limit, `outstanding_goods` who owes what, and
 `ledger.loans` each loan's account and shipments. For a recall, `apply` returns `:recalled`, with
