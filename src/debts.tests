@@ -1,4 +1,4 @@
-import ./samples { forgive, ledger_after, lend }
+import ./testing/samples { forgive, ledger_after, lend }
 
 test "debts are added up and sorted, and mutual ones aren't netted" {
   ledger = ledger_after([

@@ -1,5 +1,5 @@
 import random { Rng }
-import ./samples { depot_json, sample_depot }
+import ./testing/samples { depot_json, sample_depot }
 
 // What's said about the sample depot after one piece of its text is replaced.
 fn complaint(before: Str, after: Str) -> Text {

@@ -1,4 +1,4 @@
-import ./samples { day }
+import ./testing/samples { day }
 
 test "a refusal is worded with its figures in the right places" {
   (refusal, wording) = each<(Refusal, Str)>(

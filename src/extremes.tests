@@ -5,7 +5,7 @@ import ./depot { Agency, Depot, Equivalence, Item, Name, Terms, Units, end_of_te
 import ./events { Event }
 import ./ledger { Ledger }
 import ./report { report, ring_plan }
-import ./samples {
+import ./testing/samples {
   accept, call_in, consent, forgive, hand_back, inspect, lend, onward, propose, propose_ring,
   recall, sample_depot, ship, withdraw,
 }

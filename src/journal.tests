@@ -1,4 +1,4 @@
-import ./samples { day, forgive }
+import ./testing/samples { day, forgive }
 
 const line = `{"date":"2027-01-02","type":"forgive","loan":"L1","by":"ana","units":4}`
 

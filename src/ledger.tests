@@ -1,5 +1,5 @@
 import ./depot { Terms }
-import ./samples {
+import ./testing/samples {
   day, forgive, hand_back, inspect, ledger_after, lend, onward, recall, sample_depot, ship,
 }
 

@@ -1,5 +1,5 @@
 import ./events { Holder }
-import ./samples {
+import ./testing/samples {
   accept, call_in, day, forgive, hand_back, inspect, ledger_after, lend, onward, recall, ship,
 }
 

@@ -1,7 +1,7 @@
 // These tests run the real main on a simulated machine.
 import server/scenarios { CommandResult, move_clock, run_command, start_command, write_file }
-import ./journals { random_journal }
-import ./samples { day, depot_json }
+import ./testing/random_journals { random_journal }
+import ./testing/samples { day, depot_json }
 
 const two_events = """
   \{"date":"2027-01-01","type":"loan","id":"L1","lender":"ana","borrower":"bay","item":"tent","units":10}

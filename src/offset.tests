@@ -1,5 +1,5 @@
 import ./ledger { Ledger }
-import ./samples { consent, day, forgive, ledger_after, lend, propose, withdraw }
+import ./testing/samples { consent, day, forgive, ledger_after, lend, owed, propose, withdraw }
 
 fn mutual_debts() -> Ledger {
   ledger_after([
@@ -10,8 +10,6 @@ fn mutual_debts() -> Ledger {
     lend("L5", "bay", "cruz", 9),
   ])
 }
-
-fn owed(ledger: Ledger) -> List<Int> { ledger.loans.map((_, loan) => loan.outstanding) }
 
 test "an offset waits for the other agency, and happens once" {
   (first, second) = each(("ana", "bay"), ("bay", "ana"))

@@ -1,5 +1,5 @@
 // A proof would also pass if nothing met its conditions, so here is a case that meets them.
-import ./samples { call_in, day, forgive, inspect, ledger_after, lend, recall, ship }
+import ./testing/samples { call_in, day, forgive, inspect, ledger_after, lend, recall, ship }
 
 fn suspended_bay() -> Ledger {
   ledger_after([lend("L1", "ana", "bay", 10, due: day(0)), lend("L2", "bay", "ana", 8, "dome")])

@@ -1,10 +1,10 @@
-import random
 import ./depot { Equivalence }
-import ./events { Event }
-import ./plan { agree_rings, random_debts, slow_rings }
-import ./samples {
-  consent, day, forgive, inspect, ledger_after, lend, propose, recall, sample_depot, ship,
+import ./plan { agree_rings }
+import ./testing/random_debts { random_debts, random_mutual_debts }
+import ./testing/samples {
+  consent, day, forgive, inspect, ledger_after, lend, propose, recall, row, ship,
 }
+import ./testing/slow_rings { slow_rings }
 
 test "only the units that are late enough have to be cleared" {
   var ledger = ledger_after([
@@ -39,7 +39,7 @@ test "only the units that are late enough have to be cleared" {
   expect remedies(ledger, "bay", day(31)).map(remedy => (remedy.loan, remedy.units)) == [("L2", 10)]
 }
 
-test "the offset that's suggested is the largest, and can be carried out" {
+test "the first offset that's advised is the largest, and can be carried out" {
   var ledger = ledger_after([
     lend("L1", "ana", "bay", 10, due: day(0)),
     lend("L2", "bay", "ana", 3),
@@ -85,19 +85,9 @@ test "a remedy moves on to the next credit when one is used up" {
   ]
 }
 
-fn ledger_with(rows: [Equivalence], events: [Event]) -> Ledger {
-  var ledger = Ledger.new(Depot { ..sample_depot(), equivalences: rows })
-  for event in events { _ = ledger.apply(day(0), event) }
-  ledger
-}
-
-fn row(owed_units: Units, owed: Name, sent_units: Units, sent: Name) -> Equivalence {
-  Equivalence { owed, owed_units, sent, sent_units }
-}
-
 test "every substitute for the owed item is offered, and nothing else" {
   rows = [row(1, "tent", 30, "blanket"), row(1, "dome", 1, "tent"), row(2, "tent", 3, "dome")]
-  ledger = ledger_with(rows, [lend("L1", "ana", "bay", 3, due: day(0))])
+  ledger = ledger_after([lend("L1", "ana", "bay", 3, due: day(0))], rows)
   expect remedies(ledger, "bay", day(30))[0].replacements.map(goods => (goods.item, goods.units))
     == [("tent", 3), ("blanket", 90), ("dome", 5)]
 }
@@ -118,7 +108,7 @@ fn possible_swaps(ledger: Ledger, loan: Name) -> List<Swap> {
   swaps
 }
 
-test "no offset clears more than the one suggested, and no smaller one at its rate would do" {
+test "no offset clears more than the first one advised, and no smaller one at its rate would do" {
   set_time_limit(120s)
   rows = each<List<Equivalence>>(
     [],
@@ -129,15 +119,16 @@ test "no offset clears more than the one suggested, and no smaller one at its ra
 
   // Of the six tents that are owed, those that a recall reopened aren't late yet.
   late = each(1..=5)
-  ledger = ledger_with(rows, [
+  events = [
     lend("L1", "ana", "bay", 6, due: day(0)),
     ship("S1", "L1", 6 - late),
     inspect("S1", 6 - late),
     recall("A"),
     lend("L2", "bay", "ana", each(1, 2, 9), "dome"),
     lend("L3", "bay", "ana", 3, each("tent", "blanket")),
-  ])
+  ]
 
+  ledger = ledger_after(events, rows)
   possible = possible_swaps(ledger, "L1")
   swap = remedies(ledger, "bay", day(30))[0].offsets.first() else {
     expect possible == []
@@ -154,36 +145,6 @@ test "no offset clears more than the one suggested, and no smaller one at its ra
   }
 }
 
-// Debts to and from bay, under a random table. Its own are late by day 30, apart from the units
-// that a recall reopened. Their ids aren't in order of age.
-fn mutual_debts(seed: u64) -> Ledger {
-  items: List<Name> = ["tent", "dome", "blanket"]
-  var rng = random.new(seed), rows = List<Equivalence>(), events = List<Event>()
-  for owed in items {
-    for sent in items {
-      if owed == sent or rng.below(4) == 0 { continue }
-      rows.push(row(1 + rng.below(4), owed, 1 + rng.below(4), sent))
-    }
-  }
-
-  for n in 0..rng.below(13) {
-    (id, item) = ("L{n * 5 % 13}", items[rng.below(3)])
-    other = if rng.below(5) == 0 { "cruz" } else { "ana" }
-    if n > 3 or rng.below(3) == 0 {
-      events.push(lend(id, "bay", other, 1 + rng.below(10), item))
-      continue
-    }
-
-    reopened = rng.below(4)
-    events.push(lend(id, other, "bay", 1 + rng.below(24), item, day(0)))
-    if reopened > 0 {
-      events += [ship(id, id, reopened, item), inspect(id, reopened)]
-    }
-  }
-
-  ledger_with(rows, events + items.map(item => recall("A", item)))
-}
-
 fn agree_swap(edit ledger: Ledger, loan: Name, swap: Swap) {
   id = "O{ledger.offers.size}"
   _ = ledger.apply(day(30), propose(id, "bay", loan, swap.units, swap.against, swap.against_units))
@@ -192,7 +153,7 @@ fn agree_swap(edit ledger: Ledger, loan: Name, swap: Swap) {
 
 test "the advice leaves no late units that a two-way offset could clear" (seed: u64) {
   set_time_limit(120s)
-  var ledger = mutual_debts(seed)
+  var ledger = random_mutual_debts(seed)
   for remedy in remedies(ledger, "bay", day(30)) {
     for swap in remedy.offsets { agree_swap(edit ledger, remedy.loan, swap) }
   }
@@ -226,7 +187,7 @@ fn slow_swaps(edit ledger: Ledger, loan: Name, late: Int) -> List<Swap> {
 
 test "the advice has the offsets that the rule gives" (seed: u64) {
   set_time_limit(120s)
-  var ledger = mutual_debts(seed)
+  var ledger = random_mutual_debts(seed)
   for remedy in remedies(ledger, "bay", day(30)) {
     expect remedy.offsets == slow_swaps(edit ledger, remedy.loan, remedy.units)
   }
@@ -234,7 +195,7 @@ test "the advice has the offsets that the rule gives" (seed: u64) {
 
 test "the mutual debts call for many offsets, two against one loan, and more than is late" {
   seeds = List.filled_by(500, seed => u64(seed))
-  advice = seeds.flat_map(seed => remedies(mutual_debts(seed), "bay", day(30)))
+  advice = seeds.flat_map(seed => remedies(random_mutual_debts(seed), "bay", day(30)))
   expect advice.any(remedy => remedy.offsets.size >= 4)
   expect advice.any(remedy => remedy.offsets.sum(swap => swap.units) > remedy.units)
   expect advice.any(remedy => {

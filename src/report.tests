@@ -1,4 +1,6 @@
-import ./samples { day, inspect, ledger_after, lend, onward, propose, recall, ship, withdraw }
+import ./testing/samples {
+  day, inspect, ledger_after, lend, onward, propose, recall, ship, withdraw,
+}
 
 // test/example.out has the usual case. Here the figures that could be mixed up all differ.
 test "a report shows part of a loan in grace, a recalled lot, an offer and two suspensions" {

@@ -1,6 +1,8 @@
 import ./depot { Units }
 import ./ledger { Ledger }
-import ./samples { consent, day, forgive, ledger_after, lend, onward, propose_ring, withdraw }
+import ./testing/samples {
+  consent, day, forgive, ledger_after, lend, onward, owed, propose_ring, withdraw,
+}
 
 // L1, L2 and L3 are a ring: bay owes ana, who owes cruz, who owes bay.
 fn debts() -> Ledger {
@@ -48,8 +50,6 @@ test "a ring is refused for its first fault, and the first loan that has it" {
   expect check("ana", ["L1", "L2", "L3"], 9) fails :more_than_outstanding("L2", 8)
   expect check("ana", ["L1", "L2", "L3"], 7) fails :more_than_outstanding("L3", 6)
 }
-
-fn owed(ledger: Ledger) -> List<Int> { ledger.loans.map((_, loan) => loan.outstanding) }
 
 test "a ring waits for all its agencies, in any order, and is offset once" {
   (first, last) = each(("bay", "cruz"), ("cruz", "bay"))

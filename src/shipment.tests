@@ -1,4 +1,4 @@
-import ./samples { accept, day, forgive, inspect, ledger_after, lend, ship }
+import ./testing/samples { accept, day, forgive, inspect, ledger_after, lend, ship }
 
 test "a shipment settles nothing until it's inspected, and then only what passed" {
   var ledger = ledger_after([lend("L1", "ana", "bay", 10)])

@@ -1,4 +1,4 @@
-import ./samples { day, forgive, ledger_after, lend, onward }
+import ./testing/samples { day, forgive, ledger_after, lend, onward }
 
 test "a debt escalates on the days that the depot sets" {
   ledger = ledger_after([lend("L1", "ana", "bay", 10, due: day(0))])

@@ -1,11 +1,11 @@
 // Random journals for the command, with the warnings that the model says they call for.
 import json
 import random
-import ./debts { outstanding_goods }
-import ./events { Event }
-import ./histories { random_event }
-import ./ledger { Ledger }
+import ../debts { outstanding_goods }
+import ../events { Event }
+import ../ledger { Ledger }
 import ./model { Model }
+import ./random_events { random_event }
 import ./samples { day, ledger_after }
 
 pub type Journal {

@@ -1,7 +1,7 @@
 // A slow model of the sample depot, which follows each borrowed unit by itself. It shares the event
 // types with the ledger, and calls none of its code.
 import time { Date, days_between }
-import ./events { Answer, Event, Propose, ProposeRing, Ship }
+import ../events { Answer, Event, Propose, ProposeRing, Ship }
 
 // Days count from 2027-01-01. A unit that a recall reopened isn't due before its grace ends.
 pub type Unit = owed(grace_ends: Int) | replaced(shipment: Text) | handed_back | offset | forgiven

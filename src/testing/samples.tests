@@ -1,11 +1,11 @@
 // A small depot, and short ways to write its events, that the other tests share.
 import time { Date }
-import ./depot { Count, Depot, Name, Units, read_depot }
-import ./events {
+import ../depot { Count, Depot, Equivalence, Name, Units, read_depot }
+import ../events {
   Accept, Answer, CallIn, Event, Forgive, HandBack, Inspect, Lend, LendOnward, Propose, ProposeRing,
   Recall, Ship,
 }
-import ./ledger { Ledger }
+import ../ledger { Ledger }
 
 pub const depot_json = """
   \{
@@ -32,12 +32,19 @@ pub fn day(n: Int) -> Date {
   Date { year: 2027, month: 1, day: 1 }.plus_days(n) else panic("a date")
 }
 
-// A ledger whose events all came on day 0.
-pub fn ledger_after(events: [Event]) -> Ledger {
-  var ledger = Ledger.new(sample_depot())
+pub fn row(owed_units: Units, owed: Name, sent_units: Units, sent: Name) -> Equivalence {
+  Equivalence { owed, owed_units, sent, sent_units }
+}
+
+// A ledger of the sample depot, or of that with another table, whose events all came on day 0.
+pub fn ledger_after(events: [Event], rows: [Equivalence] = sample_depot().equivalences) -> Ledger {
+  var ledger = Ledger.new(Depot { ..sample_depot(), equivalences: rows })
   for event in events { _ = ledger.apply(day(0), event) }
   ledger
 }
+
+// Each loan's outstanding units, oldest loan first.
+pub fn owed(ledger: Ledger) -> List<Int> { ledger.loans.map((_, loan) => loan.outstanding) }
 
 pub fn lend(
   id: Name,
