@@ -4,13 +4,12 @@ import ./debts { outstanding_goods }
 import ./depot { Name }
 import ./events { Event, Outcome }
 import ./ledger { Ledger }
-import ./testing/model { Model, day_of }
 import ./remedy { Pending, Remedy, remedies }
 import ./report { report }
+import ./testing/agreeing { agree_rings, agree_swaps }
+import ./testing/model { Model, day_of }
 import ./testing/random_events { agencies, pick, random_event }
-import ./testing/samples {
-  accept, consent, day, forgive, inspect, ledger_after, propose, propose_ring, recall, ship,
-}
+import ./testing/samples { accept, consent, day, forgive, inspect, ledger_after, recall, ship }
 
 fn expect_agreement(ledger: Ledger, model: Model, today: Int) {
   expect ledger.loans.keys() == model.debts.keys()
@@ -159,37 +158,21 @@ fn expect_remedies_to_work(edit rng: Rng, take ledger: Ledger, agency: Name, tod
   for n, remedy in remedies(ledger, agency, day(today)) {
     expect ledger.standing(agency, day(today)).stage == :suspended
     expect_useful_shipments(ledger, remedy, today)
-    lender = ledger.loans[remedy.loan].deal.lender
     goods = remedy.replacements[rng.below(remedy.replacements.size)]
-    expires = day(today + goods.shelf_life_days)
-    var steps: List<Event> = [
-      ship("R{n}", remedy.loan, Int(goods.units), goods.item, expires, "fresh"),
-      inspect("R{n}", Int(goods.units)),
-    ]
-
-    var offsets = List<Event>(), left = Int(remedy.units)
-    for at, swap in remedy.offsets {
-      id = "R{n}-{at}"
-      offsets.push(propose(id, agency, remedy.loan, swap.units, swap.against, swap.against_units))
-      offsets.push(consent(id, lender))
-      left -= swap.units
+    if remedy.offsets.is_empty() and remedy.rings.is_empty() {
+      (units, expires) = (Int(goods.units), day(today + goods.shelf_life_days))
+      _ = ledger.apply(day(today), ship("R{n}", remedy.loan, units, goods.item, expires, "fresh"))
+      _ = ledger.apply(day(today), inspect("R{n}", units))
+      continue
     }
 
-    for at, ring in remedy.rings {
-      offsets.push(propose_ring("R{n}.{at}", agency, ring.loans, ring.units))
-      for id in ring.loans[1..] {
-        offsets.push(consent("R{n}.{at}", ledger.loans[id].deal.borrower))
-      }
-
-      left -= ring.units
+    agree_swaps(edit ledger, today, remedy.loan, remedy.offsets)
+    for ring in remedy.rings { agree_rings(edit ledger, today, [ring]) }
+    offset = remedy.offsets.sum(swap => swap.units) + remedy.rings.sum(ring => ring.units)
+    if offset < remedy.units {
+      lender = ledger.loans[remedy.loan].deal.lender
+      _ = ledger.apply(day(today), forgive(remedy.loan, lender, remedy.units - offset))
     }
-
-    if not offsets.is_empty() {
-      steps = offsets
-      if left > 0 { steps.push(forgive(remedy.loan, lender, left)) }
-    }
-
-    for step in steps { _ = ledger.apply(day(today), step) }
   }
 
   expect ledger.standing(agency, day(today)).stage != :suspended

@@ -1,5 +1,5 @@
 import ./depot { Equivalence }
-import ./plan { agree_rings }
+import ./testing/agreeing { agree, agree_rings, agree_swaps, offer_swap }
 import ./testing/random_debts { random_debts, random_mutual_debts }
 import ./testing/samples {
   consent, day, forgive, inspect, ledger_after, lend, propose, recall, row, ship,
@@ -145,17 +145,11 @@ test "no offset clears more than the first one advised, and no smaller one at it
   }
 }
 
-fn agree_swap(edit ledger: Ledger, loan: Name, swap: Swap) {
-  id = "O{ledger.offers.size}"
-  _ = ledger.apply(day(30), propose(id, "bay", loan, swap.units, swap.against, swap.against_units))
-  _ = ledger.apply(day(30), consent(id, ledger.loans[loan].deal.lender))
-}
-
 test "the advice leaves no late units that a two-way offset could clear" (seed: u64) {
   set_time_limit(120s)
   var ledger = random_mutual_debts(seed)
   for remedy in remedies(ledger, "bay", day(30)) {
-    for swap in remedy.offsets { agree_swap(edit ledger, remedy.loan, swap) }
+    agree_swaps(edit ledger, 30, remedy.loan, remedy.offsets)
   }
 
   for remedy in remedies(ledger, "bay", day(30)) {
@@ -177,7 +171,7 @@ fn slow_swaps(edit ledger: Ledger, loan: Name, late: Int) -> List<Swap> {
       (max(rest - swap.units, 0), age(ledger, swap.against), not is_forward, swap.units)
     }) else break
 
-    agree_swap(edit ledger, loan, best)
+    agree_swaps(edit ledger, 30, loan, [best])
     rest -= best.units
     swaps.push(best)
   }
@@ -259,22 +253,14 @@ test "an agency's advised offsets and rings can all be agreed together" (seed: u
   for agency, _ in ledger.depot.agencies {
     advice = remedies(ledger, agency, day(30))
     var after = copy ledger
-    for remedy in advice {
-      for at, swap in remedy.offsets {
-        id = "{remedy.loan}-{at}"
-        offer = propose(id, agency, remedy.loan, swap.units, swap.against, swap.against_units)
-        _ = after.apply(day(30), offer)
-      }
-    }
+    offers = advice.map(remedy => {
+      remedy.offsets.map(swap => offer_swap(edit after, 30, remedy.loan, swap))
+    })
 
-    agree_rings(edit after, advice.flat_map(remedy => remedy.rings))
-    for remedy in advice {
-      loan = ledger.loans[remedy.loan]
-      for at in 0..remedy.offsets.size {
-        _ = after.apply(day(30), consent("{remedy.loan}-{at}", loan.deal.lender))
-      }
-
-      expect loan.outstanding - after.loans[remedy.loan].outstanding
+    agree_rings(edit after, 30, advice.flat_map(remedy => remedy.rings))
+    for at, remedy in advice {
+      for offered in offers[at] { agree(edit after, 30, offered) }
+      expect ledger.loans[remedy.loan].outstanding - after.loans[remedy.loan].outstanding
         == remedy.offsets.sum(swap => swap.units) + remedy.rings.sum(ring => ring.units)
     }
   }
