@@ -1,42 +1,83 @@
 // These tests run the real main on a simulated machine.
+import json
 import server/scenarios { CommandResult, move_clock, run_command, start_command, write_file }
+import ./depot { Agency, Depot, Equivalence, Item, Name, Terms }
 import ./testing/random_journals { random_journal }
-import ./testing/samples { day, depot_json }
+import ./testing/samples { day, row, sample_depot }
 
-const two_events = """
-  \{"date":"2027-01-01","type":"loan","id":"L1","lender":"ana","borrower":"bay","item":"tent","units":10}
-  \{"date":"2027-01-05","type":"forgive","loan":"L1","by":"ana","units":10}
-  """
+// The depot for these tests. A test asks for fewer or more agencies, or another table, only if its
+// journal or its report needs that.
+pub fn panama(agencies: Size = 3, rows: [Equivalence] = [row(2, "tent", 3, "dome")]) -> Depot {
+  names: List<Name> = ["Istmo", "Refugio", "Darien", "Azuero"]
+  Depot {
+    items: Map.of_pairs([
+      ("tent", Item { value: 400, min_shelf_life_days: 730 }),
+      ("dome", Item { value: 280, min_shelf_life_days: 730 }),
+      ("blanket", Item { value: 8, min_shelf_life_days: 365 }),
+    ]),
+    equivalences: rows,
+    agencies: Map.of(names[..agencies], name => (name, Agency { limit: 100_000 })),
+    terms: Terms {
+      loan_days: 90,
+      call_in_days: 14,
+      recall_grace_days: 45,
+      restrict_after_days: 14,
+      restricted_percent: 50,
+      suspend_after_days: 30,
+    },
+  }
+}
 
-fn with_tool(scene: fn()) {
-  files: List<(Str, [u8])> = [("depot", depot_json), ("journal", two_events)]
+// Runs the command on a journal. Use this unless the test is about the arguments or the machine.
+pub fn relief(journal: Str, options: Str, depot: Depot = panama()) -> CommandResult {
+  var outcome = CommandResult {}
+  on_machine(depot, journal, () => { outcome = run_command("depot journal {options}") })
+  outcome
+}
+
+// What the command answers when it prints this history, which has a refusal but no slip.
+pub fn history_with_refusals(stdout: Str) -> CommandResult {
+  var stderr = ""
+  for line in stdout.lines() {
+    (place, reason) = line["2026-10-01  ".size..].cut_text(": refused: ")
+    if reason is some(words) { stderr.add("relief: {place} is refused: {words}\n") }
+  }
+
+  CommandResult { exit_code: 1, stdout, stderr }
+}
+
+// Plays a scene on a machine that has the command, and the files `depot` and `journal`.
+fn on_machine(depot: Depot, journal: Str, scene: fn()) {
+  rules = json.encode(depot)
+  files: List<(Str, [u8])> = [("depot", rules), ("journal", journal)]
   scenarios.run(main, autostart: false, files: files, scene)
 }
 
+const two_events = `
+  {"date":"2027-01-01","type":"loan","id":"L1","lender":"Istmo","borrower":"Refugio","item":"tent","units":10}
+  {"date":"2027-01-05","type":"forgive","loan":"L1","by":"Istmo","units":10}
+  `
+
 test "the history has a decision for each event" with scenarios {
-  stdout = """
+  stdout = `
     2027-01-01  line 1: loan L1 is granted, due 2027-04-01
     2027-01-05  line 2: loan L1 has 0 outstanding after forgiveness
 
-    """
+    `
 
-  with_tool(() => {
-    expect run_command("depot journal --history --on 2027-01-05") == CommandResult { stdout }
-  })
+  expect relief(two_events, "--history --on 2027-01-05") == CommandResult { stdout }
 }
 
 test "a report on an earlier day leaves out later events, and says so" with scenarios {
-  with_tool(() => {
-    expect run_command("depot journal --on 2027-01-05").stdout.contains("Nothing is outstanding.")
-    earlier = run_command("depot journal --on 2027-01-04")
-    expect earlier.exit_code == 0 and earlier.stdout.contains("bay       ana     tent     10\n")
-    expect earlier.stderr
-      == "relief: line 2 is after 2027-01-04, so the journal was followed only up to there\n"
-  })
+  expect relief(two_events, "--on 2027-01-05").stdout.contains("Nothing is outstanding.")
+  earlier = relief(two_events, "--on 2027-01-04")
+  expect earlier.exit_code == 0 and earlier.stdout.contains("Refugio   Istmo   tent     10\n")
+  expect earlier.stderr
+    == "relief: line 2 is after 2027-01-04, so the journal was followed only up to there\n"
 }
 
 test "with no day given, the day turns at midnight in Panama" with scenarios {
-  with_tool(() => {
+  on_machine(panama(), two_events, () => {
     midnight = Date { year: 2027, month: 6, day: 1 }.start_of_day() + 5h
     move_clock(midnight - Clock.now() - 1m)
     expect run_command("depot journal").stdout.starts_with("Borrowed relief stock on 2027-05-31\n")
@@ -46,16 +87,13 @@ test "with no day given, the day turns at midnight in Panama" with scenarios {
 }
 
 test "a refused event is named, and the rest are still followed" with scenarios {
-  with_tool(() => {
-    write_file("journal", "{two_events.lines()[0]}\n{two_events}")
-    outcome = run_command("depot journal --on 2027-01-05")
-    expect outcome.exit_code == 1 and outcome.stdout.contains("Nothing is outstanding.")
-    expect outcome.stderr == "relief: line 2 is refused: the id L1 is already used\n"
-  })
+  outcome = relief("{two_events.lines()[0]}\n{two_events}", "--on 2027-01-05")
+  expect outcome.exit_code == 1 and outcome.stdout.contains("Nothing is outstanding.")
+  expect outcome.stderr == "relief: line 2 is refused: the id L1 is already used\n"
 }
 
 test "input that can't be read gives no report" with scenarios {
-  with_tool(() => {
+  on_machine(panama(), two_events, () => {
     expect run_command("depot x")
       == CommandResult { exit_code: 2, stderr: "relief: \"x\": no such file or folder\n" }
 
@@ -73,31 +111,11 @@ test "input that can't be read gives no report" with scenarios {
 }
 
 test "a reader that goes away ends the tool with 141" with scenarios {
-  with_tool(() => {
+  on_machine(panama(), two_events, () => {
     process = start_command("depot journal --on 2027-01-05")
     process.close_output()
     expect process.wait_for_exit(1m) == 141
   })
-}
-
-const two_agencies = `
-  {
-    "items": {
-      "tent": {"value": 400, "min_shelf_life_days": 730},
-      "blanket": {"value": 8, "min_shelf_life_days": 365}
-    },
-    "equivalences": [],
-    "agencies": {"Istmo": {"limit": 100000}, "Refugio": {"limit": 100000}},
-    "terms": {
-      "loan_days": 90, "call_in_days": 14, "recall_grace_days": 45,
-      "restrict_after_days": 14, "restricted_percent": 50, "suspend_after_days": 30
-    }
-  }
-  `
-
-fn with_journal(journal: Str, scene: fn()) {
-  files: List<(Str, [u8])> = [("depot", two_agencies), ("journal", journal)]
-  scenarios.run(main, autostart: false, files: files, scene)
 }
 
 test "a mistyped recall gets a warning, with or without the history" with scenarios {
@@ -131,12 +149,10 @@ test "a mistyped recall gets a warning, with or without the history" with scenar
 
     `
 
-  with_journal(mistyped, () => {
-    expect run_command("depot journal --on 2026-10-01") == CommandResult { stdout: summary, stderr }
-    write_file("journal", "{mistyped}\n{corrected}")
-    expect run_command("depot journal --on 2026-10-01 --history")
-      == CommandResult { stdout: history, stderr }
-  })
+  expect relief(mistyped, "--on 2026-10-01", panama(agencies: 2))
+    == CommandResult { stdout: summary, stderr }
+  expect relief("{mistyped}\n{corrected}", "--on 2026-10-01 --history")
+    == CommandResult { stdout: history, stderr }
 }
 
 test "only a loan or a shipment that was taken makes its item's lot a seen one" with scenarios {
@@ -175,10 +191,8 @@ test "only a loan or a shipment that was taken makes its item's lot a seen one" 
 
     `
 
-  with_journal(journal, () => {
-    expect run_command("depot journal --on 2026-03-01 --history")
-      == CommandResult { exit_code: 1, stdout, stderr }
-  })
+  expect relief(journal, "--on 2026-03-01 --history")
+    == CommandResult { exit_code: 1, stdout, stderr }
 }
 
 test "an offer lapses with its debt, and a recall doesn't bring it back" with scenarios {
@@ -236,12 +250,10 @@ test "an offer lapses with its debt, and a recall doesn't bring it back" with sc
 
     `
 
-  with_journal(settled, () => {
-    expect run_command("depot journal --on 2026-03-01") == CommandResult { stdout: summary }
-    write_file("journal", "{settled}\n{reopened}")
-    expect run_command("depot journal --on 2026-09-01 --history")
-      == CommandResult { exit_code: 1, stdout: history, stderr }
-  })
+  expect relief(settled, "--on 2026-03-01", panama(agencies: 2))
+    == CommandResult { stdout: summary }
+  expect relief("{settled}\n{reopened}", "--on 2026-09-01 --history")
+    == CommandResult { exit_code: 1, stdout: history, stderr }
 }
 
 test "an offer lapses once, when it's one unit short, and can still be withdrawn" with scenarios {
@@ -266,9 +278,7 @@ test "an offer lapses once, when it's one unit short, and can still be withdrawn
 
     `
 
-  with_journal(journal, () => {
-    expect run_command("depot journal --on 2026-02-01 --history") == CommandResult { stdout }
-  })
+  expect relief(journal, "--on 2026-02-01 --history") == CommandResult { stdout }
 }
 
 test "offers lapse in the order they were made, but not the one that's agreed" with scenarios {
@@ -299,46 +309,11 @@ test "offers lapse in the order they were made, but not the one that's agreed" w
 
     `
 
-  with_journal(journal, () => {
-    expect run_command("depot journal --on 2026-03-01 --history") == CommandResult { stdout }
-  })
+  expect relief(journal, "--on 2026-03-01 --history") == CommandResult { stdout }
 }
 
-const four_agencies = `
-  {
-    "items": {
-      "tent": {"value": 400, "min_shelf_life_days": 730},
-      "blanket": {"value": 8, "min_shelf_life_days": 365}
-    },
-    "equivalences": [{"owed": "tent", "owed_units": 1, "sent": "blanket", "sent_units": 50}],
-    "agencies": {
-      "Istmo": {"limit": 100000}, "Refugio": {"limit": 100000},
-      "Darien": {"limit": 100000}, "Azuero": {"limit": 100000}
-    },
-    "terms": {
-      "loan_days": 90, "call_in_days": 14, "recall_grace_days": 45,
-      "restrict_after_days": 14, "restricted_percent": 50, "suspend_after_days": 30
-    }
-  }
-  `
-
-fn expect_run(journal: Str, options: Str, expected: CommandResult, depot: Str = four_agencies) {
-  files: List<(Str, [u8])> = [("depot", depot), ("journal", journal)]
-  scenarios.run(main, autostart: false, files: files, () => {
-    expect run_command("depot journal {options}") == expected
-  })
-}
-
-// The warnings that go with a history.
-fn refusals_in(history: Str) -> Text {
-  var warnings = ""
-  for line in history.lines() {
-    (place, reason) = line["2026-10-01  ".size..].cut_text(": refused: ")
-    if reason is some(words) { warnings.add("relief: {place} is refused: {words}\n") }
-  }
-
-  warnings
-}
+// A fourth agency, and blankets that can replace tents but still can't be in a ring with them.
+fn ring_depot() -> Depot { panama(agencies: 4, rows: [row(1, "tent", 50, "blanket")]) }
 
 test "a ring lifts no suspension until its last consent" with scenarios {
   journal = `
@@ -372,11 +347,7 @@ test "a ring lifts no suspension until its last consent" with scenarios {
 
     `
 
-  expect_run(journal, "--on 2026-10-01 --history", CommandResult {
-    exit_code: 1,
-    stdout,
-    stderr: refusals_in(stdout),
-  })
+  expect relief(journal, "--on 2026-10-01 --history", ring_depot()) == history_with_refusals(stdout)
 }
 
 test "the report says who's left to consent to a ring, which may have an onward loan"
@@ -421,7 +392,7 @@ test "the report says who's left to consent to a ring, which may have an onward 
 
     `
 
-  expect_run(journal, "--on 2026-07-01", CommandResult { stdout })
+  expect relief(journal, "--on 2026-07-01", ring_depot()) == CommandResult { stdout }
 }
 
 test "a ring is refused for the first of its faults, and shares its id with offsets"
@@ -469,11 +440,7 @@ test "a ring is refused for the first of its faults, and shares its id with offs
 
     `
 
-  expect_run(journal, "--on 2026-10-01 --history", CommandResult {
-    exit_code: 1,
-    stdout,
-    stderr: refusals_in(stdout),
-  })
+  expect relief(journal, "--on 2026-10-01 --history", ring_depot()) == history_with_refusals(stdout)
 }
 
 test "rings lapse, and are withdrawn, along with two-way offers" with scenarios {
@@ -526,11 +493,7 @@ test "rings lapse, and are withdrawn, along with two-way offers" with scenarios 
 
     `
 
-  expect_run(journal, "--on 2026-10-01 --history", CommandResult {
-    exit_code: 1,
-    stdout,
-    stderr: refusals_in(stdout),
-  })
+  expect relief(journal, "--on 2026-10-01 --history", ring_depot()) == history_with_refusals(stdout)
 }
 
 test "a ring clears the units that are due soonest" with scenarios {
@@ -568,7 +531,7 @@ test "a ring clears the units that are due soonest" with scenarios {
 
     `
 
-  expect_run(journal, "--on 2026-10-01", CommandResult { stdout })
+  expect relief(journal, "--on 2026-10-01", ring_depot()) == CommandResult { stdout }
 }
 
 test "the plan has each loan's shortest rings first, and ties go to the loans granted first"
@@ -597,7 +560,7 @@ test "the plan has each loan's shortest rings first, and ties go to the loans gr
 
     `
 
-  expect_run(journal, "--on 2026-10-01 --rings", CommandResult { stdout })
+  expect relief(journal, "--on 2026-10-01 --rings", ring_depot()) == CommandResult { stdout }
 }
 
 test "a plan with no ring says so, and has the report's warnings and exit code" with scenarios {
@@ -612,11 +575,9 @@ test "a plan with no ring says so, and has the report's warnings and exit code" 
     `
 
   stdout = "No ring can be offset.\n"
-  expect_run(journal, "--on 2026-10-01 --rings", CommandResult {
-    exit_code: 1,
-    stdout,
-    stderr: "relief: line 7 is refused: only Darien can do that\n",
-  })
+  stderr = "relief: line 7 is refused: only Darien can do that\n"
+  expect relief(journal, "--on 2026-10-01 --rings", ring_depot())
+    == CommandResult { exit_code: 1, stdout, stderr }
 }
 
 test "each agency's advice has rings for what its two-way offsets leave" with scenarios {
@@ -676,27 +637,7 @@ test "each agency's advice has rings for what its two-way offsets leave" with sc
 
     `
 
-  expect_run(journal, "--on 2026-10-01", CommandResult { stdout })
-}
-
-const three_agencies = `
-  {
-    "items": {"tent": {"value": 400, "min_shelf_life_days": 730}},
-    "equivalences": [],
-    "agencies": {
-      "Istmo": {"limit": 100000}, "Refugio": {"limit": 100000}, "Darien": {"limit": 100000}
-    },
-    "terms": {
-      "loan_days": 90, "call_in_days": 14, "recall_grace_days": 45,
-      "restrict_after_days": 14, "restricted_percent": 50, "suspend_after_days": 30
-    }
-  }
-  `
-
-// For a journal with at least one event that's refused.
-fn expect_history(journal: Str, stdout: Str) {
-  expected = CommandResult { exit_code: 1, stdout, stderr: refusals_in(stdout) }
-  expect_run(journal, "--on 2026-10-01 --history", expected, three_agencies)
+  expect relief(journal, "--on 2026-10-01", ring_depot()) == CommandResult { stdout }
 }
 
 test "goods that are handed back come off the debt, and can't be lent onward" with scenarios {
@@ -717,7 +658,7 @@ test "goods that are handed back come off the debt, and can't be lent onward" wi
 
     `
 
-  expect_history(journal, stdout)
+  expect relief(journal, "--on 2026-10-01 --history") == history_with_refusals(stdout)
 }
 
 test "a hand-back's refusals come in order" with scenarios {
@@ -750,7 +691,7 @@ test "a hand-back's refusals come in order" with scenarios {
 
     `
 
-  expect_history(journal, stdout)
+  expect relief(journal, "--on 2026-10-01 --history") == history_with_refusals(stdout)
 }
 
 test "goods handed back on an onward loan can be handed back or lent again" with scenarios {
@@ -781,7 +722,7 @@ test "goods handed back on an onward loan can be handed back or lent again" with
 
     `
 
-  expect_history(journal, stdout)
+  expect relief(journal, "--on 2026-10-01 --history") == history_with_refusals(stdout)
 }
 
 test "the report counts a hand-back as replaced, and no longer as lent onward" with scenarios {
@@ -823,7 +764,7 @@ test "the report counts a hand-back as replaced, and no longer as lent onward" w
 
     `
 
-  expect_run(journal, "--on 2026-10-01", CommandResult { stdout }, three_agencies)
+  expect relief(journal, "--on 2026-10-01", panama(rows: [])) == CommandResult { stdout }
 }
 
 test "a suspended agency can hand goods back, which lifts the suspension" with scenarios {
@@ -846,7 +787,7 @@ test "a suspended agency can hand goods back, which lifts the suspension" with s
 
     `
 
-  expect_history(journal, stdout)
+  expect relief(journal, "--on 2026-10-01 --history") == history_with_refusals(stdout)
 }
 
 test "a hand-back makes offers lapse" with scenarios {
@@ -877,7 +818,7 @@ test "a hand-back makes offers lapse" with scenarios {
 
     `
 
-  expect_history(journal, stdout)
+  expect relief(journal, "--on 2026-10-01 --history") == history_with_refusals(stdout)
 }
 
 test "a hand-back of no units can't be read" with scenarios {
@@ -886,29 +827,9 @@ test "a hand-back of no units can't be read" with scenarios {
     {"date":"2026-06-10","type":"hand_back","loan":"L1","by":"Istmo","units":0}
     `
 
-  with_journal(journal, () => {
-    outcome = run_command("depot journal --on 2026-10-01")
-    expect outcome.exit_code == 2 and outcome.stdout == "" and outcome.stderr.contains("units")
-  })
+  outcome = relief(journal, "--on 2026-10-01")
+  expect outcome.exit_code == 2 and outcome.stdout == "" and outcome.stderr.contains("units")
 }
-
-const three_items = `
-  {
-    "items": {
-      "tent": {"value": 400, "min_shelf_life_days": 730},
-      "dome": {"value": 280, "min_shelf_life_days": 730},
-      "blanket": {"value": 8, "min_shelf_life_days": 365}
-    },
-    "equivalences": [{"owed": "tent", "owed_units": 2, "sent": "dome", "sent_units": 3}],
-    "agencies": {
-      "Istmo": {"limit": 100000}, "Refugio": {"limit": 100000}, "Darien": {"limit": 100000}
-    },
-    "terms": {
-      "loan_days": 90, "call_in_days": 14, "recall_grace_days": 45,
-      "restrict_after_days": 14, "restricted_percent": 50, "suspend_after_days": 30
-    }
-  }
-  `
 
 test "a shipment against a loan of another item gets one warning" with scenarios {
   journal = `
@@ -940,7 +861,7 @@ test "a shipment against a loan of another item gets one warning" with scenarios
     `
 
   stderr = "relief: line 3 ships tent, which can't replace the blanket of loan L2\n"
-  expect_run(journal, "--on 2026-07-01", CommandResult { stdout, stderr }, three_items)
+  expect relief(journal, "--on 2026-07-01") == CommandResult { stdout, stderr }
 }
 
 test "the wrong item gets a warning even if its lot is recalled" with scenarios {
@@ -964,7 +885,7 @@ test "the wrong item gets a warning even if its lot is recalled" with scenarios 
     `
 
   stderr = "relief: line 6 ships tent, which can't replace the dome of loan L2\n"
-  expect_run(journal, "--on 2026-10-01 --history", CommandResult { stdout, stderr }, three_items)
+  expect relief(journal, "--on 2026-10-01 --history") == CommandResult { stdout, stderr }
 }
 
 test "each slip in a journal gets one warning, which changes nothing else" (seed: u64)
@@ -972,16 +893,13 @@ test "each slip in a journal gets one warning, which changes nothing else" (seed
   set_time_limit(120s)
   journal = random_journal(seed)
   today = day(journal.last_day)
-  with_tool(() => {
-    write_file("journal", journal.text)
-    for option in ["", " --history", " --rings"] {
-      outcome = run_command("depot journal --on {today}{option}")
-      warnings = outcome.stderr.lines().filter(line => not line.contains(" is refused: "))
-      expect warnings.join("\n") == journal.warnings.join("\n")
-      expect outcome.exit_code == if journal.any_refused { 1 } else { 0 }
-      if option == "" { expect outcome.stdout == report(journal.ledger, today) }
-    }
-  })
+  for option in ["", " --history", " --rings"] {
+    outcome = relief(journal.text, "--on {today}{option}", sample_depot())
+    warnings = outcome.stderr.lines().filter(line => not line.contains(" is refused: "))
+    expect warnings.join("\n") == journal.warnings.join("\n")
+    expect outcome.exit_code == if journal.any_refused { 1 } else { 0 }
+    if option == "" { expect outcome.stdout == report(journal.ledger, today) }
+  }
 }
 
 test "a hand-back that's entered twice counts twice, with a warning" with scenarios {
@@ -1010,12 +928,8 @@ test "a hand-back that's entered twice counts twice, with a warning" with scenar
 
     `
 
-  expect_run(
-    journal,
-    "--on 2026-10-01 --history",
-    CommandResult { exit_code: 1, stdout, stderr },
-    three_items,
-  )
+  expect relief(journal, "--on 2026-10-01 --history")
+    == CommandResult { exit_code: 1, stdout, stderr }
 }
 
 test "a repeat is never of a refused line, or of another day's" with scenarios {
@@ -1034,12 +948,8 @@ test "a repeat is never of a refused line, or of another day's" with scenarios {
 
     `
 
-  expect_run(
-    journal,
-    "--on 2026-10-01 --rings",
-    CommandResult { exit_code: 1, stdout, stderr },
-    three_items,
-  )
+  expect relief(journal, "--on 2026-10-01 --rings")
+    == CommandResult { exit_code: 1, stdout, stderr }
 }
 
 test "each repeat names the first such line, however it's spelled" with scenarios {
@@ -1056,7 +966,7 @@ test "each repeat names the first such line, however it's spelled" with scenario
 
   stdout = "No ring can be offset.\n"
   stderr = "relief: line 7 repeats line 3\nrelief: line 8 repeats line 3\n"
-  expect_run(journal, "--on 2026-10-01 --rings", CommandResult { stdout, stderr }, three_items)
+  expect relief(journal, "--on 2026-10-01 --rings") == CommandResult { stdout, stderr }
 }
 
 test "a recall names each borrower that holds the lot, even on a settled loan" with scenarios {
@@ -1089,7 +999,7 @@ test "a recall names each borrower that holds the lot, even on a settled loan" w
 
     `
 
-  expect_run(journal, "--on 2026-10-01 --history", CommandResult { stdout }, three_items)
+  expect relief(journal, "--on 2026-10-01 --history") == CommandResult { stdout }
 }
 
 test "the advice has as many offsets as it takes to clear a loan" with scenarios {
@@ -1138,7 +1048,7 @@ test "the advice has as many offsets as it takes to clear a loan" with scenarios
 
     `
 
-  expect_run(journal, "--on 2026-10-01", CommandResult { stdout }, three_items)
+  expect relief(journal, "--on 2026-10-01") == CommandResult { stdout }
 }
 
 test "the largest offsets come first, and rings get what they all leave" with scenarios {
@@ -1196,7 +1106,7 @@ test "the largest offsets come first, and rings get what they all leave" with sc
 
     `
 
-  expect_run(journal, "--on 2026-10-01", CommandResult { stdout }, three_items)
+  expect relief(journal, "--on 2026-10-01") == CommandResult { stdout }
 }
 
 test "an offset is against the oldest loan that still clears the rest" with scenarios {
@@ -1246,5 +1156,5 @@ test "an offset is against the oldest loan that still clears the rest" with scen
 
     `
 
-  expect_run(journal, "--on 2026-10-01", CommandResult { stdout }, three_items)
+  expect relief(journal, "--on 2026-10-01") == CommandResult { stdout }
 }
