@@ -113,6 +113,17 @@ test "input that can't be read gives no report" with scenarios {
   })
 }
 
+test "a line that's out of order stops the run, even after the report's day" with scenarios {
+  journal = `
+    {"date":"2026-06-01","type":"loan","id":"L1","lender":"Istmo","borrower":"Refugio","item":"tent","units":50}
+    {"date":"2026-11-02","type":"forgive","loan":"L1","by":"Istmo","units":5}
+    {"date":"2026-11-01","type":"forgive","loan":"L1","by":"Istmo","units":6}
+    `
+
+  outcome = relief(journal, "--on 2026-10-01")
+  expect outcome.exit_code == 2 and outcome.stdout == "" and outcome.stderr.contains("out of order")
+}
+
 test "a reader that goes away ends the tool with 141" with scenarios {
   on_machine(panama(), two_events, () => {
     process = start_command("depot journal --on 2027-01-05")

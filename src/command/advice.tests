@@ -2,6 +2,53 @@
 import server/scenarios { CommandResult }
 import ../main { relief, ring_depot }
 
+test "the advice is for the late units, and says what each waiting shipment needs" with scenarios {
+  journal = `
+    {"date":"2026-06-01","type":"loan","id":"L1","lender":"Istmo","borrower":"Refugio","item":"tent","units":30,"lot":"T-1"}
+    {"date":"2026-06-10","type":"hand_back","loan":"L1","by":"Istmo","units":10}
+    {"date":"2026-09-01","type":"shipment","id":"S1","loan":"L1","item":"dome","units":10,"lot":"N-1","expires":"2031-01-01"}
+    {"date":"2026-09-01","type":"shipment","id":"S2","loan":"L1","item":"tent","units":25,"lot":"N-1","expires":"2028-09-15"}
+    {"date":"2026-09-01","type":"shipment","id":"S3","loan":"L1","item":"tent","units":8,"lot":"N-1","expires":"2027-01-01"}
+    {"date":"2026-09-02","type":"inspection","shipment":"S3","passed":7}
+    {"date":"2026-09-25","type":"recall","item":"tent","lot":"T-1"}
+    `
+
+  stdout = `
+    Borrowed relief stock on 2026-10-01
+
+    Outstanding goods
+      borrower  lender  item  units
+      Refugio   Istmo   tent     30
+
+    Open loans
+      loan  borrower  lender  item  due         stage      lent  replaced  offset  forgiven  owed
+      L1    Refugio   Istmo   tent  2026-08-30  suspended    30         0       0         0    30  the lot that was lent is recalled, 10 recalled and due 2026-11-09
+
+    Waiting for a decision
+      shipment S1 for loan L1 awaits inspection
+      shipment S2 for loan L1 awaits inspection
+      shipment S3 for loan L1 has too little shelf life, unless Istmo accepts it
+
+    Borrowing limits
+      agency   stage       limit   owes  may borrow
+      Istmo    on time    100000      0      100000
+      Refugio  suspended       0  12000           0
+      Darien   on time    100000      0      100000
+
+    To lift the suspension of Refugio
+      Clear 20 tent of loan L1, by any mix of:
+        shipping 20 tent, with 730 days of shelf life at inspection
+        shipping 30 dome, with 730 days of shelf life at inspection
+        shipment S1, for 6, if it all passes inspection
+        shipment S2, for 20, if it all passes inspection and Istmo accepts its short shelf life
+        shipment S3, for 7, if Istmo accepts its short shelf life
+        forgiveness from Istmo
+
+    `
+
+  expect relief(journal, "--on 2026-10-01") == CommandResult { stdout }
+}
+
 test "the advice has as many offsets as it takes to clear a loan" with scenarios {
   journal = `
     {"date":"2026-06-01","type":"loan","id":"L1","lender":"Istmo","borrower":"Refugio","item":"tent","units":50}

@@ -1,6 +1,40 @@
 // What the command says of two-way offers, and when they lapse.
 import server/scenarios { CommandResult }
-import ../main { panama, relief }
+import ../main { history_with_refusals, panama, relief }
+
+test "an offset is between mutual debts, at the exact rate, if the other agency consents"
+    with scenarios {
+  journal = `
+    {"date":"2026-06-01","type":"loan","id":"L1","lender":"Istmo","borrower":"Refugio","item":"tent","units":20}
+    {"date":"2026-06-01","type":"loan","id":"L2","lender":"Refugio","borrower":"Istmo","item":"dome","units":12}
+    {"date":"2026-06-01","type":"loan","id":"L3","lender":"Refugio","borrower":"Darien","item":"tent","units":10}
+    {"date":"2026-06-10","type":"offset","id":"O1","by":"Refugio","loan":"L1","units":5,"against":"L3","against_units":5}
+    {"date":"2026-06-10","type":"offset","id":"O1","by":"Refugio","loan":"L1","units":5,"against":"L2","against_units":7}
+    {"date":"2026-06-10","type":"offset","id":"O1","by":"Refugio","loan":"L1","units":10,"against":"L2","against_units":15}
+    {"date":"2026-06-10","type":"offset","id":"O1","by":"Istmo","loan":"L2","units":9,"against":"L1","against_units":6}
+    {"date":"2026-06-11","type":"consent","offset":"O1","by":"Istmo"}
+    {"date":"2026-06-11","type":"consent","offset":"O1","by":"Refugio"}
+    {"date":"2026-06-12","type":"forgive","loan":"L1","by":"Istmo","units":1}
+    {"date":"2026-06-12","type":"forgive","loan":"L2","by":"Refugio","units":1}
+    `
+
+  stdout = `
+    2026-06-01  line 1: loan L1 is granted, due 2026-08-30
+    2026-06-01  line 2: loan L2 is granted, due 2026-08-30
+    2026-06-01  line 3: loan L3 is granted, due 2026-08-30
+    2026-06-10  line 4: refused: those loans aren't two agencies' debts to each other
+    2026-06-10  line 5: refused: those goods aren't exactly equivalent
+    2026-06-10  line 6: refused: loan L2 has only 12 outstanding
+    2026-06-10  line 7: offset O1 awaits the consent of Refugio
+    2026-06-11  line 8: refused: only Refugio can do that
+    2026-06-11  line 9: offset O1 is agreed
+    2026-06-12  line 10: loan L1 has 13 outstanding after forgiveness
+    2026-06-12  line 11: loan L2 has 2 outstanding after forgiveness
+
+    `
+
+  expect relief(journal, "--on 2026-10-01 --history") == history_with_refusals(stdout)
+}
 
 test "an offer lapses with its debt, and a recall doesn't bring it back" with scenarios {
   settled = `

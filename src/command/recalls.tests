@@ -1,6 +1,6 @@
 // What the command says of recalls: unseen lots, and who holds the goods.
 import server/scenarios { CommandResult }
-import ../main { panama, relief }
+import ../main { history_with_refusals, panama, relief }
 
 test "a mistyped recall gets a warning, with or without the history" with scenarios {
   mistyped = `
@@ -110,4 +110,29 @@ test "a recall names each borrower that holds the lot, even on a settled loan" w
     `
 
   expect relief(journal, "--on 2026-10-01 --history") == CommandResult { stdout }
+}
+
+test "a recall reopens a hand-back, and its lot can't be handed back or lent again" with scenarios {
+  journal = `
+    {"date":"2026-06-01","type":"loan","id":"L1","lender":"Istmo","borrower":"Refugio","item":"tent","units":50,"lot":"T-1"}
+    {"date":"2026-06-10","type":"hand_back","loan":"L1","by":"Istmo","units":20}
+    {"date":"2026-06-20","type":"recall","item":"tent","lot":"T-1"}
+    {"date":"2026-06-21","type":"hand_back","loan":"L1","by":"Istmo","units":30}
+    {"date":"2026-06-21","type":"onward","id":"L2","source":"L1","borrower":"Darien","units":5}
+    {"date":"2026-06-21","type":"loan","id":"L2","lender":"Istmo","borrower":"Darien","item":"tent","units":5,"lot":"t-1"}
+    {"date":"2026-06-22","type":"forgive","loan":"L1","by":"Istmo","units":20}
+    `
+
+  stdout = `
+    2026-06-01  line 1: loan L1 is granted, due 2026-08-30
+    2026-06-10  line 2: loan L1 has 30 outstanding after the hand-back
+    2026-06-20  line 3: the recall reopens 20 of loan L1; Refugio holds 30 from loan L1
+    2026-06-21  line 4: refused: that lot has been recalled
+    2026-06-21  line 5: refused: that lot has been recalled
+    2026-06-21  line 6: refused: that lot has been recalled
+    2026-06-22  line 7: loan L1 has 30 outstanding after forgiveness
+
+    `
+
+  expect relief(journal, "--on 2026-10-01 --history") == history_with_refusals(stdout)
 }
