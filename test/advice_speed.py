@@ -1,40 +1,29 @@
 #!/usr/bin/env python3
-"""Times the report of the built program, $PROGRAM, on 10,000 loans that call for much advice.
+"""Times the report of the built program on 10,000 loans that call for much advice.
 
 The history of the same journal has no advice, and is the yardstick for this machine. The
 report may take five times as long, or five seconds if that's more.
 """
-import json
-import os
 import resource
-import subprocess
+
+from harness import event, run, write_depot, write_journal
 
 LOANS, MOST_HISTORIES = 10_000, 5
 AGENCIES = [f"Agency {n}" for n in range(30)]
 
 
 def timed(*options):
-    command = [os.environ["PROGRAM"], "depot.json", "journal.jsonl", "--on", "2026-10-01", *options]
     before = resource.getrusage(resource.RUSAGE_CHILDREN).ru_utime
-    output = subprocess.run(command, check=True, capture_output=True, text=True).stdout
+    output = run("2026-10-01", *options)
     return output, resource.getrusage(resource.RUSAGE_CHILDREN).ru_utime - before
 
 
 def check(name, items, rows, loans, shipments, offsets):
     """Each loan is (lender, borrower, item, units). The advice has so many lines of each way."""
-    with open(os.path.join(os.path.dirname(__file__), "../example/depot.json")) as file:
-        depot = json.load(file)
-    depot["agencies"] = {agency: {"limit": 10**15} for agency in AGENCIES}
-    depot["items"] = {item: {"value": 5, "min_shelf_life_days": 365} for item in items}
-    depot["equivalences"] = [dict(zip(["owed", "owed_units", "sent", "sent_units"], row))
-                             for row in rows]
-    with open("depot.json", "w") as file:
-        json.dump(depot, file)
-    with open("journal.jsonl", "w") as file:
-        for n, (lender, borrower, item, units) in enumerate(loans):
-            loan = {"id": f"L{n}", "lender": AGENCIES[lender], "borrower": AGENCIES[borrower],
-                    "item": item, "units": units}
-            print(json.dumps({"date": "2026-06-01", "type": "loan", **loan}), file=file)
+    write_depot(AGENCIES, items, rows)
+    write_journal(event("loan", "2026-06-01", id=f"L{n}", lender=AGENCIES[lender],
+                        borrower=AGENCIES[borrower], item=item, units=units)
+                  for n, (lender, borrower, item, units) in enumerate(loans))
 
     _, yardstick = timed("--history")
     report, seconds = timed()
