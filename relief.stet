@@ -12,12 +12,23 @@ import ./src/depot
 import ./src/events
 import ./src/ledger
 import ./src/loan
-import ./src/offset
+import ./src/offer
 import ./src/plan
 import ./src/remedy
 import ./src/shipment
 import ./src/standing
-import ./src/swaps
+import ./src/swap_search
+
+// An offset cancels debts by consent, and is either two-way or a ring. In src/, a two-way offset is
+// called a swap. These are the names for each kind, on its way from advice to agreement:
+//
+//                                        two-way             ring
+//   what the advice or a plan suggests   Swap                Ring
+//   the Event that offers it             :offset(Propose)    :ring(ProposeRing)
+//   the Proposal that a ledger keeps     :two_way(Propose)   :ring(ProposeRing)
+//
+// An Offer is a Proposal of either kind, with its state and its consents. An Answer or an Outcome
+// gives an Offer's id in its field `offset`.
 
 // The depot's rules.
 pub type Depot = depot.Depot
@@ -60,8 +71,8 @@ pub type Shipment = shipment.Shipment
 pub type Goods = shipment.Goods
 pub type Inspection = shipment.Inspection
 pub type Verdict = shipment.Verdict
-pub type Offer = offset.Offer
-pub type Proposal = offset.Proposal
+pub type Offer = offer.Offer
+pub type Proposal = offer.Proposal
 pub type OfferState = events.OfferState
 
 // Where an agency stands, and what would lift its suspension.
@@ -71,7 +82,7 @@ pub type Stage = standing.Stage
 pub type Remedy = remedy.Remedy
 pub type Replacement = remedy.Replacement
 pub type Pending = remedy.Pending
-pub type Swap = swaps.Swap
+pub type Swap = swap_search.Swap
 pub type Ring = plan.Ring
 
 // Reads the depot's rules from JSON.

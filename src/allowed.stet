@@ -6,7 +6,7 @@ import ./events { Accept, Answer, Event, Inspect, Propose, ProposeRing }
 import ./guarantees { may_borrow }
 import ./ledger { Ledger }
 import ./loan { Deal, Loan, has_shelf_life }
-import ./offset { Offer, Proposal }
+import ./offer { Offer, Proposal }
 
 pub spec fn is_in_order(ledger: Ledger, date: Date) -> Bool {
   if ledger.latest is some(latest) { latest <= date }
@@ -28,8 +28,7 @@ pub spec fn is_allowed(ledger: Ledger, date: Date, event: Event) -> Bool {
     :accept(accept) => any _, loan in ledger.loans { may_accept(loan, accept) }
     :recall(recall) => depot.items.has(recall.item)
     :call_in(call) => ledger.loans.get(call.loan) is some(loan) and call.by == loan.deal.lender
-    :offset(proposal) =>
-      not ledger.offers.has(proposal.id) and may_offset(depot, ledger.loans, proposal)
+    :offset(swap) => not ledger.offers.has(swap.id) and may_offset_swap(depot, ledger.loans, swap)
     :ring(ring) => not ledger.offers.has(ring.id) and may_offset_ring(ledger.loans, ring)
     :consent(answer) => may_answer(ledger, answer)
       and ledger.offers.get(answer.offset) is some(offer)
@@ -91,20 +90,20 @@ spec fn may_accept(loan: Loan, accept: Accept) -> Bool {
 
 pub spec fn may_propose(depot: Depot, loans: Map<Name, Loan>, proposal: Proposal) -> Bool {
   match proposal {
-    :two_way(pair) => may_offset(depot, loans, pair)
+    :two_way(swap) => may_offset_swap(depot, loans, swap)
     :ring(ring) => may_offset_ring(loans, ring)
   }
 }
 
-pub spec fn may_offset(depot: Depot, loans: Map<Name, Loan>, proposal: Propose) -> Bool {
-  a = loans.get(proposal.loan) else return false
-  b = loans.get(proposal.against) else return false
+pub spec fn may_offset_swap(depot: Depot, loans: Map<Name, Loan>, swap: Propose) -> Bool {
+  a = loans.get(swap.loan) else return false
+  b = loans.get(swap.against) else return false
   a.deal.lender == b.deal.borrower
     and a.deal.borrower == b.deal.lender
-    and (proposal.by == a.deal.lender or proposal.by == a.deal.borrower)
-    and proposal.units <= a.outstanding
-    and proposal.against_units <= b.outstanding
-    and is_at_rate(depot, a.deal.item, proposal.units, b.deal.item, proposal.against_units)
+    and (swap.by == a.deal.lender or swap.by == a.deal.borrower)
+    and swap.units <= a.outstanding
+    and swap.against_units <= b.outstanding
+    and is_at_rate(depot, a.deal.item, swap.units, b.deal.item, swap.against_units)
 }
 
 pub spec fn is_at_rate(depot: Depot, a: Name, a_units: Int, b: Name, b_units: Int) -> Bool {
@@ -142,7 +141,7 @@ spec fn may_answer(ledger: Ledger, answer: Answer) -> Bool {
 
 pub spec fn is_party(loans: Map<Name, Loan>, offer: Offer, agency: Name) -> Bool {
   match offer.proposal {
-    :two_way(pair) => loans.get(pair.loan) is some(loan)
+    :two_way(swap) => loans.get(swap.loan) is some(loan)
       and (agency == loan.deal.lender or agency == loan.deal.borrower)
     :ring(ring) => borrows_in(loans, ring.loans, agency)
   }
@@ -151,7 +150,7 @@ pub spec fn is_party(loans: Map<Name, Loan>, offer: Offer, agency: Name) -> Bool
 // The maker of an offer has consented by making it.
 pub spec fn has_consented(offer: Offer, agency: Name) -> Bool {
   match offer.proposal {
-    :two_way(pair) => agency == pair.by
+    :two_way(swap) => agency == swap.by
     :ring(ring) => agency == ring.by or offer.consents.has(agency)
   }
 }

@@ -8,7 +8,7 @@ import ./depot { Lot, Name, Terms }
 import ./events { Event, OfferState, Ship }
 import ./ledger { Ledger }
 import ./loan { Deal, Loan, gives_grace, marks_lot, settles }
-import ./offset { Offer, Proposal }
+import ./offer { Offer, Proposal }
 import ./shipment { Inspection, Shipment }
 
 pub spec fn takes_effect(before: Ledger, after: Ledger, date: Date, event: Event) -> Bool {
@@ -91,8 +91,8 @@ pub spec fn is_last_consent(loans: Map<Name, Loan>, offer: Offer, by: Name) -> B
 
 pub spec fn units_named(proposal: Proposal, loan: Name) -> Int {
   match proposal {
-    :two_way(pair) if pair.loan == loan => pair.units
-    :two_way(pair) => if pair.against == loan { pair.against_units } else { 0 }
+    :two_way(swap) if swap.loan == loan => swap.units
+    :two_way(swap) => if swap.against == loan { swap.against_units } else { 0 }
     :ring(ring) => if ring.loans.has(loan) { ring.units } else { 0 }
   }
 }
@@ -222,7 +222,7 @@ spec fn updates_offers(before: Ledger, after: Ledger, event: Event) -> Bool {
       and updates_consents(event, id, was, offer)
   })
     and match event {
-      :offset(pair) => adds_offer(before.offers, after.offers, pair.id, :two_way(pair))
+      :offset(swap) => adds_offer(before.offers, after.offers, swap.id, :two_way(swap))
       :ring(ring) => adds_offer(before.offers, after.offers, ring.id, :ring(ring))
       else => after.offers.keys() == before.offers.keys()
     }

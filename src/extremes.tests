@@ -6,7 +6,7 @@ import ./events { Event }
 import ./ledger { Ledger }
 import ./report { report, ring_plan }
 import ./testing/samples {
-  accept, call_in, consent, forgive, hand_back, inspect, lend, onward, propose, propose_ring,
+  accept, call_in, consent, forgive, hand_back, inspect, lend, onward, propose_ring, propose_swap,
   recall, sample_depot, ship, withdraw,
 }
 
@@ -66,7 +66,7 @@ fn extreme_event(edit rng: Rng) -> Event {
     9 => accept(id, by)
     10 => recall(lot, item)
     11 => call_in(loan, by)
-    12 => propose(id, by, loan, units, second, amount(edit rng))
+    12 => propose_swap(id, by, loan, units, second, amount(edit rng))
     13 => consent(id, by)
     14 => withdraw(id, by)
     15 => hand_back(loan, by, units)

@@ -4,9 +4,9 @@ import ./depot { Depot, Lot, Name, Units }
 import ./events { Answer, Event, Holder, Outcome, Propose, Recall }
 import ./ledger { Ledger }
 import ./loan { Deal, Loan }
-import ./offset { are_equivalent }
 import ./shipment { Goods }
 import ./standing { allowed_limit, is_late, value_owed }
+import ./swap { are_equivalent }
 
 // A shipment is held to the depot's own equivalences and minimum shelf lives.
 pub spec fn follows_tables(depot: Depot, owed: Name, goods: Goods) -> Bool {
@@ -50,10 +50,10 @@ spec fn may_release(ledger: Ledger, event: Event, id: Name, before: Loan, after:
     :consent(answer) => {
       offer = ledger.offers.get(answer.offset) else return false
       offer.state == :open and match offer.proposal {
-        :two_way(proposal) => ((proposal.by == deal.lender and answer.by == deal.borrower)
-            or (proposal.by == deal.borrower and answer.by == deal.lender))
-          and ((proposal.loan == id and proposal.units == released)
-            or (proposal.against == id and proposal.against_units == released))
+        :two_way(swap) => ((swap.by == deal.lender and answer.by == deal.borrower)
+            or (swap.by == deal.borrower and answer.by == deal.lender))
+          and ((swap.loan == id and swap.units == released)
+            or (swap.against == id and swap.against_units == released))
         :ring(ring) => ring.loans.has(id) and ring.units == released and every other in ring.loans {
           ledger.loans.get(other) is some(loan)
             and every agency in [loan.deal.lender, loan.deal.borrower] {
@@ -181,7 +181,7 @@ spec fn keeps_offers(before: Ledger, after: Ledger, event: Event) -> Bool {
         }
       } else {
         offer.consents.is_empty() and match offer.proposal {
-          :two_way(pair) => event == :offset(pair)
+          :two_way(swap) => event == :offset(swap)
           :ring(ring) => event == :ring(ring)
         }
       }
@@ -192,7 +192,7 @@ pub spec fn offsets_fairly(before: Ledger, after: Ledger, event: Event) -> Bool 
   :consent(answer) = event else return true
   offer = before.offers.get(answer.offset) else return false
   match offer.proposal {
-    :two_way(pair) => swaps_fairly(before, after, pair)
+    :two_way(swap) => swaps_fairly(before, after, swap)
     :ring(ring) => keeps_balances(before.loans, after.loans)
       and after.offers.get(answer.offset) is some(now)
       and falls_together(
@@ -236,8 +236,8 @@ pub spec fn balance(loans: Map<Name, Loan>, agency: Name, item: Name) -> Int {
 
 // Whoever gives up part of a claim in a two-way offset is let off a debt of the same worth, to the
 // same agency.
-spec fn swaps_fairly(before: Ledger, after: Ledger, proposal: Propose) -> Bool {
-  (one, other) = (proposal.loan, proposal.against)
+spec fn swaps_fairly(before: Ledger, after: Ledger, swap: Propose) -> Bool {
+  (one, other) = (swap.loan, swap.against)
   a = before.loans.get(one) else return false
   b = before.loans.get(other) else return false
   a_now = after.loans.get(one) else return false

@@ -1,7 +1,7 @@
 // The record of all loans. `Ledger.apply` is the only way to change it.
 import time { Date, days_between }
 import ./allowed {
-  decides_any_day, is_allowed, is_in_order, is_party, may_offset, may_offset_ring, may_open,
+  decides_any_day, is_allowed, is_in_order, is_party, may_offset_ring, may_offset_swap, may_open,
 }
 import ./depot { Depot, Lot, Name, Units, end_of_term }
 import ./effects { in_calendar, is_last_consent, takes_effect, takes_effect_any_day, units_named }
@@ -17,11 +17,12 @@ import ./guarantees {
 import ./holdings { counts_onward, is_returned, source_counts, stay_counted, units_away }
 import ./live_offers { are_live, stay_live }
 import ./loan { Deal, Loan, gives_grace, marks_lot, reopens_lot }
-import ./offset { Offer, check_proposal, is_indexed, lapse_offers }
+import ./offer { Offer, is_indexed, lapse_offers }
 import ./ring { check_ring, is_set_off, lenders_borrow, set_off_ring }
 import ./shipment { Goods, Inspection, Shipment }
 import ./stakes { Stakes }
 import ./standing { Standing, assess, is_standing }
+import ./swap { check_swap }
 
 pub type Ledger {
   pub readonly depot: Depot,
@@ -104,7 +105,7 @@ pub fn Ledger.apply(edit self, date: Date, event: Event) -> Outcome fails Refusa
     :accept(accept) => @accept(accept)
     :recall(recall) => @recall(date, recall)
     :call_in(call) => @call_in(date, call)
-    :offset(proposal) => @propose(proposal)
+    :offset(swap) => @propose_swap(swap)
     :ring(ring) => @propose_ring(ring)
     :consent(answer) => @consent(answer)
     :withdraw(answer) => @withdraw(answer)
@@ -380,18 +381,18 @@ fn Ledger.call_in(edit self, date: Date, call: CallIn) -> Outcome {
 }
 
 // An offer holds nothing back, so its debts can still be settled in other ways.
-fn Ledger.propose(edit self, proposal: Propose) -> Outcome {
+fn Ledger.propose_swap(edit self, swap: Propose) -> Outcome {
   claim if fails { identical(self, old self) }
-  claim keeps_record(old self, self, :offset(proposal)), adds_no_loan(old @loans, @loans)
-  claim decides_any_day(old self, :offset(proposal), succeeds)
-  claim if succeeds { takes_effect_any_day(old self, self, :offset(proposal)) }
+  claim keeps_record(old self, self, :offset(swap)), adds_no_loan(old @loans, @loans)
+  claim decides_any_day(old self, :offset(swap), succeeds)
+  claim if succeeds { takes_effect_any_day(old self, self, :offset(swap)) }
 
-  if @offers.has(proposal.id) { fail Refusal.id_taken(proposal.id) }
-  awaits = check_proposal(@depot, @loans, proposal)
-  @offers[proposal.id] = Offer { proposal: :two_way(proposal) }
-  @stakes.add(proposal.id, [proposal.loan], proposal.units)
-  @stakes.add(proposal.id, [proposal.against], proposal.against_units)
-  :proposed(proposal.id, awaits)
+  if @offers.has(swap.id) { fail Refusal.id_taken(swap.id) }
+  awaits = check_swap(@depot, @loans, swap)
+  @offers[swap.id] = Offer { proposal: :two_way(swap) }
+  @stakes.add(swap.id, [swap.loan], swap.units)
+  @stakes.add(swap.id, [swap.against], swap.against_units)
+  :proposed(swap.id, awaits)
 }
 
 fn Ledger.propose_ring(edit self, ring: ProposeRing) -> Outcome {
@@ -419,15 +420,15 @@ fn Ledger.consent(edit self, answer: Answer) -> Outcome {
   offer = @offers.get(answer.offset) else fail Refusal.unknown_offset(answer.offset)
   if offer.state != :open { fail Refusal.not_open(offer.state) }
   match offer.proposal {
-    :two_way(proposal) => @consent_two_way(answer, proposal)
+    :two_way(swap) => @consent_to_swap(answer, swap)
     :ring(ring) => @consent_to_ring(answer, ring)
   }
 }
 
-fn Ledger.consent_two_way(edit self, answer: Answer, proposal: Propose) -> Outcome {
+fn Ledger.consent_to_swap(edit self, answer: Answer, swap: Propose) -> Outcome {
   proved require @offers.get(answer.offset) is some(offer)
     and offer.state == :open
-    and offer.proposal == :two_way(proposal)
+    and offer.proposal == :two_way(swap)
   claim if fails { identical(self, old self) }
   claim keeps_record(old self, self, :consent(answer)), adds_no_loan(old @loans, @loans)
   claim decides_any_day(old self, :consent(answer), succeeds)
@@ -439,33 +440,31 @@ fn Ledger.consent_two_way(edit self, answer: Answer, proposal: Propose) -> Outco
   // Both debts are canceled or neither is, and the offer can't be used again.
   claim if succeeds {
     @offers[answer.offset].state == :agreed
-      and @loans[proposal.loan].offset == (old @loans)[proposal.loan].offset + proposal.units
-      and @loans[proposal.against].offset
-        == (old @loans)[proposal.against].offset + proposal.against_units
+      and @loans[swap.loan].offset == (old @loans)[swap.loan].offset + swap.units
+      and @loans[swap.against].offset == (old @loans)[swap.against].offset + swap.against_units
   }
 
-  prove may_offset(@depot, @loans, proposal)
-  prove proposal.loan != proposal.against
-  awaits = check_proposal(@depot, @loans, proposal)
-  prove @loans.has(proposal.loan) and @loans.has(proposal.against)
-  prove @loans[proposal.loan].deal.lender != @loans[proposal.loan].deal.borrower
-  prove awaits != proposal.by
+  prove may_offset_swap(@depot, @loans, swap)
+  prove swap.loan != swap.against
+  awaits = check_swap(@depot, @loans, swap)
+  prove @loans.has(swap.loan) and @loans.has(swap.against)
+  prove @loans[swap.loan].deal.lender != @loans[swap.loan].deal.borrower
+  prove awaits != swap.by
   prove (answer.by == awaits)
-    == (is_party(@loans, @offers[answer.offset], answer.by) and answer.by != proposal.by)
+    == (is_party(@loans, @offers[answer.offset], answer.by) and answer.by != swap.by)
   if answer.by != awaits { fail Refusal.only_by(awaits) }
 
-  @loans[proposal.loan].set_off(proposal.units)
-  @loans[proposal.against].set_off(proposal.against_units)
-  prove @loans[proposal.loan].offset == (old @loans)[proposal.loan].offset + proposal.units
-  prove @loans[proposal.against].offset
-    == (old @loans)[proposal.against].offset + proposal.against_units
+  @loans[swap.loan].set_off(swap.units)
+  @loans[swap.against].set_off(swap.against_units)
+  prove @loans[swap.loan].offset == (old @loans)[swap.loan].offset + swap.units
+  prove @loans[swap.against].offset == (old @loans)[swap.against].offset + swap.against_units
   prove every id, before in old @loans {
-    @loans.get(id) is some(after) and is_set_off(before, after, units_named(:two_way(proposal), id))
+    @loans.get(id) is some(after) and is_set_off(before, after, units_named(:two_way(swap), id))
   }
 
   prove every id, _ in @loans { (old @loans).has(id) }
   @offers[answer.offset].state = :agreed
-  lapsed = lapse_offers(edit @offers, edit @stakes, @loans, [proposal.loan, proposal.against])
+  lapsed = lapse_offers(edit @offers, edit @stakes, @loans, [swap.loan, swap.against])
   proof stay_live(@depot, old @loans, old @offers, @loans, @offers)
   proof stay_counted(old @loans, @loans)
   :offer_closed(answer.offset, :agreed, lapsed)

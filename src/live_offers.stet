@@ -3,7 +3,7 @@ import ./allowed { is_ring, may_propose }
 import ./depot { Depot, Name }
 import ./effects { falls_short }
 import ./loan { Loan }
-import ./offset { Offer, Proposal }
+import ./offer { Offer, Proposal }
 
 // Every open offer's debts could be offset as it says.
 pub spec fn are_live(depot: Depot, loans: Map<Name, Loan>, offers: Map<Name, Offer>) -> Bool {

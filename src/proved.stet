@@ -2,20 +2,21 @@
 // and is proved to return true. The command doesn't use them.
 import time { Date }
 import ./allowed {
-  borrows_in, has_consented, is_in_order, is_new_shipment, is_ring, may_offset, may_offset_ring,
+  borrows_in, has_consented, is_in_order, is_new_shipment, is_ring, may_offset_ring,
+  may_offset_swap,
 }
 import ./depot { Lot, Name }
-import ./events { Answer, Event, Forgive, Inspect, Propose, ProposeRing, Ship }
 import ./effects { is_last_consent, units_named }
+import ./events { Answer, Event, Forgive, Inspect, Propose, ProposeRing, Ship }
 import ./guarantees { adds_no_loan, falls_together }
 import ./ledger { Ledger }
 import ./live_offers { keeps_deals, stays_ring }
 import ./loan { has_shelf_life, settles }
-import ./offset { Offer, Proposal }
+import ./offer { Offer, Proposal }
 import ./plan { Ring, plan_rings, used_by }
 import ./remedy { Remedy, Replacement, has_sound_rings, is_sound, remedies, used_by_advice }
 import ./shipment { Inspection, Shipment }
-import ./swaps { Swap, can_swap, swapped }
+import ./swap_search { Swap, can_swap, swapped }
 
 // An agency that brings each loan down by the units that it's told to is no longer suspended that
 // day. It may do so in any way and any order, and anything else may happen that day too.
@@ -121,7 +122,7 @@ pub fn advised_offset_clears(
   proved require remedy.offsets.has(swap) and not ledger.offers.has(id)
   claim succeeds and result
 
-  proposal = Propose {
+  offered = Propose {
     id,
     by: agency,
     loan: remedy.loan,
@@ -131,7 +132,7 @@ pub fn advised_offset_clears(
   }
 
   var after = copy ledger
-  agree_two_way(edit after, today, proposal)
+  agree_swap(edit after, today, offered)
   cleared(ledger, after, remedy.loan) == swap.units
 }
 
@@ -253,7 +254,7 @@ fn agree_swaps(edit ledger: Ledger, today: Date, first: Name, swaps: [Swap]) {
         and after.outstanding == before.outstanding - swapped(first, swaps[..at], id)
     }
 
-    proposal = Propose {
+    offered = Propose {
       id: unused_id(ledger),
       by: ledger.loans[first].deal.borrower,
       loan: first,
@@ -266,45 +267,45 @@ fn agree_swaps(edit ledger: Ledger, today: Date, first: Name, swaps: [Swap]) {
     prove first != swap.against
     prove every id: Name {
       swapped(first, swaps[..at + 1], id)
-        == swapped(first, swaps[..at], id) + units_named(:two_way(proposal), id)
+        == swapped(first, swaps[..at], id) + units_named(:two_way(offered), id)
     }
 
     prove every id: Name {
       swapped(first, swaps[..at + 1], id) <= swapped(first, swaps, id)
     }
 
-    agree_two_way(edit ledger, today, proposal)
+    agree_swap(edit ledger, today, offered)
   }
 }
 
 // One agency offers the offset, and the other consents.
-fn agree_two_way(edit ledger: Ledger, today: Date, proposal: Propose) {
-  proved require is_in_order(ledger, today) and not ledger.offers.has(proposal.id)
-  proved require may_offset(ledger.depot, ledger.loans, proposal)
+fn agree_swap(edit ledger: Ledger, today: Date, swap: Propose) {
+  proved require is_in_order(ledger, today) and not ledger.offers.has(swap.id)
+  proved require may_offset_swap(ledger.depot, ledger.loans, swap)
   claim succeeds and carries_on(old ledger, ledger, today)
   claim every id, before in old ledger.loans {
     ledger.loans.get(id) is some(after)
-      and after.outstanding == before.outstanding - units_named(:two_way(proposal), id)
+      and after.outstanding == before.outstanding - units_named(:two_way(swap), id)
   }
 
-  deal = ledger.loans[proposal.loan].deal
-  other = if proposal.by == deal.lender { deal.borrower } else { deal.lender }
-  _ = ledger.apply(today, :offset(proposal))
+  deal = ledger.loans[swap.loan].deal
+  other = if swap.by == deal.lender { deal.borrower } else { deal.lender }
+  _ = ledger.apply(today, :offset(swap))
   prove falls_together(old ledger.loans, ledger.loans, [], 0)
-  prove ledger.offers.get(proposal.id) is some(offer) and offer.proposal == :two_way(proposal)
+  prove ledger.offers.get(swap.id) is some(offer) and offer.proposal == :two_way(swap)
   spec offered = ledger.loans
-  _ = ledger.apply(today, :consent(Answer { offset: proposal.id, by: other }))
+  _ = ledger.apply(today, :consent(Answer { offset: swap.id, by: other }))
   prove every id, before in offered {
     ledger.loans.get(id) is some(after)
       and after.deal == before.deal
       and after.replaced == before.replaced
       and after.forgiven == before.forgiven
-      and after.offset == before.offset + units_named(:two_way(proposal), id)
+      and after.offset == before.offset + units_named(:two_way(swap), id)
   }
 
   prove every id, before in offered {
     ledger.loans.get(id) is some(after)
-      and after.outstanding == before.outstanding - units_named(:two_way(proposal), id)
+      and after.outstanding == before.outstanding - units_named(:two_way(swap), id)
   }
 }
 

@@ -8,7 +8,7 @@ import ./plan { Ring, take_rings, units_outstanding, used_by }
 import ./rates { Rates, are_rates_of, rates_of }
 import ./ring_search { RingSearch }
 import ./shipment { Inspection }
-import ./swaps { Credits, Swap, can_swap, cleared_by, drawn, swapped }
+import ./swap_search { Credits, Swap, can_swap, cleared_by, drawn, swapped }
 
 // The part of one loan that keeps its borrower suspended, and the ways to clear it. The lender can
 // always forgive it too, and the ways can be mixed.

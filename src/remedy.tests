@@ -2,7 +2,7 @@ import ./depot { Equivalence }
 import ./testing/agreeing { agree, agree_rings, agree_swaps, offer_swap }
 import ./testing/random_debts { random_debts, random_mutual_debts }
 import ./testing/samples {
-  consent, day, forgive, inspect, ledger_after, lend, propose, recall, row, ship,
+  consent, day, forgive, inspect, ledger_after, lend, propose_swap, recall, row, ship,
 }
 import ./testing/slow_rings { slow_rings }
 
@@ -50,7 +50,7 @@ test "the first offset that's advised is the largest, and can be carried out" {
 
   expect remedies(ledger, "bay", day(30))[0].offsets[0]
     == Swap { units: 4, against: "L3", against_units: 6 }
-  _ = ledger.apply(day(30), propose("O1", "bay", "L1", 4, "L3", 6))
+  _ = ledger.apply(day(30), propose_swap("O1", "bay", "L1", 4, "L3", 6))
   _ = ledger.apply(day(30), consent("O1", "ana"))
   expect remedies(ledger, "bay", day(30))[0].offsets[0]
     == Swap { units: 3, against: "L2", against_units: 3 }
@@ -64,7 +64,7 @@ test "two remedies share a credit, and don't both count on all of it" {
   ])
 
   expect remedies(ledger, "bay", day(30)).map(remedy => remedy.offsets[0].units) == [5, 2]
-  _ = ledger.apply(day(30), propose("O1", "bay", "L1", 5, "L3", 5))
+  _ = ledger.apply(day(30), propose_swap("O1", "bay", "L1", 5, "L3", 5))
   _ = ledger.apply(day(30), consent("O1", "ana"))
   [remedy] = remedies(ledger, "bay", day(30)) else panic("one loan is left")
   expect remedy.loan == "L2" and remedy.units == 5
@@ -98,7 +98,7 @@ fn possible_swaps(ledger: Ledger, loan: Name) -> List<Swap> {
   for against, credit in ledger.loans {
     for units in 1..=ledger.loans[loan].outstanding {
       for against_units in 1..=credit.outstanding {
-        offer = propose("trial {swaps.size}", "bay", loan, units, against, against_units)
+        offer = propose_swap("trial {swaps.size}", "bay", loan, units, against, against_units)
         _ = trial.apply(day(30), offer) catch _ { continue }
         swaps.push(Swap { units, against, against_units })
       }

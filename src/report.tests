@@ -1,5 +1,5 @@
 import ./testing/samples {
-  day, inspect, ledger_after, lend, onward, propose, recall, ship, withdraw,
+  day, inspect, ledger_after, lend, onward, propose_swap, recall, ship, withdraw,
 }
 
 // test/example.out has the usual case. Here the figures that could be mixed up all differ.
@@ -14,8 +14,8 @@ test "a report shows part of a loan in grace, a recalled lot, an offer and two s
     ship("S2", "L1", 1, lot: "B"),
     recall("A"),
     recall("X"),
-    propose("O1", "bay", "L1", 2, "L3", 3),
-    propose("O2", "ana", "L1", 2, "L3", 3),
+    propose_swap("O1", "bay", "L1", 2, "L3", 3),
+    propose_swap("O2", "ana", "L1", 2, "L3", 3),
     withdraw("O2", "ana"),
   ])
 

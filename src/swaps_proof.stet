@@ -1,5 +1,5 @@
 // Why trying just the steps finds an offset whenever there is one. None of this runs.
-part of swaps
+part of swap_search
 
 // Each step is an exact offset of a debt of that item to that lender, and none is smaller.
 spec fn are_steps(

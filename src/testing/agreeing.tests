@@ -2,8 +2,8 @@
 import ../depot { Name }
 import ../ledger { Ledger }
 import ../plan { Ring }
-import ../swaps { Swap }
-import ./samples { consent, day, propose, propose_ring }
+import ../swap_search { Swap }
+import ./samples { consent, day, propose_ring, propose_swap }
 
 // An offer that has been made, and the agencies whose consent should be enough to agree it.
 pub data Offered { id: Name, others: List<Name> }
@@ -11,7 +11,7 @@ pub data Offered { id: Name, others: List<Name> }
 // The borrower of the loan offers one of that loan's advised offsets.
 pub fn offer_swap(edit ledger: Ledger, today: Int, loan: Name, swap: Swap) -> Offered {
   (id, deal) = ("O{ledger.offers.size}", ledger.loans[loan].deal)
-  offer = propose(id, deal.borrower, loan, swap.units, swap.against, swap.against_units)
+  offer = propose_swap(id, deal.borrower, loan, swap.units, swap.against, swap.against_units)
   _ = ledger.apply(day(today), offer)
   Offered { id, others: [deal.lender] }
 }

@@ -155,12 +155,9 @@ fn Model.decide(edit self, today: Int, event: Event) -> Bool {
       if call.by == debt.lender { debt.due = min(debt.due, today + 14) }
       call.by == debt.lender
     }
-    :offset(proposal) => {
-      if @offers.has(proposal.id) or not @can_offset(proposal) { return false }
-      @offer(proposal.id, proposal.by, [
-        (proposal.loan, proposal.units),
-        (proposal.against, proposal.against_units),
-      ])
+    :offset(swap) => {
+      if @offers.has(swap.id) or not @can_offset_swap(swap) { return false }
+      @offer(swap.id, swap.by, [(swap.loan, swap.units), (swap.against, swap.against_units)])
       true
     }
     :ring(ring) => {
@@ -256,20 +253,20 @@ fn Model.replace(edit self, id: Str) {
   debt.clear(min(worth, debt.due_days().size), :replaced(id))
 }
 
-fn Model.can_offset(self, proposal: Propose) -> Bool {
-  a = @debts.get(proposal.loan) else return false
-  b = @debts.get(proposal.against) else return false
+fn Model.can_offset_swap(self, swap: Propose) -> Bool {
+  a = @debts.get(swap.loan) else return false
+  b = @debts.get(swap.against) else return false
   is_even = match (a.item[..], b.item[..]) {
-    ("tent", "dome") => proposal.units * 3 == proposal.against_units * 2
-    ("dome", "tent") => proposal.units * 2 == proposal.against_units * 3
-    else => a.item == b.item and proposal.units == proposal.against_units
+    ("tent", "dome") => swap.units * 3 == swap.against_units * 2
+    ("dome", "tent") => swap.units * 2 == swap.against_units * 3
+    else => a.item == b.item and swap.units == swap.against_units
   }
 
   is_even
     and (a.lender, a.borrower) == (b.borrower, b.lender)
-    and (proposal.by == a.lender or proposal.by == a.borrower)
-    and proposal.units <= a.due_days().size
-    and proposal.against_units <= b.due_days().size
+    and (swap.by == a.lender or swap.by == a.borrower)
+    and swap.units <= a.due_days().size
+    and swap.against_units <= b.due_days().size
 }
 
 fn Model.can_offset_ring(self, ring: ProposeRing) -> Bool {

@@ -4,8 +4,8 @@ import ../depot { Name }
 import ../events { Event }
 import ./model { Model }
 import ./samples {
-  accept, call_in, consent, day, forgive, hand_back, inspect, lend, onward, propose, propose_ring,
-  recall, ship, withdraw,
+  accept, call_in, consent, day, forgive, hand_back, inspect, lend, onward, propose_ring,
+  propose_swap, recall, ship, withdraw,
 }
 
 pub const agencies: List<Name> = ["ana", "bay", "cruz"]
@@ -57,7 +57,7 @@ pub fn random_event(edit rng: Rng, model: Model, today: Int) -> Event {
     27..=33 => {
       against = "L{rng.below(model.debts.size + 1)}"
       (given, taken) = [(1, 1), (2, 2), (2, 3), (3, 2)][rng.below(4)]
-      propose("O{model.offers.size}", by, loan, given, against, taken)
+      propose_swap("O{model.offers.size}", by, loan, given, against, taken)
     }
     34..=36 => propose_ring("O{model.offers.size}", by, likely_ring(edit rng, model), 1 + units / 3)
     37 => propose_ring(offset, by, likely_ring(edit rng, model)[..rng.below(4)], 1)

@@ -81,7 +81,7 @@ pub fn recall(lot: Name, item: Name = "tent") -> Event { :recall(Recall { item, 
 
 pub fn call_in(loan: Name, by: Name) -> Event { :call_in(CallIn { loan, by }) }
 
-pub fn propose(
+pub fn propose_swap(
   id: Name,
   by: Name,
   loan: Name,

@@ -5,8 +5,8 @@ import ./allowed { is_at_rate }
 import ./depot { Count, Name, Units }
 import ./ledger { Ledger }
 import ./loan { Loan }
-import ./offset { are_mutual }
 import ./rates { Rates, are_rates_of }
+import ./swap { are_mutual }
 
 pub data Swap { units: Units, against: Name, against_units: Units }
 

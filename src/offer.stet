@@ -1,8 +1,8 @@
 // Offers to cancel debts: two agencies' to each other, or those that run round a ring.
-import ./allowed { has_consented, is_party, may_offset }
-import ./depot { Count, Depot, Name, Units }
+import ./allowed { has_consented, is_party }
+import ./depot { Count, Name }
 import ./effects { falls_short, units_named }
-import ./events { OfferState, Propose, ProposeRing, Refusal }
+import ./events { OfferState, Propose, ProposeRing }
 import ./loan { Loan }
 import ./ring { borrowers }
 import ./stakes { Stakes }
@@ -19,7 +19,7 @@ internal fn Offer.agencies(self, loans: Map<Name, Loan>) -> List<Name> {
   claim every agency: Name { result.has(agency) == is_party(loans, self, agency) }
 
   match @proposal {
-    :two_way(pair) => [loans[pair.loan].deal.borrower, loans[pair.loan].deal.lender]
+    :two_way(swap) => [loans[swap.loan].deal.borrower, loans[swap.loan].deal.lender]
     :ring(ring) => borrowers(loans, ring.loans)
   }
 }
@@ -33,54 +33,9 @@ pub fn Offer.awaits(self, loans: Map<Name, Loan>) -> List<Name> {
 
   if @state != :open { return [] }
   @agencies(loans).filter(agency => match @proposal {
-    :two_way(pair) => agency != pair.by
+    :two_way(swap) => agency != swap.by
     :ring(ring) => agency != ring.by and not @consents.has(agency)
   })
-}
-
-// This reads the depot's rows itself, so it shares nothing with the code that finds a rate.
-pub spec fn are_equivalent(depot: Depot, a: Name, a_units: Int, b: Name, b_units: Int) -> Bool {
-  if a == b { return a_units == b_units }
-  any row in depot.equivalences {
-    (row.owed == a and row.sent == b and a_units * row.sent_units == b_units * row.owed_units)
-      or (row.owed == b and row.sent == a and b_units * row.sent_units == a_units * row.owed_units)
-  }
-}
-
-// Returns the agency that has to consent, or fails if the debts can't be offset as they now stand.
-pub fn check_proposal(depot: Depot, loans: Map<Name, Loan>, proposal: Propose) -> Name {
-  claim succeeds == may_offset(depot, loans, proposal)
-  claim if succeeds {
-    (a, b) = (loans[proposal.loan].deal.item, loans[proposal.against].deal.item)
-    are_equivalent(depot, a, proposal.units, b, proposal.against_units)
-  }
-
-  claim if succeeds {
-    deal = loans[proposal.loan].deal
-    result == if proposal.by == deal.lender { deal.borrower } else { deal.lender }
-  }
-
-  loan = loans.get(proposal.loan) else fail Refusal.unknown_loan(proposal.loan)
-  against = loans.get(proposal.against) else fail Refusal.unknown_loan(proposal.against)
-  if not are_mutual(loan, against) { fail Refusal.not_mutual }
-  other = other_party(loan, proposal.by)
-
-  if not is_even(depot, loan.deal.item, proposal.units, against.deal.item, proposal.against_units)
-      and not is_even(
-        depot, against.deal.item, proposal.against_units, loan.deal.item, proposal.units,
-      ) {
-    fail Refusal.uneven_offset
-  }
-
-  if proposal.units > loan.outstanding {
-    fail Refusal.more_than_outstanding(proposal.loan, loan.outstanding)
-  }
-
-  if proposal.against_units > against.outstanding {
-    fail Refusal.more_than_outstanding(proposal.against, against.outstanding)
-  }
-
-  other
 }
 
 // The index has every open offer under each of its loans. It may still have closed ones.
@@ -171,23 +126,4 @@ fn lapse_on_loan(
   }
 
   lapsed
-}
-
-// Fails if the agency is neither the loan's lender nor its borrower.
-fn other_party(loan: Loan, agency: Name) -> Name {
-  if agency == loan.deal.lender { return loan.deal.borrower }
-  if agency == loan.deal.borrower { return loan.deal.lender }
-  fail Refusal.not_a_party(agency)
-}
-
-pub fn are_mutual(a: Loan, b: Loan) -> Bool {
-  a.deal.lender == b.deal.borrower and a.deal.borrower == b.deal.lender
-}
-
-// Whether the goods `sent` would replace exactly the goods `owed`, with nothing rounded away.
-fn is_even(depot: Depot, owed: Name, owed_units: Units, sent: Name, sent_units: Units) -> Bool {
-  claim if result { are_equivalent(depot, owed, owed_units, sent, sent_units) }
-
-  depot.rate(owed, sent) is some(rate)
-    and i128(sent_units) * rate.owed == i128(owed_units) * rate.sent
 }
