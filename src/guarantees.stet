@@ -66,6 +66,37 @@ spec fn may_release(ledger: Ledger, event: Event, id: Name, before: Loan, after:
   }
 }
 
+// A shipment only comes to be accepted by an event that says so.
+spec fn keeps_shipments(before: Ledger, after: Ledger, event: Event) -> Bool {
+  every loan_id, loan in after.loans {
+    every id, shipment in loan.shipments {
+      shipment.accepted_by is none
+        or (before.loans.get(loan_id) is some(earlier)
+          and earlier.shipments.get(id) is some(was)
+          and was.accepted_by is not none)
+        or (event is :accept(accept) and accept.shipment == id and accept.by == loan.deal.lender)
+    }
+  }
+}
+
+// An offer is only open as its proposer made it, with consents that their agencies gave, and never
+// opens again once it's closed.
+spec fn keeps_offers(before: Ledger, after: Ledger, event: Event) -> Bool {
+  every id, offer in after.offers {
+    offer.state != :open
+      or if before.offers.get(id) is some(was) {
+        was.state == :open and was.proposal == offer.proposal and every agency in offer.consents {
+          was.consents.has(agency) or event == :consent(Answer { offset: id, by: agency })
+        }
+      } else {
+        offer.consents.is_empty() and match offer.proposal {
+          :two_way(swap) => event == :offset(swap)
+          :ring(ring) => event == :ring(ring)
+        }
+      }
+  }
+}
+
 // However late a loan would have been on any day, it's only less late by the units that were
 // cleared.
 pub spec fn buys_no_time(before: Map<Name, Loan>, after: Map<Name, Loan>) -> Bool {
@@ -157,37 +188,6 @@ pub spec fn units_held(loan: Loan, lot: Lot) -> Int {
   if loan.deal.lot == lot { loan.deal.units - loan.lent_onward - loan.handed_back } else { 0 }
 }
 
-// A shipment only comes to be accepted by an event that says so.
-spec fn keeps_shipments(before: Ledger, after: Ledger, event: Event) -> Bool {
-  every loan_id, loan in after.loans {
-    every id, shipment in loan.shipments {
-      shipment.accepted_by is none
-        or (before.loans.get(loan_id) is some(earlier)
-          and earlier.shipments.get(id) is some(was)
-          and was.accepted_by is not none)
-        or (event is :accept(accept) and accept.shipment == id and accept.by == loan.deal.lender)
-    }
-  }
-}
-
-// An offer is only open as its proposer made it, with consents that their agencies gave, and never
-// opens again once it's closed.
-spec fn keeps_offers(before: Ledger, after: Ledger, event: Event) -> Bool {
-  every id, offer in after.offers {
-    offer.state != :open
-      or if before.offers.get(id) is some(was) {
-        was.state == :open and was.proposal == offer.proposal and every agency in offer.consents {
-          was.consents.has(agency) or event == :consent(Answer { offset: id, by: agency })
-        }
-      } else {
-        offer.consents.is_empty() and match offer.proposal {
-          :two_way(swap) => event == :offset(swap)
-          :ring(ring) => event == :ring(ring)
-        }
-      }
-  }
-}
-
 pub spec fn offsets_fairly(before: Ledger, after: Ledger, event: Event) -> Bool {
   :consent(answer) = event else return true
   offer = before.offers.get(answer.offset) else return false
@@ -202,6 +202,20 @@ pub spec fn offsets_fairly(before: Ledger, after: Ledger, event: Event) -> Bool 
         if now.state == :agreed { ring.units } else { 0 },
       )
   }
+}
+
+// Whoever gives up part of a claim in a two-way offset is let off a debt of the same worth, to the
+// same agency.
+spec fn swaps_fairly(before: Ledger, after: Ledger, swap: Propose) -> Bool {
+  (one, other) = (swap.loan, swap.against)
+  a = before.loans.get(one) else return false
+  b = before.loans.get(other) else return false
+  a_now = after.loans.get(one) else return false
+  b_now = after.loans.get(other) else return false
+  (a_units, b_units) = (a.outstanding - a_now.outstanding, b.outstanding - b_now.outstanding)
+  a.deal.lender == b.deal.borrower
+    and a.deal.borrower == b.deal.lender
+    and are_equivalent(before.depot, a.deal.item, a_units, b.deal.item, b_units)
 }
 
 // Each of these loans comes down by that many units, and no other loan moves.
@@ -232,20 +246,6 @@ pub spec fn balance(loans: Map<Name, Loan>, agency: Name, item: Name) -> Int {
     is_owed = if loan.deal.lender == agency { loan.outstanding } else { 0 }
     if loan.deal.item == item { owes - is_owed } else { 0 }
   })
-}
-
-// Whoever gives up part of a claim in a two-way offset is let off a debt of the same worth, to the
-// same agency.
-spec fn swaps_fairly(before: Ledger, after: Ledger, swap: Propose) -> Bool {
-  (one, other) = (swap.loan, swap.against)
-  a = before.loans.get(one) else return false
-  b = before.loans.get(other) else return false
-  a_now = after.loans.get(one) else return false
-  b_now = after.loans.get(other) else return false
-  (a_units, b_units) = (a.outstanding - a_now.outstanding, b.outstanding - b_now.outstanding)
-  a.deal.lender == b.deal.borrower
-    and a.deal.borrower == b.deal.lender
-    and are_equivalent(before.depot, a.deal.item, a_units, b.deal.item, b_units)
 }
 
 // Every new loan, however it comes about, is one that its borrower may take.

@@ -14,10 +14,12 @@ import ./guarantees {
   heeds_recall, keeps_others_standing, keeps_record, lends_within_limits, may_borrow, names_holders,
   offsets_fairly, units_held,
 }
-import ./holdings { counts_onward, is_returned, source_counts, stay_counted, units_away }
-import ./live_offers { are_live, stay_live }
 import ./loan { Deal, Loan, gives_grace, marks_lot, reopens_lot }
 import ./offer { Offer, is_indexed, lapse_offers }
+import ./proofs/offers_stay_live { are_live, offers_stay_live }
+import ./proofs/onward_units_are_counted {
+  counts_onward, is_returned, onward_stays_counted, source_counts, units_away,
+}
 import ./ring { check_ring, is_set_off, lenders_borrow, set_off_ring }
 import ./shipment { Goods, Inspection, Shipment }
 import ./stakes { Stakes }
@@ -152,7 +154,7 @@ fn Ledger.lend(edit self, date: Date, lend: Lend) -> Outcome {
 
   loan = @approve(date, lend.id, deal, lend.due)
   @loans[lend.id] = loan
-  proof stay_live(@depot, old @loans, old @offers, @loans, @offers)
+  proof offers_stay_live(@depot, old @loans, old @offers, @loans, @offers)
   :lent(lend.id, loan.due)
 }
 
@@ -178,7 +180,7 @@ fn Ledger.lend_onward(edit self, date: Date, onward: LendOnward) -> Outcome {
   loan = @approve(date, onward.id, deal, onward.due)
   @loans[onward.source].lend_onward(onward.units)
   @loans[onward.id] = loan
-  proof stay_live(@depot, old @loans, old @offers, @loans, @offers)
+  proof offers_stay_live(@depot, old @loans, old @offers, @loans, @offers)
   :lent(onward.id, loan.due)
 }
 
@@ -227,8 +229,8 @@ fn Ledger.ship(edit self, ship: Ship) -> Outcome {
 
   loan.receive(ship.id, goods, @recalled.has(goods.lot))
   @loan_of_shipment[ship.id] = ship.loan
-  proof stay_live(@depot, old @loans, old @offers, @loans, @offers)
-  proof stay_counted(old @loans, @loans)
+  proof offers_stay_live(@depot, old @loans, old @offers, @loans, @offers)
+  proof onward_stays_counted(old @loans, @loans)
   judgement(ship.id, loan.shipments[ship.id], [])
 }
 
@@ -248,8 +250,8 @@ fn Ledger.inspect(edit self, date: Date, inspect: Inspect) -> Outcome {
 
   loan.inspect(id, Inspection { date, passed: inspect.passed })
   lapsed = lapse_offers(edit @offers, edit @stakes, @loans, [loan_id])
-  proof stay_live(@depot, old @loans, old @offers, @loans, @offers)
-  proof stay_counted(old @loans, @loans)
+  proof offers_stay_live(@depot, old @loans, old @offers, @loans, @offers)
+  proof onward_stays_counted(old @loans, @loans)
   judgement(id, @loans[loan_id].shipments[id], lapsed)
 }
 
@@ -271,8 +273,8 @@ fn Ledger.accept(edit self, accept: Accept) -> Outcome {
   prove every other, earlier in old @loans { earlier.shipments.has(id) == (other == loan_id) }
   prove @loans[loan_id].replaced >= (old @loans)[loan_id].replaced
   lapsed = lapse_offers(edit @offers, edit @stakes, @loans, [loan_id])
-  proof stay_live(@depot, old @loans, old @offers, @loans, @offers)
-  proof stay_counted(old @loans, @loans)
+  proof offers_stay_live(@depot, old @loans, old @offers, @loans, @offers)
+  proof onward_stays_counted(old @loans, @loans)
   judgement(id, @loans[loan_id].shipments[id], lapsed)
 }
 
@@ -315,8 +317,8 @@ fn Ledger.recall(edit self, date: Date, recall: Recall) -> Outcome {
   }
 
   @recalled.add(lot)  // An unseen lot may yet arrive.
-  proof stay_live(@depot, old @loans, old @offers, @loans, @offers)
-  proof stay_counted(old @loans, @loans)
+  proof offers_stay_live(@depot, old @loans, old @offers, @loans, @offers)
+  proof onward_stays_counted(old @loans, @loans)
   if is_seen { :recalled(reopened, holders) } else { :recalled_unseen(recall.item, recall.lot) }
 }
 
@@ -375,8 +377,8 @@ fn Ledger.call_in(edit self, date: Date, call: CallIn) -> Outcome {
   if call.by != loan.deal.lender { fail Refusal.only_by(loan.deal.lender) }
 
   loan.call_in(date, @depot.terms.call_in_days)
-  proof stay_live(@depot, old @loans, old @offers, @loans, @offers)
-  proof stay_counted(old @loans, @loans)
+  proof offers_stay_live(@depot, old @loans, old @offers, @loans, @offers)
+  proof onward_stays_counted(old @loans, @loans)
   :called_in(call.loan, loan.due)
 }
 
@@ -465,8 +467,8 @@ fn Ledger.consent_to_swap(edit self, answer: Answer, swap: Propose) -> Outcome {
   prove every id, _ in @loans { (old @loans).has(id) }
   @offers[answer.offset].state = :agreed
   lapsed = lapse_offers(edit @offers, edit @stakes, @loans, [swap.loan, swap.against])
-  proof stay_live(@depot, old @loans, old @offers, @loans, @offers)
-  proof stay_counted(old @loans, @loans)
+  proof offers_stay_live(@depot, old @loans, old @offers, @loans, @offers)
+  proof onward_stays_counted(old @loans, @loans)
   :offer_closed(answer.offset, :agreed, lapsed)
 }
 
@@ -496,7 +498,7 @@ fn Ledger.consent_to_ring(edit self, answer: Answer, ring: ProposeRing) -> Outco
   prove if not awaits.is_empty() { awaits.has(awaits[0]) }
   prove awaits.is_empty() == is_last_consent(@loans, was, answer.by)
   if not awaits.is_empty() {
-    proof stay_live(@depot, old @loans, old @offers, @loans, @offers)
+    proof offers_stay_live(@depot, old @loans, old @offers, @loans, @offers)
     return :ring_awaits(answer.offset, awaits)
   }
 
@@ -508,8 +510,8 @@ fn Ledger.consent_to_ring(edit self, answer: Answer, ring: ProposeRing) -> Outco
   }
 
   lapsed = lapse_offers(edit @offers, edit @stakes, @loans, ring.loans)
-  proof stay_live(@depot, old @loans, old @offers, @loans, @offers)
-  proof stay_counted(old @loans, @loans)
+  proof offers_stay_live(@depot, old @loans, old @offers, @loans, @offers)
+  proof onward_stays_counted(old @loans, @loans)
   :offer_closed(answer.offset, :agreed, lapsed)
 }
 
@@ -541,8 +543,8 @@ fn Ledger.forgive(edit self, forgive: Forgive) -> Outcome {
 
   loan.forgive(forgive.units)
   lapsed = lapse_offers(edit @offers, edit @stakes, @loans, [forgive.loan])
-  proof stay_live(@depot, old @loans, old @offers, @loans, @offers)
-  proof stay_counted(old @loans, @loans)
+  proof offers_stay_live(@depot, old @loans, old @offers, @loans, @offers)
+  proof onward_stays_counted(old @loans, @loans)
   :forgiven(forgive.loan, @loans[forgive.loan].outstanding, lapsed)
 }
 
@@ -564,7 +566,7 @@ fn Ledger.hand_back(edit self, back: HandBack) -> Outcome {
 
   return_goods(edit @loans, back.loan, back.units)
   lapsed = lapse_offers(edit @offers, edit @stakes, @loans, [back.loan])
-  proof stay_live(@depot, old @loans, old @offers, @loans, @offers)
+  proof offers_stay_live(@depot, old @loans, old @offers, @loans, @offers)
   :handed_back(back.loan, @loans[back.loan].outstanding, lapsed)
 }
 

@@ -1,10 +1,11 @@
-// Chooses two-way offsets that can all be agreed together.
-part swaps_proof
-
+// Chooses swaps that can all be agreed together.
 import ./allowed { is_at_rate }
 import ./depot { Count, Name, Units }
 import ./ledger { Ledger }
 import ./loan { Loan }
+import ./proofs/no_swap_is_missed {
+  are_steps, covers, fits, is_exact, is_multiple, no_lower_terms, none_fits,
+}
 import ./rates { Rates, are_rates_of }
 import ./swap { are_mutual }
 
@@ -33,7 +34,7 @@ pub spec fn swapped(first: Name, swaps: [Swap], loan: Name) -> Int {
 
 // The smallest exact offset against a credit at one rate. Any other is a multiple of it. The credit
 // is given by its position in `unspent`, as a report can try 100 million steps.
-data Step { credit: Size, units: Units, against_units: Units }
+internal data Step { credit: Size, units: Units, against_units: Units }
 
 // The loans that are owed to one agency.
 pub type Credits {

@@ -1,6 +1,6 @@
 // Why a loan's count of the units lent onward is always true. None of this runs.
-import ./depot { Name }
-import ./loan { Loan }
+import ../depot { Name }
+import ../loan { Loan }
 
 // The units of this loan that went out on onward loans, and haven't been handed back on those.
 pub spec fn units_away(loans: Map<Name, Loan>, source: Name) -> Int {
@@ -17,7 +17,7 @@ pub spec fn counts_onward(loans: Map<Name, Loan>) -> Bool {
 }
 
 // Most events move none of the goods that were lent.
-pub proof fn stay_counted(before: Map<Name, Loan>, after: Map<Name, Loan>) {
+pub proof fn onward_stays_counted(before: Map<Name, Loan>, after: Map<Name, Loan>) {
   require counts_onward(before), after.keys() == before.keys()
   require every id, earlier in before {
     after.get(id) is some(loan)

@@ -1,9 +1,9 @@
 // Why an open offer can always be taken, whatever has happened to its loans. None of this runs.
-import ./allowed { is_ring, may_propose }
-import ./depot { Depot, Name }
-import ./effects { falls_short }
-import ./loan { Loan }
-import ./offer { Offer, Proposal }
+import ../allowed { is_ring, may_propose }
+import ../depot { Depot, Name }
+import ../effects { falls_short }
+import ../loan { Loan }
+import ../offer { Offer, Proposal }
 
 // Every open offer's debts could be offset as it says.
 pub spec fn are_live(depot: Depot, loans: Map<Name, Loan>, offers: Map<Name, Offer>) -> Bool {
@@ -18,7 +18,7 @@ pub spec fn keeps_deals(before: Map<Name, Loan>, after: Map<Name, Loan>) -> Bool
 }
 
 // Deals never change, so an offer could be taken for as long as its debts are large enough.
-pub proof fn stay_live(
+pub proof fn offers_stay_live(
   depot: Depot,
   old_loans: Map<Name, Loan>,
   old_offers: Map<Name, Offer>,
@@ -39,11 +39,11 @@ pub proof fn stay_live(
   prove every _, offer in offers {
     offer.state != :open or may_propose(depot, loans, offer.proposal)
   } by {
-    if offer.state == :open { stays_live(depot, old_loans, loans, offer.proposal) }
+    if offer.state == :open { proposal_still_fits(depot, old_loans, loans, offer.proposal) }
   }
 }
 
-proof fn stays_live(
+proof fn proposal_still_fits(
   depot: Depot,
   before: Map<Name, Loan>,
   after: Map<Name, Loan>,
@@ -54,10 +54,10 @@ proof fn stays_live(
     not falls_short(after, proposal)
   claim may_propose(depot, after, proposal)
 
-  if proposal is :ring(ring) { stays_ring(before, after, ring.loans) }
+  if proposal is :ring(ring) { is_still_a_ring(before, after, ring.loans) }
 }
 
-pub proof fn stays_ring(before: Map<Name, Loan>, after: Map<Name, Loan>, ids: [Name]) {
+pub proof fn is_still_a_ring(before: Map<Name, Loan>, after: Map<Name, Loan>, ids: [Name]) {
   require is_ring(before, ids), keeps_deals(before, after)
   claim is_ring(after, ids)
 

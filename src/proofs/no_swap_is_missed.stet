@@ -1,8 +1,12 @@
-// Why trying just the steps finds an offset whenever there is one. None of this runs.
-part of swap_search
+// Why trying just the steps finds a swap whenever there is one. None of this runs.
+import ../allowed { is_at_rate }
+import ../depot { Count, Name, Units }
+import ../ledger { Ledger }
+import ../loan { Loan }
+import ../swap_search { Step, Swap, can_swap }
 
 // Each step is an exact offset of a debt of that item to that lender, and none is smaller.
-spec fn are_steps(
+pub spec fn are_steps(
   ledger: Ledger,
   credits: [Name],
   lender: Name,
@@ -16,7 +20,14 @@ spec fn are_steps(
   }) and every at in 0..credits.size { covers(ledger, lender, item, credits[at], at, steps) }
 }
 
-spec fn covers(ledger: Ledger, lender: Name, item: Name, id: Name, at: Int, steps: [Step]) -> Bool {
+pub spec fn covers(
+  ledger: Ledger,
+  lender: Name,
+  item: Name,
+  id: Name,
+  at: Int,
+  steps: [Step],
+) -> Bool {
   every units: Units {
     every against_units: Units {
       if is_exact(ledger, lender, item, id, units, against_units) {
@@ -28,7 +39,7 @@ spec fn covers(ledger: Ledger, lender: Name, item: Name, id: Name, at: Int, step
   }
 }
 
-spec fn is_exact(
+pub spec fn is_exact(
   ledger: Ledger,
   lender: Name,
   item: Name,
@@ -41,13 +52,13 @@ spec fn is_exact(
     and is_at_rate(ledger.depot, item, units, credit.deal.item, against_units)
 }
 
-spec fn fits(step: Step, unspent: Map<Name, Count>, owed: Int) -> Bool {
+pub spec fn fits(step: Step, unspent: Map<Name, Count>, owed: Int) -> Bool {
   step.units <= owed and step.against_units <= (unspent.values().get(step.credit) else 0)
 }
 
 // Euclid's descent: if a ratio could be written in smaller terms, the remainders would be smaller
 // still.
-proof fn no_lower_terms(x: Units, y: Units, a: Int, b: Int) {
+pub proof fn no_lower_terms(x: Units, y: Units, a: Int, b: Int) {
   require a >= 1 and a * y == b * x
   claim x / x.gcd(y) <= a
   decreases a
@@ -68,7 +79,7 @@ proof fn no_lower_terms(x: Units, y: Units, a: Int, b: Int) {
 }
 
 // If no step fits, nor does any offset.
-proof fn none_fits(
+pub proof fn none_fits(
   ledger: Ledger,
   loan: Loan,
   unspent: Map<Name, Count>,
@@ -88,7 +99,7 @@ proof fn none_fits(
 }
 
 // An offset in the ratio of a step is as exact as the step.
-proof fn is_multiple(
+pub proof fn is_multiple(
   ledger: Ledger,
   lender: Name,
   item: Name,
