@@ -3,28 +3,28 @@ import time { Date, days_between }
 import ./allowed {
   decides_any_day, is_allowed, is_in_order, is_party, may_offset_ring, may_offset_swap, may_open,
 }
-import ./depot { Depot, Lot, Name, Units, end_of_term }
+import ./depot { Depot, Lot, Name, end_of_term }
 import ./effects { in_calendar, is_last_consent, takes_effect, takes_effect_any_day, units_named }
 import ./events {
-  Accept, Answer, CallIn, Event, Forgive, HandBack, Holder, Inspect, Lend, LendOnward, Outcome,
-  Propose, ProposeRing, Recall, Refusal, Ship,
+  Accept, Answer, CallIn, Event, Forgive, HandBack, Inspect, Lend, LendOnward, Outcome, Propose,
+  ProposeRing, Recall, Refusal, Ship,
 }
 import ./guarantees {
-  adds_no_loan, are_holders, buys_no_time, clears_late_first, flags_unseen_lot, follows_tables,
-  heeds_recall, keeps_others_standing, keeps_record, lends_within_limits, may_borrow, names_holders,
-  offsets_fairly, units_held,
+  adds_no_loan, buys_no_time, clears_late_first, flags_unseen_lot, follows_tables, heeds_recall,
+  keeps_others_standing, keeps_record, lends_within_limits, may_borrow, names_holders,
+  offsets_fairly,
 }
-import ./loan { Deal, Loan, gives_grace, marks_lot, reopens_lot }
+import ./hand_back { return_goods }
+import ./loan { Deal, Loan }
 import ./offer { Offer, is_indexed, lapse_offers }
 import ./proofs/offers_stay_live { are_live, offers_stay_live }
-import ./proofs/onward_units_are_counted {
-  counts_onward, is_returned, onward_stays_counted, source_counts, units_away,
-}
-import ./ring { check_ring, is_set_off, lenders_borrow, set_off_ring }
+import ./proofs/onward_units_are_counted { counts_onward, onward_stays_counted }
+import ./recall { holders_of, recall_from_each }
+import ./ring { check_ring, lenders_borrow, set_off_ring }
 import ./shipment { Goods, Inspection, Shipment }
 import ./stakes { Stakes }
 import ./standing { Standing, assess, is_standing }
-import ./swap { check_swap }
+import ./swap { check_swap, set_off_swap }
 
 pub type Ledger {
   pub readonly depot: Depot,
@@ -322,51 +322,6 @@ fn Ledger.recall(edit self, date: Date, recall: Recall) -> Outcome {
   if is_seen { :recalled(reopened, holders) } else { :recalled_unseen(recall.item, recall.lot) }
 }
 
-fn holders_of(loans: Map<Name, Loan>, lot: Lot) -> List<Holder> {
-  claim are_holders(loans, lot, result)
-
-  var holders = List<Holder>()
-  for id, loan in loans {
-    invariant every holder in holders {
-      loans.get(holder.loan) is some(lent)
-        and holder.borrower == lent.deal.borrower
-        and holder.units == units_held(lent, lot)
-    }
-
-    if loan.deal.lot != lot or loan.held() == 0 { continue }
-    holders.push(Holder { borrower: loan.deal.borrower, units: loan.held(), loan: id })
-  }
-
-  holders
-}
-
-// Returns the loans that the recall reopens, each with its number of units.
-fn recall_from_each(
-  edit loans: Map<Name, Loan>,
-  lot: Lot,
-  grace_ends: Date,
-) -> List<(Name, Units)> {
-  claim every id, before in old loans {
-    loans.get(id) is some(after)
-      and reopens_lot(before, after, lot)
-      and gives_grace(before, after, grace_ends.day_number())
-      and marks_lot(before, after, lot)
-  }
-
-  claim loans.keys() == (old loans).keys()
-  claim every id, after in loans {
-    (old loans).get(id) is some(before) and marks_lot(before, after, lot)
-  }
-
-  var reopened = List<(Name, Units)>()
-  for id, edit loan in loans {
-    units = loan.recall(lot, grace_ends)
-    if units > 0 { reopened.push((id, units)) }
-  }
-
-  reopened
-}
-
 fn Ledger.call_in(edit self, date: Date, call: CallIn) -> Outcome {
   claim if fails { identical(self, old self) }
   claim keeps_record(old self, self, :call_in(call)), adds_no_loan(old @loans, @loans)
@@ -417,7 +372,7 @@ fn Ledger.consent(edit self, answer: Answer) -> Outcome {
   claim if succeeds { takes_effect_any_day(old self, self, :consent(answer)) }
   claim if succeeds { offsets_fairly(old self, self, :consent(answer)) }
   claim every date: Date { clears_late_first(old @loans, @loans, date) }
-  claim if succeeds { result is not :recalled_unseen(_, _) }
+  claim if succeeds { flags_unseen_lot(old self, :consent(answer), result) }
 
   offer = @offers.get(answer.offset) else fail Refusal.unknown_offset(answer.offset)
   if offer.state != :open { fail Refusal.not_open(offer.state) }
@@ -437,7 +392,7 @@ fn Ledger.consent_to_swap(edit self, answer: Answer, swap: Propose) -> Outcome {
   claim if succeeds { takes_effect_any_day(old self, self, :consent(answer)) }
   claim if succeeds { offsets_fairly(old self, self, :consent(answer)) }
   claim every date: Date { clears_late_first(old @loans, @loans, date) }
-  claim if succeeds { result is not :recalled_unseen(_, _) }
+  claim if succeeds { flags_unseen_lot(old self, :consent(answer), result) }
 
   // Both debts are canceled or neither is, and the offer can't be used again.
   claim if succeeds {
@@ -447,24 +402,12 @@ fn Ledger.consent_to_swap(edit self, answer: Answer, swap: Propose) -> Outcome {
   }
 
   prove may_offset_swap(@depot, @loans, swap)
-  prove swap.loan != swap.against
   awaits = check_swap(@depot, @loans, swap)
-  prove @loans.has(swap.loan) and @loans.has(swap.against)
-  prove @loans[swap.loan].deal.lender != @loans[swap.loan].deal.borrower
-  prove awaits != swap.by
   prove (answer.by == awaits)
     == (is_party(@loans, @offers[answer.offset], answer.by) and answer.by != swap.by)
   if answer.by != awaits { fail Refusal.only_by(awaits) }
 
-  @loans[swap.loan].set_off(swap.units)
-  @loans[swap.against].set_off(swap.against_units)
-  prove @loans[swap.loan].offset == (old @loans)[swap.loan].offset + swap.units
-  prove @loans[swap.against].offset == (old @loans)[swap.against].offset + swap.against_units
-  prove every id, before in old @loans {
-    @loans.get(id) is some(after) and is_set_off(before, after, units_named(:two_way(swap), id))
-  }
-
-  prove every id, _ in @loans { (old @loans).has(id) }
+  set_off_swap(edit @loans, swap)
   @offers[answer.offset].state = :agreed
   lapsed = lapse_offers(edit @offers, edit @stakes, @loans, [swap.loan, swap.against])
   proof offers_stay_live(@depot, old @loans, old @offers, @loans, @offers)
@@ -482,7 +425,7 @@ fn Ledger.consent_to_ring(edit self, answer: Answer, ring: ProposeRing) -> Outco
   claim if succeeds { takes_effect_any_day(old self, self, :consent(answer)) }
   claim if succeeds { offsets_fairly(old self, self, :consent(answer)) }
   claim every date: Date { clears_late_first(old @loans, @loans, date) }
-  claim if succeeds { result is not :recalled_unseen(_, _) }
+  claim if succeeds { flags_unseen_lot(old self, :consent(answer), result) }
 
   prove may_offset_ring(@loans, ring)
   spec was = @offers[answer.offset]
@@ -553,7 +496,7 @@ fn Ledger.hand_back(edit self, back: HandBack) -> Outcome {
   claim keeps_record(old self, self, :hand_back(back)), adds_no_loan(old @loans, @loans)
   claim decides_any_day(old self, :hand_back(back), succeeds)
   claim if succeeds { takes_effect_any_day(old self, self, :hand_back(back)) }
-  claim if succeeds { result is not :recalled_unseen(_, _) }
+  claim if succeeds { flags_unseen_lot(old self, :hand_back(back), result) }
 
   loan = @loans.get(back.loan) else fail Refusal.unknown_loan(back.loan)
   if back.by != loan.deal.lender { fail Refusal.only_by(loan.deal.lender) }
@@ -568,35 +511,4 @@ fn Ledger.hand_back(edit self, back: HandBack) -> Outcome {
   lapsed = lapse_offers(edit @offers, edit @stakes, @loans, [back.loan])
   proof offers_stay_live(@depot, old @loans, old @offers, @loans, @offers)
   :handed_back(back.loan, @loans[back.loan].outstanding, lapsed)
-}
-
-// The goods go back to the loan's lender, which holds them again if it had borrowed them itself.
-fn return_goods(edit loans: Map<Name, Loan>, id: Name, units: Units) {
-  proved require counts_onward(loans)
-  proved require loans.get(id) is some(loan) and units <= loan.outstanding and units <= loan.held()
-
-  spec deal = (old loans)[id].deal
-  claim counts_onward(loans) and loans.keys() == (old loans).keys()
-  claim every other, before in old loans {
-    loans.get(other) is some(after)
-      and is_returned(
-        before,
-        after,
-        if other == id { units } else { 0 },
-        if deal.source == other { units } else { 0 },
-      )
-  }
-
-  loans[id].hand_back(units)
-  prove every other: Name {
-    units_away(loans, other)
-      == units_away(old loans, other) - if deal.source == other { units } else { 0 }
-  }
-
-  if loans[id].deal.source is some(source) {
-    proof source_counts(old loans, id, source)
-    spec handed = loans
-    loans[source].regain(units)
-    prove every other: Name { units_away(loans, other) == units_away(handed, other) }
-  }
 }

@@ -285,6 +285,20 @@ internal fn Loan.call_in(edit self, today: Date, notice: Days) {
   }
 }
 
+// So many units have been offset, and the rest of the loan is as it was.
+pub spec fn is_set_off(before: Loan, after: Loan, units: Int) -> Bool {
+  after.outstanding == before.outstanding - units
+    and after.offset == before.offset + units
+    and after.deal == before.deal
+    and after.due == before.due
+    and after.replaced == before.replaced
+    and after.forgiven == before.forgiven
+    and after.lent_onward == before.lent_onward
+    and after.handed_back == before.handed_back
+    and after.reopened == before.reopened
+    and identical(after.shipments, before.shipments)
+}
+
 internal fn Loan.set_off(edit self, units: Units) {
   proved require units <= @outstanding
 

@@ -4,7 +4,7 @@ import ./allowed { borrows_in, is_ring, may_offset_ring }
 import ./depot { Name, Units }
 import ./events { ProposeRing, Refusal }
 import ./guarantees { balance, clears_late_first, keeps_balances }
-import ./loan { Loan }
+import ./loan { Loan, is_set_off }
 
 // Fails if the debts can't be offset as they now stand.
 pub fn check_ring(loans: Map<Name, Loan>, ring: ProposeRing) {
@@ -120,17 +120,4 @@ fn set_off_loan(edit loans: Map<Name, Loan>, id: Name, units: Units) {
   }
 
   loans[id].set_off(units)
-}
-
-pub spec fn is_set_off(before: Loan, after: Loan, units: Int) -> Bool {
-  after.outstanding == before.outstanding - units
-    and after.offset == before.offset + units
-    and after.deal == before.deal
-    and after.due == before.due
-    and after.replaced == before.replaced
-    and after.forgiven == before.forgiven
-    and after.lent_onward == before.lent_onward
-    and after.handed_back == before.handed_back
-    and after.reopened == before.reopened
-    and identical(after.shipments, before.shipments)
 }

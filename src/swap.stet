@@ -1,8 +1,9 @@
 // Two agencies' debts to each other, which a swap, or two-way offset, cancels together.
 import ./allowed { may_offset_swap }
 import ./depot { Depot, Name, Units }
+import ./effects { units_named }
 import ./events { Propose, Refusal }
-import ./loan { Loan }
+import ./loan { Loan, is_set_off }
 
 // This reads the depot's rows itself, so it shares nothing with the code that finds a rate.
 pub spec fn are_equivalent(depot: Depot, a: Name, a_units: Int, b: Name, b_units: Int) -> Bool {
@@ -45,6 +46,19 @@ pub fn check_swap(depot: Depot, loans: Map<Name, Loan>, swap: Propose) -> Name {
   }
 
   other
+}
+
+pub fn set_off_swap(edit loans: Map<Name, Loan>, swap: Propose) {
+  proved require swap.loan != swap.against
+  proved require loans.get(swap.loan) is some(loan) and swap.units <= loan.outstanding
+  proved require loans.get(swap.against) is some(other) and swap.against_units <= other.outstanding
+  claim loans.keys() == (old loans).keys()
+  claim every id, before in old loans {
+    loans.get(id) is some(after) and is_set_off(before, after, units_named(:two_way(swap), id))
+  }
+
+  loans[swap.loan].set_off(swap.units)
+  loans[swap.against].set_off(swap.against_units)
 }
 
 // Fails if the agency is neither the loan's lender nor its borrower.

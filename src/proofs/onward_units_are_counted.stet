@@ -41,18 +41,3 @@ pub proof fn source_counts(loans: Map<Name, Loan>, id: Name, source: Name) {
 
   prove away_from(loans[id], source) <= units_away(loans, source)
 }
-
-// The loan's borrower has handed back `given` units, and has had `regained` handed back to it.
-pub spec fn is_returned(before: Loan, after: Loan, given: Int, regained: Int) -> Bool {
-  after.outstanding == before.outstanding - given
-    and after.replaced == before.replaced + given
-    and after.handed_back == before.handed_back + given
-    and after.settled_by_hand_back == before.settled_by_hand_back + given
-    and after.lent_onward == before.lent_onward - regained
-    and after.deal == before.deal
-    and after.due == before.due
-    and after.offset == before.offset
-    and after.forgiven == before.forgiven
-    and after.reopened == before.reopened
-    and identical(after.shipments, before.shipments)
-}
