@@ -5,6 +5,7 @@ import ./ledger { Ledger }
 import ./loan { Loan }
 import ./ring { forms_ring }
 import ./ring_search { RingSearch }
+import ./unspent { Unspent }
 
 // A ring that could be offered, and the units that it would take off each of its loans.
 pub data Ring { loans: List<Name>, units: Units }
@@ -21,41 +22,30 @@ pub fn plan_rings(ledger: Ledger) -> List<Ring> {
   claim every ring in result { is_ring(ledger.loans, ring.loans) }
   claim every id, loan in ledger.loans { used_by(result, id) <= loan.outstanding }
 
-  var left = units_outstanding(ledger.loans), plan = List<Ring>()
-  var search = RingSearch.new(ledger.loans, left)
+  var unspent = Unspent.new(ledger.loans), plan = List<Ring>()
+  var search = RingSearch.new(ledger.loans, unspent)
   for id, _ in ledger.loans {
     invariant every ring in plan { is_ring(ledger.loans, ring.loans) }
     invariant every other, loan in ledger.loans {
-      left.get(other) is some(units) and units == loan.outstanding - used_by(plan, other)
+      unspent.of(other) == loan.outstanding - used_by(plan, other)
     }
 
-    plan.append(take_rings(ledger.loans, edit left, edit search, id, left[id]))
+    plan.append(take_rings(ledger.loans, edit unspent, edit search, id, unspent.units[id]))
   }
 
   plan
 }
 
-pub fn units_outstanding(loans: Map<Name, Loan>) -> Map<Name, Count> {
-  claim every id: Name { result.get(id) == loans.get(id)?.outstanding }
-
-  var units = Map<Name, Count>()
-  for id, loan in loans { units[id] = loan.outstanding }
-  units
-}
-
-// Takes a loan's best rings out of what's `left`, one after another, for up to `most` units in all.
+// Spends a loan's best rings, one after another, for up to `most` units in all.
 pub fn take_rings(
   loans: Map<Name, Loan>,
-  edit left: Map<Name, Count>,
+  edit unspent: Unspent,
   edit search: RingSearch,
   first: Name,
   most: Count,
 ) -> List<Ring> {
   claim every ring in result { is_ring(loans, ring.loans) and ring.loans[0] == first }
-  claim every id, was in old left {
-    left.get(id) is some(now) and now == was - used_by(result, id)
-  }
-
+  claim every id: Name { unspent.of(id) == (old unspent).of(id) - used_by(result, id) }
   claim result.sum(ring => ring.units) <= most
 
   var rings = List<Ring>(), wanted = most
@@ -63,15 +53,17 @@ pub fn take_rings(
     invariant rings.sum(ring => ring.units) + wanted == most
 
     ids = search.best_ring(first) else break
+
+    // The search isn't proved, so the claims above rest on this check.
     if not ids.all(id => loans.has(id)) or not forms_ring(loans, ids) or ids[0] != first {
       panic("the search only finds rings that start with the loan")
     }
 
     var units = wanted
-    for id in ids { units = min(units, left[id]) }
-    spend(edit left, ids, units)
+    for id in ids { units = min(units, unspent.units[id]) }
+    spend_on_ring(edit unspent, ids, units)
     for id in ids {
-      if left[id] == 0 { search.use_up(id) }
+      if unspent.units[id] == 0 { search.use_up(id) }
     }
 
     rings.push(Ring { loans: ids, units })
@@ -81,20 +73,20 @@ pub fn take_rings(
   rings
 }
 
-fn spend(edit left: Map<Name, Count>, ids: [Name], units: Count) {
+fn spend_on_ring(edit unspent: Unspent, ids: [Name], units: Count) {
   proved require every i in 0..ids.size {
-    every j in 0..i { ids[i] != ids[j] }
+    units <= unspent.of(ids[i]) and every j in 0..i { ids[i] != ids[j] }
   }
 
-  claim every id, was in old left {
-    left.get(id) is some(now) and now == was - if ids.has(id) { units } else { 0 }
+  claim every id: Name {
+    unspent.of(id) == (old unspent).of(id) - if ids.has(id) { units } else { 0 }
   }
 
   for at, id in ids {
-    invariant every other, was in old left {
-      left.get(other) is some(now) and now == was - if ids[..at].has(other) { units } else { 0 }
+    invariant every other: Name {
+      unspent.of(other) == (old unspent).of(other) - if ids[..at].has(other) { units } else { 0 }
     }
 
-    left[id] -= units
+    unspent.spend(id, units)
   }
 }

@@ -1,14 +1,15 @@
 // What would lift a suspension.
 import time { Date }
 import ./allowed { is_in_order, is_ring }
-import ./depot { Count, Days, Depot, Name, Units }
+import ./depot { Days, Depot, Name, Units }
 import ./ledger { Ledger }
 import ./loan { Loan }
-import ./plan { Ring, take_rings, units_outstanding, used_by }
+import ./plan { Ring, take_rings, used_by }
 import ./rates { Rates, are_rates_of, rates_of }
 import ./ring_search { RingSearch }
 import ./shipment { Inspection }
-import ./swap_search { Credits, Swap, can_swap, cleared_by, drawn, swapped }
+import ./swap_search { Swap, SwapSearch, can_swap, cleared_by, swapped }
+import ./unspent { Unspent }
 
 // The part of one loan that keeps its borrower suspended, and the ways to clear it. The lender can
 // always forgive it too, and the ways can be mixed.
@@ -63,19 +64,19 @@ pub spec fn used_by_advice(advice: [Remedy], loan: Name) -> Int {
   advice.sum(remedy => swapped(remedy.loan, remedy.offsets, loan) + used_by(remedy.rings, loan))
 }
 
-spec fn drawn_from(credit: Name, advice: [Remedy]) -> Int {
-  advice.sum(remedy => drawn(remedy.offsets, credit))
+// How many units its offsets alone would.
+spec fn swapped_by_advice(advice: [Remedy], loan: Name) -> Int {
+  advice.sum(remedy => swapped(remedy.loan, remedy.offsets, loan))
 }
 
 // The remedy's offsets clear all its units, or else no other would fit in what the advice's offsets
 // leave of the two debts.
-spec fn misses_no_offset(ledger: Ledger, advice: [Remedy], remedy: Remedy) -> Bool {
+spec fn misses_no_swap(ledger: Ledger, advice: [Remedy], remedy: Remedy) -> Bool {
   loan = ledger.loans.get(remedy.loan) else return false
-  cleared = cleared_by(remedy.offsets)
-  cleared >= remedy.units or every swap: Swap {
+  cleared_by(remedy.offsets) >= remedy.units or every swap: Swap {
     if can_swap(ledger, loan, swap) and ledger.loans.get(swap.against) is some(credit) {
-      cleared + swap.units > loan.outstanding
-        or drawn_from(swap.against, advice) + swap.against_units > credit.outstanding
+      swapped_by_advice(advice, remedy.loan) + swap.units > loan.outstanding
+        or swapped_by_advice(advice, swap.against) + swap.against_units > credit.outstanding
     }
   }
 }
@@ -97,8 +98,8 @@ pub fn remedies(ledger: Ledger, agency: Name, today: Date) -> List<Remedy> {
     }
   }
 
-  // The offsets can all be taken together: each remedy is for another loan, and no credit is
-  // overdrawn.
+  // The offsets and rings can all be taken together: each remedy is for another loan, and no loan
+  // is overdrawn.
   claim if succeeds {
     every i in 0..result.size {
       every j in 0..i { result[i].loan != result[j].loan }
@@ -106,23 +107,19 @@ pub fn remedies(ledger: Ledger, agency: Name, today: Date) -> List<Remedy> {
   }
 
   claim if succeeds {
-    every id, credit in ledger.loans { drawn_from(id, result) <= credit.outstanding }
-  }
-
-  // So can the rings, along with them.
-  claim if succeeds {
     (every remedy in result { has_sound_rings(ledger.loans, remedy) })
       and every id, loan in ledger.loans { used_by_advice(result, id) <= loan.outstanding }
   }
 
   claim if succeeds {
-    every remedy in result { misses_no_offset(ledger, result, remedy) }
+    every remedy in result { misses_no_swap(ledger, result, remedy) }
   }
 
   if ledger.standing(agency, today).stage != :suspended { return [] }
 
   rates = rates_of(ledger.depot)
-  var credits = Credits.new(ledger, agency), advice = List<Remedy>()
+  var unspent = Unspent.new(ledger.loans), search = SwapSearch.new(ledger, agency)
+  var advice = List<Remedy>()
   suspending = suspending_units(ledger, agency, today)
   for id, units in suspending {
     invariant every remedy in advice { is_sound(ledger, agency, today, remedy) }
@@ -136,13 +133,12 @@ pub fn remedies(ledger: Ledger, agency: Name, today: Date) -> List<Remedy> {
       every j in 0..i { advice[i].loan != advice[j].loan }
     }
 
-    invariant credits.is_for(ledger, agency)
-    invariant every other, credit in ledger.loans {
-      drawn_from(other, advice)
-        == if credit.deal.lender == agency { credit.outstanding - credits.left(other) } else { 0 }
+    invariant search.is_for(ledger, agency) and unspent.is_for(ledger.loans)
+    invariant every other, loan in ledger.loans {
+      unspent.of(other) == loan.outstanding - swapped_by_advice(advice, other)
     }
 
-    invariant every remedy in advice { misses_no_offset(ledger, advice, remedy) }
+    invariant every remedy in advice { misses_no_swap(ledger, advice, remedy) }
 
     loan = ledger.loans[id]
     advice.push(Remedy {
@@ -150,17 +146,21 @@ pub fn remedies(ledger: Ledger, agency: Name, today: Date) -> List<Remedy> {
       units,
       replacements: replacements(ledger.depot, rates, loan.deal.item, units),
       waiting: loan.waiting_shipments().filter_map(sent => pending(loan, sent, units, today)),
-      offsets: credits.take_swaps(ledger, rates, loan, units),
+      offsets: search.take_swaps(ledger, rates, edit unspent, id, units),
     })
   }
 
-  add_rings(ledger.loans, edit advice)
+  add_rings(ledger.loans, edit unspent, edit advice)
   advice
 }
 
 // Gives each remedy in turn its rings, out of the units that none of the advice's offsets use.
-fn add_rings(loans: Map<Name, Loan>, edit advice: List<Remedy>) {
+fn add_rings(loans: Map<Name, Loan>, edit unspent: Unspent, edit advice: List<Remedy>) {
   proved require every remedy in advice { remedy.rings.is_empty() }
+  proved require every id, loan in loans {
+    unspent.of(id) == loan.outstanding - swapped_by_advice(advice, id)
+  }
+
   claim advice.size == (old advice).size
   claim every i in 0..advice.size {
     advice[i] == Remedy { ..(old advice)[i], rings: advice[i].rings }
@@ -168,20 +168,11 @@ fn add_rings(loans: Map<Name, Loan>, edit advice: List<Remedy>) {
 
   claim every remedy in advice { has_sound_rings(loans, remedy) }
   claim every id, loan in loans { used_by_advice(advice, id) <= loan.outstanding }
-  claim every id: Name { drawn_from(id, advice) == drawn_from(id, old advice) }
-
-  var left = units_outstanding(loans)
-  for at, remedy in advice {
-    invariant every id, loan in loans {
-      left.get(id) is some(units)
-        and units
-          == loan.outstanding - advice[..at].sum(done => swapped(done.loan, done.offsets, id))
-    }
-
-    spend_swaps(edit left, remedy)
+  claim every id: Name {
+    swapped_by_advice(advice, id) == swapped_by_advice(old advice, id)
   }
 
-  var search = RingSearch.new(loans, left)
+  var search = RingSearch.new(loans, unspent)
   for at in 0..advice.size {
     invariant advice.size == (old advice).size
     invariant every i in 0..advice.size {
@@ -190,31 +181,19 @@ fn add_rings(loans: Map<Name, Loan>, edit advice: List<Remedy>) {
 
     invariant every i in at..advice.size { advice[i].rings.is_empty() }
     invariant every i in 0..at { has_sound_rings(loans, advice[i]) }
-    invariant every id: Name { drawn_from(id, advice) == drawn_from(id, old advice) }
+    invariant every id: Name {
+      swapped_by_advice(advice, id) == swapped_by_advice(old advice, id)
+    }
+
     invariant every id, loan in loans {
-      left.get(id) is some(units) and units == loan.outstanding - used_by_advice(advice, id)
+      unspent.of(id) == loan.outstanding - used_by_advice(advice, id)
     }
 
     edit remedy = advice[at]
 
     // An offset goes in whole steps of its rate, so it can clear more than the remedy asks for.
     to_clear = max(remedy.units - remedy.offsets.sum(swap => swap.units), 0)
-    remedy.rings = take_rings(loans, edit left, edit search, remedy.loan, to_clear)
-  }
-}
-
-fn spend_swaps(edit left: Map<Name, Count>, remedy: Remedy) {
-  claim every id, was in old left {
-    left.get(id) is some(now) and now == was - swapped(remedy.loan, remedy.offsets, id)
-  }
-
-  for at, swap in remedy.offsets {
-    invariant every id, was in old left {
-      left.get(id) is some(now) and now == was - swapped(remedy.loan, remedy.offsets[..at], id)
-    }
-
-    left[remedy.loan] -= swap.units
-    left[swap.against] -= swap.against_units
+    remedy.rings = take_rings(loans, edit unspent, edit search, remedy.loan, to_clear)
   }
 }
 

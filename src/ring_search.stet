@@ -3,8 +3,9 @@
 // The debts are a graph. Each agency has a node for each item, so no path mixes items, and each
 // loan links its borrower to its lender. Nodes and loans are numbered, as a report can take 100,000
 // searches.
-import ./depot { Count, Name }
+import ./depot { Name }
 import ./loan { Loan }
+import ./unspent { Unspent }
 
 data Link { borrower: Size, lender: Size }
 
@@ -15,11 +16,11 @@ pub type RingSearch {
   debts: List<Map<Size, Deque<Size>>>,
 }
 
-// A search among the loans that have units `left`.
-pub fn RingSearch.new(loans: Map<Name, Loan>, left: Map<Name, Count>) -> RingSearch {
+// A search among the loans that have units unspent.
+pub fn RingSearch.new(loans: Map<Name, Loan>, unspent: Unspent) -> RingSearch {
   var nodes = Map<(Name, Name), Size>(), links = Map<Name, Link>()
   for id, loan in loans {
-    if left[id] == 0 { continue }
+    if unspent.units[id] == 0 { continue }
     borrower = nodes.get_or_insert((loan.deal.borrower, loan.deal.item), nodes.size)
     lender = nodes.get_or_insert((loan.deal.lender, loan.deal.item), nodes.size)
     links[id] = Link { borrower, lender }

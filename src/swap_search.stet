@@ -1,17 +1,18 @@
-// Chooses swaps that can all be agreed together.
+// Chooses swaps of an agency's debts against its credits, which are the loans that are owed to it.
 import ./allowed { is_at_rate }
 import ./depot { Count, Name, Units }
 import ./ledger { Ledger }
 import ./loan { Loan }
 import ./proofs/no_swap_is_missed {
-  are_steps, covers, fits, is_exact, is_multiple, no_lower_terms, none_fits,
+  are_credits, are_steps, covers, fits, is_exact, is_multiple, no_lower_terms, none_fits,
 }
 import ./rates { Rates, are_rates_of }
 import ./swap { are_mutual }
+import ./unspent { Unspent }
 
 pub data Swap { units: Units, against: Name, against_units: Units }
 
-// The ledger would take an offer of this offset.
+// The ledger would take an offer of this swap.
 pub spec fn can_swap(ledger: Ledger, loan: Loan, swap: Swap) -> Bool {
   credit = ledger.loans.get(swap.against) else return false
   loan.deal.lender == credit.deal.borrower
@@ -23,104 +24,103 @@ pub spec fn can_swap(ledger: Ledger, loan: Loan, swap: Swap) -> Bool {
 
 pub spec fn cleared_by(swaps: [Swap]) -> Int { swaps.sum(swap => swap.units) }
 
-pub spec fn drawn(swaps: [Swap], credit: Name) -> Int {
+spec fn drawn(swaps: [Swap], credit: Name) -> Int {
   swaps.sum(swap => if swap.against == credit { swap.against_units } else { 0 })
 }
 
-// How many units these offsets of the loan `first` would take off a loan.
+// How many units these swaps of the loan `first` would take off a loan.
 pub spec fn swapped(first: Name, swaps: [Swap], loan: Name) -> Int {
   (if loan == first { cleared_by(swaps) } else { 0 }) + drawn(swaps, loan)
 }
 
-// The smallest exact offset against a credit at one rate. Any other is a multiple of it. The credit
-// is given by its position in `unspent`, as a report can try 100 million steps.
+// The smallest exact swap against a credit at one rate. Any other is a multiple of it. The credit
+// is given by its position among the ledger's loans, as a report can try 100 million steps.
 internal data Step { credit: Size, units: Units, against_units: Units }
 
-// The loans that are owed to one agency.
-pub type Credits {
-  // The units of each that no offset has used yet, oldest loan first.
-  unspent: Map<Name, Count>,
-  // The steps for the agency's debts, by their lender and item, as far as they've been needed.
+// A search for one agency.
+pub type SwapSearch {
+  // The positions of its credits, oldest first.
+  credits: List<Size>,
+  // The steps for its debts, by their lender and item, as far as they've been needed.
   steps: Map<(Name, Name), List<Step>> = Map(),
 }
 
-pub spec fn Credits.left(self, id: Name) -> Int { @unspent.get(id) else 0 }
-
-pub spec fn Credits.is_for(self, ledger: Ledger, agency: Name) -> Bool {
+pub spec fn SwapSearch.is_for(self, ledger: Ledger, agency: Name) -> Bool {
   opaque
-  (every id, loan in ledger.loans { @unspent.has(id) == (loan.deal.lender == agency) })
-    and (every id, left in @unspent {
-      ledger.loans.get(id) is some(loan) and left <= loan.outstanding
-    })
-    and every key, steps in @steps { are_steps(ledger, @unspent.keys(), key.0, key.1, steps) }
+  are_credits(ledger, agency, @credits)
+    and every key, steps in @steps { are_steps(ledger, agency, key.0, key.1, steps) }
 }
 
-pub fn Credits.new(ledger: Ledger, agency: Name) -> Credits {
+pub fn SwapSearch.new(ledger: Ledger, agency: Name) -> SwapSearch {
   claim result.is_for(ledger, agency)
-  claim every id, loan in ledger.loans {
-    result.left(id) == if loan.deal.lender == agency { loan.outstanding } else { 0 }
-  }
 
-  var unspent = Map<Name, Count>()
-  for id, loan in ledger.loans {
-    invariant every other, _ in unspent { ledger.loans.has(other) }
-    invariant every other, lent in ledger.loans {
-      is_credit = lent.deal.lender == agency and not _rest.has(other)
-      unspent.get(other) == if is_credit { some(lent.outstanding) } else { none }
+  var credits = List<Size>()
+  for at in 0..ledger.loans.size {
+    invariant every credit in credits { credit < at }
+    invariant every done in 0..at {
+      ledger.loans.values()[done].deal.lender != agency or credits.has(done)
     }
 
-    if loan.deal.lender == agency { unspent[id] = loan.outstanding }
+    if ledger.loans.value_at(at).deal.lender == agency { credits.push(at) }
   }
 
-  Credits { unspent }
+  SwapSearch { credits }
 }
 
-// Takes a loan's best offsets, one after another, until they clear its `late` units or there's no
+// Spends a loan's best swaps, one after another, until they clear its `late` units or there's no
 // other.
-pub fn Credits.take_swaps(
+pub fn SwapSearch.take_swaps(
   edit self,
   ledger: Ledger,
   rates: Rates,
-  loan: Loan,
+  edit unspent: Unspent,
+  id: Name,
   late: Units,
 ) -> List<Swap> {
-  proved require @is_for(ledger, loan.deal.borrower) and are_rates_of(ledger.depot, rates)
-  proved require late <= loan.outstanding
-  claim @is_for(ledger, loan.deal.borrower)
-  claim every swap in result { can_swap(ledger, loan, swap) }
-  claim every id: Name { @left(id) == (old self).left(id) - drawn(result, id) }
+  proved require ledger.loans.has(id) and @is_for(ledger, ledger.loans[id].deal.borrower)
+  proved require are_rates_of(ledger.depot, rates) and unspent.is_for(ledger.loans)
+  claim @is_for(ledger, ledger.loans[id].deal.borrower) and unspent.is_for(ledger.loans)
+  claim every swap in result { can_swap(ledger, ledger.loans[id], swap) }
+  claim every other: Name {
+    unspent.of(other) == (old unspent).of(other) - swapped(id, result, other)
+  }
+
   claim cleared_by(result) >= late or every swap: Swap {
-    if can_swap(ledger, loan, swap) {
-      cleared_by(result) + swap.units > loan.outstanding or swap.against_units > @left(swap.against)
+    if can_swap(ledger, ledger.loans[id], swap) {
+      swap.units > unspent.of(id) or swap.against_units > unspent.of(swap.against)
     }
   }
 
+  loan = ledger.loans[id]
   key = (loan.deal.lender, loan.deal.item)
-  if not @steps.has(key) { @steps[key] = find_steps(ledger, rates, loan, @unspent) }
+  if not @steps.has(key) { @steps[key] = find_steps(ledger, rates, loan, @credits) }
+  steps = @steps[key]
+  prove are_steps(ledger, loan.deal.borrower, loan.deal.lender, loan.deal.item, steps)
 
   var swaps = List<Swap>(), cleared = 0
   while cleared < late {
-    invariant @is_for(ledger, loan.deal.borrower) and @steps.has(key)
-    invariant cleared == cleared_by(swaps)
+    invariant unspent.is_for(ledger.loans) and cleared == cleared_by(swaps)
     invariant every swap in swaps { can_swap(ledger, loan, swap) }
-    invariant every id: Name { @left(id) == (old self).left(id) - drawn(swaps, id) }
+    invariant every other: Name {
+      unspent.of(other) == (old unspent).of(other) - swapped(id, swaps, other)
+    }
 
-    prove are_steps(ledger, @unspent.keys(), loan.deal.lender, loan.deal.item, @steps[key])
-    swap = best_swap(@steps[key], @unspent, loan.outstanding - cleared, late - cleared) else {
+    swap = best_swap(steps, unspent.units, unspent.units[id], late - cleared) else {
       prove every other: Swap {
         if can_swap(ledger, loan, other) {
-          cleared + other.units > loan.outstanding or other.against_units > @left(other.against)
+          other.units > unspent.of(id) or other.against_units > unspent.of(other.against)
         }
       } by {
-        none_fits(ledger, loan, @unspent, @steps[key], loan.outstanding - cleared, other)
+        none_fits(ledger, loan, unspent.units, steps, unspent.of(id), other)
       }
 
       break
     }
 
-    proof is_multiple(ledger, loan.deal.lender, loan.deal.item, @unspent.keys(), @steps[key], swap)
-    prove can_swap(ledger, loan, swap)
-    @unspent[swap.against] -= swap.against_units
+    proof is_multiple(ledger, loan.deal.borrower, loan.deal.lender, loan.deal.item, steps, swap)
+    prove can_swap(ledger, loan, swap) and swap.against != id
+    unspent.spend(id, swap.units)
+    unspent.spend(swap.against, swap.against_units)
     cleared += swap.units
     swaps.push(swap)
   }
@@ -128,34 +128,24 @@ pub fn Credits.take_swaps(
   swaps
 }
 
-fn find_steps(ledger: Ledger, rates: Rates, loan: Loan, unspent: Map<Name, Count>) -> List<Step> {
+fn find_steps(ledger: Ledger, rates: Rates, loan: Loan, credits: [Size]) -> List<Step> {
   proved require are_rates_of(ledger.depot, rates)
-  proved require every id, _ in unspent {
-    ledger.loans.get(id) is some(credit) and credit.deal.lender == loan.deal.borrower
-  }
+  proved require are_credits(ledger, loan.deal.borrower, credits)
 
   spec deal = loan.deal
-  claim are_steps(ledger, unspent.keys(), deal.lender, deal.item, result)
+  claim are_steps(ledger, deal.borrower, deal.lender, deal.item, result)
 
   var steps = List<Step>()
-  for at in 0..unspent.size {
+  for done, at in credits {
     invariant every step in steps {
-      step.credit < at
-        and is_exact(
-          ledger,
-          deal.lender,
-          deal.item,
-          unspent.keys()[step.credit],
-          step.units,
-          step.against_units,
-        )
+      is_exact(ledger, deal.borrower, deal.lender, deal.item, step)
     }
 
-    invariant every done in 0..at {
-      covers(ledger, deal.lender, deal.item, unspent.keys()[done], done, steps)
+    invariant every earlier in credits[..done] {
+      covers(ledger, deal.borrower, deal.lender, deal.item, earlier, steps)
     }
 
-    credit = ledger.loans[unspent.key_at(at)]
+    credit = ledger.loans.value_at(at)
     if not are_mutual(loan, credit) { continue }
     if rates[loan.deal.item].get(credit.deal.item) is some(rate) {
       steps.push(lowest_terms(at, rate.owed, rate.sent))
@@ -189,7 +179,7 @@ fn lowest_terms(credit: Size, units: Units, against_units: Units) -> Step {
   Step { credit, units: units / common, against_units: against_units / common }
 }
 
-// The offset against the oldest credit that clears what's `needed`, or else the one that clears the
+// The swap against the oldest credit that clears what's `needed`, or else the one that clears the
 // most. The loan has `owed` units left.
 fn best_swap(steps: [Step], unspent: Map<Name, Count>, owed: Count, needed: Units) -> Swap? {
   claim if result is some(swap) {

@@ -5,32 +5,37 @@ import ../ledger { Ledger }
 import ../loan { Loan }
 import ../swap_search { Step, Swap, can_swap }
 
-// Each step is an exact offset of a debt of that item to that lender, and none is smaller.
+// These positions among the ledger's loans include all those that are owed to the agency.
+pub spec fn are_credits(ledger: Ledger, agency: Name, credits: [Size]) -> Bool {
+  (every at in credits { at < ledger.loans.size }) and every at in 0..ledger.loans.size {
+    ledger.loans.values()[at].deal.lender != agency or credits.has(at)
+  }
+}
+
+// Each step is an exact swap of the agency's debt of that item to that lender, and none is smaller.
 pub spec fn are_steps(
   ledger: Ledger,
-  credits: [Name],
+  agency: Name,
   lender: Name,
   item: Name,
   steps: [Step],
 ) -> Bool {
   opaque
-  (every step in steps {
-    step.credit < credits.size
-      and is_exact(ledger, lender, item, credits[step.credit], step.units, step.against_units)
-  }) and every at in 0..credits.size { covers(ledger, lender, item, credits[at], at, steps) }
+  (every step in steps { is_exact(ledger, agency, lender, item, step) })
+    and every at in 0..ledger.loans.size { covers(ledger, agency, lender, item, at, steps) }
 }
 
 pub spec fn covers(
   ledger: Ledger,
+  agency: Name,
   lender: Name,
   item: Name,
-  id: Name,
-  at: Int,
+  at: Size,
   steps: [Step],
 ) -> Bool {
   every units: Units {
     every against_units: Units {
-      if is_exact(ledger, lender, item, id, units, against_units) {
+      if is_exact(ledger, agency, lender, item, Step { credit: at, units, against_units }) {
         any step in steps {
           step.credit == at and step.units <= units and step.against_units <= against_units
         }
@@ -39,17 +44,11 @@ pub spec fn covers(
   }
 }
 
-pub spec fn is_exact(
-  ledger: Ledger,
-  lender: Name,
-  item: Name,
-  against: Name,
-  units: Int,
-  against_units: Int,
-) -> Bool {
-  ledger.loans.get(against) is some(credit)
+pub spec fn is_exact(ledger: Ledger, agency: Name, lender: Name, item: Name, step: Step) -> Bool {
+  ledger.loans.values().get(step.credit) is some(credit)
+    and credit.deal.lender == agency
     and credit.deal.borrower == lender
-    and is_at_rate(ledger.depot, item, units, credit.deal.item, against_units)
+    and is_at_rate(ledger.depot, item, step.units, credit.deal.item, step.against_units)
 }
 
 pub spec fn fits(step: Step, unspent: Map<Name, Count>, owed: Int) -> Bool {
@@ -78,7 +77,7 @@ pub proof fn no_lower_terms(x: Units, y: Units, a: Int, b: Int) {
   }
 }
 
-// If no step fits, nor does any offset.
+// If no step fits, nor does any swap.
 pub proof fn none_fits(
   ledger: Ledger,
   loan: Loan,
@@ -87,31 +86,36 @@ pub proof fn none_fits(
   owed: Int,
   swap: Swap,
 ) {
-  require are_steps(ledger, unspent.keys(), loan.deal.lender, loan.deal.item, steps)
+  require unspent.keys() == ledger.loans.keys()
+  require are_steps(ledger, loan.deal.borrower, loan.deal.lender, loan.deal.item, steps)
   require every step in steps { not fits(step, unspent, owed) }
   require can_swap(ledger, loan, swap)
   claim swap.units > owed or swap.against_units > (unspent.get(swap.against) else 0)
 
   if unspent.position(swap.against) is some(at) {
     prove unspent.keys()[at] == swap.against and unspent.values()[at] == unspent[swap.against]
-    prove covers(ledger, loan.deal.lender, loan.deal.item, swap.against, at, steps)
+    prove ledger.loans.values()[at] == ledger.loans[swap.against]
+    prove covers(ledger, loan.deal.borrower, loan.deal.lender, loan.deal.item, at, steps)
   }
 }
 
-// An offset in the ratio of a step is as exact as the step.
+// A swap in the ratio of a step is as exact as the step.
 pub proof fn is_multiple(
   ledger: Ledger,
+  agency: Name,
   lender: Name,
   item: Name,
-  credits: [Name],
   steps: [Step],
   swap: Swap,
 ) {
-  require are_steps(ledger, credits, lender, item, steps)
+  require are_steps(ledger, agency, lender, item, steps)
   require any step in steps {
-    credits.get(step.credit) == swap.against
+    ledger.loans.keys().get(step.credit) == swap.against
       and swap.units * step.against_units == swap.against_units * step.units
   }
 
-  claim is_exact(ledger, lender, item, swap.against, swap.units, swap.against_units)
+  claim ledger.loans.get(swap.against) is some(credit)
+    and credit.deal.lender == agency
+    and credit.deal.borrower == lender
+    and is_at_rate(ledger.depot, item, swap.units, credit.deal.item, swap.against_units)
 }
