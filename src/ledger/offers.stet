@@ -36,7 +36,6 @@ fn Ledger.consent(edit self, answer: Answer) -> Outcome {
   claim if succeeds { takes_effect_any_day(old self, self, :consent(answer)) }
   claim if succeeds { offsets_fairly(old self, self, :consent(answer)) }
   claim every date: Date { clears_late_first(old @loans, @loans, date) }
-  claim if succeeds { flags_unseen_lot(old self, :consent(answer), result) }
 
   offer = @offers.get(answer.offset) else fail Refusal.unknown_offset(answer.offset)
   if offer.state != :open { fail Refusal.not_open(offer.state) }
@@ -56,7 +55,6 @@ fn Ledger.consent_to_swap(edit self, answer: Answer, swap: Propose) -> Outcome {
   claim if succeeds { takes_effect_any_day(old self, self, :consent(answer)) }
   claim if succeeds { offsets_fairly(old self, self, :consent(answer)) }
   claim every date: Date { clears_late_first(old @loans, @loans, date) }
-  claim if succeeds { flags_unseen_lot(old self, :consent(answer), result) }
 
   // Both debts are canceled or neither is, and the offer can't be used again.
   claim if succeeds {
@@ -89,7 +87,6 @@ fn Ledger.consent_to_ring(edit self, answer: Answer, ring: ProposeRing) -> Outco
   claim if succeeds { takes_effect_any_day(old self, self, :consent(answer)) }
   claim if succeeds { offsets_fairly(old self, self, :consent(answer)) }
   claim every date: Date { clears_late_first(old @loans, @loans, date) }
-  claim if succeeds { flags_unseen_lot(old self, :consent(answer), result) }
 
   prove may_offset_ring(@loans, ring)
   spec was = @offers[answer.offset]

@@ -80,7 +80,6 @@ fn Ledger.hand_back(edit self, back: HandBack) -> Outcome {
   claim keeps_record(old self, self, :hand_back(back)), adds_no_loan(old @loans, @loans)
   claim decides_any_day(old self, :hand_back(back), succeeds)
   claim if succeeds { takes_effect_any_day(old self, self, :hand_back(back)) }
-  claim if succeeds { flags_unseen_lot(old self, :hand_back(back), result) }
 
   loan = @loans.get(back.loan) else fail Refusal.unknown_loan(back.loan)
   if back.by != loan.deal.lender { fail Refusal.only_by(loan.deal.lender) }

@@ -101,6 +101,16 @@ fn pass_inspection(edit ledger: Ledger, today: Date, loan: Name, id: Name, units
     before,
     after,
   )
+
+  // Unless the debt is gone, one more unit would be more than the goods are worth.
+  spec settled = after.shipments[id].settled
+  prove was.settled == 0 and after.outstanding == before.outstanding - settled
+  prove if not was.is_recalled
+      and has_shelf_life(was.goods, today)
+      and after.outstanding > 0
+      and was.goods.rate is some(rate) {
+    (settled + 1) * rate.sent > was.goods.units * rate.owed
+  }
 }
 
 // Each offset that a remedy suggests is taken if the lender agrees, and clears the units that it
