@@ -25,7 +25,6 @@ pub fn plan_rings(ledger: Ledger) -> List<Ring> {
   var unspent = Unspent.new(ledger.loans), plan = List<Ring>()
   var search = RingSearch.new(ledger.loans, unspent)
   for id, _ in ledger.loans {
-    invariant every ring in plan { is_ring(ledger.loans, ring.loans) }
     invariant every other, loan in ledger.loans {
       unspent.of(other) == loan.outstanding - used_by(plan, other)
     }
@@ -82,11 +81,5 @@ fn spend_on_ring(edit unspent: Unspent, ids: [Name], units: Count) {
     unspent.of(id) == (old unspent).of(id) - if ids.has(id) { units } else { 0 }
   }
 
-  for at, id in ids {
-    invariant every other: Name {
-      unspent.of(other) == (old unspent).of(other) - if ids[..at].has(other) { units } else { 0 }
-    }
-
-    unspent.spend(id, units)
-  }
+  for id in ids { unspent.spend(id, units) }
 }

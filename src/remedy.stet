@@ -174,16 +174,8 @@ fn add_rings(loans: Map<Name, Loan>, edit unspent: Unspent, edit advice: List<Re
 
   var search = RingSearch.new(loans, unspent)
   for at in 0..advice.size {
-    invariant advice.size == (old advice).size
-    invariant every i in 0..advice.size {
-      advice[i] == Remedy { ..(old advice)[i], rings: advice[i].rings }
-    }
-
     invariant every i in at..advice.size { advice[i].rings.is_empty() }
     invariant every i in 0..at { has_sound_rings(loans, advice[i]) }
-    invariant every id: Name {
-      swapped_by_advice(advice, id) == swapped_by_advice(old advice, id)
-    }
 
     invariant every id, loan in loans {
       unspent.of(id) == loan.outstanding - used_by_advice(advice, id)

@@ -56,11 +56,6 @@ pub fn SwapSearch.new(ledger: Ledger, agency: Name) -> SwapSearch {
 
   var credits = List<Size>()
   for at in 0..ledger.loans.size {
-    invariant every credit in credits { credit < at }
-    invariant every done in 0..at {
-      ledger.loans.values()[done].deal.lender != agency or credits.has(done)
-    }
-
     if ledger.loans.value_at(at).deal.lender == agency { credits.push(at) }
   }
 

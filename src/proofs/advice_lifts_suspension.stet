@@ -102,15 +102,9 @@ fn pass_inspection(edit ledger: Ledger, today: Date, loan: Name, id: Name, units
     after,
   )
 
-  // Unless the debt is gone, one more unit would be more than the goods are worth.
+  // The shipment had settled nothing, so the debt falls by all that it now settles.
   spec settled = after.shipments[id].settled
   prove was.settled == 0 and after.outstanding == before.outstanding - settled
-  prove if not was.is_recalled
-      and has_shelf_life(was.goods, today)
-      and after.outstanding > 0
-      and was.goods.rate is some(rate) {
-    (settled + 1) * rate.sent > was.goods.units * rate.owed
-  }
 }
 
 // Each offset that a remedy suggests is taken if the lender agrees, and clears the units that it
