@@ -1,34 +1,66 @@
 # Borrowed Relief Stock
 
-A library, with a small command, that follows loans of tents and blankets between relief agencies.
-It judges replacements, offsets mutual debts and rings of debts by consent, reopens debts when a lot
-is recalled and escalates overdue ones. It shows the outstanding goods, each agency's borrowing
-limit and what would lift a suspension. NOTES.md has the finer rules.
+Relief agencies that share a depot borrow each other's tents and blankets in an emergency, and
+replace them later. This library, and the small command that drives it, keep track of those loans.
+You give it the depot's rules and a journal of what has happened. It tells you who still owes what,
+how much each agency may borrow, and what a suspended agency has to do to borrow again.
 
-## The command
+On the way, it judges whether each replacement is good enough, cancels debts against each other when
+the agencies consent, reopens debts when a lot is recalled, and escalates the ones that are overdue.
 
-    stet build
-    tmp/main example/depot.json example/journal.jsonl --on 2026-10-01
-    tmp/main example/depot.json example/journal.jsonl --history
-    tmp/main example/depot.json example/journal.jsonl --rings
+## Getting a report
 
-The first run prints [a report](test/example.out), the second what was decided about each event, and
-the third a plan of [rings](#rings) to offset.
-Without `--on`, the day is today in Panama. Nothing is saved: add a line to the journal, and run it
-again. It exits with 1 if it refused an event, which it names and goes past, with 2 if the input
-can't be read or it's given both `--history` and `--rings`, and with 3 if the output can't be
-written (141 for a closed pipe).
+Run `stet build` in this folder, which writes the command to tmp/main. Then give it a depot, a
+journal and a day:
 
-Whichever it prints, it warns on standard error of these lines, which may be slips. They still
-count, and the exit code doesn't change.
+```console
+$ tmp/main example/depot.json example/journal.jsonl --on 2026-10-01
+Borrowed relief stock on 2026-10-01
 
-- A recall of a lot that no earlier loan or shipment has had. A slip that spells another lot of that
-  item, which the depot has had, gets no warning.
-- A shipment whose item can't replace its loan's, whether or not its lot is recalled. It settles
-  nothing, so enter it again, with a new id, for the right loan.
-- A `hand_back` or `forgive` with the same date, type, loan and units as an earlier one. The warning
-  names the first such line, and refused lines count on neither side. A copy with another date goes
-  unnoticed.
+Outstanding goods
+  borrower       lender     item             units
+  Darién Relief  Istmo Aid  thermal blanket   2000
+  Darién Relief  Refugio    family tent         30
+  Istmo Aid      Refugio    family tent         15
+  Refugio        Istmo Aid  family tent         40
+
+Open loans
+  loan  borrower       lender     item             due         stage       lent  replaced  offset  forgiven  owed
+  L1    Refugio        Istmo Aid  family tent      2026-08-30  suspended    120        60      20         0    40  40 lent onward
+  L2    Darién Relief  Istmo Aid  thermal blanket  2026-11-04  on time     2000         0       0         0  2000  2000 recalled and due 2026-11-04
+  L3    Darién Relief  Refugio    family tent      2026-09-08  restricted    40         0       0        10    30  from L1
+  L4    Istmo Aid      Refugio    family tent      2026-10-12  on time       35         0      20         0    15
+
+Waiting for a decision
+  shipment S3 for loan L1 has too little shelf life, unless Istmo Aid accepts it
+
+Borrowing limits
+  agency         stage        limit   owes  may borrow
+  Istmo Aid      on time     150000   6000      144000
+  Refugio        suspended        0  16000           0
+  Darién Relief  restricted   20000  28000           0
+
+To lift the suspension of Refugio
+  Clear 40 family tent of loan L1, by any mix of:
+    shipping 40 family tent, with 730 days of shelf life at inspection
+    shipping 60 dome tent, with 730 days of shelf life at inspection
+    shipment S3, for 25, if Istmo Aid accepts its short shelf life
+    offsetting 15 against 15 of loan L4
+    forgiveness from Istmo Aid
+```
+
+Here Refugio is suspended, because 40 of the tents that it borrowed are more than 30 days late. The
+last section lists the ways in which it can clear them.
+
+Without `--on`, the day is today in Panama. With `--history`, the command prints what it decided
+about each line of the journal, and with `--rings` it prints a plan of [rings](#rings) to offset.
+Nothing is saved, so to record an event, add a line to the journal and run the command again.
+
+The command exits with 1 if it refused an event, which it names and goes past. It exits with 2 if
+the input can't be read or it's given both `--history` and `--rings`, and with 3 if the output can't
+be written (141 for a closed pipe).
+
+## Writing the two files
 
 [The depot's file](example/depot.json) has the items, each with its value and minimum shelf life,
 the equivalence table, each agency's limit on the value that it may owe, and these terms:
@@ -61,19 +93,24 @@ the equivalence table, each agency's limit on the value that it may owe, and the
 | `forgive` | `loan by units` | the lender lets some of the debt go |
 | `hand_back` | `loan by units` | the lender has some of its own goods back, unused |
 
-An offer lapses as soon as any of its loans has fewer units outstanding than it names. The history
-says so, the report stops listing it, and a recall doesn't bring it back.
-
 The journal is trusted to say who did what. Each new loan is checked against all earlier ones, so
 10,000 loans with 5,000 offers take a few seconds at most, and five times the loans take about 25
 times as long.
 
-### Recalls
+Whatever it prints, the command warns on standard error of these lines, which may be slips. They
+still count, and the exit code doesn't change.
 
-A recall's line in the history says which debts it reopens. It then names each loan of that lot
-whose borrower still [holds](#hand-backs) any, settled or not, onward loans included, oldest first:
+- A recall of a lot that no earlier loan or shipment has had. A slip that spells another lot of that
+  item, which the depot has had, gets no warning.
+- A shipment whose item can't replace its loan's, whether or not its lot is recalled. It settles
+  nothing, so enter it again, with a new id, for the right loan.
+- A `hand_back` or `forgive` with the same date, type, loan and units as an earlier one. The warning
+  names the first such line, and refused lines count on neither side. A copy with another date goes
+  unnoticed.
 
-    the recall reopens 10 of loan L2; Refugio holds 30 from loan L1; Darien holds 20 from loan L4
+## How debts are settled
+
+NOTES.md has the finer rules, such as those on shelf life.
 
 ### Hand-backs
 
@@ -87,25 +124,46 @@ are held by that loan's lender again, whose own debt stays as it was. Settling a
 other way frees no units. So goods that turn up after their onward loan is forgiven can't be handed
 back, only shipped.
 
+### Recalls
+
+A recall's line in the history says which debts it reopens. It then names each loan of that lot
+whose borrower still holds any, settled or not, onward loans included, oldest first. For example,
+it may say `the recall reopens 10 of loan L2; Refugio holds 30 from loan L1`.
+
 Recalled goods never count as a replacement. So if the lot that was lent is recalled, a hand-back is
 refused, and units that were already handed back are owed again, with the usual grace period, unless
 the lender forgives them. That goes for onward loans too, and doesn't change who holds the goods. It
 has a cost. If the same 50 tents are lent, handed back, lent again and handed back again, a recall
-reopens 100, as the journal can't tell that they were the same.
+reopens 100, as the journal can't tell that they were the same. No recall reaches the goods of a
+loan that names no lot.
+
+### Offsets
+
+An offset cancels debts against each other. One agency offers it, which counts as its consent, and
+no debt changes until each of the others has sent a `consent`, in any order.
+
+A two-way offset is between two loans that run opposite ways between the same two agencies. It's one
+for one in the same item, or else exactly at the rate of a row for those two items, in either
+direction.
+
+An offer lapses as soon as any of its loans has fewer units outstanding than it names. The history
+says so, the report stops listing it, and a recall doesn't bring it back.
 
 ### Rings
 
-If Refugio owes Istmo 50 tents, Istmo owes Darien 50 and Darien owes Refugio 50, the three debts can
-be canceled together. A ring is three or more loans of one item, where each one's lender borrows the
-next, the last one's lender borrows the first, and no agency borrows twice. One of its agencies
-offers it, and no debt changes until each of the others has sent a `consent`.
+A ring is an offset of three or more loans of one item, where each one's lender borrows the next,
+the last one's lender borrows the first, and no agency borrows twice. In
+[this journal](example/ring.jsonl), Refugio owes Istmo Aid 50 tents, Istmo Aid owes Darién Relief
+50, and Darién Relief owes Refugio 50, so the three debts can be canceled together:
 
-`--rings` prints rings that can all be agreed together, or `No ring can be offset.`:
+```console
+$ tmp/main example/depot.json example/ring.jsonl --on 2026-10-01 --rings
+50 family tent: loans L1, L2, L3 (Refugio, Istmo Aid, Darién Relief)
+```
 
-    50 tent: loans L1, L2, L3 (Refugio, Istmo, Darien)
-
-It takes the loans oldest first, and gives each its shortest rings, through the oldest loans.
-Another choice of rings may cancel more.
+The plan's rings can all be agreed together, and if there's none it says `No ring can be offset.` It
+takes the loans oldest first, and gives each its shortest rings, through the oldest loans, until it
+has no units or no ring left. Another choice of rings may cancel more.
 
 ### The advice on a suspension
 
@@ -119,8 +177,10 @@ another's, or the plan, counts on.
 
 ## The library
 
-It reads no files and no clock. Add this folder to a project with `stet add DIR depot/relief`.
-[relief.stet](relief.stet) lists what you can then use:
+The library reads no files and no clock. Add it to a project with `stet add DIR depot/relief`.
+[relief.stet](relief.stet) lists what you can then use, and says how the names for offsets relate.
+This function lends ten tents from the example's depot, and returns `["clear 10 of L1"]` once
+they're late enough:
 
 ```stet
 import depot/relief { Ledger, Lend, read_depot, remedies }
@@ -160,95 +220,48 @@ an offer's `awaits` says the same.
 
 ## What's proved
 
-These hold for any depot and any sequence of events given to `Ledger.apply`. An event that's dated
-before the last one taken is always refused, so the rules below are about events in date order.
+A depot can rely on these promises, for any rules and any sequence of events:
 
-The claims are beside the code, with the longer rules in src/guarantees.stet, src/effects.stet and
-src/allowed.stet, and those about following the advice or a plan in src/proved.stet.
+1. Every borrowed unit is outstanding, replaced, offset or forgiven, and only one of those.
+2. A replacement with too little shelf life never settles a debt unless the lender accepts it. Goods
+   that failed inspection or were recalled never count as a replacement.
+3. Lending goods onward never releases the first borrower, or gives it more time.
+4. A debt only falls by a replacement that was shipped for that loan, by its lender's own entry of a
+   hand-back or forgiveness, or by an offset to which every agency in it has consented.
+5. No loan goes to an agency that's suspended, or that would then be over its limit.
+6. An agency that clears the units that the advice names, on that day, is no longer suspended,
+   whatever else happens that day.
 
-The account
-- A loan's outstanding, replaced, offset and forgiven units add up to what was borrowed.
-- A new loan has the parties, goods and due date that were asked for, and is owed in full.
-- A debt only falls by the inspection or acceptance of that loan's own shipment, by its lender's
-  forgiveness, by a hand-back or by an offset. Units are only ever forgiven by the lender's event
-  for that loan, and by the number that it gives.
-- An event is refused exactly when it breaks one of the rules in src/allowed.stet. A refused event
-  changes nothing.
+The proofs also cover these details:
 
-Replacements and recalls
-- Every replaced unit that wasn't handed back is backed by goods that passed inspection, aren't from
-  a recalled lot, and are the same item or worth that much by the depot's table.
-- Those goods had the depot's minimum shelf life at their inspection, or the lender accepted them.
-- A shipment's expiry date, inspection date and passed units are those that its events gave, and no
-  later event changes them.
-- Goods that are good enough settle all that they're worth, up to what's owed when they're inspected
-  or accepted. The rest settle nothing later, even if a recall reopens the debt.
-- A recall of a listed item is never refused, whatever the depot's terms.
-- `apply` says that a recall's lot is unseen exactly when no loan or shipment in the ledger has had
-  that lot. The lot is recalled all the same.
-- `apply`'s answer to a recall names every loan of that lot whose borrower holds any of it, with
-  that borrower and how many it holds, and names no other.
-- A recall puts back on each debt exactly what the lot had settled. Only those units get the grace
-  period. Until it ends, the recall makes the loan no more overdue, and no less.
+- **Events.** An event is refused exactly when it's dated before the last one taken, or breaks a
+  rule in src/allowed.stet, and then it changes nothing. Otherwise it changes the debts, due dates,
+  shipments and offers as src/effects.stet says.
+- **Replacements.** Goods count by the depot's table. Those that are good enough settle all that
+  they're worth, up to what's then owed, and the rest settle nothing later.
+- **Recalls.** A recall of a listed item is never refused. It puts back on each debt exactly what
+  the lot had settled, and only those units get the grace period. `apply` names all the borrowers
+  that hold the lot and no others, and flags the lot exactly when no loan or shipment has had it.
+- **Due dates.** Only its lender's call-in moves a loan's due date, and never to a later day. Apart
+  from a recall's grace period, no event gives a borrower more time.
+- **Holdings.** No borrower hands back, or lends onward, more of a loan than it holds.
+- **Offsets.** An offset comes off all its loans together, once, and off no other. A ring leaves
+  each agency's units owed, less the units owed to it, unchanged. An offer lapses exactly when an
+  event other than its own last consent leaves one of its debts too small, and never opens again.
+- **Limits.** An agency's stage, its limit and the value that it owes follow from its debts and the
+  depot's terms.
+- **The advice.** It names each loan that suspends the agency, and just the units that are late
+  enough. If nothing else has happened since, the lender can forgive them, each advised offset
+  clears what it says, and the advised goods clear them all, provided that they have the advised
+  shelf life, all pass inspection that day and aren't recalled. If a loan's offsets don't clear it,
+  no other two-way offset would fit in what the advice's offsets leave.
+- **Agreeing.** All the rings in a plan can be offered and agreed, one after another, and so can all
+  the offsets and rings in one agency's advice. They never use more of a loan than is outstanding.
+  That each ring found really is one, starting with its loan, is checked on every call, which panics
+  if it isn't. Finding the rings is only tested.
 
-Hand-backs
-- Units only count as handed back by the lender's event for that loan, and by the number that it
-  gives. They come off that debt and no other, and are the most overdue units.
-- A hand-back is taken exactly when it's by the loan's lender, the borrower owes and holds that many
-  units, and the lot that was lent isn't recalled.
-- Units that were handed back count as replaced until that lot is recalled. If the loan names no
-  lot, no recall reaches them.
-- No borrower hands back, or lends onward, more of a loan than it holds. Units count as lent onward
-  until they're handed back on the onward loan.
-
-Onward loans and due dates
-- Lending onward changes only the new borrower's debts. No other agency owes less, or gets more
-  time.
-- Settling an onward loan doesn't change the first debt, unless it's by an offset or a ring that
-  names both loans. Then both come down.
-- Only its lender's call-in moves a loan's due date, and never to a later day. Apart from a recall's
-  grace period for the units that it reopens, no event gives a borrower more time.
-
-Offsets
-- A two-way offset needs an open offer that one of the two agencies made and the other consented to.
-- It's between two debts that run opposite ways between them, one for one in the same item, or else
-  exactly at the rate of a row in the depot's table. It comes off both, once, and off no other.
-- The other agency's consent is taken exactly when the offer is open.
-- An open offer of either kind lapses exactly when an event, other than its own consent, leaves one
-  of its loans with fewer units outstanding than it names. That changes no debt. The offer never
-  opens again, so it never offsets anything.
-
-Rings
-- An offer of a ring is taken exactly when its id is new, its loans are a ring with enough units
-  outstanding, and its maker is one of their agencies.
-- A consent is taken exactly when the ring is open and the agency is in it and hasn't yet consented
-  or made the offer. Those are just the agencies that an offer's `awaits` gives.
-- A ring lowers no debt until every agency in it, besides its maker, has sent its own consent. The
-  last consent takes the ring's units off each of its loans, once, and off no other. They count as
-  offset, and are the most overdue units.
-- That leaves each agency's units owed, less the units owed to it, unchanged for every item.
-
-Limits and suspension
-- An agency's stage, limit and the value that it owes follow from its debts and the depot's terms.
-- No loan, onward or not, goes to an agency that's suspended or would then be over its limit.
-
-The advice and the plan
-- The advice names each loan that suspends the agency, and just the units that are late enough. If
-  each of those loans comes down by that many on that day, the suspension is lifted, whatever else
-  happens that day.
-- These ways to clear a loan's units each work, if nothing else has happened since the advice:
-  - The advised goods clear them all, if they have the advised shelf life, all pass inspection that
-    day and aren't recalled.
-  - Each advised offset clears as many as it says, if the lender consents.
-  - The lender can forgive them all.
-- A loan's advised offsets clear all its late units, or else no other two-way offset would fit in
-  what the advice's offsets leave of that loan and of any debt that runs the other way.
-- All the rings in a plan can be offered and agreed, one after another, and each loan then comes
-  down by what the plan says. So can all the offsets and rings in one agency's advice. A loan's
-  advised rings start with it, and clear no more than its offsets leave.
-- That last rule rests on two checks that run on every call, and panic if they fail: that each ring
-  found really is one, starting with its loan, and that no loan is used for more than it has
-  outstanding. Finding the rings is only tested.
+The claims are beside the code, and `stet prove --list-claims` lists them. src/guarantees.stet has
+what must never happen to an agency, and each file in src/proofs is named for what it proves.
 
 ## Where the proofs stop
 
@@ -261,6 +274,8 @@ The advice and the plan
 - A depot's own rules, such as one row for each pair of items, are checked at run time as it's read.
 
 ## What's only tested
+
+These jobs have tests, and no proof:
 
 - Reading the files, the order in which the command applies events, today's date, the warnings and
   the exit codes. The code that warns can only read the ledger, which the compiler checks.
@@ -282,3 +297,6 @@ each unit by itself. They compare the advised offsets with every possible one, f
 tables, and the chosen rings with every possible one, for random debts among up to seven agencies.
 They also look for panics with the largest counts, terms and dates, and time the report on 10,000
 loans with up to 7,080 equivalences or 20,000 advised offsets.
+
+To check a change, run `stet prove --thorough`, and then `stet test --thorough --scripts`. The
+command's tests are in src/command, by rule, and the helpers that tests share are in src/testing.

@@ -2,7 +2,7 @@ import ./testing/samples {
   day, inspect, ledger_after, lend, onward, propose_swap, recall, ship, withdraw,
 }
 
-// test/example.out has the usual case. Here the figures that could be mixed up all differ.
+// README.md has the usual case. Here the figures that could be mixed up all differ.
 test "a report shows part of a loan in grace, a recalled lot, an offer and two suspensions" {
   ledger = ledger_after([
     lend("L1", "ana", "bay", 10, due: day(0), lot: "X"),

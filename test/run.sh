@@ -20,9 +20,6 @@ expect_text() {
 
 example=$(dirname "$0")/../example
 
-expect_exit 0 "$PROGRAM" "$example/depot.json" "$example/journal.jsonl" --on 2026-10-01
-diff "$(dirname "$0")/example.out" out
-
 expect_exit 0 "$PROGRAM" "$example/depot.json" "$example/journal.jsonl" --on 2026-10-01 --history
 expect_text out 'line 5: shipment S1 is good: it settles 60, with 1 to spare'
 expect_text out 'line 14: the recall reopens 2000 of loan L2'
